@@ -1,0 +1,21 @@
+// Who is calling, and what they may do.
+import codec
+import server/auth
+import server/config
+import server/http
+import server/verbs
+import ./state { admin_rank, database }
+
+pub type Admin = verbs.HasRole<Text, admin_rank>
+
+// A caller's id is their key's id, or "admin:" and their name.
+pub fn sign_in(admins: config.Tokens, request: http.SignInRequest) -> auth.SignIn<Text> {
+  if auth.verify_token(request.bearer(), admins) is some(admin) {
+    return auth.by_proof_lookup(admin, proof => :found("admin:{proof.id}", admin_rank))
+  }
+
+  auth.by_hash(request.bearer(), hash => {
+    (id, key) = database.state().keys.find(it => it.hash, codec.hex(hash)) else return :unknown
+    :found(id, key.role.rank)
+  })
+}

@@ -1,0 +1,22 @@
+// The routes by which an admin lets people and machines in.
+import codec
+import json { Json }
+import server/auth
+import server/http { Request, Response }
+import server/verbs { Verbs }
+import /src/access { Admin }
+import /src/names { Name }
+import /src/state { AccessKey, database, Role }
+
+pub fn add_routes(edit router: http.Router<Text>) { router.write("POST /keys", issue) }
+
+data NewKey is Json { role: Role, name: Name }
+data KeyView is Json { id: Text, role: Role, name: Name }
+
+fn issue(admin: Admin, request: Request, new: NewKey) -> Response {
+  database.write(request, admin.caller, (state, tx) => {
+    (id, token) = (tx.new_id(), auth.new_token())
+    state.keys.insert(id, AccessKey { role: new.role, name: new.name, hash: codec.hex(token.hash) })
+    http.json_of(201, KeyView { id, role: new.role, name: new.name }).with_token("token", token)
+  })
+}

@@ -1,0 +1,52 @@
+// The stored data, and the rules that every change to it has to pass.
+import error
+import server/saved_state { Tx }
+import server/store
+import ./names { Name }
+
+pub const staff_rank = 1
+pub const scheduler_rank = 2
+
+// Admins come from a setting, so no stored key has this rank.
+pub const admin_rank = 3
+
+pub table Role | rank: Int {
+  advertiser   | 0
+  machine      | 0
+  staff        | staff_rank
+  scheduler    | scheduler_rank
+}
+
+// `name` is the advertiser, machine or person that the key stands for. Several keys may share it.
+pub data AccessKey { role: Role, name: Name, hash: Text }
+
+pub data KeyIndexes { hash: store.Index<Text> }
+
+pub KeyIndexes is store.Indexes<Text, AccessKey> {
+  fn add_keys(edit self, _id: Text, key: AccessKey) { @hash.add_unique(key.hash) }
+}
+
+pub type State {
+  pub keys: store.Table<Text, AccessKey, store.InMemory, KeyIndexes> = store.Table(),
+}
+
+pub State is store.Tables
+
+pub const database = saved_state.Database<State>.new()
+
+pub State is saved_state.Stored {
+  // A key may be revoked while its request is under way.
+  fn check_caller(self, user: saved_state.AppUser, _now: Moment) {
+    if user.key_hash is not none and not @keys.has(user.id) {
+      fail error.new(401, code: "key_revoked")
+    }
+  }
+
+  fn rules(before: State, after: State, edit tx: Tx) {
+    State { keys } = after  // A new table won't compile until it's listed here.
+    is_admin = tx.role >= admin_rank
+
+    keys_by_admin = keys.all_changes(before.keys, (_, _, _) => is_admin)
+    tx.guard_rule("only an admin issues or revokes a key", keys_by_admin)
+  }
+}
