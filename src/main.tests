@@ -31,3 +31,15 @@ test "only an admin issues keys, and a key outlasts a crash" with scenarios {
     expect admin().post("/keys", key_for("admin", "eve")).status() == 400
   })
 }
+
+test "a revoked key stops working, and a token is shown only once" with scenarios {
+  with_server(() => {
+    issued = admin().post("/keys", key_for("staff", "eve"))
+    listed = admin().get("/keys")
+    expect listed.text_at("keys.0.name") == "eve" and not listed.contains(issued.text_at("token"))
+
+    expect admin().delete("/keys/{issued.text_at("id")}").status() == 204
+    expect admin().delete("/keys/{issued.text_at("id")}").status() == 404
+    expect as_user("eve").with_login(issued).get("/keys").status() == 401
+  })
+}
