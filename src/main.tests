@@ -6,7 +6,7 @@ import server/scenarios { TestClient, anonymous, as_user, kill, start }
 const admin_token = "a-long-token-for-tests"
 
 fn with_server(scene: fn()) {
-  scenarios.run(main, settings: ["ADMIN_TOKENS=root:{admin_token}"], scene)
+  scenarios.run(main, settings: ["ADMIN_TOKENS=root:{admin_token}", "FRAME_RATE=25"], scene)
 }
 
 fn admin() -> TestClient {

@@ -2,6 +2,7 @@
 import error
 import server/saved_state { Tx }
 import server/store
+import ./frames { FrameRate }
 import ./names { Name }
 
 pub const staff_rank = 1
@@ -27,12 +28,17 @@ pub KeyIndexes is store.Indexes<Text, AccessKey> {
 }
 
 pub type State {
+  pub frame_rate: FrameRate? = none,  // The first start sets this.
   pub keys: store.Table<Text, AccessKey, store.InMemory, KeyIndexes> = store.Table(),
 }
 
 pub State is store.Tables
 
 pub const database = saved_state.Database<State>.new()
+
+pub fn State.rate(self) -> FrameRate {
+  @frame_rate else panic("main saves the rate before it serves")
+}
 
 pub State is saved_state.Stored {
   // A key may be revoked while its request is under way.
@@ -43,8 +49,11 @@ pub State is saved_state.Stored {
   }
 
   fn rules(before: State, after: State, edit tx: Tx) {
-    State { keys } = after  // A new table won't compile until it's listed here.
+    State { frame_rate, keys } = after  // A new table won't compile until it's listed here.
     is_admin = tx.role >= admin_rank
+
+    same_rate = before.frame_rate is none or frame_rate == before.frame_rate
+    tx.guard_rule("the frame rate never changes", same_rate)
 
     keys_by_admin = keys.all_changes(before.keys, (_, _, _) => is_admin)
     tx.guard_rule("only an admin issues or revokes a key", keys_by_admin)

@@ -13,3 +13,10 @@ test "only an admin issues a key" {
   expect is_allowed(State {}, admin_rank, state => state.keys.put("1", key))
   expect not is_allowed(State {}, scheduler_rank, state => state.keys.put("1", key))
 }
+
+test "the frame rate is set once" {
+  expect is_allowed(State {}, 0, state => { state.frame_rate = :fps_25 })
+  expect not is_allowed(State { frame_rate: :fps_30 }, admin_rank, state => {
+    state.frame_rate = :fps_25
+  })
+}
