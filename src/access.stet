@@ -3,10 +3,14 @@ import codec
 import server/auth
 import server/config
 import server/http
+import server/saved_state { Tx }
 import server/verbs
-import ./state { admin_rank, database }
+import ./state { admin_rank, database, scheduler_rank }
 
 pub type Admin = verbs.HasRole<Text, admin_rank>
+pub type Scheduler = verbs.HasRole<Text, scheduler_rank>
+
+pub fn is_admin(tx: Tx) -> Bool { tx.role >= admin_rank }
 
 // A caller's id is their key's id, or "admin:" and their name.
 pub fn sign_in(admins: config.Tokens, request: http.SignInRequest) -> auth.SignIn<Text> {

@@ -1,15 +1,19 @@
 // Time as a count of whole video frames.
 
 // A frame's number, counted from the start of 1970 in UTC. The range goes well past the year 9999.
-pub type Frame = Int where 0 <= it <= 1 << 48
+pub type Frame = Int where 0 <= it <= last_frame
+
+pub const last_frame = 1 << 48
 
 // How many frames something lasts. The limit is a week at the highest rate.
 pub type Length = Int where 1 <= it <= 7 * 24 * 3600 * 60
 
-// A time that has a frame, and that can still be written once it's rounded to one.
-pub type Time = Moment where Moment.epoch() <= it < year_9999, "must be in the years 1970 to 9998"
+// A time that has a frame.
+pub type Time = Moment where Moment.epoch() <= it <= last_time, "must be from 1970 to 9999"
 
-const year_9999 = Moment.from_seconds(253_370_764_800)
+// The last time in the year 9999 at which a frame begins at every rate. So a Time is still one when
+// it's rounded to a frame.
+const last_time = Moment.from_seconds(253_402_300_151)
 
 // The frames from `from` up to, but not including, `until`.
 pub data Span { from: Frame, until: Frame }

@@ -18,3 +18,8 @@ test "29.97 is exactly 30,000 frames in 1,001 seconds" {
   expect rate.frame_at(start + 30_030ms) - rate.frame_at(start) == 900
   expect rate.frame_at(start + 1001s * 100_000) - rate.frame_at(start) == 3_000_000_000
 }
+
+test "the last time is on a frame" {
+  rate = each(FrameRate.all)
+  expect rate.time_of(rate.frame_at(last_time)) == last_time
+}

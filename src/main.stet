@@ -11,10 +11,12 @@ import server/saved_state
 import ./access
 import ./frames { FrameRate }
 import ./routes/keys as key_routes
+import ./routes/plan as plan_routes
 import ./state { database, staff_rank }
 
 fn add_routes(edit router: http.Router<Text>) {
   key_routes.add_routes(edit router)
+  plan_routes.add_routes(edit router)
   router.health("/healthz", () => true)
 }
 

@@ -1,7 +1,7 @@
 // These tests run the real server on a simulated network, disk and clock. Each begins on
 // 2027-03-01, just after 09:00 UTC.
 import json
-import server/scenarios { TestClient, anonymous, as_user, kill, start }
+import server/scenarios { Reply, TestClient, anonymous, as_user, kill, move_clock, start }
 
 const admin_token = "a-long-token-for-tests"
 
@@ -41,5 +41,80 @@ test "a revoked key stops working, and a token is shown only once" with scenario
     expect admin().delete("/keys/{issued.text_at("id")}").status() == 204
     expect admin().delete("/keys/{issued.text_at("id")}").status() == 404
     expect as_user("eve").with_login(issued).get("/keys").status() == 401
+  })
+}
+
+// A time of day, such as "20:00:00", on the day that the tests begin.
+fn at(clock: Str) -> Text { "2027-03-01T{clock}Z" }
+
+// A spot of 30 seconds, for the commercial "NAME-ad", that was bought for 18:00 to 22:00.
+fn spot(id: Str, clock: Str, advertiser: Str = "acme") -> Text {
+  booking = json.object()
+    .put("advertiser", advertiser)
+    .put("from", at("18:00:00"))
+    .put("until", at("22:00:00"))
+  json.object()
+    .put("id", id)
+    .put("content", "{advertiser}-ad")
+    .put("start", at(clock))
+    .put("frames", 750)
+    .object("booking", booking)
+    .finish()
+}
+
+fn schedule(scheduler: TestClient, items: [Text]) -> Reply {
+  scheduler.post("/plan", `{"items":[` + items.join(",") + "]}")
+}
+
+test "the plan is listed in order of time, by period and in pages" with scenarios {
+  with_server(() => {
+    sam = client("scheduler", "sam")
+    items = [spot("a", "21:00:00"), spot("b", "19:00:00.010"), spot("c", "20:00:00")]
+    expect schedule(sam, items).status() == 204
+
+    first = sam.get("/plan?limit=2")
+    expect first.text_at("items.0.start") == at("19:00:00.000")
+      and first.text_at("items.1.id") == "c"
+    expect sam.get("/plan?cursor={first.text_at("next")}").text_at("items.0.id") == "a"
+
+    hour = "/plan?from={at("20:00:00")}&until={at("21:00:00")}"
+    expect sam.get(hour).int_at("items.size") == 1
+    expect sam.delete("/plan/c").status() == 204
+    expect sam.get(hour).int_at("items.size") == 0
+  })
+}
+
+test "a batch with a bad item saves nothing" with scenarios {
+  with_server(() => {
+    (good, other) = (spot("a", "19:00:00"), spot("b", "20:00:00"))
+    for (status, was, now) in [
+      (400, `"b"`, `"a"`),
+      (400, "750", "0"),
+      (400, "750", "750.5"),
+      (400, "2027", "1969"),
+      (400, "22:00:00", "18:00:29"),
+      (409, "750", "375"),
+      (409, `"acme"`, `"rival"`),
+    ] {
+      expect schedule(admin(), [good, other.replace(was, now)]).status() == status
+    }
+
+    expect admin().get("/plan").int_at("items.size") == 0
+  })
+}
+
+test "once its hours begin, a scheduler can move a spot but not change what was bought"
+    with scenarios {
+  with_server(() => {
+    sam = client("scheduler", "sam")
+    expect schedule(sam, [spot("a", "19:00:00")]).status() == 204
+    move_clock(10h)
+
+    expect schedule(sam, [spot("a", "22:30:00")]).status() == 204
+    longer_hours = spot("a", "22:30:00").replace("22:00:00", "23:00:00")
+    refused = schedule(sam, [longer_hours])
+    expect refused.text_at("error") == "hours_begun" and refused.text_at("field") == "items[0]"
+    expect sam.delete("/plan/a").status() == 409
+    expect schedule(admin(), [longer_hours]).status() == 204
   })
 }

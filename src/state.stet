@@ -4,6 +4,7 @@ import server/saved_state { Tx }
 import server/store
 import ./frames { FrameRate }
 import ./names { Name }
+import ./plan { Plan }
 
 pub const staff_rank = 1
 pub const scheduler_rank = 2
@@ -30,6 +31,7 @@ pub KeyIndexes is store.Indexes<Text, AccessKey> {
 pub type State {
   pub frame_rate: FrameRate? = none,  // The first start sets this.
   pub keys: store.Table<Text, AccessKey, store.InMemory, KeyIndexes> = store.Table(),
+  pub plan: Plan = store.Table(),
 }
 
 pub State is store.Tables
@@ -49,7 +51,7 @@ pub State is saved_state.Stored {
   }
 
   fn rules(before: State, after: State, edit tx: Tx) {
-    State { frame_rate, keys } = after  // A new table won't compile until it's listed here.
+    State { frame_rate, keys, plan } = after  // A new table won't compile until it's listed here.
     is_admin = tx.role >= admin_rank
 
     same_rate = before.frame_rate is none or frame_rate == before.frame_rate
@@ -57,5 +59,15 @@ pub State is saved_state.Stored {
 
     keys_by_admin = keys.all_changes(before.keys, (_, _, _) => is_admin)
     tx.guard_rule("only an admin issues or revokes a key", keys_by_admin)
+
+    plan_by_scheduler = plan.all_changes(before.plan, (_, _, _) => tx.role >= scheduler_rank)
+    tx.guard_rule("only a scheduler changes the plan", plan_by_scheduler)
+
+    purchases_kept = is_admin or plan.all_changes(before.plan, (_, old_item, new_item) => {
+      item = old_item else return true
+      not item.is_purchase_rewritten_by(new_item, before.rate().frame_at(tx.now))
+    })
+
+    tx.guard_rule("only an admin changes a purchase whose hours have begun", purchases_kept)
   }
 }

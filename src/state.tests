@@ -20,3 +20,25 @@ test "the frame rate is set once" {
     state.frame_rate = :fps_25
   })
 }
+
+fn spot(hours_from: Int) -> plan.Item {
+  hours = frames.Span { from: hours_from, until: 900_000 }
+  plan.Item {
+    content: "soap",
+    start: 0,
+    length: 750,
+    booking: plan.Booking { advertiser: "acme", hours },
+  }
+}
+
+test "a scheduler changes the plan, but not a purchase whose hours have begun" {
+  var before = State { frame_rate: :fps_25 }
+  before.plan.put("begun", spot(hours_from: 90_000))
+  before.plan.put("later", spot(hours_from: 90_001))
+
+  expect is_allowed(before, scheduler_rank, state => state.plan.remove("later"))
+  expect not is_allowed(before, staff_rank, state => state.plan.remove("later"))
+  expect not is_allowed(before, scheduler_rank, state => state.plan.remove("begun"))
+  expect not is_allowed(before, scheduler_rank, state => state.plan.put("begun", spot(0)))
+  expect is_allowed(before, admin_rank, state => state.plan.remove("begun"))
+}
