@@ -10,6 +10,7 @@ import server/rules
 import server/saved_state
 import ./access
 import ./frames { FrameRate }
+import ./routes/events as event_routes
 import ./routes/keys as key_routes
 import ./routes/plan as plan_routes
 import ./state { database, staff_rank }
@@ -17,6 +18,7 @@ import ./state { database, staff_rank }
 fn add_routes(edit router: http.Router<Text>) {
   key_routes.add_routes(edit router)
   plan_routes.add_routes(edit router)
+  event_routes.add_routes(edit router)
   router.health("/healthz", () => true)
 }
 

@@ -1,6 +1,7 @@
 // These tests run the real server on a simulated network, disk and clock. Each begins on
 // 2027-03-01, just after 09:00 UTC.
 import json
+import tasks
 import server/scenarios { Reply, TestClient, anonymous, as_user, kill, move_clock, start }
 
 const admin_token = "a-long-token-for-tests"
@@ -116,5 +117,47 @@ test "once its hours begin, a scheduler can move a spot but not change what was 
     expect refused.text_at("error") == "hours_begun" and refused.text_at("field") == "items[0]"
     expect sam.delete("/plan/a").status() == 409
     expect schedule(admin(), [longer_hours]).status() == 204
+  })
+}
+
+fn event(kind: Str, clock: Str, content: Str = "acme-ad") -> Text {
+  json.object().put("type", kind).put("at", at(clock)).put("content", content).finish()
+}
+
+fn switch(clock: Str, to: Str) -> Text {
+  json.object().put("type", "switched").put("at", at(clock)).put("to", to).finish()
+}
+
+fn report(machine: TestClient, events: [Text]) -> Reply {
+  machine.post("/events", `{"events":[` + events.join(",") + "]}")
+}
+
+test "a report may be repeated, but not contradicted or made ahead of time" with scenarios {
+  with_server(() => {
+    (primary, backup) = (client("machine", "main"), client("machine", "backup"))
+    events = [switch("08:00:00", "main"), event("started", "08:00:00")]
+    for machine in [primary, primary, backup] { expect report(machine, events).status() == 204 }
+    expect report(admin(), events).status() == 403
+    expect report(client("advertiser", "main"), events).status() == 403
+
+    expect report(primary, [event("started", "08:00:00", "news")]).status() == 409
+    expect report(primary, [event("started", "09:05:00")]).text_at("error") == "in_future"
+
+    // The refused batch's first event isn't kept, so it contradicts nothing.
+    refused = report(backup, [switch("08:30:00", "backup"), switch("08:00:00", "backup")])
+    expect refused.status() == 409 and refused.text_at("field") == "events[1]"
+    expect report(primary, [switch("08:30:00", "main")]).status() == 204
+  })
+}
+
+test "of two switches at the same frame, sent at once, only one is kept" with scenarios {
+  with_server(() => {
+    names = ["main", "backup"]
+    machines = names.map(name => client("machine", name))
+    statuses = simulate(
+      only: [],
+      () => tasks.map_index(2, i => report(machines[i], [switch("08:00:00", names[i])]).status()),
+    )
+    expect statuses.sorted() == [204, 409]
   })
 }

@@ -5,6 +5,7 @@ import server/store
 import ./frames { FrameRate }
 import ./names { Name }
 import ./plan { Plan }
+import ./playout { PlayoutLog }
 
 pub const staff_rank = 1
 pub const scheduler_rank = 2
@@ -32,6 +33,7 @@ pub type State {
   pub frame_rate: FrameRate? = none,  // The first start sets this.
   pub keys: store.Table<Text, AccessKey, store.InMemory, KeyIndexes> = store.Table(),
   pub plan: Plan = store.Table(),
+  pub log: PlayoutLog = PlayoutLog(),
 }
 
 pub State is store.Tables
@@ -40,6 +42,12 @@ pub const database = saved_state.Database<State>.new()
 
 pub fn State.rate(self) -> FrameRate {
   @frame_rate else panic("main saves the rate before it serves")
+}
+
+// Returns whom a key stands for, or none unless it has this role.
+pub fn State.key_holder(self, key_id: Str, role: Role) -> Text? {
+  key = try @keys.get(key_id)
+  if key.role == role { key.name } else { none }
 }
 
 pub State is saved_state.Stored {
@@ -51,7 +59,8 @@ pub State is saved_state.Stored {
   }
 
   fn rules(before: State, after: State, edit tx: Tx) {
-    State { frame_rate, keys, plan } = after  // A new table won't compile until it's listed here.
+    // A new table won't compile until it's listed here.
+    State { frame_rate, keys, plan, log } = after
     is_admin = tx.role >= admin_rank
 
     same_rate = before.frame_rate is none or frame_rate == before.frame_rate
@@ -69,5 +78,12 @@ pub State is saved_state.Stored {
     })
 
     tx.guard_rule("only an admin changes a purchase whose hours have begun", purchases_kept)
+
+    own_reports = log.is_changed_only_by(before.log, before.key_holder(tx.user_id, :machine))
+    tx.guard_rule("only a machine reports, and only what it played itself", own_reports)
+
+    reports_kept =
+      tx.keeps_rule("a report is never changed or removed", log.only_adds_to(before.log))
+    proved require reports_kept
   }
 }

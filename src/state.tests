@@ -42,3 +42,17 @@ test "a scheduler changes the plan, but not a purchase whose hours have begun" {
   expect not is_allowed(before, scheduler_rank, state => state.plan.put("begun", spot(0)))
   expect is_allowed(before, admin_rank, state => state.plan.remove("begun"))
 }
+
+test "a machine reports only for itself, and nobody removes a report" {
+  var before = State {}
+  event: playout.Event = each(:started("soap"), :stopped("soap"), :switched("main"))
+  expect not is_allowed(before, admin_rank, state => { _ = state.log.record("main", 5, event) })
+
+  before.keys.put("caller", AccessKey { role: :machine, name: "main", hash: "" })
+  expect is_allowed(before, 0, state => { _ = state.log.record("main", 5, event) })
+  expect is_allowed(before, 0, state => { _ = state.log.record("backup", 5, event) })
+    == (event is :switched(_))
+
+  expect before.log.record("main", 5, event)
+  expect not is_allowed(before, 0, state => { state.log = PlayoutLog() })
+}

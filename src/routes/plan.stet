@@ -9,10 +9,11 @@ import /src/frames { FrameRate, Length, Span, Time }
 import /src/names { Name }
 import /src/plan { Booking, Item }
 import /src/state { database, State }
+import ./batches
 import ./queries { Paging, Period }
 
 pub fn add_routes(edit router: http.Router<Text>) {
-  router.with(http.Options { max_body: 1 << 20 }, group => group.write("POST /plan", post))
+  router.with(batches.options, group => group.write("POST /plan", post))
   router.write("DELETE /plan/:id", remove)
   router.read("GET /plan", list)
 }
@@ -58,23 +59,16 @@ fn post(scheduler: Scheduler, request: Request, batch: Batch) -> Response {
   error.check(ids.size == batch.items.size, "two items have the same id")
 
   database.write(request, scheduler.caller, (state, tx) => {
-    for_each_item(batch, sent => {
+    batches.for_each("items", batch.items, sent => {
       item = sent.to_item(state.rate())
       check_may_change(state, tx, sent.id, item)
       state.plan.put(sent.id, item)
     })
 
     // This waits until they're all in, so that one batch can correct every spot of a commercial.
-    for_each_item(batch, sent => check_fits_plan(state, sent))
+    batches.for_each("items", batch.items, sent => check_fits_plan(state, sent))
     http.empty(204)
   })
-}
-
-// If `action` fails, the error says which item it was for.
-fn for_each_item(batch: Batch, action: fn(ItemJson) fails error.Error) {
-  for index, sent in batch.items {
-    action(sent) catch e { fail error.with_field(e, "items[{index}]") }
-  }
 }
 
 fn check_may_change(state: State, tx: Tx, id: Str, changed: Item?) {
