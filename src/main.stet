@@ -10,6 +10,7 @@ import server/rules
 import server/saved_state
 import ./access
 import ./frames { FrameRate }
+import ./routes/aired as aired_routes
 import ./routes/events as event_routes
 import ./routes/keys as key_routes
 import ./routes/plan as plan_routes
@@ -19,6 +20,7 @@ fn add_routes(edit router: http.Router<Text>) {
   key_routes.add_routes(edit router)
   plan_routes.add_routes(edit router)
   event_routes.add_routes(edit router)
+  aired_routes.add_routes(edit router)
   router.health("/healthz", () => true)
 }
 

@@ -161,3 +161,50 @@ test "of two switches at the same frame, sent at once, only one is kept" with sc
     expect statuses.sorted() == [204, 409]
   })
 }
+
+fn played(from: Str, until: Str, content: Str = "acme-ad") -> List<Text> {
+  [event("started", from, content), event("stopped", until, content)]
+}
+
+fn aired_since(clock: Str) -> Reply {
+  admin().get("/aired?from={at(clock)}&until={at("23:59:59")}")
+}
+
+test "staff see what viewers saw, across a switch to the backup" with scenarios {
+  with_server(() => {
+    (primary, backup) = (client("machine", "main"), client("machine", "backup"))
+    ad = played("08:00:00", "08:00:30")
+    expect report(backup, ad + [switch("08:00:10", "backup"), switch("08:30:00", "main")]).status()
+      == 204
+    expect aired_since("08:00:00").int_at("airings.0.frames") == 500
+
+    news = played("08:01:00", "08:40:00", "news")
+    expect report(primary, ad + news + [switch("07:00:00", "main")]).status() == 204
+    aired = aired_since("08:00:00")
+    expect aired.int_at("airings.size") == 2 and aired.int_at("airings.0.frames") == 750
+    expect aired.json_at("airings.0.pieces.1")
+      == `{"machine":"backup","offset":250,"frames":500,"has_stop":true}`
+
+    // The news was started before this period, but came on the air during it.
+    expect aired_since("08:15:00").text_at("airings.0.start") == at("08:30:00.000")
+    expect admin().get("/aired").status() == 400
+  })
+}
+
+test "whatever fails, an acknowledged report is kept and a retry doesn't count twice"
+    with scenarios {
+  with_server(() => {
+    primary = client("machine", "main")
+    expect report(primary, [switch("07:00:00", "main")]).status() == 204
+    batches = [0, 1, 2].map(minute => played("08:0{minute}:00", "08:0{minute}:30"))
+    replies = simulate(() => tasks.map_index(3, i => report(primary, batches[i])))
+
+    saved = aired_since("08:00:00")
+    for minute, reply in replies {
+      if reply.end is :status(204) { expect saved.contains("08:0{minute}:00") }
+    }
+
+    for batch in batches { expect report(primary, batch).status() == 204 }
+    expect aired_since("08:00:00").int_at("airings.size") == 3
+  })
+}
