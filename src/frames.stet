@@ -22,6 +22,13 @@ pub fn Span.has(self, frame: Int) -> Bool { @from <= frame < @until }
 
 pub fn Span.size(self) -> Int { @until - @from }
 
+pub fn Span.covers(self, other: Span) -> Bool { @from <= other.from and other.until <= @until }
+
+// The shortest span that covers both.
+pub fn Span.joined(self, other: Span) -> Span {
+  Span { from: min(@from, other.from), until: max(@until, other.until) }
+}
+
 // Each rate is exactly `frames` in `millis`.
 pub table FrameRate | label: Str | frames: u8 | millis: u16 {
   fps_23_976        | "23.976"   | 24         | 1001
