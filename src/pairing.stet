@@ -1,0 +1,132 @@
+// Pairs all the planned items of one content with all of its airings.
+import ./airings { Airing }
+import ./delivery
+import ./frames { Frame, FrameRate, Length, Span }
+import ./matching { positions, Want }
+import ./plan { Item }
+
+// How far from its planned start, or outside its hours, an airing can still be taken for an item.
+const max_drift = 12h
+
+// An airing this near to an item's planned start wasn't displaced by an overrun. With a wide
+// margin, a delayed copy would often fall on a later item's time by chance.
+const on_time_margin = 5s
+
+// `holders` has the item that each airing is paired with, so an airing has no room for a second.
+type Pairing { items: [Item], airings: [Airing], rate: FrameRate, now: Frame, holders: List<Size?> }
+
+// Returns the position of each item's airing. The airings have to be in order of time.
+pub fn pair(items: [Item], airings: [Airing], rate: FrameRate, now: Frame) -> List<Size?> {
+  claim result.size == items.size
+
+  // One airing satisfies at most one booked spot.
+  claim every j in 0..result.size {
+    every i in 0..j { result[i] is none or result[i] != result[j] }
+  }
+
+  var pairing = Pairing { items, airings, rate, now, holders: List.filled(airings.size, none) }
+  var candidates = positions(airings.size)
+  if commercial_length(items) is some(length) {
+    candidates.retain(airing => not is_under_way(airings[airing], length, now))
+    pairing.pair_whole_airings(length)
+  }
+
+  pairing.pair_leftovers(candidates)
+  pairing.restore_planned_order()
+  by_item(pairing.holders, items.size)
+}
+
+// The plan refuses items that disagree about a commercial, so the first speaks for all.
+fn commercial_length(items: [Item]) -> Length? {
+  first = try items.first()
+  if first.booking is none { none } else { first.length }
+}
+
+// A commercial that's still playing isn't clipped.
+fn is_under_way(airing: Airing, length: Length, now: Frame) -> Bool {
+  last = airing.pieces[airing.pieces.size - 1]
+  not last.play.has_stop and now <= last.span.until and now <= last.play.span.from + length
+}
+
+// Gives as many spots as possible a complete airing within their hours. Those whose planned start
+// has come go first, since the others will have airings of their own.
+fn Pairing.pair_whole_airings(edit self, length: Length) {
+  complete = positions(@airings.size).filter_map(airing => {
+    delivered = delivery.delivered_by(@airings[airing], length)
+    if delivered.frames == length { (airing, delivered.span) } else { none }
+  })
+
+  wants = @items.map(item => {
+    hours = item.booking?.hours else panic("every item of a commercial is a spot")
+    Want {
+      ideal: item.start,
+      first: complete.partition_point(((_, span)) => span.from < hours.from),
+      end: complete.partition_point(((_, span)) => span.until <= hours.until),
+      is_urgent: item.start <= @now,
+    }
+  })
+
+  for index, holder in matching.assign(complete.map(((_, span)) => span.from), wants) {
+    @holders[complete[index].0] = holder
+  }
+}
+
+// Pairs what's left: programs, and spots that were clipped or ran outside their hours. An item
+// whose planned start is still to come waits for its own airing.
+fn Pairing.pair_leftovers(edit self, candidates: [Size]) {
+  paired = Set.of(@holders.filter_map(holder => holder))
+  waiting =
+    positions(@items.size).filter(item => not paired.has(item) and @items[item].start <= @now)
+  spare = candidates.filter(airing => @holders[airing] is none)
+  starts = spare.map(airing => @airings[airing].span().from)
+
+  drift = @rate.frames_in(max_drift)
+  wants = waiting.map(item => {
+    expected = expected_span(@items[item])
+    Want {
+      ideal: @items[item].start,
+      first: starts.partition_point(start => start < expected.from - drift),
+      end: starts.partition_point(start => start <= expected.until + drift),
+    }
+  })
+
+  for index, holder in matching.assign(starts, wants) {
+    @holders[spare[index]] = holder.map(want => waiting[want])
+  }
+}
+
+fn expected_span(item: Item) -> Span {
+  planned = Span { from: item.start, until: item.start }
+  planned.joined(item.booking?.hours else planned)
+}
+
+// A long overrun leaves each copy nearest to a later item than its own. Items with the same hours
+// can trade airings without changing any total, so they're dealt again in their planned order.
+// Those that aired on time only trade with each other.
+fn Pairing.restore_planned_order(edit self) {
+  margin = @rate.frames_in(on_time_margin)
+  pairs = positions(@airings.size).filter_map(airing => (try @holders[airing], airing))
+  groups = pairs.group_by(((item, airing)) => {
+    is_on_time = (@airings[airing].span().from - @items[item].start).abs() <= margin
+    (@items[item].booking?.hours, is_on_time)
+  })
+
+  for _, group in groups {
+    in_planned_order = group.map(((item, _)) => item).sorted_by(item => @items[item].start)
+    for index, (_, airing) in group { @holders[airing] = in_planned_order[index] }
+  }
+}
+
+fn by_item(holders: [Size?], item_count: Size) -> List<Size?> {
+  claim result.size == item_count
+  claim every item, paired in result {
+    if paired is some(airing) { airing < holders.size and holders[airing] == item }
+  }
+
+  var airing_of: List<Size?> = List.filled(item_count, none)
+  for airing, holder in holders {
+    if holder is some(item) { airing_of[item] = airing }
+  }
+
+  airing_of
+}

@@ -1,0 +1,106 @@
+// Times in these tests are in minutes, and the commercial lasts one.
+import ./airings { Piece, Play }
+import ./plan { Booking }
+
+const minute = 1500
+
+fn spot(start: Int, from: Int = 0, until: Int = 240) -> Item {
+  booking = Booking {
+    advertiser: "acme",
+    hours: Span { from: from * minute, until: until * minute },
+  }
+
+  Item { content: "ad", start: start * minute, length: minute, booking }
+}
+
+fn ran(start: Int, frames: Int = minute, has_stop: Bool = true) -> Airing {
+  span = Span { from: start * minute, until: start * minute + frames }
+  Airing { pieces: [Piece { play: Play { machine: "main", span, has_stop }, span }] }
+}
+
+// Each spot's outcome, and when it aired.
+fn outcomes(spots: [Item], aired: [Airing], now: Int = 9999) -> List<Text> {
+  paired = pair(spots, aired, :fps_25, now * minute)
+  positions(spots.size).map(index => {
+    airing = paired[index].map(position => copy aired[position])
+    hours = spots[index].booking?.hours else panic("not a spot")
+    outcome = delivery.judge(hours, minute, airing, now * minute)
+    if airing is some(found) { "{outcome.name} {found.span().from / minute}" } else { outcome.name }
+  })
+}
+
+test "one airing satisfies one of two spots, and a second copy satisfies nothing more" {
+  expect outcomes([spot(60), spot(120)], [ran(121)]) == ["missed", "whole 121"]
+  expect outcomes([spot(60)], [ran(30), ran(60), ran(61)]) == ["whole 60"]
+}
+
+test "copies that an overrun delayed keep their order" {
+  expect outcomes([spot(200), spot(210), spot(220)], [ran(222), ran(232, 9), ran(242)])
+    == ["whole 222", "clipped 232", "moved 242"]
+}
+
+test "spots that ran on time aren't blamed for one that ran late" {
+  expect outcomes([spot(60), spot(120), spot(180)], [ran(120), ran(180), ran(300)])
+    == ["moved 300", "whole 120", "whole 180"]
+}
+
+test "a complete rerun makes up for a clipped airing, if it's within the hours" {
+  expect outcomes([spot(60)], [ran(60, 9), ran(200)]) == ["whole 200"]
+  expect outcomes([spot(60)], [ran(60, 9), ran(300)]) == ["clipped 60"]
+}
+
+test "a spot with wide hours makes way for one with narrow hours" {
+  expect outcomes([spot(50), spot(10, until: 60)], [ran(50), ran(90)]) == ["whole 90", "whole 50"]
+}
+
+test "an airing more than twelve hours away isn't taken for the spot" {
+  expect outcomes([spot(60)], [ran(960)]) == ["moved 960"]
+  expect outcomes([spot(60)], [ran(961)]) == ["missed"]
+  expect outcomes([spot(2000)], [ran(2000)]) == ["moved 2000"]
+}
+
+test "a spot that isn't due yet takes no airing from one that is, nor its leftovers" {
+  expect outcomes([spot(60), spot(120)], [ran(60, 9), ran(115)], now: 118)
+    == ["whole 115", "pending"]
+}
+
+test "a spot is pending while it plays, and clipped if no stop follows" {
+  expect outcomes([spot(60)], [ran(60, minute, has_stop: false)], now: 61) == ["pending"]
+  expect outcomes([spot(60)], [ran(60, 2 * minute, has_stop: false)], now: 62) == ["clipped 60"]
+}
+
+test "ties, and empty or unsorted plans" {
+  expect outcomes([], [ran(60)]) == []
+  expect outcomes([spot(60), spot(60)], [ran(60)]) == ["whole 60", "missed"]
+  expect outcomes([spot(90), spot(60)], [ran(100), ran(130)]) == ["whole 130", "whole 100"]
+}
+
+type Minute = Int where 0 <= it <= 12
+
+// The most of these hours that can each have a minute's airing of their own, by trying every way.
+fn most_whole(hours: [(Int, Int)], starts: [Int]) -> Int {
+  (from, until) = hours.first() else return 0
+  var most = most_whole(hours[1..], starts)
+  for start in starts.filter(one => from <= one and one + 1 <= until) {
+    most = max(most, 1 + most_whole(hours[1..], starts.filter(other => other != start)))
+  }
+
+  most
+}
+
+test "no other pairing leaves fewer spots owed" (
+  booked: [(Minute, Minute, Minute); 5],
+  played: [(Minute, Bool); 6],
+  now: Minute,
+) {
+  var runs = played.sorted()
+  runs.dedup_by(run => run.0)
+  aired =
+    runs.map(((start, is_clipped)) => ran(start, if is_clipped { minute - 1 } else { minute }))
+  spots = booked.map(((start, from, width)) => spot(start, from, from + width + 1))
+
+  hours = booked.map(((_, from, width)) => (Int(from), from + width + 1))
+  most = most_whole(hours, runs.filter(run => not run.1).map(run => Int(run.0)))
+  expect outcomes(spots, aired, each(Int(now), 9999)).count(outcome => outcome.starts_with("whole"))
+    == most
+}
