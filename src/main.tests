@@ -208,3 +208,49 @@ test "whatever fails, an acknowledged report is kept and a retry doesn't count t
     expect aired_since("08:00:00").int_at("airings.size") == 3
   })
 }
+
+// A match overruns by 40 minutes. Of acme's spots, that leaves one whole, one clipped by a switch,
+// one played off the air and one pushed past its hours. A rival's runs whole, and so does a promo
+// that nobody planned. It ends at 23:00, and returns the machine that's on the air.
+fn air_a_wrecked_evening() -> TestClient {
+  match_item = `{"id":"final","content":"match","start":"2027-03-01T17:00:00Z","frames":180000}`
+  spots = [
+    spot("a", "19:00:00"),
+    spot("r", "19:00:30", "rival"),
+    spot("b", "20:00:00"),
+    spot("c", "21:00:00"),
+    spot("d", "21:50:00"),
+  ]
+
+  expect schedule(client("scheduler", "sam"), spots + [match_item]).status() == 204
+  move_clock(14h)
+
+  (primary, backup) = (client("machine", "main"), client("machine", "backup"))
+  for events in [
+    [switch("16:00:00", "main")],
+    played("17:00:00", "19:40:00", "match"),
+    played("19:40:00", "19:40:30"),
+    played("19:40:30", "19:41:00", "rival-ad"),
+    played("20:20:00", "20:20:30"),
+    played("21:20:00", "21:20:30"),
+  ] {
+    expect report(primary, events).status() == 204
+  }
+
+  late = played("22:10:00", "22:10:30") + played("22:10:30", "22:11:00", "promo")
+  expect report(backup, late + [switch("20:20:12", "backup")]).status() == 204
+  backup
+}
+
+test "the plan shows how each item aired, and each airing shows its item" with scenarios {
+  with_server(() => {
+    _ = air_a_wrecked_evening()
+    planned = client("staff", "sue").get("/plan")
+    expect planned.int_at("items.0.aired.overrun_frames") == 60_000
+    expect planned.int_at("items.1.aired.late_frames") == 60_000
+
+    aired = json.parse(aired_since("00:00:00").body)
+    items = aired.at("airings").items().map(airing => airing.at("item").opt_text() else "unplanned")
+    expect items == ["final", "a", "r", "b", "d", "unplanned"]
+  })
+}

@@ -6,7 +6,7 @@ import ./matching { positions, Want }
 import ./plan { Item }
 
 // How far from its planned start, or outside its hours, an airing can still be taken for an item.
-const max_drift = 12h
+pub const max_drift = 12h
 
 // An airing this near to an item's planned start wasn't displaced by an overrun. With a wide
 // margin, a delayed copy would often fall on a later item's time by chance.
@@ -15,7 +15,8 @@ const on_time_margin = 5s
 // `holders` has the item that each airing is paired with, so an airing has no room for a second.
 type Pairing { items: [Item], airings: [Airing], rate: FrameRate, now: Frame, holders: List<Size?> }
 
-// Returns the position of each item's airing. The airings have to be in order of time.
+// Returns the position of each item's airing. The airings have to be in order of time, and each
+// item's start should already allow for any overrun that's known.
 pub fn pair(items: [Item], airings: [Airing], rate: FrameRate, now: Frame) -> List<Size?> {
   claim result.size == items.size
 

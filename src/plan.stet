@@ -6,11 +6,13 @@ import ./names { Name }
 // What an advertiser bought: one airing, anywhere within `hours`.
 pub data Booking { advertiser: Name, hours: Span }
 
-// An item with a booking is a spot. `content` is the name by which the machines know its video.
+// An item with a booking is a spot, and any other is called a program. `content` is the name by
+// which the machines know its video.
 pub data Item { content: Name, start: Frame, length: Length, booking: Booking? = none }
 
 pub data PlanIndexes {
   start: store.Index<Int>,
+  program_start: store.Index<Int>,
 
   // A content's name, and then the advertiser and the length that a spot gives it.
   content: store.Index<(Text, Text, Int)>,
@@ -19,6 +21,7 @@ pub data PlanIndexes {
 pub PlanIndexes is store.Indexes<Text, Item> {
   fn add_keys(edit self, _id: Text, item: Item) {
     @start.add(item.start)
+    if item.booking is none { @program_start.add(item.start) }
     @content.add(item.content_key())
   }
 }

@@ -1,54 +1,22 @@
-// The routes by which schedulers keep the plan.
+// The routes by which schedulers keep the plan, and staff see how it aired.
 import error
+import format
 import json { Json }
 import server/http { Request, Response, Staff }
 import server/saved_state { Tx }
 import server/verbs { Verbs }
 import /src/access { Scheduler }
-import /src/frames { FrameRate, Length, Span, Time }
-import /src/names { Name }
-import /src/plan { Booking, Item }
+import /src/lineup { Lineup }
+import /src/plan { Item }
 import /src/state { database, State }
 import ./batches
 import ./queries { Paging, Period }
+import ./views { AiredJson, ItemJson }
 
 pub fn add_routes(edit router: http.Router<Text>) {
   router.with(batches.options, group => group.write("POST /plan", post))
   router.write("DELETE /plan/:id", remove)
   router.read("GET /plan", list)
-}
-
-pub data BookingJson { advertiser: Name, from: Time, until: Time }
-pub data ItemJson { id: Name, content: Name, start: Time, frames: Length, booking: BookingJson? }
-pub ItemJson is Json
-
-fn ItemJson.to_item(self, rate: FrameRate) -> Item {
-  booking = @booking.map(sent => Booking {
-    advertiser: sent.advertiser,
-    hours: Span { from: rate.frame_at(sent.from), until: rate.frame_at(sent.until) },
-  })
-
-  if booking is some(bought) and bought.hours.size() < @frames {
-    fail error.bad_request("the purchased hours are too short for the spot")
-  }
-
-  Item { content: @content, start: rate.frame_at(@start), length: @frames, booking }
-}
-
-pub fn ItemJson.of(id: Str, item: Item, rate: FrameRate) -> ItemJson {
-  booking = item.booking.map(bought => BookingJson {
-    advertiser: bought.advertiser,
-    from: rate.time_of(bought.hours.from),
-    until: rate.time_of(bought.hours.until),
-  })
-
-  ItemJson {
-    id,
-    content: item.content,
-    start: rate.time_of(item.start),
-    frames: item.length,
-    booking,
-  }
 }
 
 data Batch is Json { items: List<ItemJson> }
@@ -97,16 +65,21 @@ fn remove(scheduler: Scheduler, request: Request, id: Str) -> Response {
   })
 }
 
-data PlanPage is Json { items: List<ItemJson>, next: Text? }
+data PlanLine { item: format.Flat<ItemJson>, aired: AiredJson? }
+data PlanPage is Json { items: List<PlanLine>, next: Text? }
 
 fn list(_: Staff<Text>, request: Request, period: Period, paging: Paging) -> PlanPage {
+  now = Clock.now()
   database.read(request, state => {
-    span = period.span(state.rate())
-    page = state.plan
-      .all_by(it => it.start)
-      .from(span.from)
-      .before(span.until)
-      .page(paging.cursor, paging.limit, (id, item) => ItemJson.of(id, item, state.rate()))
+    rate = state.rate()
+    span = period.span(rate)
+    var lineup = Lineup(state, now)
+    rows = state.plan.all_by(it => it.start).from(span.from).before(span.until)
+    page = rows.page(paging.cursor, paging.limit, (id, item) => PlanLine {
+      item: format.Flat(ItemJson.of(id, item, rate)),
+      aired: lineup.airing_of(id, item).map(airing => AiredJson.of(item, airing, rate)),
+    })
+
     PlanPage { items: page.items, next: page.next }
   })
 }

@@ -1,0 +1,53 @@
+// The JSON for planned items that several routes share.
+import error
+import json { Json }
+import /src/airings { Airing }
+import /src/frames { FrameRate, Length, Span, Time }
+import /src/names { Name }
+import /src/plan { Booking, Item }
+
+pub data BookingJson { advertiser: Name, from: Time, until: Time }
+pub data ItemJson { id: Name, content: Name, start: Time, frames: Length, booking: BookingJson? }
+pub ItemJson is Json
+
+pub fn ItemJson.to_item(self, rate: FrameRate) -> Item {
+  booking = @booking.map(sent => Booking {
+    advertiser: sent.advertiser,
+    hours: Span { from: rate.frame_at(sent.from), until: rate.frame_at(sent.until) },
+  })
+
+  if booking is some(bought) and bought.hours.size() < @frames {
+    fail error.bad_request("the purchased hours are too short for the spot")
+  }
+
+  Item { content: @content, start: rate.frame_at(@start), length: @frames, booking }
+}
+
+pub fn ItemJson.of(id: Str, item: Item, rate: FrameRate) -> ItemJson {
+  booking = item.booking.map(bought => BookingJson {
+    advertiser: bought.advertiser,
+    from: rate.time_of(bought.hours.from),
+    until: rate.time_of(bought.hours.until),
+  })
+
+  ItemJson {
+    id,
+    content: item.content,
+    start: rate.time_of(item.start),
+    frames: item.length,
+    booking,
+  }
+}
+
+// When an item aired, and how far that was from its plan. Early is negative, and so is short.
+pub data AiredJson { start: Moment, frames: Int, late_frames: Int, overrun_frames: Int }
+
+pub fn AiredJson.of(item: Item, airing: Airing, rate: FrameRate) -> AiredJson {
+  span = airing.span()
+  AiredJson {
+    start: rate.time_of(span.from),
+    frames: span.size(),
+    late_frames: span.from - item.start,
+    overrun_frames: span.size() - item.length,
+  }
+}
