@@ -5,8 +5,12 @@ import server/auth
 import server/config
 import server/http
 import server/saved_state { Tx }
+import server/store
 import server/verbs
-import ./state { admin_rank, database, scheduler_rank }
+import ./frames { Span }
+import ./names { Name }
+import ./plan { Item }
+import ./state { admin_rank, database, scheduler_rank, staff_rank, State }
 
 pub type Admin = verbs.HasRole<Text, admin_rank>
 pub type Scheduler = verbs.HasRole<Text, scheduler_rank>
@@ -23,6 +27,35 @@ pub Machine is verbs.Caller<Text> {
     name = database.state().key_holder(by.id, :machine) else fail error.forbidden()
     Machine { caller: by, name }
   }
+}
+
+// Someone who may read the spots of the advertiser in the path: that advertiser, or staff.
+pub check AccountReader { advertiser: Text }
+
+data InAccount { advertiser: Name }
+
+pub AccountReader is verbs.Caller<Text> {
+  checks = ["own account or staff"]
+
+  fn admit(
+    take by: http.SignedIn<Text>,
+    given: InAccount,
+    edit _tx: verbs.NoDatabase,
+  ) -> AccountReader {
+    is_own = database.state().key_holder(by.id, :advertiser) == given.advertiser
+    if not is_own and by.role < staff_rank { fail error.forbidden() }
+    AccountReader { advertiser: given.advertiser }
+  }
+}
+
+pub type AccountSpots = store.Iter<Text, Item, store.InMemory, store.ByIndex<(Text, Int)>>
+
+// Walks the account's spots that were planned to start during `span`.
+pub fn AccountReader.spots(self, state: State, span: Span) -> AccountSpots {
+  state.plan
+    .all_by(it => it.advertiser_and_start)
+    .from((@advertiser, span.from))
+    .before((@advertiser, span.until))
 }
 
 // A caller's id is their key's id, or "admin:" and their name.

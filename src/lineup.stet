@@ -4,10 +4,12 @@
 // two reports could give one airing to different spots. Nothing here is saved, so a late report or
 // a change of plan shows at once.
 import ./airings { Airing, Switch }
+import ./delivery
 import ./frames { Frame, Span }
 import ./pairing
 import ./plan { Item }
 import ./state { State }
+import ./totals { Verdict }
 
 pub type Lineup {
   state: read State,
@@ -64,6 +66,16 @@ pub fn Lineup.airing_of(edit self, id: Str, item: Item) -> Airing? {
   }
 
   @airing_by_item.get(id)
+}
+
+pub fn Lineup.verdict_on(edit self, id: Str, spot: Item) -> Verdict {
+  booking = spot.booking else panic("only spots are judged")
+  airing = @airing_of(id, spot)
+  Verdict {
+    outcome: delivery.judge(booking.hours, spot.length, airing, @now),
+    booked_frames: spot.length,
+    delivered_frames: airing.map(aired => delivery.delivered_by(aired, spot.length).frames) else 0,
+  }
 }
 
 // Returns the airings that began during `span`, in order of time.

@@ -14,6 +14,7 @@ import ./routes/aired as aired_routes
 import ./routes/events as event_routes
 import ./routes/keys as key_routes
 import ./routes/plan as plan_routes
+import ./routes/reports as report_routes
 import ./state { database, staff_rank }
 
 fn add_routes(edit router: http.Router<Text>) {
@@ -21,6 +22,7 @@ fn add_routes(edit router: http.Router<Text>) {
   plan_routes.add_routes(edit router)
   event_routes.add_routes(edit router)
   aired_routes.add_routes(edit router)
+  report_routes.add_routes(edit router)
   router.health("/healthz", () => true)
 }
 

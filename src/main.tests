@@ -2,6 +2,8 @@
 // 2027-03-01, just after 09:00 UTC.
 import json
 import tasks
+import server/access_test { Customer }
+import server/request_search
 import server/scenarios { Reply, TestClient, anonymous, as_user, kill, move_clock, start }
 
 const admin_token = "a-long-token-for-tests"
@@ -253,4 +255,76 @@ test "the plan shows how each item aired, and each airing shows its item" with s
     items = aired.at("airings").items().map(airing => airing.at("item").opt_text() else "unplanned")
     expect items == ["final", "a", "r", "b", "d", "unplanned"]
   })
+}
+
+// One field of each spot in a reply.
+fn column(reply: Reply, field: Str) -> List<Text> {
+  List.filled_by(reply.int_at("spots.size"), index => reply.text_at("spots.{index}.{field}"))
+}
+
+test "an advertiser reads their own totals and spots, and nobody else's" with scenarios {
+  with_server(() => {
+    _ = air_a_wrecked_evening()
+    acme = client("advertiser", "acme")
+    expected = `{"booked":4,"whole":1,"clipped":1,"moved":1,"missed":1,"pending":0,`
+      + `"booked_frames":3000,"delivered_frames":1800}`
+    for reader in [acme, client("staff", "sue")] {
+      expect reader.get("/advertisers/acme/totals").body == expected
+    }
+
+    spots = acme.get("/advertisers/acme/spots")
+    expect column(spots, "outcome") == ["whole", "clipped", "missed", "moved"]
+    expect spots.int_at("spots.1.delivered_frames") == 300
+
+    for path in [
+      "/advertisers/rival/totals", "/advertisers/rival/spots", "/advertisers/ACME/spots",
+    ] {
+      expect acme.get(path).status() == 403
+    }
+
+    expect client("machine", "acme").get("/advertisers/acme/totals").status() == 403
+  })
+}
+
+test "reports on two periods don't both count one airing" with scenarios {
+  with_server(() => {
+    expect schedule(admin(), [spot("a", "19:50:00"), spot("b", "20:10:00")]).status() == 204
+    expect admin().get("/advertisers/acme/totals").int_at("pending") == 2
+    move_clock(14h)
+    events = played("20:00:00", "20:00:30") + [switch("16:00:00", "main")]
+    expect report(client("machine", "main"), events).status() == 204
+
+    halves =
+      ["until", "from"].map(end => admin().get("/advertisers/acme/totals?{end}={at("20:00:00")}"))
+    expect halves.map(half => (half.int_at("booked"), half.int_at("whole"))) == [(1, 1), (1, 0)]
+  })
+}
+
+// A customer is an advertiser. The next two tests find each route by themselves.
+fn set_up_customer(name: Str) -> Customer {
+  (scheduler, machine) = (client("scheduler", "sam"), client("machine", "main"))
+  _ = schedule(scheduler, [spot("{name}-1", "08:00:00", name)])
+  minute = (name.bytes.sum(byte => Int(byte)) % 60).zero_pad(2)  // so that their starts differ
+  ad = played("08:{minute}:00", "08:{minute}:20", "{name}-ad")
+  _ = report(machine, ad + [switch("07:00:00", "main")])
+  _ = aired_since("00:00:00")
+
+  spare = admin().post("/keys", key_for("advertiser", name))
+  revoke_spare = admin().new_request("DELETE", "/keys/{spare.text_at("id")}", "")
+  Customer {
+    people: [client("advertiser", name)],
+    staff: [admin(), scheduler, machine],
+    staff_only: ["/keys/*", "/plan/*", "/events", "/aired"],
+    refused: [(scheduler, "/keys/*"), (machine, "/* except /events /healthz")],
+    leavers: [(as_user("{name}-spare").with_login(spare), revoke_spare)],
+  }
+}
+
+test "each route keeps advertisers apart" with scenarios {
+  set_time_limit(5m)
+  access_test.run(with_server, set_up_customer)
+}
+
+test "no sequence of requests breaks a rule" (seed: request_search.Seed) with scenarios {
+  request_search.run(with_server, seed, set_up_customer)
 }

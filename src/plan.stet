@@ -13,6 +13,7 @@ pub data Item { content: Name, start: Frame, length: Length, booking: Booking? =
 pub data PlanIndexes {
   start: store.Index<Int>,
   program_start: store.Index<Int>,
+  advertiser_and_start: store.Index<(Text, Int)>,
 
   // A content's name, and then the advertiser and the length that a spot gives it.
   content: store.Index<(Text, Text, Int)>,
@@ -21,8 +22,11 @@ pub data PlanIndexes {
 pub PlanIndexes is store.Indexes<Text, Item> {
   fn add_keys(edit self, _id: Text, item: Item) {
     @start.add(item.start)
-    if item.booking is none { @program_start.add(item.start) }
     @content.add(item.content_key())
+    match item.booking {
+      some(booking) => @advertiser_and_start.add((booking.advertiser, item.start))
+      none => @program_start.add(item.start)
+    }
   }
 }
 

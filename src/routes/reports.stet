@@ -1,0 +1,52 @@
+// The routes that say what was delivered.
+import format { Flat }
+import json { Json }
+import server/http { Request }
+import server/verbs { Verbs }
+import /src/access { AccountReader }
+import /src/delivery { Outcome }
+import /src/frames { FrameRate }
+import /src/lineup { Lineup }
+import /src/plan { Item }
+import /src/state { database }
+import /src/totals { Totals }
+import ./queries { Paging, Period }
+import ./views { AiredJson, ItemJson }
+
+pub fn add_routes(edit router: http.Router<Text>) {
+  router.read("GET /advertisers/:advertiser/totals", show_totals)
+  router.read("GET /advertisers/:advertiser/spots", list_spots)
+}
+
+fn show_totals(reader: AccountReader, request: Request, period: Period) -> Totals {
+  now = Clock.now()
+  database.read(request, state => {
+    var lineup = Lineup(state, now)
+    spots = reader.spots(state, period.span(state.rate()))
+    Totals.of(spots.map(row => lineup.verdict_on(row.key(), row.value())))
+  })
+}
+
+data SpotLine { item: Flat<ItemJson>, outcome: Outcome, delivered_frames: Int, aired: AiredJson? }
+data SpotPage is Json { spots: List<SpotLine>, next: Text? }
+
+fn SpotLine.of(edit lineup: Lineup, id: Str, spot: Item, rate: FrameRate) -> SpotLine {
+  verdict = lineup.verdict_on(id, spot)
+  SpotLine {
+    item: Flat(ItemJson.of(id, spot, rate)),
+    outcome: verdict.outcome,
+    delivered_frames: verdict.delivered_frames,
+    aired: lineup.airing_of(id, spot).map(airing => AiredJson.of(spot, airing, rate)),
+  }
+}
+
+fn list_spots(reader: AccountReader, request: Request, period: Period, paging: Paging) -> SpotPage {
+  now = Clock.now()
+  database.read(request, state => {
+    rate = state.rate()
+    var lineup = Lineup(state, now)
+    page = reader.spots(state, period.span(rate))
+      .page(paging.cursor, paging.limit, (id, spot) => SpotLine.of(edit lineup, id, spot, rate))
+    SpotPage { spots: page.items, next: page.next }
+  })
+}
