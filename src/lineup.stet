@@ -31,6 +31,8 @@ pub data PairedAiring { content: Text, airing: Airing, item: Text? = none }
 fn Lineup.pair_content(edit self, content: Str) -> List<PairedAiring> {
   planned = @state.plan.all_by(it => it.content).under(content).to_list()
   aired = airings.reconstruct(@state.log.plays_of(content, @now), @switches)
+
+  // allow(may-not-terminate): only spots look back, and only at programs, so it goes one level deep.
   expected = planned.map(((_, item)) => Item { ..item, start: item.start + @delay_of(item) })
   airing_of = pairing.pair(expected, aired, @state.rate(), @now)
 
@@ -43,8 +45,7 @@ fn Lineup.pair_content(edit self, content: Str) -> List<PairedAiring> {
 }
 
 // A spot is expected as late as the program before it ended, unless it was planned during that
-// program or long after. Only spots look back, and only at programs, so this recursion is one level
-// deep.
+// program or long after.
 fn Lineup.delay_of(edit self, item: Item) -> Int {
   if item.booking is none { return 0 }
 

@@ -300,6 +300,21 @@ test "reports on two periods don't both count one airing" with scenarios {
   })
 }
 
+test "clipped, moved and missed spots are owed, until a late report shows otherwise"
+    with scenarios {
+  with_server(() => {
+    backup = air_a_wrecked_evening()
+    sue = client("staff", "sue")
+    first = sue.get("/owed?limit=2")
+    expect column(first, "id") == ["b", "c"]
+    expect column(sue.get("/owed?cursor={first.text_at("next")}"), "id") == ["d"]
+
+    // It turns out that the backup was playing along when it took over.
+    expect report(backup, played("20:20:00", "20:20:30")).status() == 204
+    expect column(sue.get("/owed"), "id") == ["c", "d"]
+  })
+}
+
 // A customer is an advertiser. The next two tests find each route by themselves.
 fn set_up_customer(name: Str) -> Customer {
   (scheduler, machine) = (client("scheduler", "sam"), client("machine", "main"))
@@ -314,7 +329,7 @@ fn set_up_customer(name: Str) -> Customer {
   Customer {
     people: [client("advertiser", name)],
     staff: [admin(), scheduler, machine],
-    staff_only: ["/keys/*", "/plan/*", "/events", "/aired"],
+    staff_only: ["/keys/*", "/plan/*", "/events", "/aired", "/owed"],
     refused: [(scheduler, "/keys/*"), (machine, "/* except /events /healthz")],
     leavers: [(as_user("{name}-spare").with_login(spare), revoke_spare)],
   }

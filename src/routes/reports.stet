@@ -1,7 +1,7 @@
-// The routes that say what was delivered.
+// The routes that say what was delivered, and what is owed.
 import format { Flat }
 import json { Json }
-import server/http { Request }
+import server/http { Request, Staff }
 import server/verbs { Verbs }
 import /src/access { AccountReader }
 import /src/delivery { Outcome }
@@ -16,6 +16,7 @@ import ./views { AiredJson, ItemJson }
 pub fn add_routes(edit router: http.Router<Text>) {
   router.read("GET /advertisers/:advertiser/totals", show_totals)
   router.read("GET /advertisers/:advertiser/spots", list_spots)
+  router.read("GET /owed", list_owed)
 }
 
 fn show_totals(reader: AccountReader, request: Request, period: Period) -> Totals {
@@ -47,6 +48,21 @@ fn list_spots(reader: AccountReader, request: Request, period: Period, paging: P
     var lineup = Lineup(state, now)
     page = reader.spots(state, period.span(rate))
       .page(paging.cursor, paging.limit, (id, spot) => SpotLine.of(edit lineup, id, spot, rate))
+    SpotPage { spots: page.items, next: page.next }
+  })
+}
+
+fn list_owed(_: Staff<Text>, request: Request, period: Period, paging: Paging) -> SpotPage {
+  now = Clock.now()
+  database.read(request, state => {
+    span = period.span(state.rate())
+    var lineup = Lineup(state, now)
+    rows = state.plan.all_by(it => it.start).from(span.from).before(span.until)
+    page = rows.page(paging.cursor, paging.limit, (id, item) => {
+      is_owed = item.booking is not none and lineup.verdict_on(id, item).outcome.is_owed
+      if is_owed { SpotLine.of(edit lineup, id, item, state.rate()) } else { none }
+    })
+
     SpotPage { spots: page.items, next: page.next }
   })
 }
