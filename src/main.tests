@@ -315,6 +315,37 @@ test "clipped, moved and missed spots are owed, until a late report shows otherw
   })
 }
 
+// A spot on the next evening, in place of `original`.
+fn replacement(id: Str, original: Str) -> Text {
+  spot(id, "19:00:00")
+    .replace("03-01", "03-02")
+    .replace(`"from"`, `"replaces":` + json.quote(original) + `,"from"`)
+}
+
+test "an owed spot names its replacement, which is owed in turn if it fails" with scenarios {
+  with_server(() => {
+    _ = air_a_wrecked_evening()
+    expect schedule(admin(), [replacement("b2", "b")]).status() == 204
+    expect admin().get("/owed").text_at("spots.0.replaced_by") == "b2"
+    move_clock(24h)
+    expect column(admin().get("/owed"), "id") == ["b", "c", "d", "b2"]
+  })
+}
+
+test "a replacement has to be fair, and stay so" with scenarios {
+  with_server(() => {
+    _ = air_a_wrecked_evening()
+    expect schedule(admin(), [replacement("b2", "b")]).status() == 204
+    shorter = replacement("x", "c").replace("750", "375").replace("acme-ad", "acme-short")
+    unfair = ["b", "r", "final", "x", "unknown"].map(original => replacement("x", original))
+    for item in unfair + [shorter, spot("b", "20:00:00", "rival")] {
+      expect schedule(admin(), [item]).text_at("error") == "bad_replacement"
+    }
+
+    expect admin().delete("/plan/b").status() == 409
+  })
+}
+
 // A customer is an advertiser. The next two tests find each route by themselves.
 fn set_up_customer(name: Str) -> Customer {
   (scheduler, machine) = (client("scheduler", "sam"), client("machine", "main"))

@@ -3,8 +3,9 @@ import server/store
 import ./frames { Frame, Length, Span }
 import ./names { Name }
 
-// What an advertiser bought: one airing, anywhere within `hours`.
-pub data Booking { advertiser: Name, hours: Span }
+// What an advertiser bought: one airing, anywhere within `hours`. If it's given in place of a spot
+// that is owed, `replaces` is that spot's id.
+pub data Booking { advertiser: Name, hours: Span, replaces: Name? = none }
 
 // An item with a booking is a spot, and any other is called a program. `content` is the name by
 // which the machines know its video.
@@ -14,6 +15,7 @@ pub data PlanIndexes {
   start: store.Index<Int>,
   program_start: store.Index<Int>,
   advertiser_and_start: store.Index<(Text, Int)>,
+  replaces: store.Index<Text>,
 
   // A content's name, and then the advertiser and the length that a spot gives it.
   content: store.Index<(Text, Text, Int)>,
@@ -23,6 +25,7 @@ pub PlanIndexes is store.Indexes<Text, Item> {
   fn add_keys(edit self, _id: Text, item: Item) {
     @start.add(item.start)
     @content.add(item.content_key())
+    if item.booking?.replaces is some(original) { @replaces.add(original) }
     match item.booking {
       some(booking) => @advertiser_and_start.add((booking.advertiser, item.start))
       none => @program_start.add(item.start)
@@ -51,4 +54,25 @@ pub fn items_agree_on(plan: Plan, content: Str) -> Bool {
 pub fn Item.is_purchase_rewritten_by(self, changed: Item?, now: Frame) -> Bool {
   has_begun = @booking is some(booking) and booking.hours.from <= now
   has_begun and not (changed is some(item) and Item { ..item, start: @start } == self)
+}
+
+pub fn replacement_for(plan: Plan, id: Str) -> Text? {
+  plan.all_with_key(it => it.replaces, id).keys().first()
+}
+
+// Whether nothing claims to replace `id`, or else just one spot that can.
+pub fn is_replaced_fairly(plan: Plan, id: Str) -> Bool {
+  match plan.all_with_key(it => it.replaces, id).limit(2).values() {
+    [] => true
+    [replacement] => plan.get(id) is some(original) and replacement.can_replace(original)
+    else => false
+  }
+}
+
+// It has to start later, or spots could replace each other in a circle and hide a debt.
+fn Item.can_replace(self, original: Item) -> Bool {
+  original.booking is some(owed)
+    and @booking?.advertiser == owed.advertiser
+    and @length >= original.length
+    and @start > original.start
 }

@@ -54,6 +54,18 @@ fn check_fits_plan(state: State, sent: ItemJson) {
   if not plan.items_agree_on(state.plan, sent.content) {
     fail error.conflict("a commercial has one advertiser and one length", code: "content_differs")
   }
+
+  check_replacement_of(state, sent.id)
+  if sent.booking?.replaces is some(original) { check_replacement_of(state, original) }
+}
+
+fn check_replacement_of(state: State, id: Str) {
+  if not plan.is_replaced_fairly(state.plan, id) {
+    fail error.conflict(
+      "a spot is replaced by one later spot, as long and for the same advertiser",
+      code: "bad_replacement",
+    )
+  }
 }
 
 fn remove(scheduler: Scheduler, request: Request, id: Str) -> Response {
@@ -61,6 +73,7 @@ fn remove(scheduler: Scheduler, request: Request, id: Str) -> Response {
     if not state.plan.has(id) { fail error.not_found() }
     check_may_change(state, tx, id, none)
     state.plan.remove(id)
+    check_replacement_of(state, id)
     http.empty(204)
   })
 }

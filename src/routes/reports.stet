@@ -5,10 +5,9 @@ import server/http { Request, Staff }
 import server/verbs { Verbs }
 import /src/access { AccountReader }
 import /src/delivery { Outcome }
-import /src/frames { FrameRate }
 import /src/lineup { Lineup }
 import /src/plan { Item }
-import /src/state { database }
+import /src/state { database, State }
 import /src/totals { Totals }
 import ./queries { Paging, Period }
 import ./views { AiredJson, ItemJson }
@@ -28,26 +27,34 @@ fn show_totals(reader: AccountReader, request: Request, period: Period) -> Total
   })
 }
 
-data SpotLine { item: Flat<ItemJson>, outcome: Outcome, delivered_frames: Int, aired: AiredJson? }
+data SpotLine {
+  item: Flat<ItemJson>,
+  outcome: Outcome,
+  delivered_frames: Int,
+  aired: AiredJson?,
+  replaced_by: Text?,
+}
+
 data SpotPage is Json { spots: List<SpotLine>, next: Text? }
 
-fn SpotLine.of(edit lineup: Lineup, id: Str, spot: Item, rate: FrameRate) -> SpotLine {
+fn SpotLine.of(edit lineup: Lineup, id: Str, spot: Item, state: State) -> SpotLine {
+  rate = state.rate()
   verdict = lineup.verdict_on(id, spot)
   SpotLine {
     item: Flat(ItemJson.of(id, spot, rate)),
     outcome: verdict.outcome,
     delivered_frames: verdict.delivered_frames,
     aired: lineup.airing_of(id, spot).map(airing => AiredJson.of(spot, airing, rate)),
+    replaced_by: plan.replacement_for(state.plan, id),
   }
 }
 
 fn list_spots(reader: AccountReader, request: Request, period: Period, paging: Paging) -> SpotPage {
   now = Clock.now()
   database.read(request, state => {
-    rate = state.rate()
     var lineup = Lineup(state, now)
-    page = reader.spots(state, period.span(rate))
-      .page(paging.cursor, paging.limit, (id, spot) => SpotLine.of(edit lineup, id, spot, rate))
+    page = reader.spots(state, period.span(state.rate()))
+      .page(paging.cursor, paging.limit, (id, spot) => SpotLine.of(edit lineup, id, spot, state))
     SpotPage { spots: page.items, next: page.next }
   })
 }
@@ -60,7 +67,7 @@ fn list_owed(_: Staff<Text>, request: Request, period: Period, paging: Paging) -
     rows = state.plan.all_by(it => it.start).from(span.from).before(span.until)
     page = rows.page(paging.cursor, paging.limit, (id, item) => {
       is_owed = item.booking is not none and lineup.verdict_on(id, item).outcome.is_owed
-      if is_owed { SpotLine.of(edit lineup, id, item, state.rate()) } else { none }
+      if is_owed { SpotLine.of(edit lineup, id, item, state) } else { none }
     })
 
     SpotPage { spots: page.items, next: page.next }

@@ -6,7 +6,7 @@ import /src/frames { FrameRate, Length, Span, Time }
 import /src/names { Name }
 import /src/plan { Booking, Item }
 
-pub data BookingJson { advertiser: Name, from: Time, until: Time }
+pub data BookingJson { advertiser: Name, from: Time, until: Time, replaces: Name? }
 pub data ItemJson { id: Name, content: Name, start: Time, frames: Length, booking: BookingJson? }
 pub ItemJson is Json
 
@@ -14,6 +14,7 @@ pub fn ItemJson.to_item(self, rate: FrameRate) -> Item {
   booking = @booking.map(sent => Booking {
     advertiser: sent.advertiser,
     hours: Span { from: rate.frame_at(sent.from), until: rate.frame_at(sent.until) },
+    replaces: sent.replaces,
   })
 
   if booking is some(bought) and bought.hours.size() < @frames {
@@ -28,6 +29,7 @@ pub fn ItemJson.of(id: Str, item: Item, rate: FrameRate) -> ItemJson {
     advertiser: bought.advertiser,
     from: rate.time_of(bought.hours.from),
     until: rate.time_of(bought.hours.until),
+    replaces: bought.replaces,
   })
 
   ItemJson {
