@@ -13,9 +13,5 @@ pub fn Period.span(self, rate: FrameRate) -> Span {
   Span { from, until }
 }
 
-pub fn Period.is_at_most(self, limit: Duration) -> Bool {
-  @from is some(from) and @until is some(until) and until - from <= limit
-}
-
 pub type PageSize = Int where 1 <= it <= 1000
 pub data Paging is http.Query { cursor: Text = "", limit: PageSize = 200 }
