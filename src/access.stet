@@ -30,7 +30,7 @@ pub Machine is verbs.Caller<Text> {
 }
 
 // Someone who may read the spots of the advertiser in the path: that advertiser, or staff.
-pub check AccountReader { advertiser: Text }
+pub check AccountReader { pub readonly advertiser: Text }
 
 data InAccount { advertiser: Name }
 

@@ -266,8 +266,8 @@ test "an advertiser reads their own totals and spots, and nobody else's" with sc
   with_server(() => {
     _ = air_a_wrecked_evening()
     acme = client("advertiser", "acme")
-    expected = `{"booked":4,"whole":1,"clipped":1,"moved":1,"missed":1,"pending":0,`
-      + `"booked_frames":3000,"delivered_frames":1800}`
+    expected = `{"advertiser":"acme","booked":4,"whole":1,"clipped":1,"moved":1,"missed":1,`
+      + `"pending":0,"booked_frames":3000,"delivered_frames":1800}`
     for reader in [acme, client("staff", "sue")] {
       expect reader.get("/advertisers/acme/totals").body == expected
     }
@@ -316,8 +316,8 @@ test "clipped, moved and missed spots are owed, until a late report shows otherw
 }
 
 // A spot on the next evening, in place of `original`.
-fn replacement(id: Str, original: Str) -> Text {
-  spot(id, "19:00:00")
+fn replacement(id: Str, original: Str, advertiser: Str = "acme") -> Text {
+  spot(id, "19:00:00", advertiser)
     .replace("03-01", "03-02")
     .replace(`"from"`, `"replaces":` + json.quote(original) + `,"from"`)
 }
@@ -349,7 +349,10 @@ test "a replacement has to be fair, and stay so" with scenarios {
 // A customer is an advertiser. The next two tests find each route by themselves.
 fn set_up_customer(name: Str) -> Customer {
   (scheduler, machine) = (client("scheduler", "sam"), client("machine", "main"))
-  _ = schedule(scheduler, [spot("{name}-1", "08:00:00", name)])
+  _ = schedule(scheduler, [
+    spot("{name}-1", "08:00:00", name),
+    replacement("{name}-2", "{name}-1", name),
+  ])
   minute = (name.bytes.sum(byte => Int(byte)) % 60).zero_pad(2)  // so that their starts differ
   ad = played("08:{minute}:00", "08:{minute}:20", "{name}-ad")
   _ = report(machine, ad + [switch("07:00:00", "main")])

@@ -18,12 +18,15 @@ pub fn add_routes(edit router: http.Router<Text>) {
   router.read("GET /owed", list_owed)
 }
 
-fn show_totals(reader: AccountReader, request: Request, period: Period) -> Totals {
+data AccountTotals is Json { advertiser: Text, totals: Flat<Totals> }
+
+fn show_totals(reader: AccountReader, request: Request, period: Period) -> AccountTotals {
   now = Clock.now()
   database.read(request, state => {
     var lineup = Lineup(state, now)
     spots = reader.spots(state, period.span(state.rate()))
-    Totals.of(spots.map(row => lineup.verdict_on(row.key(), row.value())))
+    verdicts = spots.map(row => lineup.verdict_on(row.key(), row.value()))
+    AccountTotals { advertiser: reader.advertiser, totals: Flat(Totals.of(verdicts)) }
   })
 }
 
