@@ -1,0 +1,95 @@
+// Tries the built server on real sockets and files, with batches near the largest that it takes.
+// The program's path is in PROGRAM, a free port in PORT, and that port's address in URL.
+import exec
+import json { Json }
+import settings
+import web
+
+data Issued is Json { token: Text }
+data Booking { advertiser: Text, from: Moment, until: Moment }
+data Spot { id: Text, content: Text, start: Moment, frames: Int, booking: Booking }
+data Plan is Json { items: List<Spot> }
+data Event { kind: Text, at: Moment, content: Text? = none, to: Text? = none }
+Event is Json { kind as "type" }
+data Events is Json { events: List<Event> }
+data Totals is Json { booked: Int, whole: Int, clipped: Int, moved: Int, missed: Int }
+
+const admin_token = "a-long-token-for-tests"
+const spot_count = 5800  // Their plan is just under 1 MiB.
+const first_start = Moment.from_seconds(1_700_000_000)
+
+// Starts the server and waits until it's ready, or returns none if it exits instead.
+fn start(frame_rate: Str) -> exec.Child? {
+  program = settings.program("PROGRAM") else panic("PROGRAM isn't set")
+  options = exec.Start {
+    output: :pipe,
+    error: :inherit,
+    env: [
+      exec.Variable { name: "ADMIN_TOKENS", value: "root:{admin_token}" },
+      exec.Variable { name: "FRAME_RATE", value: frame_rate },
+    ],
+    overrides: exec.any_environment(),
+  }
+
+  :started(server) = exec.start(program, options) else panic("the program didn't run")
+  if Exec.stream(server, :output)?.next() is none { return none }
+  server
+}
+
+fn client(token: Str) -> web.Client {
+  url = settings.url("URL") else panic("URL isn't set")
+  web.Client { site: web.site(url), auth: web.bearer_from_secret(copy token, url) }
+}
+
+fn post(api: web.Client, path: Url, body: Str) {
+  _ = api.request(path, web.Request {
+    method: "POST",
+    body: :bytes("application/json", body.bytes),
+  })
+}
+
+// One commercial every minute, all bought for the same hours.
+fn plan() -> Plan {
+  booking = Booking { advertiser: "acme", from: first_start, until: first_start + 1m * spot_count }
+  items = List.filled_by(spot_count, n => Spot {
+    id: "s{n}",
+    content: "ad",
+    start: first_start + 1m * n,
+    frames: 750,
+    booking,
+  })
+
+  Plan { items }
+}
+
+// The spots run 100 minutes late. In each ten, one is a frame short and one is dropped.
+fn playout() -> Events {
+  var events: List<Event> = [Event { kind: "switched", at: first_start, to: "main" }]
+  for n in 0..spot_count {
+    if n % 10 == 0 { continue }
+    at = first_start + 1m * (n + 100)
+    duration = if n % 10 == 1 { 30s - 40ms } else { 30s }
+    events.push(Event { kind: "started", at, content: "ad" })
+    events.push(Event { kind: "stopped", at: at + duration, content: "ad" })
+  }
+
+  Events { events }
+}
+
+fn main() {
+  var server = start("25") else panic("the server didn't start")
+  admin = client(admin_token)
+  machine = client(admin.post_json<Issued>("/keys", `{"role":"machine","name":"main"}`).token)
+  post(admin, "/plan", json.encode(plan()))
+  post(machine, "/events", json.encode(playout()))
+
+  _ = exec.stop(server, :kill, 0s)
+  if start("30") is not none { panic("the server started at another frame rate") }
+
+  server = start("25") else panic("the server didn't start again")
+  totals = admin.get_json<Totals>("/advertisers/acme/totals")
+  expected = Totals { booked: spot_count, whole: 4560, clipped: 580, moved: 80, missed: 580 }
+  if totals != expected { panic("the totals are {totals}") }
+
+  if exec.stop(server, :term, 10s) is not :exited(0) { panic("the server didn't stop cleanly") }
+}
