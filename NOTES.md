@@ -3,7 +3,8 @@
 ## Open questions
 - **What is "moved"?** Here it's a spot that ran in full, but outside its purchased hours. One that an overrun delayed within those hours is whole.
 - **Is a spot that never ran owed?** The spec names only those that were clipped or fell outside their hours. Here it's owed too, once its hours are over.
-- **Does a commercial count if its stop was never reported?** The machine may have died partway, so here it's clipped until the stop arrives.
+- **Does a commercial count if its stop was never reported?** The machine may have died partway, so here it's clipped until the stop arrives, even if a backup finished it.
+- **Should a wrong report be retractable?** Here nobody can change one, since it's the evidence for what is billed. A wrong switch can be followed by another a frame later, but a wrong start or stop stays.
 
 ## Rules that must always hold
 1. One airing satisfies at most one booked spot, whichever report or period is asked for.
@@ -13,3 +14,31 @@
 5. Every booked spot is counted exactly once in its advertiser's totals.
 6. An advertiser sees only their own spots and totals.
 7. What a machine reported is never lost or changed, and sending it late, twice or out of order makes no difference.
+
+## Other rules
+Time
+- One server is one channel.
+- A time is rounded to the nearest frame, counted from 1970 in UTC. So at 29.97, a spot of 900 frames has to play for 30.03 seconds.
+- A period or purchased hours include `from` and not `until`. `/aired` selects by when an airing began, and the other reports by planned start.
+
+The plan
+- An item lasts at most 36,288,000 frames, and a spot has to be no longer than its hours. It may be planned outside them.
+- All the spots for one content have the same advertiser and length, and no program has that content.
+- Once a spot's hours begin, a scheduler can change only its start. An admin can still correct or remove it.
+- A spot has at most one replacement, which starts later, is at least as long and is for the same advertiser. It can't be removed while it has one.
+- A replacement may be booked before the original is owed. It counts in the totals as a spot of its own, and is owed in turn if it fails.
+
+Playout
+- No machine is on the air before the first switch.
+- A machine plays one thing at a time, from its first frame, so a start ends whatever it was playing. A stop with no start is ignored.
+- A report is refused if it's over a minute in the future, or if that frame already has a different switch, or a different start by that machine.
+- A switch to a machine that's partway through the same content continues the airing. Frames that it repeats count once, and any that it skips clip the spot.
+
+Pairing
+- As many spots as possible get a complete airing within their hours, even one that was played for another spot of the same commercial. Spots that are due go first, and otherwise the nearest.
+- A spot is due at its planned start, plus however late the program before it ended. That program has to be planned to end within the 12 hours before it.
+- The remaining items that are due get the remaining airings, up to 12 hours outside their start and their hours. Any other airing is unplanned, and counts for nobody.
+- Spots with the same hours get their airings in planned order, except that those within 5 seconds of when they were due only trade with each other.
+- A commercial that's still playing isn't paired yet.
+- An outcome is never final: a rerun, a late report or a change of plan can alter it.
+- `delivered_frames` includes those of clipped and moved spots.
