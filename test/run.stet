@@ -84,7 +84,10 @@ fn main() {
   post(machine, "/events", json.encode(playout()))
 
   _ = exec.stop(server, :kill, 0s)
-  if start("30") is not none { panic("the server started at another frame rate") }
+  if start("30") is some(unwanted) {
+    _ = exec.stop(unwanted, :kill, 0s)
+    panic("the server started at another frame rate")
+  }
 
   server = start("25") else panic("the server didn't start again")
   totals = admin.get_json<Totals>("/advertisers/acme/totals")
