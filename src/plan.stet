@@ -41,12 +41,65 @@ fn Item.content_key(self) -> (Text, Text, Int) {
 // The items, by the ids that the schedulers gave them.
 pub type Plan = store.Table<Text, Item, store.InMemory, PlanIndexes>
 
+// Both are programs, or else both are spots with the same advertiser and length.
+spec fn are_alike(one: Item, other: Item) -> Bool {
+  one.booking?.advertiser == other.booking?.advertiser
+    and (one.booking is none or one.length == other.length)
+}
+
+pub spec fn is_agreed(plan: Plan, content: Str) -> Bool {
+  every one_id: Text {
+    every other_id: Text {
+      if plan.row(one_id) is some(one)
+          and one.content == content
+          and plan.row(other_id) is some(other)
+          and other.content == content {
+        are_alike(one, other)
+      }
+    }
+  }
+}
+
 // Any copy of a commercial can satisfy any of its spots. So if one item with this content is a
 // spot, they all have to be, with the same advertiser and length.
 pub fn items_agree_on(plan: Plan, content: Str) -> Bool {
-  least = plan.all_by(it => it.content).under(content).limit(1).values()
-  greatest = plan.all_by(it => it.content).under(content).reversed().limit(1).values()
-  least.map(Item.content_key) == greatest.map(Item.content_key)
+  claim result == is_agreed(plan, content)
+
+  least_with(plan, content).map(item => item.content_key())
+    == greatest_with(plan, content).map(item => item.content_key())
+}
+
+spec fn sorts_no_later(one: Item, other: Item) -> Bool {
+  (a, b) = (one.content_key(), other.content_key())
+  a.1 <= b.1 and (a.1 != b.1 or a.2 <= b.2)
+}
+
+fn least_with(plan: Plan, content: Str) -> Item? {
+  claim if result is some(least) {
+    least.content == content and any id: Text { plan.row(id) == least }
+  }
+
+  claim every id: Text {
+    if plan.row(id) is some(item) and item.content == content {
+      result is some(least) and sorts_no_later(least, item)
+    }
+  }
+
+  plan.all_by(it => it.content).under(content).limit(1).values().first()
+}
+
+fn greatest_with(plan: Plan, content: Str) -> Item? {
+  claim if result is some(greatest) {
+    greatest.content == content and any id: Text { plan.row(id) == greatest }
+  }
+
+  claim every id: Text {
+    if plan.row(id) is some(item) and item.content == content {
+      result is some(greatest) and sorts_no_later(item, greatest)
+    }
+  }
+
+  plan.all_by(it => it.content).under(content).reversed().limit(1).values().first()
 }
 
 // Whether a change would alter or remove a purchase whose hours have begun, which could erase a
@@ -60,8 +113,31 @@ pub fn replacement_for(plan: Plan, id: Str) -> Text? {
   plan.all_with_key(it => it.replaces, id).keys().first()
 }
 
+spec fn replaces(plan: Plan, id: Str, original: Str) -> Bool {
+  plan.row(id) is some(spot)
+    and spot.booking is some(booking)
+    and booking.replaces is some(named)
+    and named == original
+}
+
+pub spec fn has_fair_replacement(plan: Plan, original: Str) -> Bool {
+  every id: Text {
+    if replaces(plan, id, original) {
+      plan.row(id) is some(spot)
+        and plan.row(original) is some(owed)
+        and owed.booking is not none
+        and spot.booking?.advertiser == owed.booking?.advertiser
+        and spot.length >= owed.length
+        and spot.start > owed.start
+        and every other: Text { other == id or not replaces(plan, other, original) }
+    }
+  }
+}
+
 // Whether nothing claims to replace `id`, or else just one spot that can.
 pub fn is_replaced_fairly(plan: Plan, id: Str) -> Bool {
+  claim result == has_fair_replacement(plan, id)
+
   match plan.all_with_key(it => it.replaces, id).limit(2).values() {
     [] => true
     [replacement] => plan.get(id) is some(original) and replacement.can_replace(original)

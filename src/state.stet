@@ -4,7 +4,7 @@ import server/saved_state { Tx }
 import server/store
 import ./frames { FrameRate }
 import ./names { Name }
-import ./plan { Plan }
+import ./plan { has_fair_replacement, is_agreed, is_replaced_fairly, items_agree_on, Plan }
 import ./playout { PlayoutLog }
 
 pub const staff_rank = 1
@@ -50,6 +50,13 @@ pub fn State.key_holder(self, key_id: Str, role: Role) -> Text? {
   if key.role == role { key.name } else { none }
 }
 
+// The rules below only look at the items that a change touches. This is what they add up to.
+spec fn State.has_consistent_plan(self) -> Bool {
+  every name: Text { is_agreed(@plan, name) and has_fair_replacement(@plan, name) }
+}
+
+pub proof fn new_plan_is_consistent() { claim State {}.has_consistent_plan() }
+
 pub State is saved_state.Stored {
   // A key may be revoked while its request is under way.
   fn check_caller(self, user: saved_state.AppUser, _now: Moment) {
@@ -78,6 +85,29 @@ pub State is saved_state.Stored {
     })
 
     tx.guard_rule("only an admin changes a purchase whose hours have begun", purchases_kept)
+
+    items_agree = plan.all_changes(before.plan, (_, _, new_item) => {
+      item = new_item else return true
+      items_agree_on(plan, item.content)
+    })
+
+    agreement_kept = tx.keeps_rule("a commercial has one advertiser and one length", items_agree)
+    proved require agreement_kept
+
+    // A change to either of the two spots could make a replacement unfair.
+    replacements_fair = plan.all_changes(before.plan, (id, _, new_item) => {
+      if not is_replaced_fairly(plan, id) { return false }
+      original = new_item?.booking?.replaces else return true
+      is_replaced_fairly(plan, original)
+    })
+
+    fairness_kept =
+      tx.keeps_rule("a spot has at most one replacement, and a fair one", replacements_fair)
+    proved require fairness_kept
+
+    if not tx.skips_proof {
+      proved require if before.has_consistent_plan() { after.has_consistent_plan() }
+    }
 
     own_reports = log.is_changed_only_by(before.log, before.key_holder(tx.user_id, :machine))
     tx.guard_rule("only a machine reports, and only what it played itself", own_reports)

@@ -43,6 +43,72 @@ test "a scheduler changes the plan, but not a purchase whose hours have begun" {
   expect is_allowed(before, admin_rank, state => state.plan.remove("begun"))
 }
 
+fn sold(
+  content: Str,
+  advertiser: Str = "acme",
+  length: Int = 750,
+  start: Int = 0,
+  replaces: Name? = none,
+) -> plan.Item {
+  hours = frames.Span { from: 0, until: 900_000 }
+  plan.Item { content, start, length, booking: plan.Booking { advertiser, hours, replaces } }
+}
+
+fn program(content: Str, length: Int = 750) -> plan.Item { plan.Item { content, start: 0, length } }
+
+fn may_put(before: State, id: Str, item: plan.Item) -> Bool {
+  is_allowed(before, admin_rank, state => state.plan.put(id, item))
+}
+
+test "not even an admin gives a commercial a second advertiser or length" {
+  var before = State { frame_rate: :fps_25 }
+  for id in ["a", "b"] { before.plan.put(id, sold("soap")) }
+  before.plan.put("p", program("news"))
+
+  id = each("a", "new")
+  expect may_put(before, id, sold("soap", start: 5)) and may_put(before, id, program("news", 9))
+  expect may_put(before, id, sold("soap-2", "rival", 375))
+  for item in [
+    sold("soap", "abc"),
+    sold("soap", "rival"),
+    sold("soap", length: 749),
+    sold("soap", length: 751),
+    program("soap"),
+    sold("news"),
+  ] {
+    expect not may_put(before, id, item)
+  }
+
+  expect is_allowed(before, admin_rank, state => {
+    for corrected in ["a", "b"] { state.plan.put(corrected, sold("soap", "rival", 375)) }
+  })
+}
+
+test "not even an admin books an unfair replacement, or makes one unfair" {
+  var before = State { frame_rate: :fps_25 }
+  before.plan.put("a", sold("soap", start: 10))
+  before.plan.put("p", program("news"))
+
+  fair = sold("soap-2", start: 11, replaces: "a")
+  expect may_put(before, "b", fair)
+  for item in [
+    sold("soap-2", start: 10, replaces: "a"),
+    sold("soap-2", "rival", start: 11, replaces: "a"),
+    sold("soap-2", length: 749, start: 11, replaces: "a"),
+    sold("soap-2", start: 11, replaces: "b"),
+    sold("soap-2", start: 11, replaces: "p"),
+    sold("soap-2", start: 11, replaces: "unknown"),
+  ] {
+    expect not may_put(before, "b", item)
+  }
+
+  before.plan.put("b", fair)
+  expect not may_put(before, "c", fair)
+  expect not may_put(before, "a", sold("soap", start: 11))
+  expect not is_allowed(before, admin_rank, state => state.plan.remove("a"))
+  expect is_allowed(before, admin_rank, state => state.plan.remove("b"))
+}
+
 test "a machine reports only for itself, and nobody removes a report" {
   var before = State {}
   event: playout.Event = each(:started("soap"), :stopped("soap"), :switched("main"))

@@ -27,15 +27,23 @@ fn post(scheduler: Scheduler, request: Request, batch: Batch) -> Response {
   error.check(ids.size == batch.items.size, "two items have the same id")
 
   database.write(request, scheduler.caller, (state, tx) => {
-    batches.for_each("items", batch.items, sent => {
-      item = sent.to_item(state.rate())
-      check_may_change(state, tx, sent.id, item)
-      state.plan.put(sent.id, item)
-    })
+    put_all(edit state, tx, batch.items)
 
     // This waits until they're all in, so that one batch can correct every spot of a commercial.
-    batches.for_each("items", batch.items, sent => check_fits_plan(state, sent))
+    check_all_fit(state, batch.items)
     http.empty(204)
+  })
+}
+
+fn put_all(edit state: State, tx: Tx, items: [ItemJson]) {
+  claim every id: Text {
+    identical(state.plan.row(id), (old state).plan.row(id)) or any sent in items { sent.id == id }
+  }
+
+  batches.for_each("items", items, sent => {
+    item = sent.to_item(state.rate())
+    check_may_change(state, tx, sent.id, item)
+    state.plan.put(sent.id, item)
   })
 }
 
@@ -50,13 +58,39 @@ fn check_may_change(state: State, tx: Tx, id: Str, changed: Item?) {
   }
 }
 
-fn check_fits_plan(state: State, sent: ItemJson) {
-  if not plan.items_agree_on(state.plan, sent.content) {
+spec fn fits(state: State, id: Str) -> Bool {
+  state.plan.row(id) is some(item)
+    and plan.is_agreed(state.plan, item.content)
+    and plan.has_fair_replacement(state.plan, id)
+    and if item.booking?.replaces is some(original) {
+      plan.has_fair_replacement(state.plan, original)
+    }
+}
+
+fn check_all_fit(state: State, items: [ItemJson]) {
+  claim if succeeds {
+    every sent in items { fits(state, sent.id) }
+  }
+
+  spec var done = 0
+  batches.for_each("items", items, sent => {
+    invariant every i in 0..done { fits(state, items[i].id) }
+
+    check_fits_plan(state, sent.id)
+    spec done += 1
+  })
+}
+
+fn check_fits_plan(state: State, id: Str) {
+  claim succeeds == fits(state, id)
+
+  item = state.plan.get(id) else panic("the batch has just saved it")
+  if not plan.items_agree_on(state.plan, item.content) {
     fail error.conflict("a commercial has one advertiser and one length", code: "content_differs")
   }
 
-  check_replacement_of(state, sent.id)
-  if sent.booking?.replaces is some(original) { check_replacement_of(state, original) }
+  check_replacement_of(state, id)
+  if item.booking?.replaces is some(original) { check_replacement_of(state, original) }
 }
 
 fn check_replacement_of(state: State, id: Str) {
