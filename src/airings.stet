@@ -21,14 +21,14 @@ pub fn Airing.span(self) -> Span {
   Span { from: @pieces[0].span.from, until: @pieces[@pieces.size - 1].span.until }
 }
 
-spec fn are_in_order(switches: [Switch]) -> Bool {
+pub spec fn are_in_order(switches: [Switch]) -> Bool {
   every j in 0..switches.size {
     every i in 0..j { switches[i].at < switches[j].at }
   }
 }
 
 // Whether the last switch at or before `frame` was to `machine`.
-spec fn is_on_air(switches: [Switch], machine: Str, frame: Int) -> Bool {
+pub spec fn is_on_air(switches: [Switch], machine: Str, frame: Int) -> Bool {
   any i in 0..switches.size {
     switches[i].machine == machine
       and switches[i].at <= frame
@@ -44,14 +44,73 @@ spec fn went_out(piece: Piece, switches: [Switch]) -> Bool {
   }
 }
 
+// Each machine's plays are in order, and each has ended by the time that the next begins.
+pub spec fn are_one_at_a_time(plays: [Play]) -> Bool {
+  every j in 0..plays.size {
+    every i in 0..j {
+      plays[i].machine != plays[j].machine or plays[i].span.until <= plays[j].span.from
+    }
+  }
+}
+
+spec fn are_apart(one: Piece, other: Piece) -> Bool {
+  one.span.until <= other.span.from or other.span.until <= one.span.from
+}
+
+spec fn are_all_apart(pieces: [Piece]) -> Bool {
+  every j in 0..pieces.size {
+    every i in 0..j { are_apart(pieces[i], pieces[j]) }
+  }
+}
+
+spec fn is_part_of_play(piece: Piece) -> Bool {
+  piece.play.span.from <= piece.span.from < piece.span.until <= piece.play.span.until
+}
+
+// Each piece has some frames, and takes over partway through as soon as the one before it ends.
+pub spec fn is_unbroken(airing: Airing) -> Bool {
+  pieces = airing.pieces
+  every piece in pieces { is_part_of_play(piece) } and every i in 1..pieces.size {
+    pieces[i].span.from == pieces[i - 1].span.until and pieces[i].offset() > 0
+  }
+}
+
+pub spec fn follow_each_other(airings: [Airing]) -> Bool {
+  every j in 0..airings.size {
+    every i in 0..j { airings[i].span().until <= airings[j].span().from }
+  }
+}
+
 fn on_air_pieces(play: Play, switches: [Switch]) -> List<Piece> {
+  claim every piece in result { piece.play == play and is_part_of_play(piece) }
   claim if are_in_order(switches) {
-    every piece in result { piece.play == play and went_out(piece, switches) }
+    are_all_apart(result) and every piece in result { went_out(piece, switches) }
+  }
+
+  claim if are_in_order(switches) {
+    every frame in play.span.from..play.span.until {
+      if is_on_air(switches, play.machine, frame) {
+        any piece in result { piece.span.has(frame) }
+      }
+    }
   }
 
   var pieces = List<Piece>()
   switches_so_far = switches.partition_point(switch => switch.at <= play.span.from)
   for index in max(switches_so_far - 1, 0)..switches.size {
+    invariant if are_in_order(switches) and index < switches.size {
+      every piece in pieces { piece.span.until <= switches[index].at }
+    }
+
+    invariant if are_in_order(switches) {
+      every frame in play.span.from..play.span.until {
+        if is_on_air(switches, play.machine, frame)
+            and (index >= switches.size or frame < switches[index].at) {
+          any piece in pieces { piece.span.has(frame) }
+        }
+      }
+    }
+
     switch = switches[index]
     if switch.at >= play.span.until { break }
 
@@ -71,6 +130,80 @@ fn Airing.is_continued_by(self, piece: Piece) -> Bool {
   piece.span.from == @span().until and piece.offset() > 0
 }
 
+proof fn one_machine_is_on_air(switches: [Switch], one: Piece, other: Piece) {
+  require went_out(one, switches),
+    went_out(other, switches),
+    is_part_of_play(one),
+    is_part_of_play(other)
+  claim one.play.machine == other.play.machine or are_apart(one, other)
+
+  first_shared = max(one.span.from, other.span.from)
+  prove are_apart(one, other)
+    or (is_on_air(switches, one.play.machine, first_shared)
+      and is_on_air(switches, other.play.machine, first_shared))
+}
+
+// Returns the parts of the plays that went out, in order of time.
+fn all_on_air_pieces(plays: [Play], switches: [Switch]) -> List<Piece> {
+  claim every piece in result { plays.has(piece.play) and is_part_of_play(piece) }
+  claim if are_in_order(switches) {
+    every piece in result { went_out(piece, switches) }
+  }
+
+  claim if are_in_order(switches) and are_one_at_a_time(plays) { are_in_sequence(result) }
+  claim if are_in_order(switches) {
+    every play in plays {
+      every frame in play.span.from..play.span.until {
+        if is_on_air(switches, play.machine, frame) {
+          any piece in result { piece.play == play and piece.span.has(frame) }
+        }
+      }
+    }
+  }
+
+  var pieces = List<Piece>()
+  for done, play in plays {
+    invariant every piece in pieces {
+      is_part_of_play(piece) and any i in 0..done { plays[i] == piece.play }
+    }
+
+    invariant if are_in_order(switches) {
+      every piece in pieces { went_out(piece, switches) }
+    }
+
+    invariant if are_in_order(switches) and are_one_at_a_time(plays) { are_all_apart(pieces) }
+    invariant if are_in_order(switches) {
+      every i in 0..done {
+        every frame in plays[i].span.from..plays[i].span.until {
+          if is_on_air(switches, plays[i].machine, frame) {
+            any piece in pieces { piece.play == plays[i] and piece.span.has(frame) }
+          }
+        }
+      }
+    }
+
+    added = on_air_pieces(play, switches)
+    prove every one in pieces {
+      every other in added {
+        if are_in_order(switches) and are_one_at_a_time(plays) { are_apart(one, other) }
+      }
+    } by {
+      one_machine_is_on_air(switches, one, other)
+    }
+
+    pieces.append(added)
+  }
+
+  pieces.sort_by_int(piece => piece.span.from)
+  pieces
+}
+
+spec fn are_in_sequence(pieces: [Piece]) -> Bool {
+  every j in 0..pieces.size {
+    every i in 0..j { pieces[i].span.until <= pieces[j].span.from }
+  }
+}
+
 // Returns the airings in order of time. The switches have to be in that order too.
 pub fn reconstruct(plays: [Play], switches: [Switch]) -> List<Airing> {
   // Anything played by a machine that was off the air counts for nothing.
@@ -80,11 +213,58 @@ pub fn reconstruct(plays: [Play], switches: [Switch]) -> List<Airing> {
     }
   }
 
-  var pieces = plays.flat_map(play => on_air_pieces(play, switches))
-  pieces.sort_by_int(piece => piece.span.from)
+  // Anything played by the machine that was on the air is in an airing.
+  claim if are_in_order(switches) {
+    every play in plays {
+      every frame in play.span.from..play.span.until {
+        if is_on_air(switches, play.machine, frame) {
+          any airing in result {
+            any piece in airing.pieces { piece.play == play and piece.span.has(frame) }
+          }
+        }
+      }
+    }
+  }
+
+  // No two airings share a frame.
+  claim if are_in_order(switches) and are_one_at_a_time(plays) { follow_each_other(result) }
+
+  // An airing ends just where there's a gap, or the content starts again from the top.
+  claim every airing in result { is_unbroken(airing) }
+  claim every i in 1..result.size {
+    result[i].span().from != result[i - 1].span().until or result[i].pieces[0].offset() == 0
+  }
+
+  join(all_on_air_pieces(plays, switches))
+}
+
+// Gathers pieces that are in order of time into airings.
+fn join(take pieces: List<Piece>) -> List<Airing> {
+  proved require every piece in pieces { is_part_of_play(piece) }
+  claim every airing in result {
+    every piece in airing.pieces { (old pieces).has(piece) }
+  }
+
+  claim every piece in old pieces {
+    any airing in result { airing.pieces.has(piece) }
+  }
+
+  claim if are_in_sequence(old pieces) { follow_each_other(result) }
+  claim every airing in result { is_unbroken(airing) }
+  claim every i in 1..result.size {
+    result[i].span().from != result[i - 1].span().until or result[i].pieces[0].offset() == 0
+  }
 
   var airings = List<Airing>()
-  for piece in take pieces {
+  for done, piece in take pieces {
+    invariant every k in 0..done {
+      any airing in airings { airing.pieces.has((old pieces)[k]) }
+    }
+
+    invariant every airing in airings {
+      any k in 0..done { airing.span().until == (old pieces)[k].span.until }
+    }
+
     if airings.last() is some(latest) and latest.is_continued_by(piece) {
       airings[airings.size - 1].pieces.push(piece)
     } else {
