@@ -36,6 +36,60 @@ pub spec fn is_on_air(switches: [Switch], machine: Str, frame: Int) -> Bool {
   }
 }
 
+// Leaves out each switch to the machine that was already on the air.
+pub fn without_repeats(switches: [Switch]) -> List<Switch> {
+  proved require are_in_order(switches)
+  claim are_in_order(result)
+  claim every machine: Text {
+    every frame: Frame {
+      is_on_air(result, machine, frame) == is_on_air(switches, machine, frame)
+    }
+  }
+
+  var kept = List<Switch>()
+  for done, switch in switches {
+    invariant are_in_order(kept)
+    invariant if done == 0 {
+      kept.size == 0
+    } else {
+      kept.size > 0
+        and kept[kept.size - 1].machine == switches[done - 1].machine
+        and kept[kept.size - 1].at <= switches[done - 1].at
+    }
+
+    invariant every machine: Text {
+      every frame: Frame {
+        is_on_air(kept, machine, frame) == is_on_air(switches[..done], machine, frame)
+      }
+    }
+
+    spec before = kept
+    if kept.last()?.machine != switch.machine { kept.push(switch) }
+    prove every machine: Text {
+      every frame: Frame {
+        is_on_air(kept, machine, frame) == is_on_air(switches[..done + 1], machine, frame)
+      }
+    } by {
+      last_switch_decides(switches[..done + 1], machine, frame)
+      prove switches[..done + 1][..done] == switches[..done]
+      last_switch_decides(kept, machine, frame)
+      prove kept == before or kept[..kept.size - 1] == before
+    }
+  }
+
+  kept
+}
+
+proof fn last_switch_decides(switches: [Switch], machine: Str, frame: Int) {
+  require switches.size > 0
+  claim is_on_air(switches, machine, frame)
+    == if switches[switches.size - 1].at <= frame {
+      switches[switches.size - 1].machine == machine
+    } else {
+      is_on_air(switches[..switches.size - 1], machine, frame)
+    }
+}
+
 // At each of the piece's frames, its machine was both playing and on the air.
 spec fn went_out(piece: Piece, switches: [Switch]) -> Bool {
   every frame in piece.span.from..piece.span.until {

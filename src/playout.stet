@@ -1,7 +1,7 @@
 // What the playout machines reported. Each report is stored under its frame and not its arrival,
 // so sending one late, twice or out of order leaves the same log.
 import server/store
-import ./airings { Play, Switch }
+import ./airings { are_in_order, are_one_at_a_time, is_on_air, Play, Switch }
 import ./frames { Frame, last_frame, Span }
 import ./names { Name }
 
@@ -32,8 +32,24 @@ pub PlayoutLog is store.Tables
 
 pub fn PlayoutLog.new() -> PlayoutLog { PlayoutLog {} }
 
+spec fn PlayoutLog.has(self, machine: Str, at: Int, event: Event) -> Bool {
+  match event {
+    :started(content) => @starts.row((machine, at)) == content
+    :stopped(content) => @stops.row((machine, content, at)) is not none
+    :switched(to) => @switches.row(at) == to
+  }
+}
+
 // Returns false, and records nothing, if an earlier report says otherwise about the same frame.
 pub fn PlayoutLog.record(edit self, machine: Str, at: Frame, event: Event) -> Bool {
+  // A report that's accepted is in the log, and sending it again changes nothing.
+  claim result == @has(machine, at, event)
+  claim if not result or (old self).has(machine, at, event) {
+    @starts.contents() == (old @starts).contents()
+      and @stops.contents() == (old @stops).contents()
+      and @switches.contents() == (old @switches).contents()
+  }
+
   match event {
     :started(content) => {
       if @starts.get((machine, at)) is some(earlier) { return earlier == content }
@@ -62,40 +78,184 @@ pub fn PlayoutLog.is_changed_only_by(self, before: PlayoutLog, reporter: Text?) 
     and @switches.all_changes(before.switches, (_, _, _) => reporter is not none)
 }
 
+// Whether the last switch that was reported at or before `frame` was to `machine`.
+pub spec fn PlayoutLog.has_on_air(self, machine: Str, frame: Int) -> Bool {
+  any at: Int {
+    @switches.row(at) == machine and at <= frame and every later: Int {
+      if at < later <= frame { @switches.row(later) is none }
+    }
+  }
+}
+
 // Returns the switches in order of time, without those to a machine that was already on the air.
 pub fn PlayoutLog.all_switches(self) -> List<Switch> {
-  var switches = @switches.all().to_list().map(((at, machine)) => Switch { at, machine })
-  switches.dedup_by(switch => switch.machine)
-  switches
+  claim are_in_order(result)
+  claim every machine: Text {
+    every frame: Frame {
+      is_on_air(result, machine, frame) == @has_on_air(machine, frame)
+    }
+  }
+
+  rows = @switches.all().to_list()
+  reported = rows.map(((at, machine)) => Switch { at, machine })
+  prove are_in_order(reported)
+  prove every switch in reported { @switches.row(switch.at) == switch.machine }
+  prove every at: Int {
+    @switches.row(at) is none or any switch in reported { switch.at == at }
+  }
+
+  prove every machine: Text {
+    every frame: Frame {
+      is_on_air(reported, machine, frame) == @has_on_air(machine, frame)
+    }
+  }
+
+  airings.without_repeats(reported)
+}
+
+// Whether the play's machine reported a stop of `content` at `stop`, and had started no other copy.
+spec fn PlayoutLog.has_stop_for(self, play: Play, content: Str, stop: Int) -> Bool {
+  @stops.row((play.machine, content, stop)) is not none and every at: Int {
+    if play.span.from < at < stop { @starts.row((play.machine, at)) != content }
+  }
+}
+
+// Whether the machine reported that it started `content` then, and reported no stop of it and no
+// other start before the play's end. If the play has a stop, that was reported too.
+pub spec fn PlayoutLog.bears_out(self, play: Play, content: Str) -> Bool {
+  Play { machine, span, has_stop } = play
+  @starts.row((machine, span.from)) == content
+    and every at: Int {
+      if span.from < at < span.until {
+        @starts.row((machine, at)) is none and @stops.row((machine, content, at)) is none
+      }
+    }
+    and if has_stop {
+      any stop: Int { stop >= span.until and @has_stop_for(play, content, stop) }
+    }
+}
+
+// Whether the play lasts until a stop, another start or `now`, and has any stop that's its own.
+spec fn PlayoutLog.gives_in_full(self, play: Play, content: Str, now: Int) -> Bool {
+  Play { machine, span, has_stop } = play
+  is_stopped = span.until >= span.from and @stops.row((machine, content, span.until)) is not none
+  is_replaced = span.until > span.from and @starts.row((machine, span.until)) is not none
+  (if has_stop {
+    is_stopped or is_replaced
+  } else {
+    is_replaced or span.until == max(span.from, now)
+  })
+    and every stop: Frame {
+      if stop > span.from and @has_stop_for(play, content, stop) { has_stop }
+    }
 }
 
 // A play ends at its stop, or when its machine starts anything else. With neither, it lasts to
 // `now`.
 pub fn PlayoutLog.plays_of(self, content: Str, now: Frame) -> List<Play> {
-  var plays = List<Play>()
-  for starts in @starts.all_with_key(it => it.content, content).keys().chunks_by(key => key.0) {
-    // Each stop ends one play. So between two copies that touch, it belongs to the first.
-    var unused_from = 0
-    for index, (machine, from) in starts {
-      next_copy = starts.get(index + 1)?.1 else last_frame
-      stop = @first_stop(machine, content, from: max(from, unused_from), through: next_copy)
-      if stop is some(at) { unused_from = at + 1 }
+  claim every play in result {
+    @bears_out(play, content) and @gives_in_full(play, content, now)
+  }
 
-      ends = [stop, @next_start(machine, from)].filter_map(end => end)
-      until = ends.min() else max(from, now)
-      plays.push(Play { machine, span: Span { from, until }, has_stop: stop is not none })
+  claim are_one_at_a_time(result)
+
+  // Every start has a play.
+  claim every machine: Text {
+    every at: Int {
+      if @starts.row((machine, at)) == content {
+        any play in result { play.machine == machine and play.span.from == at }
+      }
     }
+  }
+
+  starts = @starts.all_with_key(it => it.content, content).keys()
+  var plays = List<Play>(), stops = List<Int>(), unused_from = 0
+  for index, (machine, from) in starts {
+    invariant plays.size == index
+    invariant every i in 0..index {
+      plays[i].machine == starts[i].0
+        and plays[i].span.from == starts[i].1
+        and @bears_out(plays[i], content)
+        and @gives_in_full(plays[i], content, now)
+    }
+
+    invariant if index > 0 { @lists_stops(stops, starts[index - 1].0, content) }
+    invariant if 0 < index < starts.size and starts[index].0 == starts[index - 1].0 {
+      unused_from <= starts[index].1 + 1
+    }
+
+    if starts.get(index - 1)?.0 != machine {
+      stops = @stops_of(machine, content)
+      unused_from = 0
+    }
+
+    // Each stop ends one play. So between two copies that touch, it belongs to the first.
+    next_copy = if starts.get(index + 1) is some((next, at)) and next == machine {
+      at
+    } else {
+      last_frame
+    }
+
+    prove every at: Int {
+      if from < at < next_copy { @starts.row((machine, at)) != content }
+    }
+
+    prove next_copy == last_frame
+      or (next_copy > from and @starts.row((machine, next_copy)) == content)
+    stop = first_between(stops, max(from, unused_from), next_copy)
+    if stop is some(at) { unused_from = at + 1 }
+
+    until = match (stop, @next_start(machine, from)) {
+      (some(stopped), some(started)) => min(stopped, started)
+      (some(end), none) | (none, some(end)) => end
+      (none, none) => max(from, now)
+    }
+
+    play = Play { machine, span: Span { from, until }, has_stop: stop is not none }
+    prove if stop is some(at) { @has_stop_for(play, content, at) }
+    prove @bears_out(play, content)
+    prove @gives_in_full(play, content, now)
+    plays.push(play)
   }
 
   plays
 }
 
-fn PlayoutLog.first_stop(self, machine: Str, content: Str, from: Int, through: Int) -> Int? {
-  stops = @stops.all().from((machine, content, from)).through((machine, content, through))
-  stops.limit(1).keys().first()?.2
+spec fn PlayoutLog.lists_stops(self, stops: [Int], machine: Str, content: Str) -> Bool {
+  is_ascending(stops) and every at: Int {
+    stops.has(at) == (@stops.row((machine, content, at)) is not none)
+  }
+}
+
+spec fn is_ascending(frames: [Int]) -> Bool {
+  every j in 0..frames.size {
+    every i in 0..j { frames[i] <= frames[j] }
+  }
+}
+
+fn PlayoutLog.stops_of(self, machine: Str, content: Str) -> List<Int> {
+  claim @lists_stops(result, machine, content)
+
+  @stops.keys_in(:under((machine, content))).map(key => key.2)
+}
+
+fn first_between(frames: [Int], from: Int, through: Int) -> Int? {
+  proved require is_ascending(frames)
+  claim if result is some(first) { frames.has(first) and from <= first <= through }
+  claim every at in frames {
+    if from <= at <= through { result is some(first) and first <= at }
+  }
+
+  first = try frames.get(frames.partition_point(at => at < from))
+  if first <= through { first } else { none }
 }
 
 fn PlayoutLog.next_start(self, machine: Str, after: Int) -> Int? {
+  claim if result is some(next) { next > after and @starts.row((machine, next)) is not none }
+  claim every at: Int {
+    if at > after and @starts.row((machine, at)) is not none { result is some(next) and next <= at }
+  }
+
   @starts.all().under(machine).after((machine, after)).limit(1).keys().first()?.1
 }
 
