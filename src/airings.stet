@@ -129,6 +129,23 @@ pub spec fn is_unbroken(airing: Airing) -> Bool {
   }
 }
 
+pub proof fn pieces_fill_span(airing: Airing, frame: Int) {
+  require is_unbroken(airing)
+  claim airing.span().from < airing.span().until
+  claim airing.span().has(frame) == any piece in airing.pieces { piece.span.has(frame) }
+
+  pieces = airing.pieces
+  prove every last in 0..pieces.size {
+    pieces[0].span.from < pieces[last].span.until
+      and (pieces[0].span.from <= frame < pieces[last].span.until)
+        == any i in 0..last + 1 { pieces[i].span.has(frame) }
+  }
+}
+
+pub spec fn share_no_frame(one: Airing, other: Airing) -> Bool {
+  one.span().until <= other.span().from or other.span().until <= one.span().from
+}
+
 pub spec fn follow_each_other(airings: [Airing]) -> Bool {
   every j in 0..airings.size {
     every i in 0..j { airings[i].span().until <= airings[j].span().from }

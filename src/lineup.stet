@@ -3,11 +3,12 @@
 // A content is always paired over its whole history, whatever period the report covers. Otherwise
 // two reports could give one airing to different spots. Nothing here is saved, so a late report or
 // a change of plan shows at once.
-import ./airings { Airing, Switch }
+import ./airings { Airing, Play, share_no_frame, Switch }
 import ./delivery
 import ./frames { Frame, Span }
 import ./pairing
 import ./plan { Item }
+import ./playout
 import ./state { State }
 import ./totals { Verdict }
 
@@ -16,9 +17,46 @@ pub type Lineup {
   now: Frame,
   switches: List<Switch>,
 
-  // The contents that have been paired so far, and the airings of their items, by id.
-  contents: Set<Text> = Set(),
-  airing_by_item: Map<Text, Airing> = Map(),
+  // For each content that has been paired so far, the airings of its items, by id.
+  by_content: Map<Text, Map<Text, Airing>> = Map(),
+}
+  claim @state.log.lists_switches(@switches)
+  claim every content, by_item in @by_content { are_shared_out(by_item, content, @state) }
+
+// Each airing is of `content` and is borne out by the log, and no two items have the same frame.
+spec fn are_shared_out(by_item: Map<Text, Airing>, content: Str, state: State) -> Bool {
+  every id, airing in by_item {
+    state.log.shows(airing, content)
+      and every other_id, other in by_item { id == other_id or share_no_frame(airing, other) }
+  }
+}
+
+// The airing that this report has given to an item, if any.
+spec fn Lineup.given(self, content: Str, id: Str) -> Airing? {
+  (try @by_content.get(content)).get(id)
+}
+
+// Whether this is the same report as `earlier`, and has gone back on none of its pairings.
+spec fn Lineup.stands_by(self, earlier: Lineup) -> Bool {
+  identical(@state, earlier.state)
+    and @now == earlier.now
+    and every content, by_item in earlier.by_content {
+      @by_content.get(content) is some(kept) and identical(kept, by_item)
+    }
+}
+
+// One airing satisfies at most one item. No report gives even one frame to two, whatever their
+// contents.
+pub proof fn no_frame_is_given_twice(lineup: Lineup, one: (Text, Text), other: (Text, Text)) {
+  require one != other
+  claim if lineup.given(one.0, one.1) is some(first)
+      and lineup.given(other.0, other.1) is some(second) {
+    share_no_frame(first, second)
+  }
+
+  if lineup.given(one.0, one.1) is some(first) and lineup.given(other.0, other.1) is some(second) {
+    playout.contents_share_no_frame(lineup.state.log, first, one.0, second, other.0)
+  }
 }
 
 pub fn Lineup.new(state: State, now: Moment) -> Lineup {
@@ -28,9 +66,24 @@ pub fn Lineup.new(state: State, now: Moment) -> Lineup {
 // `item` is none if the airing wasn't planned.
 pub data PairedAiring { content: Text, airing: Airing, item: Text? = none }
 
+spec fn are_in_sequence(paired: [PairedAiring]) -> Bool {
+  every j in 0..paired.size {
+    every i in 0..j {
+      paired[i].airing.span().until <= paired[j].airing.span().from
+    }
+  }
+}
+
 fn Lineup.pair_content(edit self, content: Str) -> List<PairedAiring> {
+  claim @stands_by(old self)
+  claim every one in result {
+    one.content == content and @state.log.shows(one.airing, content)
+  }
+
+  claim are_in_sequence(result)
+
   planned = @state.plan.all_by(it => it.content).under(content).to_list()
-  aired = airings.reconstruct(@state.log.plays_of(content, @now), @switches)
+  aired = @state.log.airings_of(content, @switches, @now)
 
   // allow(may-not-terminate): only spots look back, and only at programs, so it goes one level deep.
   expected = planned.map(((_, item)) => Item { ..item, start: item.start + @delay_of(item) })
@@ -47,6 +100,8 @@ fn Lineup.pair_content(edit self, content: Str) -> List<PairedAiring> {
 // A spot is expected as late as the program before it ended, unless it was planned during that
 // program or long after.
 fn Lineup.delay_of(edit self, item: Item) -> Int {
+  claim @stands_by(old self)
+
   if item.booking is none { return 0 }
 
   earlier =
@@ -60,16 +115,51 @@ fn Lineup.delay_of(edit self, item: Item) -> Int {
 }
 
 pub fn Lineup.airing_of(edit self, id: Str, item: Item) -> Airing? {
-  if @contents.add(item.content) {
-    for paired in @pair_content(item.content) {
-      if paired.item is some(item_id) { @airing_by_item[item_id] = paired.airing }
-    }
+  claim @stands_by(old self)
+  claim result == @given(item.content, id)
+  claim if result is some(airing) { @state.log.shows(airing, item.content) }
+
+  if not @by_content.has(item.content) {
+    by_item = airings_by_item(@pair_content(item.content))
+    @by_content[item.content] = by_item
   }
 
-  @airing_by_item.get(id)
+  @by_content[item.content].get(id)
+}
+
+fn airings_by_item(paired: [PairedAiring]) -> Map<Text, Airing> {
+  claim every id, airing in result {
+    any one in paired { one.item == id and one.airing == airing }
+  }
+
+  var by_item = Map<Text, Airing>()
+  for one in paired {
+    if one.item is some(id) { by_item[id] = one.airing }
+  }
+
+  by_item
 }
 
 pub fn Lineup.verdict_on(edit self, id: Str, spot: Item) -> Verdict {
+  claim @stands_by(old self)
+
+  // A spot is only whole by an airing of its own, in which the log shows that each of its frames
+  // was played within its hours, by the machine that was on the air.
+  claim if result.outcome is :whole {
+    spot.booking is some(booking)
+      and @given(spot.content, id) is some(own)
+      and every number in 0..spot.length {
+        any piece in own.pieces {
+          Play { machine, span, .. } = piece.play
+          frame = span.from + number
+          piece.span.has(frame)
+            and booking.hours.has(frame)
+            and @state.log.has_on_air(machine, frame)
+            and @state.log.is_playing(machine, spot.content, span.from, frame)
+        }
+      }
+  }
+
   booking = spot.booking else panic("only spots are judged")
   airing = @airing_of(id, spot)
   Verdict {
@@ -79,11 +169,39 @@ pub fn Lineup.verdict_on(edit self, id: Str, spot: Item) -> Verdict {
   }
 }
 
+spec fn are_all_apart(paired: [PairedAiring]) -> Bool {
+  every j in 0..paired.size {
+    every i in 0..j { share_no_frame(paired[i].airing, paired[j].airing) }
+  }
+}
+
 // Returns the airings that began during `span`, in order of time.
 pub fn Lineup.airings_in(edit self, span: Span) -> List<PairedAiring> {
+  claim every one in result { @state.log.shows(one.airing, one.content) }
+  claim are_in_sequence(result)
+
   var found = List<PairedAiring>()
-  for content in @state.log.contents_begun_in(span) {
-    found += @pair_content(content).filter(paired => span.has(paired.airing.span().from))
+  contents = @state.log.contents_begun_in(span).keys()
+  for done, content in contents {
+    invariant @stands_by(old self)
+    invariant every one in found {
+      @state.log.shows(one.airing, one.content) and any i in 0..done { contents[i] == one.content }
+    }
+
+    invariant are_all_apart(found)
+
+    paired = @pair_content(content)
+    prove every one in found {
+      every other in paired { share_no_frame(one.airing, other.airing) }
+    } by {
+      playout.contents_share_no_frame(@state.log, one.airing, one.content, other.airing, content)
+    }
+
+    found += paired.filter(one => span.has(one.airing.span().from))
+  }
+
+  prove every one in found { one.airing.span().size() > 0 } by {
+    airings.pieces_fill_span(one.airing, 0)
   }
 
   found.sort_by_int(paired => paired.airing.span().from)

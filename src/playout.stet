@@ -1,7 +1,9 @@
 // What the playout machines reported. Each report is stored under its frame and not its arrival,
 // so sending one late, twice or out of order leaves the same log.
 import server/store
-import ./airings { are_in_order, are_one_at_a_time, is_on_air, Play, Switch }
+import ./airings {
+  Airing, are_in_order, are_one_at_a_time, follow_each_other, is_on_air, is_unbroken, Play, Switch,
+}
 import ./frames { Frame, last_frame, Span }
 import ./names { Name }
 
@@ -87,14 +89,17 @@ pub spec fn PlayoutLog.has_on_air(self, machine: Str, frame: Int) -> Bool {
   }
 }
 
-// Returns the switches in order of time, without those to a machine that was already on the air.
-pub fn PlayoutLog.all_switches(self) -> List<Switch> {
-  claim are_in_order(result)
-  claim every machine: Text {
+pub spec fn PlayoutLog.lists_switches(self, switches: [Switch]) -> Bool {
+  are_in_order(switches) and every machine: Text {
     every frame: Frame {
-      is_on_air(result, machine, frame) == @has_on_air(machine, frame)
+      is_on_air(switches, machine, frame) == @has_on_air(machine, frame)
     }
   }
+}
+
+// Returns the switches in order of time, without those to a machine that was already on the air.
+pub fn PlayoutLog.all_switches(self) -> List<Switch> {
+  claim @lists_switches(result)
 
   rows = @switches.all().to_list()
   reported = rows.map(((at, machine)) => Switch { at, machine })
@@ -257,6 +262,71 @@ fn PlayoutLog.next_start(self, machine: Str, after: Int) -> Int? {
   }
 
   @starts.all().under(machine).after((machine, after)).limit(1).keys().first()?.1
+}
+
+// Whether the reports say that viewers saw `content` at each of the airing's frames.
+pub spec fn PlayoutLog.shows(self, airing: Airing, content: Str) -> Bool {
+  is_unbroken(airing) and every piece in airing.pieces {
+    @bears_out(piece.play, content) and every frame in piece.span.from..piece.span.until {
+      @has_on_air(piece.play.machine, frame)
+    }
+  }
+}
+
+// Whether `machine` started `content` at `start`, and had neither stopped it nor started anything
+// else by `frame`.
+pub spec fn PlayoutLog.is_playing(
+  self,
+  machine: Str,
+  content: Str,
+  start: Int,
+  frame: Int,
+) -> Bool {
+  @starts.row((machine, start)) == content and start <= frame and every at: Int {
+    if start < at <= frame {
+      @starts.row((machine, at)) is none and @stops.row((machine, content, at)) is none
+    }
+  }
+}
+
+// Returns what viewers saw of `content`. The caller passes `all_switches`, to read them only once.
+pub fn PlayoutLog.airings_of(self, content: Str, switches: [Switch], now: Frame) -> List<Airing> {
+  proved require @lists_switches(switches)
+  claim every airing in result { @shows(airing, content) }
+  claim follow_each_other(result)
+
+  // No frame that viewers saw is left out, unless its play was stopped on the frame that it began.
+  claim every machine: Text {
+    every start: Frame {
+      every frame in start..now {
+        if @is_playing(machine, content, start, frame)
+            and @has_on_air(machine, frame)
+            and @stops.row((machine, content, start)) is none {
+          any airing in result {
+            any piece in airing.pieces { piece.span.has(frame) }
+          }
+        }
+      }
+    }
+  }
+
+  airings.reconstruct(@plays_of(content, now), switches)
+}
+
+// Viewers see one thing at a time.
+pub proof fn contents_share_no_frame(
+  log: PlayoutLog,
+  one: Airing,
+  one_content: Str,
+  other: Airing,
+  other_content: Str,
+) {
+  require log.shows(one, one_content), log.shows(other, other_content)
+  claim one_content == other_content or airings.share_no_frame(one, other)
+
+  frame = max(one.span().from, other.span().from)
+  airings.pieces_fill_span(one, frame)
+  airings.pieces_fill_span(other, frame)
 }
 
 // Returns every content that could have come on the air during `span`, by a start or by a switch
