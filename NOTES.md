@@ -41,4 +41,4 @@ Pairing
 - Spots with the same hours get their airings in planned order, except that those within 5 seconds of when they were due only trade with each other.
 - A commercial that's still playing isn't paired yet.
 - An outcome is never final: a rerun, a late report or a change of plan can alter it.
-- `delivered_frames` includes those of clipped and moved spots.
+- `delivered_frames` counts each of a commercial's frames that viewers saw, in any order, and includes those of clipped and moved spots. So a spot that skipped frames, and went back to them, is clipped with all of them delivered.

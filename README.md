@@ -55,7 +55,7 @@ The five reports take `from` and `until`. `/aired` needs both, at most 31 days a
 | Outcome | Meaning | Owed |
 |-|-|-|
 | `whole` | Every frame went out within the purchased hours, however late | no |
-| `clipped` | It aired, but not every frame, or its stop wasn't reported | yes |
+| `clipped` | It aired, but lost or skipped a frame, or its stop wasn't reported | yes |
 | `moved` | Every frame went out, but not all within the purchased hours | yes |
 | `missed` | It never ran, and its hours are over | yes |
 | `pending` | It hasn't run, and its hours aren't over | no |

@@ -4,19 +4,99 @@ import ./frames { Frame, Length, Span }
 
 pub table Outcome | is_owed: Bool {
   whole           | false  // Every frame went out, within the purchased hours.
-  clipped         | true   // It aired, but some frame can't be shown to have gone out.
+  clipped         | true   // It aired, but some frame can't be shown to have gone out in its turn.
   moved           | true   // Every frame went out, but not all within the purchased hours.
   missed          | true   // It never aired, and its hours are over.
   pending         | false  // It hasn't aired, but still could.
 }
 
-// How many of a commercial's frames an airing delivered, and the span in which they went out.
-pub data Delivered { frames: Int, span: Span }
+// Whether the piece showed the commercial's frame `number`. A play with no stop shows nothing,
+// since its machine may have died at any point.
+spec fn has_frame(piece: Piece, number: Int) -> Bool {
+  piece.play.has_stop and piece.span.from <= piece.play.span.from + number < piece.span.until
+}
+
+// How many of the commercial's frames some piece showed.
+pub spec fn frames_shown(airing: Airing, length: Int) -> Int {
+  range_list(0, length).count(number => any piece in airing.pieces { has_frame(piece, number) })
+}
+
+// A frame that a lagging backup repeats counts once, and those past the commercial's end don't
+// count.
+pub fn delivered_frames(airing: Airing, length: Length) -> Int {
+  claim result == frames_shown(airing, length)
+  claim 0 <= result <= length
+
+  var runs = airing.pieces
+    .filter(piece => piece.play.has_stop)
+    .map(piece => (piece.offset(), piece.offset() + piece.span.size()))
+  runs.sort_by_int(run => run.0)
+  prove every number in 0..length {
+    is_in_any(runs, number) == any piece in airing.pieces { has_frame(piece, number) }
+  }
+
+  var count = 0, reached = 0
+  for done, (from, until) in runs {
+    invariant 0 <= count <= reached <= length
+    invariant count == count_in(runs[..done], length)
+    invariant every number in 0..length {
+      if is_in_any(runs[..done], number) {
+        number < reached
+      } else {
+        number >= reached or (done > 0 and number < runs[done - 1].0)
+      }
+    }
+
+    (first, end) = (max(from, reached), min(until, length))
+    proof run_adds_to_count(runs[..done], runs[..done + 1], first, end, length)
+    if first < end {
+      count += end - first
+      reached = end
+    }
+  }
+
+  proof count_same(
+    range_list(0, length),
+    number => is_in_any(runs, number),
+    number => any piece in airing.pieces { has_frame(piece, number) },
+  )
+  count
+}
+
+spec fn is_in_any(runs: [(Int, Int)], number: Int) -> Bool {
+  any run in runs { run.0 <= number < run.1 }
+}
+
+spec fn count_in(runs: [(Int, Int)], length: Int) -> Int {
+  range_list(0, length).count(number => is_in_any(runs, number))
+}
+
+// If the numbers in `first..end` are just those that were added, the count goes up by as many.
+proof fn run_adds_to_count(
+  before: [(Int, Int)],
+  after: [(Int, Int)],
+  first: Int,
+  end: Int,
+  length: Int,
+) {
+  require 0 <= first, 0 <= length
+  require every number in 0..length {
+    if first <= number < end {
+      is_in_any(after, number) and not is_in_any(before, number)
+    } else {
+      is_in_any(after, number) == is_in_any(before, number)
+    }
+  }
+
+  decreases length
+  claim count_in(after, length) == count_in(before, length) + max(min(end, length) - first, 0)
+
+  if length > 0 { run_adds_to_count(before, after, first, end, length - 1) }
+}
 
 // Whether the piece showed the commercial's frame `number`, and did so during `span`.
 spec fn shows(piece: Piece, number: Int, span: Span) -> Bool {
-  at = piece.play.span.from + number
-  piece.play.has_stop and piece.span.from <= at < piece.span.until and span.from <= at < span.until
+  has_frame(piece, number) and span.from <= piece.play.span.from + number < span.until
 }
 
 // Whether the airing's first piece alone showed the commercial from start to finish.
@@ -27,41 +107,37 @@ spec fn starts_in_full(airing: Airing, length: Int) -> Bool {
     and first.span.until >= first.span.from + length
 }
 
-// A frame that a lagging backup repeats counts once, and those past the commercial's end don't
-// count. Nor does a play with no stop, since its machine may have died at any point.
-pub fn delivered_by(airing: Airing, length: Length) -> Delivered {
-  claim 0 <= result.frames <= length
-  claim if result.frames == length {
+// If the airing showed the commercial from start to finish, returns the span in which it did.
+pub fn complete_span(airing: Airing, length: Length) -> Span? {
+  claim if result is some(span) {
     every number in 0..length {
-      any piece in airing.pieces { shows(piece, number, result.span) }
+      any piece in airing.pieces { shows(piece, number, span) }
     }
   }
 
   start = airing.span().from
-  var frames = 0, reached = 0, span = Span { from: start, until: start }
+  var reached = 0, span = Span { from: start, until: start }
   for done, piece in airing.pieces {
     invariant if done == 0 { reached == 0 and span == Span { from: start, until: start } }
     invariant if done > 0 and starts_in_full(airing, length) {
-      frames == length and span.from == start and span.until == start + length
+      reached == length and span.from == start and span.until == start + length
     }
 
-    invariant 0 <= frames <= reached <= length
-    invariant if frames == reached {
-      every number in 0..reached {
-        any seen in airing.pieces { shows(seen, number, span) }
-      }
+    invariant 0 <= reached <= length
+    invariant every number in 0..reached {
+      any seen in airing.pieces { shows(seen, number, span) }
     }
 
     first = max(piece.offset(), reached)
     end = min(piece.offset() + piece.span.size(), length)
     if piece.play.has_stop and first < end {
-      frames += end - first
+      if first > reached { return none }
       reached = end
       span = span.joined(Span { from: piece.span.from, until: piece.play.span.from + end })
     }
   }
 
-  Delivered { frames, span }
+  if reached == length { span } else { none }
 }
 
 pub fn judge(hours: Span, length: Length, airing: Airing?, now: Frame) -> Outcome {
@@ -84,7 +160,6 @@ pub fn judge(hours: Span, length: Length, airing: Airing?, now: Frame) -> Outcom
   }
 
   aired = airing else return if now < hours.until { :pending } else { :missed }
-  delivered = delivered_by(aired, length)
-  if delivered.frames < length { return :clipped }
-  if hours.covers(delivered.span) { :whole } else { :moved }
+  span = complete_span(aired, length) else return :clipped
+  if hours.covers(span) { :whole } else { :moved }
 }

@@ -13,7 +13,7 @@ const bought = Span { from: 100, until: 200 }
 // The outcome of a spot of 30 frames, and how many were delivered.
 fn judged(pieces: [Piece]) -> (Outcome, Int) {
   airing = Airing { pieces }
-  (judge(bought, 30, airing, now: 999), delivered_by(airing, 30).frames)
+  (judge(bought, 30, airing, now: 999), delivered_frames(airing, 30))
 }
 
 test "one frame short is clipped, wherever it aired" {
@@ -42,6 +42,16 @@ test "a backup that's in step or behind loses no frame, and one that's ahead doe
 test "repeated frames don't make up for lost or late ones" {
   expect judged([piece(100, 100, 110), piece(102, 110, 130)]) == (:clipped, 28)
   expect judged([piece(170, 170, 180), piece(172, 180, 202)]) == (:moved, 30)
+}
+
+test "a frame that viewers saw is delivered, even after a later one" {
+  // The backup is 5 frames ahead, and is only on the air for 2.
+  there_and_back = [piece(100, 100, 110), piece(95, 110, 112), piece(100, 112, 130)]
+  expect judged(there_and_back) == (:clipped, 28)
+
+  // A third machine goes back over what the backup skipped, but the commercial was still broken.
+  filled_in = [piece(100, 100, 110), piece(95, 110, 112), piece(103, 112, 133)]
+  expect judged(filled_in) == (:clipped, 30)
 }
 
 test "a play with no stop delivers nothing" {

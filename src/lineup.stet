@@ -165,7 +165,7 @@ pub fn Lineup.verdict_on(edit self, id: Str, spot: Item) -> Verdict {
   Verdict {
     outcome: delivery.judge(booking.hours, spot.length, airing, @now),
     booked_frames: spot.length,
-    delivered_frames: airing.map(aired => delivery.delivered_by(aired, spot.length).frames) else 0,
+    delivered_frames: airing.map(aired => delivery.delivered_frames(aired, spot.length)) else 0,
   }
 }
 

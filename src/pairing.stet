@@ -53,8 +53,7 @@ fn is_under_way(airing: Airing, length: Length, now: Frame) -> Bool {
 // has come go first, since the others will have airings of their own.
 fn Pairing.pair_whole_airings(edit self, length: Length) {
   complete = positions(@airings.size).filter_map(airing => {
-    delivered = delivery.delivered_by(@airings[airing], length)
-    if delivered.frames == length { (airing, delivered.span) } else { none }
+    (airing, try delivery.complete_span(@airings[airing], length))
   })
 
   wants = @items.map(item => {
