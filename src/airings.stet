@@ -129,6 +129,10 @@ pub spec fn is_unbroken(airing: Airing) -> Bool {
   }
 }
 
+pub proof fn pieces_are_in_sequence(airing: Airing) {
+  claim if is_unbroken(airing) { are_in_sequence(airing.pieces) }
+}
+
 pub proof fn pieces_fill_span(airing: Airing, frame: Int) {
   require is_unbroken(airing)
   claim airing.span().from < airing.span().until
@@ -269,7 +273,7 @@ fn all_on_air_pieces(plays: [Play], switches: [Switch]) -> List<Piece> {
   pieces
 }
 
-spec fn are_in_sequence(pieces: [Piece]) -> Bool {
+pub spec fn are_in_sequence(pieces: [Piece]) -> Bool {
   every j in 0..pieces.size {
     every i in 0..j { pieces[i].span.until <= pieces[j].span.from }
   }

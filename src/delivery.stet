@@ -1,5 +1,5 @@
 // Judges one spot by the airing that it was paired with.
-import ./airings { Airing, Piece }
+import ./airings { Airing, is_unbroken, Piece }
 import ./frames { Frame, Length, Span }
 
 pub table Outcome | is_owed: Bool {
@@ -9,6 +9,8 @@ pub table Outcome | is_owed: Bool {
   missed          | true   // It never aired, and its hours are over.
   pending         | false  // It hasn't aired, but still could.
 }
+
+claim every outcome: Outcome { outcome.is_owed == (outcome is :clipped | :moved | :missed) }
 
 // Whether the piece showed the commercial's frame `number`. A play with no stop shows nothing,
 // since its machine may have died at any point.
@@ -107,6 +109,37 @@ spec fn starts_in_full(airing: Airing, length: Int) -> Bool {
     and first.span.until >= first.span.from + length
 }
 
+// Whether each frame was shown, and none had to wait until after a later one.
+spec fn runs_through(airing: Airing, length: Int) -> Bool {
+  every number in 0..length {
+    any piece in airing.pieces { has_frame(piece, number) }
+  } and every index, piece in airing.pieces { not skips(airing.pieces[..index], piece, length) }
+}
+
+// Whether the piece joins the commercial beyond a frame that none of the `earlier` ones showed.
+spec fn skips(earlier: [Piece], piece: Piece, length: Int) -> Bool {
+  piece.play.has_stop and piece.offset() < length and any number in 0..piece.offset() {
+    every seen in earlier { not has_frame(seen, number) }
+  }
+}
+
+spec fn is_shown_during(airing: Airing, length: Int, hours: Span) -> Bool {
+  every number in 0..length {
+    any piece in airing.pieces { shows(piece, number, hours) }
+  }
+}
+
+// Whether the commercial was played from its start to its end by machines that all reported a stop,
+// and none of which was ahead of the one that it took over from.
+spec fn is_handed_over_in_time(airing: Airing, length: Int) -> Bool {
+  pieces = airing.pieces
+  last = pieces[pieces.size - 1]
+  pieces[0].offset() == 0
+    and last.offset() + last.span.size() >= length
+    and every piece in pieces { piece.play.has_stop }
+    and every i in 1..pieces.size { pieces[i].play.span.from >= pieces[i - 1].play.span.from }
+}
+
 // If the airing showed the commercial from start to finish, returns the span in which it did.
 pub fn complete_span(airing: Airing, length: Length) -> Span? {
   claim if result is some(span) {
@@ -115,6 +148,20 @@ pub fn complete_span(airing: Airing, length: Length) -> Span? {
     }
   }
 
+  claim if is_unbroken(airing) { (result is not none) == runs_through(airing, length) }
+  claim if is_unbroken(airing) and is_handed_over_in_time(airing, length) {
+    result is some(span) and airing.span().covers(span)
+  }
+
+  // The span is no longer than it has to be.
+  claim if is_unbroken(airing) and result is some(span) {
+    every piece in airing.pieces {
+      (not has_frame(piece, 0) or piece.play.span.from == span.from)
+        and (not has_frame(piece, length - 1) or piece.play.span.from + length >= span.until)
+    }
+  }
+
+  proof airings.pieces_are_in_sequence(airing)
   start = airing.span().from
   var reached = 0, span = Span { from: start, until: start }
   for done, piece in airing.pieces {
@@ -128,6 +175,34 @@ pub fn complete_span(airing: Airing, length: Length) -> Span? {
       any seen in airing.pieces { shows(seen, number, span) }
     }
 
+    invariant if is_unbroken(airing) {
+      every number in 0..length {
+        (number < reached) == any seen in airing.pieces[..done] { has_frame(seen, number) }
+      }
+    }
+
+    invariant if is_unbroken(airing) {
+      every i in 0..done { not skips(airing.pieces[..i], airing.pieces[i], length) }
+    }
+
+    invariant if is_unbroken(airing) {
+      span.from == start
+        and span.until <= if done == 0 { start } else { airing.pieces[done - 1].span.until }
+    }
+
+    invariant if is_unbroken(airing) {
+      every seen in airing.pieces {
+        if reached == length and has_frame(seen, length - 1) {
+          seen.play.span.from + length >= span.until
+        }
+      }
+    }
+
+    invariant if is_unbroken(airing) and is_handed_over_in_time(airing, length) and done > 0 {
+      reached
+        >= min(airing.pieces[done - 1].span.until - airing.pieces[done - 1].play.span.from, length)
+    }
+
     first = max(piece.offset(), reached)
     end = min(piece.offset() + piece.span.size(), length)
     if piece.play.has_stop and first < end {
@@ -138,6 +213,23 @@ pub fn complete_span(airing: Airing, length: Length) -> Span? {
   }
 
   if reached == length { span } else { none }
+}
+
+// The outcomes, as README.md defines them.
+pub spec fn deserves(
+  outcome: Outcome,
+  hours: Span,
+  length: Int,
+  airing: Airing?,
+  now: Int,
+) -> Bool {
+  aired = airing else return outcome == if now < hours.until { Outcome.pending } else { :missed }
+  match outcome {
+    :whole => runs_through(aired, length) and is_shown_during(aired, length, hours)
+    :moved => runs_through(aired, length) and not is_shown_during(aired, length, hours)
+    :clipped => not runs_through(aired, length)
+    :missed | :pending => false
+  }
 }
 
 pub fn judge(hours: Span, length: Length, airing: Airing?, now: Frame) -> Outcome {
@@ -157,6 +249,20 @@ pub fn judge(hours: Span, length: Length, airing: Airing?, now: Frame) -> Outcom
       and starts_in_full(aired, length)
       and hours.from <= aired.pieces[0].span.from <= hours.until - length {
     result is :whole and not result.is_owed
+  }
+
+  // So is one that was carried across switches, if no machine was ahead of the one before it.
+  claim if airing is some(aired)
+      and is_unbroken(aired)
+      and is_handed_over_in_time(aired, length)
+      and hours.covers(aired.span()) {
+    result is :whole
+  }
+
+  claim if airing is some(aired) {
+    not is_unbroken(aired) or deserves(result, hours, length, airing, now)
+  } else {
+    deserves(result, hours, length, airing, now)
   }
 
   aired = airing else return if now < hours.until { :pending } else { :missed }

@@ -160,6 +160,23 @@ pub fn Lineup.verdict_on(edit self, id: Str, spot: Item) -> Verdict {
       }
   }
 
+  // The verdict is just what that airing deserves.
+  claim spot.booking is some(booking)
+    and delivery.deserves(
+      result.outcome,
+      booking.hours,
+      spot.length,
+      @given(spot.content, id),
+      @now,
+    )
+  claim result.booked_frames == spot.length
+  claim result.delivered_frames
+    == if @given(spot.content, id) is some(own) {
+      delivery.frames_shown(own, spot.length)
+    } else {
+      0
+    }
+
   booking = spot.booking else panic("only spots are judged")
   airing = @airing_of(id, spot)
   Verdict {
