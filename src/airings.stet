@@ -21,6 +21,14 @@ pub fn Airing.span(self) -> Span {
   Span { from: @pieces[0].span.from, until: @pieces[@pieces.size - 1].span.until }
 }
 
+// An airing that's still going has only been followed up to `now`, so it ends a frame later at
+// least.
+pub fn Airing.earliest_end(self, now: Frame) -> Int {
+  last = @pieces[@pieces.size - 1]
+  is_still_going = not last.play.has_stop and last.span.until == now
+  if is_still_going { now + 1 } else { last.span.until }
+}
+
 pub spec fn are_in_order(switches: [Switch]) -> Bool {
   every j in 0..switches.size {
     every i in 0..j { switches[i].at < switches[j].at }

@@ -111,7 +111,7 @@ fn Lineup.delay_of(edit self, item: Item) -> Int {
   if not (0 <= item.start - planned_end <= @state.rate().frames_in(pairing.max_drift)) { return 0 }
 
   airing = @airing_of(id, program) else return 0
-  max(airing.span().until - planned_end, 0)
+  max(airing.earliest_end(@now) - planned_end, 0)
 }
 
 pub fn Lineup.airing_of(edit self, id: Str, item: Item) -> Airing? {

@@ -1,4 +1,6 @@
-// Checks the whole path from reports to verdicts against a viewer who watches frame by frame.
+// Checks the whole path from reports to verdicts against a viewer who watches frame by frame, and
+// then how an overrun delays a spot.
+import ./frames { FrameRate }
 import ./plan { Booking }
 
 const ad_length = 3
@@ -76,4 +78,97 @@ test "as many spots are whole as a viewer saw in full during their hours" (
   })
 
   expect whole == min(starts.size, complete_viewings(screen[hours.from..hours.until]))
+}
+
+// In the tests of overruns, a match is planned for the second hour, and a commercial lasts a
+// minute.
+const minute = 1500
+const hour = 60 * minute
+
+fn with_match(rate: FrameRate = :fps_25) -> State {
+  var state = State { frame_rate: rate }
+  state.plan.put("match", Item { content: "match", start: hour, length: hour })
+  expect state.log.record("main", 0, :switched("main"))
+  state
+}
+
+fn air(edit state: State, content: Str, from: Int, until: Int?) {
+  expect state.log.record("main", from, :started(content))
+  if until is some(end) { expect state.log.record("main", end, :stopped(content)) }
+}
+
+fn spot_at(start: Int) -> Item {
+  booking = Booking { advertiser: "acme", hours: Span { from: 0, until: 24 * hour } }
+  Item { content: "ad", start, length: minute, booking }
+}
+
+fn lineup_at(state: State, now: Frame) -> Lineup { Lineup(state, state.rate().time_of(now)) }
+
+fn delay_at(state: State, start: Int) -> Int {
+  lineup_at(state, 99 * hour).delay_of(spot_at(start))
+}
+
+test "an overrun delays the spots from the program's planned end until 12 hours later" {
+  (rate, twelve_hours) = each(
+    (FrameRate.fps_25, 1_080_000),
+    (FrameRate.fps_29_97, 1_294_705),
+    (FrameRate.fps_60, 2_592_000),
+  )
+  var state = with_match(rate)
+  air(edit state, "match", hour, 2 * hour + 700)
+
+  gaps = [-hour, -1, 0, 1, twelve_hours, twelve_hours + 1]
+  expect gaps.map(gap => delay_at(state, 2 * hour + gap)) == [0, 0, 700, 700, 700, 0]
+}
+
+test "only how late a program ended counts, and an early or a dropped one moves nothing" {
+  expect delay_at(with_match(), 2 * hour) == 0
+
+  (late_start, late_end, delay) = each((700, 700, 700), (700, 0, 0), (-700, 1, 1), (0, -700, 0))
+  var state = with_match()
+  air(edit state, "match", hour + late_start, 2 * hour + late_end)
+  expect delay_at(state, 2 * hour) == delay
+}
+
+test "a later program that ends on time puts the spots after it back on time" {
+  var state = with_match()
+  state.plan.put("news", Item { content: "news", start: 3 * hour, length: hour })
+  air(edit state, "match", hour, 3 * hour + 700)
+  air(edit state, "news", 3 * hour + 700, 4 * hour)
+  expect [3 * hour, 4 * hour].map(start => delay_at(state, start)) == [hour + 700, 0]
+}
+
+test "an overrun that was off the air delays nothing" {
+  var state = with_match()
+  air(edit state, "match", hour, 3 * hour)
+  expect state.log.record("main", 2 * hour + 5, :switched("backup"))
+  expect delay_at(state, 2 * hour) == 5
+}
+
+fn outcome_at(state: State, id: Str, now: Frame) -> delivery.Outcome {
+  lineup_at(state, now).verdict_on(id, state.plan.get(id) else panic("not planned")).outcome
+}
+
+test "an airing goes to the spot that an overrun delayed, and not the one planned for then" {
+  var state = with_match()
+  state.plan.put("first", spot_at(2 * hour))
+  state.plan.put("second", spot_at(3 * hour))
+  air(edit state, "match", hour, 3 * hour)
+  air(edit state, "ad", 3 * hour, 3 * hour + minute)
+  expect ["first", "second"].map(id => outcome_at(state, id, 99 * hour)) == [:whole, :missed]
+}
+
+test "a spot isn't charged with an earlier clipped airing until it's due" {
+  var state = with_match()
+  gap = each(0, minute)
+  state.plan.put("spot", spot_at(2 * hour + gap))
+  air(edit state, "ad", minute, minute + 9)
+
+  // The match is still on, an hour after it should have ended.
+  air(edit state, "match", hour, none)
+  expect outcome_at(state, "spot", 3 * hour) == :pending
+
+  air(edit state, "match", hour, 4 * hour)
+  expect outcome_at(state, "spot", 4 * hour + gap - 1) == :pending
+  expect outcome_at(state, "spot", 4 * hour + gap) == :clipped
 }
