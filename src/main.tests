@@ -1,6 +1,6 @@
 // These tests run the real server on a simulated network, disk and clock. Each begins on
 // 2027-03-01, just after 09:00 UTC.
-import json
+import json { Json }
 import tasks
 import server/access_test { Customer }
 import server/request_search
@@ -343,6 +343,161 @@ test "a replacement has to be fair, and stay so" with scenarios {
     }
 
     expect admin().delete("/plan/b").status() == 409
+  })
+}
+
+// Drawn times are in steps of 15 seconds from 08:00, so that many of them tie.
+type Step = Int where 0 <= it <= 15
+type Commercial = acme_long | acme_short | rival_long
+type SmallPage = Int where 1 <= it <= 3
+
+// If a spot's hours don't close, they last until the evening.
+data DrawnSpot { commercial: Commercial, start: Step, opens: Step, closes: Step? }
+data DrawnPlay { commercial: Commercial?, is_cut_short: Bool, is_stop_lost: Bool }
+
+fn clock_at(step: Int) -> Text { "08:{(step / 4).zero_pad(2)}:{(step % 4 * 15).zero_pad(2)}" }
+
+fn Commercial.advertiser(self) -> Str {
+  if self is :rival_long { "rival" } else { "acme" }
+}
+
+fn Commercial.steps(self) -> Int {
+  if self is :acme_short { 1 } else { 2 }
+}
+
+fn DrawnSpot.json(self, id: Str) -> Text {
+  until = @closes.map(width => clock_at(@opens + width + 2)) else "22:00:00"
+  booking = json.object()
+    .put("advertiser", @commercial.advertiser())
+    .put("from", at(clock_at(@opens)))
+    .put("until", at(until))
+  json.object()
+    .put("id", id)
+    .put("content", @commercial.name)
+    .put("start", at(clock_at(@start)))
+    .put("frames", 375 * @commercial.steps())
+    .object("booking", booking)
+    .finish()
+}
+
+// Plans the spots as s0, s1 and so on, after a bulletin that overruns whenever it's played.
+fn air_a_drawn_morning(spots: [DrawnSpot], plays: [DrawnPlay], failover: Step) {
+  bulletin = `{"id":"p","content":"news","start":"2027-03-01T08:00:00Z","frames":375}`
+  items = List.filled_by(spots.size, index => spots[index].json("s{index}"))
+  expect schedule(admin(), items + [bulletin]).status() == 204
+
+  // The backup has nothing to show, and is left on the air so that no play is still going.
+  var events: List<Text> = [
+    switch("07:00:00", "main"),
+    switch(clock_at(failover), "backup"),
+    switch(clock_at(failover + 1), "main"),
+    switch("08:20:00", "backup"),
+  ]
+  var step = 0
+  for play in plays {
+    content = play.commercial?.name else "news"
+    events.push(event("started", clock_at(step), content))
+    step += if play.is_cut_short { 1 } else { play.commercial?.steps() else 3 }
+    if not play.is_stop_lost { events.push(event("stopped", clock_at(step), content)) }
+  }
+
+  expect report(client("machine", "main"), events).status() == 204
+}
+
+data AiredLine { start: Moment, frames: Int, late_frames: Int }
+
+// A spot in any of the lists, or an item of the plan.
+data Line is Json {
+  id: Text,
+  start: Moment,
+  frames: Int,
+  outcome: Text = "",
+  delivered_frames: Int = 0,
+  aired: AiredLine?,
+}
+
+// Reads a list to its end. `path` has a query string.
+fn all_pages(reader: TestClient, path: Str, field: Str = "spots") -> List<Line> {
+  var lines = List<Line>(), cursor = ""
+  loop {
+    page = json.parse(reader.get("{path}&cursor={cursor}").body)
+    lines += page.at(field).decode<List<Line>>()
+    cursor = page.at("next").opt_text() else return lines
+  }
+}
+
+fn expect_totals_of(lines: [Line], totals: Reply) {
+  expect totals.int_at("booked") == lines.size
+  for outcome in ["whole", "clipped", "moved", "missed", "pending"] {
+    expect totals.int_at(outcome) == lines.count(line => line.outcome == outcome)
+  }
+
+  expect totals.int_at("booked_frames") == lines.sum(line => line.frames)
+  expect totals.int_at("delivered_frames") == lines.sum(line => line.delivered_frames)
+}
+
+data AiringLine is Json { item: Text?, start: Moment, frames: Int }
+
+test "every report tells the same story, whatever its period and its pages" (
+  spots: [DrawnSpot; 7],
+  plays: [DrawnPlay; 8],
+  failover: Step,
+  cuts: (Step, Step),
+  limit: SmallPage,
+) with scenarios {
+  set_time_limit(2m)
+  with_server(() => {
+    air_a_drawn_morning(spots, plays, failover)
+    (early, late) = (at(clock_at(min(cuts.0, cuts.1))), at(clock_at(max(cuts.0, cuts.1))))
+    periods = ["until={early}", "from={early}&until={late}", "from={late}"]
+
+    var all = List<Line>()
+    for advertiser in ["acme", "rival"] {
+      (reader, account) = (client("advertiser", advertiser), "/advertisers/{advertiser}")
+      lines = all_pages(reader, "{account}/spots?limit=1000")
+      booked = List
+        .filled_by(spots.size, index => index)
+        .filter(index => spots[index].commercial.advertiser() == advertiser)
+      expect lines.map(line => line.id)
+        == booked.sorted_by(index => spots[index].start).map(index => "s{index}")
+      expect_totals_of(lines, reader.get("{account}/totals"))
+
+      var in_periods = List<Line>()
+      for period in periods {
+        in_period = all_pages(reader, "{account}/spots?{period}&limit={limit}")
+        expect_totals_of(in_period, reader.get("{account}/totals?{period}"))
+        in_periods += in_period
+      }
+
+      expect in_periods == lines
+      all += lines
+    }
+
+    all.sort_by(line => (line.start, line.id[..]))
+    expect periods.flat_map(period => all_pages(admin(), "/owed?{period}&limit={limit}"))
+      == all.filter(line => line.outcome != "whole" and line.outcome != "pending")
+
+    planned =
+      periods.flat_map(period => all_pages(admin(), "/plan?{period}&limit={limit}", "items"))
+    expect planned.filter(line => line.id != "p").map(line => (line.id, line.aired))
+      == all.map(line => (line.id, line.aired))
+
+    // Each item that aired has one airing, which names it and no other.
+    airings = [(at("00:00:00"), early), (early, late), (late, at("23:00:00"))].flat_map(
+      ((from, until)) => {
+        json.parse(admin().get("/aired?from={from}&until={until}").body)
+          .at("airings").decode<List<AiringLine>>()
+      }
+    )
+    for line in planned {
+      own = airings.filter(airing => airing.item == line.id)
+      expect own.map(airing => (airing.start, airing.frames))
+        == [line].filter_map(one => one.aired).map(aired => (aired.start, aired.frames))
+    }
+
+    for index in 1..airings.size {
+      expect airings[index - 1].start + 40ms * airings[index - 1].frames <= airings[index].start
+    }
   })
 }
 
