@@ -54,6 +54,7 @@ pub type AccountSpots = store.Iter<Text, Item, store.InMemory, store.ByIndex<(Te
 pub fn AccountReader.spots(self, state: State, span: Span) -> AccountSpots {
   state.plan
     .all_by(it => it.advertiser_and_start)
+    .under(@advertiser)  // so that a cursor from another account's list starts from the top
     .from((@advertiser, span.from))
     .before((@advertiser, span.until))
 }

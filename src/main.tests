@@ -5,6 +5,7 @@ import tasks
 import server/access_test { Customer }
 import server/request_search
 import server/scenarios { Reply, TestClient, anonymous, as_user, kill, move_clock, start }
+import server/two_worlds
 
 const admin_token = "a-long-token-for-tests"
 
@@ -501,12 +502,86 @@ test "every report tells the same story, whatever its period and its pages" (
   })
 }
 
+test "an advertiser can't tell that a rival has booked anything" with scenarios {
+  two_worlds.run(with_server, worlds => {
+    backup = air_a_wrecked_evening()
+    (acme, rival) = (client("advertiser", "acme"), client("advertiser", "rival"))
+
+    // They're planned among acme's, and are whole, missed and pending.
+    expect report(backup, played("21:00:00", "21:00:30", "rival-ad")).status() == 204
+    secret = [
+      spot("r1", "18:59:30", "rival"),
+      spot("r2", "20:00:00", "rival"),
+      spot("r3", "21:00:00", "rival"),
+      replacement("r4", "r2", "rival"),
+    ]
+
+    _ = worlds.secretly(
+      owner: rival,
+      outsiders: [acme, backup, anonymous()],
+      () => schedule(admin(), secret),
+    )
+    worlds.also_get([
+      "/advertisers/acme/totals",
+      "/advertisers/acme/spots",
+      "/advertisers/acme/spots?limit=1",
+      "/advertisers/rival/totals",
+      "/advertisers/rival/spots",
+    ])
+  })
+}
+
+test "a rival's spots make no difference to an advertiser's replies" (
+  spots: [DrawnSpot; 7],
+  plays: [DrawnPlay; 8],
+  failover: Step,
+  limit: SmallPage,
+) with scenarios {
+  set_time_limit(2m)
+  with_server(() => {
+    air_a_drawn_morning(spots, plays, failover)
+    acme = client("advertiser", "acme")
+    paths = ["totals", "spots", "spots?limit={limit}"].map(end => "/advertisers/acme/{end}")
+    before = paths.map(path => acme.get(path).body)
+    for index, drawn in spots {
+      if drawn.commercial is :rival_long { expect admin().delete("/plan/s{index}").status() == 204 }
+    }
+
+    expect paths.map(path => acme.get(path).body) == before
+  })
+}
+
+test "a cursor from another list doesn't lead to a rival's spots" with scenarios {
+  with_server(() => {
+    items = ["abc", "acme", "acme-2"].flat_map(name => {
+      [spot("{name}-a", "19:00:00", name), spot("{name}-b", "20:00:00", name)]
+    })
+
+    expect schedule(admin(), items).status() == 204
+
+    acme = client("advertiser", "acme")
+    for list in ["/advertisers/abc/spots", "/advertisers/acme-2/spots", "/plan"] {
+      cursor = admin().get("{list}?limit=1").text_at("next")
+      expect column(acme.get("/advertisers/acme/spots?cursor={cursor}"), "id")
+        == ["acme-a", "acme-b"]
+    }
+  })
+}
+
 // A customer is an advertiser. The next two tests find each route by themselves.
 fn set_up_customer(name: Str) -> Customer {
   (scheduler, machine) = (client("scheduler", "sam"), client("machine", "main"))
+
+  // The totals have no text of the customer's, so a leak of them is known by this spot's length.
+  length = 12_345_678 + name.bytes.sum(byte => Int(byte))
+  telltale = spot("{name}-3", "08:00:00", name)
+    .replace("-ad", "-long")
+    .replace("750", "{length}")
+    .replace("03-01T22", "04-01T22")
   _ = schedule(scheduler, [
     spot("{name}-1", "08:00:00", name),
     replacement("{name}-2", "{name}-1", name),
+    telltale,
   ])
   minute = (name.bytes.sum(byte => Int(byte)) % 60).zero_pad(2)  // so that their starts differ
   ad = played("08:{minute}:00", "08:{minute}:20", "{name}-ad")
