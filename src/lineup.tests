@@ -138,6 +138,13 @@ test "a later program that ends on time puts the spots after it back on time" {
   expect [3 * hour, 4 * hour].map(start => delay_at(state, start)) == [hour + 700, 0]
 }
 
+test "an overrun doesn't delay when a program is due" {
+  var state = with_match()
+  air(edit state, "match", hour, 3 * hour)
+  expect lineup_at(state, 99 * hour).delay_of(Item { content: "news", start: 2 * hour, length: 1 })
+    == 0
+}
+
 test "an overrun that was off the air delays nothing" {
   var state = with_match()
   air(edit state, "match", hour, 3 * hour)

@@ -88,6 +88,32 @@ test "the plan is listed in order of time, by period and in pages" with scenario
   })
 }
 
+test "a key that's revoked while its request is arriving saves nothing" with scenarios {
+  with_server(() => {
+    issued = admin().post("/keys", key_for("scheduler", "sam"))
+    slow = as_user("sam").with_login(issued).with_slow_body(10s)
+    statuses = tasks.map_index(2, i => {
+      if i == 0 { return schedule(slow, [spot("a", "19:00:00")]).status() }
+      scenarios.wait(2s)
+      admin().delete("/keys/{issued.text_at("id")}").status()
+    })
+
+    expect statuses == [401, 204] and admin().get("/plan").int_at("items.size") == 0
+  })
+}
+
+test "two schedulers at once can't give a commercial two advertisers" with scenarios {
+  with_server(() => {
+    schedulers = ["sam", "sal"].map(name => client("scheduler", name))
+    items = [spot("a", "19:00:00"), spot("b", "20:00:00").replace(`"acme"`, `"rival"`)]
+    statuses = simulate(
+      only: [],
+      () => tasks.map_index(2, i => schedule(schedulers[i], [items[i]]).status()),
+    )
+    expect statuses.sorted() == [204, 409] and admin().get("/plan").int_at("items.size") == 1
+  })
+}
+
 test "a batch with a bad item saves nothing" with scenarios {
   with_server(() => {
     (good, other) = (spot("a", "19:00:00"), spot("b", "20:00:00"))
@@ -153,6 +179,17 @@ test "a report may be repeated, but not contradicted or made ahead of time" with
   })
 }
 
+test "a machine's clock may be a minute ahead, and no more" with scenarios {
+  with_server(() => {
+    primary = client("machine", "main")
+    for (lead, status) in [(59s, 204), (61s, 400)] {
+      ahead =
+        json.object().put("type", "switched").put("at", "{Clock.now() + lead}").put("to", "main")
+      expect report(primary, [ahead.finish()]).status() == status
+    }
+  })
+}
+
 test "of two switches at the same frame, sent at once, only one is kept" with scenarios {
   with_server(() => {
     names = ["main", "backup"]
@@ -191,6 +228,20 @@ test "staff see what viewers saw, across a switch to the backup" with scenarios 
     // The news was started before this period, but came on the air during it.
     expect aired_since("08:15:00").text_at("airings.0.start") == at("08:30:00.000")
     expect admin().get("/aired").status() == 400
+  })
+}
+
+test "a period can't run backward, and one for /aired is at most 31 days" with scenarios {
+  with_server(() => {
+    backward = "from={at("08:00:01")}&until={at("08:00:00")}"
+    for path in [
+      "/plan", "/aired", "/owed", "/advertisers/acme/totals", "/advertisers/acme/spots",
+    ] {
+      expect admin().get("{path}?{backward}").status() == 400
+    }
+
+    march = "/aired?from={at("00:00:00")}&until=2027-04-01T00:00"
+    expect ["00", "01"].map(second => admin().get("{march}:{second}Z").status()) == [200, 400]
   })
 }
 
@@ -330,6 +381,26 @@ test "an owed spot names its replacement, which is owed in turn if it fails" wit
     expect admin().get("/owed").text_at("spots.0.replaced_by") == "b2"
     move_clock(24h)
     expect column(admin().get("/owed"), "id") == ["b", "c", "d", "b2"]
+  })
+}
+
+test "a spot is listed as it was booked, with all that's known of it" with scenarios {
+  with_server(() => {
+    backup = air_a_wrecked_evening()
+    expect schedule(admin(), [replacement("b2", "b")]).status() == 204
+    move_clock(24h)
+    cut_off = [event("started", "19:00:02"), switch("19:00:10", "main")]
+    expect report(backup, cut_off.map(text => text.replace("03-01", "03-02"))).status() == 204
+
+    expect admin().get("/owed").json_at("spots.3")
+      == `{"id":"b2","content":"acme-ad","start":"2027-03-02T19:00:00.000Z","frames":750,`
+        + `"booking":{"advertiser":"acme","from":"2027-03-02T18:00:00.000Z",`
+        + `"until":"2027-03-02T22:00:00.000Z","replaces":"b"},`
+        + `"outcome":"clipped","delivered_frames":0,"aired":{"start":"2027-03-02T19:00:02.000Z",`
+        + `"frames":200,"late_frames":50,"overrun_frames":-550}}`
+    aired = admin().get("/aired?from=2027-03-02T00:00:00Z&until=2027-03-03T00:00:00Z")
+    expect aired.json_at("airings.0.pieces")
+      == `[{"machine":"backup","offset":0,"frames":200,"has_stop":false}]`
   })
 }
 

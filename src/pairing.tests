@@ -59,6 +59,26 @@ test "an airing more than twelve hours away isn't taken for the spot" {
   expect outcomes([spot(2000)], [ran(2000)]) == ["moved 2000"]
 }
 
+test "nor is one more than twelve hours early" {
+  later = spot(1060, from: 1000, until: 1240)
+  expect outcomes([later], [ran(280)]) == ["moved 280"]
+  expect outcomes([later], [ran(279)]) == ["missed"]
+}
+
+test "a spot keeps its airing if that's within five seconds of when it was due" {
+  aired = [ran(120), ran(180)]
+  (on_time, late) =
+    (Item { ..spot(0), start: 120 * minute - 125 }, Item { ..spot(0), start: 120 * minute - 126 })
+  expect outcomes([spot(60), on_time], aired) == ["whole 180", "whole 120"]
+  expect outcomes([spot(60), late], aired) == ["whole 120", "whole 180"]
+}
+
+test "a spot is due from the frame of its start" {
+  spots = [spot(10), spot(100, until: 241)]
+  expect outcomes(spots, [ran(98)], now: 99) == ["whole 98", "pending"]
+  expect outcomes(spots, [ran(98)], now: 100) == ["pending", "whole 98"]
+}
+
 test "a spot that isn't due yet takes no airing from one that is, nor its leftovers" {
   expect outcomes([spot(60), spot(120)], [ran(60, 9), ran(115)], now: 118)
     == ["whole 115", "pending"]
@@ -67,6 +87,11 @@ test "a spot that isn't due yet takes no airing from one that is, nor its leftov
 test "a spot is pending while it plays, and clipped if no stop follows" {
   expect outcomes([spot(60)], [ran(60, minute, has_stop: false)], now: 61) == ["pending"]
   expect outcomes([spot(60)], [ran(60, 2 * minute, has_stop: false)], now: 62) == ["clipped 60"]
+}
+
+test "a spot that was switched away from is clipped, though its machine is still playing" {
+  cut_off = ran(60, 9, has_stop: false)
+  expect outcomes([spot(60)], [cut_off], now: 61) == ["clipped 60"]
 }
 
 test "ties, and empty or unsorted plans" {
