@@ -190,6 +190,24 @@ test "a machine's clock may be a minute ahead, and no more" with scenarios {
   })
 }
 
+test "a report that races with its key's revocation is either saved or refused" with scenarios {
+  with_server(() => {
+    issued = admin().post("/keys", key_for("machine", "main"))
+    revoked = as_user("main").with_login(issued)
+    statuses = simulate(only: [], () => tasks.map_index(2, i => {
+      if i == 0 {
+        return admin().delete("/keys/{issued.text_at("id")}").status()
+      }
+
+      report(revoked, [switch("08:00:00", "main")]).status()
+    }))
+
+    // Another switch at that frame is a contradiction just if the first was saved.
+    other = report(client("machine", "backup"), [switch("08:00:00", "backup")]).status()
+    expect statuses[0] == 204 and (statuses[1], other) is (204, 409) | (401, 204)
+  })
+}
+
 test "of two switches at the same frame, sent at once, only one is kept" with scenarios {
   with_server(() => {
     names = ["main", "backup"]
