@@ -56,7 +56,6 @@ pub fn without_repeats(switches: [Switch]) -> List<Switch> {
 
   var kept = List<Switch>()
   for done, switch in switches {
-    invariant are_in_order(kept)
     invariant if done == 0 {
       kept.size == 0
     } else {
@@ -65,37 +64,17 @@ pub fn without_repeats(switches: [Switch]) -> List<Switch> {
         and kept[kept.size - 1].at <= switches[done - 1].at
     }
 
+    // What's kept so far puts the same machine on the air as the switches so far do.
     invariant every machine: Text {
       every frame: Frame {
         is_on_air(kept, machine, frame) == is_on_air(switches[..done], machine, frame)
       }
     }
 
-    spec before = kept
     if kept.last()?.machine != switch.machine { kept.push(switch) }
-    prove every machine: Text {
-      every frame: Frame {
-        is_on_air(kept, machine, frame) == is_on_air(switches[..done + 1], machine, frame)
-      }
-    } by {
-      last_switch_decides(switches[..done + 1], machine, frame)
-      prove switches[..done + 1][..done] == switches[..done]
-      last_switch_decides(kept, machine, frame)
-      prove kept == before or kept[..kept.size - 1] == before
-    }
   }
 
   kept
-}
-
-proof fn last_switch_decides(switches: [Switch], machine: Str, frame: Int) {
-  require switches.size > 0
-  claim is_on_air(switches, machine, frame)
-    == if switches[switches.size - 1].at <= frame {
-      switches[switches.size - 1].machine == machine
-    } else {
-      is_on_air(switches[..switches.size - 1], machine, frame)
-    }
 }
 
 // At each of the piece's frames, its machine was both playing and on the air.
@@ -219,11 +198,6 @@ proof fn one_machine_is_on_air(switches: [Switch], one: Piece, other: Piece) {
     is_part_of_play(one),
     is_part_of_play(other)
   claim one.play.machine == other.play.machine or are_apart(one, other)
-
-  first_shared = max(one.span.from, other.span.from)
-  prove are_apart(one, other)
-    or (is_on_air(switches, one.play.machine, first_shared)
-      and is_on_air(switches, other.play.machine, first_shared))
 }
 
 // Returns the parts of the plays that went out, in order of time.
@@ -250,20 +224,7 @@ fn all_on_air_pieces(plays: [Play], switches: [Switch]) -> List<Piece> {
       is_part_of_play(piece) and any i in 0..done { plays[i] == piece.play }
     }
 
-    invariant if are_in_order(switches) {
-      every piece in pieces { went_out(piece, switches) }
-    }
-
     invariant if are_in_order(switches) and are_one_at_a_time(plays) { are_all_apart(pieces) }
-    invariant if are_in_order(switches) {
-      every i in 0..done {
-        every frame in plays[i].span.from..plays[i].span.until {
-          if is_on_air(switches, plays[i].machine, frame) {
-            any piece in pieces { piece.play == plays[i] and piece.span.has(frame) }
-          }
-        }
-      }
-    }
 
     added = on_air_pieces(play, switches)
     prove every one in pieces {

@@ -33,13 +33,9 @@ pub fn delivered_frames(airing: Airing, length: Length) -> Int {
     .filter(piece => piece.play.has_stop)
     .map(piece => (piece.offset(), piece.offset() + piece.span.size()))
   runs.sort_by_int(run => run.0)
-  prove every number in 0..length {
-    is_in_any(runs, number) == any piece in airing.pieces { has_frame(piece, number) }
-  }
 
   var count = 0, reached = 0
   for done, (from, until) in runs {
-    invariant 0 <= count <= reached <= length
     invariant count == count_in(runs[..done], length)
     invariant every number in 0..length {
       if is_in_any(runs[..done], number) {

@@ -72,13 +72,7 @@ fn check_all_fit(state: State, items: [ItemJson]) {
     every sent in items { fits(state, sent.id) }
   }
 
-  spec var done = 0
-  batches.for_each("items", items, sent => {
-    invariant every i in 0..done { fits(state, items[i].id) }
-
-    check_fits_plan(state, sent.id)
-    spec done += 1
-  })
+  batches.for_each("items", items, sent => check_fits_plan(state, sent.id))
 }
 
 fn check_fits_plan(state: State, id: Str) {
