@@ -44,6 +44,24 @@ spec fn PlayoutLog.has(self, machine: Str, at: Int, event: Event) -> Bool {
 
 // Returns false, and records nothing, if an earlier report says otherwise about the same frame.
 pub fn PlayoutLog.record(edit self, machine: Str, at: Frame, event: Event) -> Bool {
+  // The log gains just this report, so a repeat or another order leaves the same reports in it.
+  claim every who: Text {
+    every when: Int {
+      every what: Event {
+        is_this_one = when == at and what == event and (who == machine or event is :switched(_))
+        @has(who, when, what) == ((old self).has(who, when, what) or (result and is_this_one))
+      }
+    }
+  }
+
+  // It's refused just if it contradicts one that's there.
+  claim result == match event {
+    :started(content) =>
+      (old @starts).row((machine, at)) is none or (old @starts).row((machine, at)) == content
+    :stopped(_) => true
+    :switched(to) => (old @switches).row(at) is none or (old @switches).row(at) == to
+  }
+
   // A report that's accepted is in the log, and sending it again changes nothing.
   claim result == @has(machine, at, event)
   claim if not result or (old self).has(machine, at, event) {
