@@ -4,6 +4,7 @@
 - **What is "moved"?** Here it's a spot that ran in full, but outside its purchased hours. One that an overrun delayed within those hours is whole.
 - **Is a spot that never ran owed?** The spec names only those that were clipped or fell outside their hours. Here it's owed too, once its hours are over.
 - **Does a commercial count if its stop was never reported?** The machine may have died partway, so here it's clipped until the stop arrives, even if a backup finished it.
+- **How late may a stop be?** Here it vouches for that machine's latest copy of the content, however long afterward, and even if something else has started since. So if one copy's stop and the next copy's start are both lost, the first counts as having run until the machine's next start or stop.
 - **Should a wrong report be retractable?** Here nobody can change one, since it's the evidence for what is billed. A wrong switch can be followed by another a frame later, but a wrong start or stop stays.
 
 ## Rules that must always hold
@@ -12,8 +13,10 @@
 3. A spot is whole only if viewers saw every frame of it, within its purchased hours. One frame short is clipped.
 4. A spot that was clipped, fell outside its purchased hours or never ran is listed as owed, and a whole one isn't.
 5. Every booked spot is counted exactly once in its advertiser's totals.
-6. An advertiser sees only their own spots and totals.
+6. An advertiser sees only their own spots and totals, and those don't depend on another's spots.
 7. What a machine reported is never lost or changed, and sending it late, twice or out of order makes no difference.
+8. All the spots for one content have the same advertiser and length, and no program has that content.
+9. A spot has at most one replacement, which starts later, is at least as long and is for the same advertiser. It can't be removed while it has one.
 
 ## Other rules
 Time
@@ -23,14 +26,13 @@ Time
 
 The plan
 - An item lasts at most 36,288,000 frames, and a spot has to be no longer than its hours. It may be planned outside them.
-- All the spots for one content have the same advertiser and length, and no program has that content.
 - Once a spot's hours begin, a scheduler can change only its start. An admin can still correct or remove it.
-- A spot has at most one replacement, which starts later, is at least as long and is for the same advertiser. It can't be removed while it has one.
 - A replacement may be booked before the original is owed. It counts in the totals as a spot of its own, and is owed in turn if it fails.
 
 Playout
 - No machine is on the air before the first switch.
 - A machine plays one thing at a time, from its first frame, so a start ends whatever it was playing. A stop with no start is ignored.
+- A stop on the frame of a start ends the copy before it, if that has no stop yet. Otherwise it ends the new copy, which then has no frames.
 - A report is refused if it's over a minute in the future, or if that frame already has a different switch, or a different start by that machine.
 - A switch to a machine that's partway through the same content continues the airing. Frames that it repeats count once, and any that it skips clip the spot.
 

@@ -63,21 +63,31 @@ The five reports take `from` and `until`. `/aired` needs both, at most 31 days a
 To book a replacement, put `"replaces":"s1"` in the new spot's `booking`. The original stays in `/owed` with a `replaced_by`, so the entries without one are those left to book. NOTES.md has the finer rules.
 
 ## What's proved, and what's tested
-Proved, of the functions that reconstruct, pair, judge and add up:
-- Pairing never gives one airing to two items.
-- Given the switches in order, every piece of an airing was played by a machine that was on the air throughout it.
-- A spot that isn't pending is judged as owed, unless its airing showed each of its frames within its hours. It's pending just while it has no airing and its hours aren't over.
-- A spot is judged whole if one machine showed its airing from start to finish within its hours, and reported the stop.
-- The five counts add up to the spots given, and clipped, moved and missed add up to those that are owed.
+Here "viewers saw" means that the machines' reports say so. The proofs assume that the store's tables work as their authors say.
 
-It's also proved that no request changes or removes a machine's report.
+Proved of every request that writes, and also checked at each write:
+- No machine's report is changed or removed.
+- All the spots for a commercial have one advertiser and one length, and no program has that content.
+- A spot has at most one replacement, which starts later, is at least as long and is for the same advertiser.
 
-Checked at every write: who may change keys, the plan and the log, and that the frame rate stays the same.
+Proved, from the stored log up to the airings and verdicts from which a reply is written:
+- Recording a report adds just that report to the log, and a repeat adds nothing. The log refuses only a contradiction.
+- At every frame of an airing, the machine on the air had started that content, and hadn't since stopped it or started another. So off-air play counts for nothing.
+- A content's airings leave out no past frame of it that viewers saw, unless a stop was reported on the very frame of the start.
+- Two airings never share a frame, and within one request no frame is given to two items, whatever their contents.
+- A spot is whole only if its own airing showed each of its frames within its hours.
+- Given the airing that a spot was paired with, or none, its outcome is exactly the one in the table above, and `delivered_frames` is exactly how many of its frames that airing showed. A play with no stop shows none.
+- An airing that's carried from start to finish within the hours makes its spot whole, across any switches, if each machine reported its stop and none was ahead of the one before.
+- Clipped, moved and missed are the outcomes that count as owed. The five counts add up to the spots given, and those three to the ones that are owed.
+
+Checked at every write, but not proved: who may change keys, the plan and the log, and that the frame rate stays the same.
 
 Only tested:
-- Reading plays and switches from the log, and carrying the results to the replies. The verdicts are compared with a viewer who watches frame by frame.
-- That pairing makes as many spots whole as possible, which is compared with trying every pairing. Also which spot gets which airing, and whether an owed one is clipped, moved or missed.
-- That advertisers are kept apart, that reports survive crashes and may come in any order, rounding to frames, and replacements.
+- Which spot gets which airing, including when an overrun makes it due, and that as many as possible are whole. That's compared with trying every pairing, and with a viewer who watches frame by frame, on logs with lost and late reports.
+- That separate requests pair alike, so that two periods or pages don't both count one airing.
+- Picking the rows for a period or a page, and writing the replies. So it's only tested that `/owed` lists each owed spot, and that the totals take in each of an advertiser's. All five reports are compared with each other, across drawn pages and periods.
+- That advertisers are kept apart. One's replies are compared byte for byte with and without a rival's spots, though not how long they take.
+- That a stop between two copies that touch ends only the first, that reports survive crashes, and rounding to frames.
 
 ## Size
 The data is held in memory, and nothing expires. A year of 576 spots a day on two machines took about 140 MB. One advertiser's totals then took 0.1 s, and a staff report 2 s. A report reads the whole history of each commercial that it touches, so it slows as that grows.
