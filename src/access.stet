@@ -10,12 +10,26 @@ import server/verbs
 import ./frames { Span }
 import ./names { Name }
 import ./plan { Item }
-import ./state { admin_rank, database, scheduler_rank, staff_rank, State }
+import ./state { AccessKey, admin_rank, database, scheduler_rank, staff_rank, State }
 
 pub type Admin = verbs.HasRole<Text, admin_rank>
 pub type Scheduler = verbs.HasRole<Text, scheduler_rank>
 
 pub fn is_admin(tx: Tx) -> Bool { tx.role >= admin_rank }
+
+// A key may be revoked just after it signs its caller in. That's a 401, as it is a moment later.
+fn refusal(state: State, caller_id: Str, rank: Int) -> error.Error {
+  is_revoked = rank < admin_rank and not state.keys.has(caller_id)
+  if is_revoked { error.new(401, code: "key_revoked") } else { error.forbidden() }
+}
+
+test "a key that has just been revoked is told so, and any other caller is forbidden" {
+  var saved = State {}
+  saved.keys.put("kept", AccessKey { role: :advertiser, name: "acme", hash: "" })
+  expect refusal(saved, "revoked", 0).status == 401
+  expect refusal(saved, "kept", 0).status == 403
+  expect refusal(saved, "admin:root", admin_rank).status == 403
+}
 
 // A playout machine. Nobody else may report, not even an admin.
 pub check Machine { pub readonly caller: http.SignedIn<Text>, pub readonly name: Text }
@@ -24,7 +38,8 @@ pub Machine is verbs.Caller<Text> {
   checks = ["machine"]
 
   fn admit(take by: http.SignedIn<Text>, _given: (), edit _tx: verbs.NoDatabase) -> Machine {
-    name = database.state().key_holder(by.id, :machine) else fail error.forbidden()
+    state = database.state()
+    name = state.key_holder(by.id, :machine) else fail refusal(state, by.id, by.role)
     Machine { caller: by, name }
   }
 }
@@ -42,8 +57,9 @@ pub AccountReader is verbs.Caller<Text> {
     given: InAccount,
     edit _tx: verbs.NoDatabase,
   ) -> AccountReader {
-    is_own = database.state().key_holder(by.id, :advertiser) == given.advertiser
-    if not is_own and by.role < staff_rank { fail error.forbidden() }
+    state = database.state()
+    is_own = state.key_holder(by.id, :advertiser) == given.advertiser
+    if not is_own and by.role < staff_rank { fail refusal(state, by.id, by.role) }
     AccountReader { advertiser: given.advertiser }
   }
 }
