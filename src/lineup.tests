@@ -179,3 +179,14 @@ test "a spot isn't charged with an earlier clipped airing until it's due" {
   expect outcome_at(state, "spot", 4 * hour + gap - 1) == :pending
   expect outcome_at(state, "spot", 4 * hour + gap) == :clipped
 }
+
+test "a commercial that played to its end off the air didn't run, though its machine then came on" {
+  var state = with_match()
+  state.plan.put("spot", spot_at(2 * hour))
+
+  // The backup holds the last picture for a second, and is put on the air during it.
+  expect state.log.record("backup", 2 * hour, :started("ad"))
+  expect state.log.record("backup", 2 * hour + minute, :switched("backup"))
+  expect state.log.record("backup", 2 * hour + minute + 25, :stopped("ad"))
+  expect [3 * hour, 99 * hour].map(now => outcome_at(state, "spot", now)) == [:pending, :missed]
+}
