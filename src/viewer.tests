@@ -169,7 +169,9 @@ test "each spot has the verdict of a viewing of its own, and as many as possible
     state.plan.put("{id}", Item { content: "ad", start, length: ad_length, booking })
   }
 
-  var unclaimed = copy viewings, whole = 0
+  // What a machine puts out after the commercial's last frame is no part of it.
+  glimpsed = viewings.filter(seen => seen.frames.any(shown => shown.number < ad_length))
+  var unclaimed = copy glimpsed, whole = 0
   for index, (id, spot) in state.plan.all().to_list() {
     // Each spot gets a report of its own, so this would find two that counted one airing.
     var report = new_report(state)
@@ -189,5 +191,5 @@ test "each spot has the verdict of a viewing of its own, and as many as possible
   }
 
   expect whole == most_whole(bought, viewings)
-  expect unclaimed.size == max(viewings.size - booked.size, 0)
+  expect unclaimed.size == max(glimpsed.size - booked.size, 0)
 }
