@@ -28,6 +28,7 @@ pub fn pair(items: [Item], airings: [Airing], rate: FrameRate, now: Frame) -> Li
   var pairing = Pairing { items, airings, rate, now, holders: List.filled(airings.size, none) }
   var candidates = positions(airings.size)
   if commercial_length(items) is some(length) {
+    candidates.retain(airing => has_any_frame(airings[airing], length))
     candidates.retain(airing => not is_under_way(airings[airing], length, now))
     pairing.pair_whole_airings(length)
   }
@@ -41,6 +42,11 @@ pub fn pair(items: [Item], airings: [Airing], rate: FrameRate, now: Frame) -> Li
 fn commercial_length(items: [Item]) -> Length? {
   first = try items.first()
   if first.booking is none { none } else { first.length }
+}
+
+// A machine may come on the air after its copy has reached the end, but before it has stopped.
+fn has_any_frame(airing: Airing, length: Length) -> Bool {
+  airing.pieces.any(piece => piece.offset() < length)
 }
 
 // A commercial that's still playing isn't clipped.
