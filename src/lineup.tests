@@ -190,3 +190,15 @@ test "a commercial that played to its end off the air didn't run, though its mac
   expect state.log.record("backup", 2 * hour + minute + 25, :stopped("ad"))
   expect [3 * hour, 99 * hour].map(now => outcome_at(state, "spot", now)) == [:pending, :missed]
 }
+
+test "a commercial whose machine died isn't made whole by another copy's stop" {
+  var state = with_match()
+  state.plan.put("spot", spot_at(2 * hour))
+  air(edit state, "ad", 2 * hour, none)
+  air(edit state, "news", 3 * hour, 4 * hour)
+
+  // Two days later, a copy's start is lost, or else it's cued and dropped at once.
+  expect state.log.record("main", 50 * hour, :stopped("ad"))
+  if each(false, true) { expect state.log.record("main", 50 * hour, :started("ad")) }
+  expect outcome_at(state, "spot", 99 * hour) == :clipped
+}
