@@ -129,10 +129,17 @@ pub fn PlayoutLog.all_switches(self) -> List<Switch> {
   airings.without_repeats(reported)
 }
 
-// Whether the play's machine reported a stop of `content` at `stop`, and had started no other copy.
+// How many frames a copy's stop may come after its machine has started something else. That's 5
+// seconds at the highest rate. A later stop belongs to some other copy.
+const max_stop_lag = 300
+
+// Whether the play's machine reported a stop of `content` at `stop`, and had started no other copy,
+// nor long since gone on to something else.
 spec fn PlayoutLog.has_stop_for(self, play: Play, content: Str, stop: Int) -> Bool {
   @stops.row((play.machine, content, stop)) is not none and every at: Int {
-    if play.span.from < at < stop { @starts.row((play.machine, at)) != content }
+    if play.span.from < at < stop and @starts.row((play.machine, at)) is some(started) {
+      started != content and stop - at <= max_stop_lag
+    }
   }
 }
 
