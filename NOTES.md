@@ -4,7 +4,7 @@
 - **What is "moved"?** Here it's a spot that ran in full, but outside its purchased hours. One that an overrun delayed within those hours is whole.
 - **Is a spot that never ran owed?** The spec names only those that were clipped or fell outside their hours. Here it's owed too, once its hours are over.
 - **Does a commercial count if its stop was never reported?** The machine may have died partway, so here it's clipped until the stop arrives, even if a backup finished it.
-- **How late may a stop be?** Here it vouches for that machine's latest copy of the content, however long afterward, and even if something else has started since. So if one copy's stop and the next copy's start are both lost, the first counts as having run until the machine's next start or stop.
+- **How late may a stop be?** Here it may be 300 frames after the machine starts something else. If the machine starts nothing, any later stop counts, since it may have held the last picture. So one that dies partway, and reports the stop when it's back, makes its spot whole unless it was switched off the air. The alternative is a limit on such holds.
 - **Should a wrong report be retractable?** Here nobody can change one, since it's the evidence for what is billed. A wrong switch can be followed by another a frame later, but a wrong start or stop stays.
 
 ## Rules that must always hold
@@ -32,7 +32,7 @@ The plan
 Playout
 - No machine is on the air before the first switch.
 - A machine plays one thing at a time, from its first frame, so a start ends whatever it was playing. A stop with no start is ignored.
-- A stop on the frame of a start ends the copy before it, if that has no stop yet. Otherwise it ends the new copy, which then has no frames.
+- A stop on the frame of a start ends the copy before it, if that has no stop yet and this one isn't too late for it. Otherwise it ends the new copy, which then has no frames.
 - A report is refused if it's over a minute in the future, or if that frame already has a different switch, or a different start by that machine.
 - A switch to a machine that's partway through the same content continues the airing. Frames that it repeats count once, and any that it skips clip the spot.
 

@@ -225,10 +225,12 @@ pub fn PlayoutLog.plays_of(self, content: Str, now: Frame) -> List<Play> {
 
     prove next_copy == last_frame
       or (next_copy > from and @starts.row((machine, next_copy)) == content)
-    stop = first_between(stops, max(from, unused_from), next_copy)
+    next_start = @next_start(machine, from)
+    latest_stop = min(next_copy, (next_start else last_frame) + max_stop_lag)
+    stop = first_between(stops, max(from, unused_from), latest_stop)
     if stop is some(at) { unused_from = at + 1 }
 
-    until = match (stop, @next_start(machine, from)) {
+    until = match (stop, next_start) {
       (some(stopped), some(started)) => min(stopped, started)
       (some(end), none) | (none, some(end)) => end
       (none, none) => max(from, now)

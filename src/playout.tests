@@ -27,6 +27,13 @@ test "a machine plays one thing at a time" {
   expect plays_after([(0, start), (20, :started("news")), (30, stop)]) == [(0, 20, true)]
 }
 
+test "a stop may come 300 frames after the next start, and no later" {
+  moved_on: List<(Int, Event)> = [(0, start), (20, :started("news"))]
+  expect plays_after(moved_on + [(320, stop)]) == [(0, 20, true)]
+  expect plays_after(moved_on + [(321, stop)]) == [(0, 20, false)]
+  expect plays_after(moved_on + [(321, start), (321, stop)]) == [(0, 20, false), (321, 321, true)]
+}
+
 test "a stray stop adds nothing, and a play that stops at once has no frames" {
   expect plays_after([(5, stop), (10, start), (10, stop), (50, stop)]) == [(10, 10, true)]
 }
