@@ -202,3 +202,19 @@ test "a commercial whose machine died isn't made whole by another copy's stop" {
   if each(false, true) { expect state.log.record("main", 50 * hour, :started("ad")) }
   expect outcome_at(state, "spot", 99 * hour) == :clipped
 }
+
+test "a switch between two copies doesn't make one airing of them" {
+  var state = with_match()
+  for id, start in [2 * hour, 2 * hour + minute] {
+    state.plan.put("{id}", spot_at(start))
+    air(edit state, "ad", start, start + minute)
+
+    // The backup is three frames ahead.
+    expect state.log.record("backup", start - 3, :started("ad"))
+    expect state.log.record("backup", start - 3 + minute, :stopped("ad"))
+  }
+
+  (early, first) = each((0, delivery.Outcome.whole), (1, delivery.Outcome.clipped))
+  expect state.log.record("main", 2 * hour + minute - early, :switched("backup"))
+  expect ["0", "1"].map(id => outcome_at(state, id, 99 * hour)) == [first, :clipped]
+}
