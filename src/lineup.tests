@@ -218,3 +218,31 @@ test "a switch between two copies doesn't make one airing of them" {
   expect state.log.record("main", 2 * hour + minute - early, :switched("backup"))
   expect ["0", "1"].map(id => outcome_at(state, id, 99 * hour)) == [first, :clipped]
 }
+
+type Skew = Int where -4 <= it <= 4
+
+test "each copy in a break has its own airing, wherever a switch falls" (
+  skew: Skew,
+  holds: [Pause; 3],
+) {
+  var state = with_match(), start = hour
+  for id, hold in holds {
+    state.plan.put("{id}", Item { ..spot_at(start), length: 10 })
+    for (machine, from) in [("main", start), ("backup", start + skew)] {
+      expect state.log.record(machine, from, :started("ad"))
+      expect state.log.record(machine, from + 10 + hold, :stopped("ad"))
+    }
+
+    start += 10 + hold
+  }
+
+  expect state.log.record("main", hour + each(0..36), :switched("backup"))
+  var report = lineup_at(state, 99 * hour)
+  verdicts = ["0", "1", "2"].map(id => {
+    report.verdict_on(id, state.plan.get(id) else panic("not planned"))
+  })
+
+  // The switch costs no more frames than the backup was ahead by.
+  expect verdicts.all(verdict => verdict.outcome is :whole | :clipped)
+  expect verdicts.sum(verdict => verdict.delivered_frames) >= 30 + min(skew, 0)
+}
