@@ -34,7 +34,7 @@ Playout
 - A machine plays one thing at a time, from its first frame, so a start ends whatever it was playing. A stop with no start is ignored.
 - A stop on the frame of a start ends the copy before it, if that has no stop yet and this one isn't too late for it. Otherwise it ends the new copy, which then has no frames.
 - A report is refused if it's over a minute in the future, or if that frame already has a different switch, or a different start by that machine.
-- A switch to a machine that's partway through the same content continues the airing. Frames that it repeats count once, and any that it skips clip the spot.
+- A switch to a machine that's partway through the same content continues the airing. Frames that it repeats count once, and any that it skips clip the spot. But one that goes back over half of a commercial's length begins another copy.
 
 Pairing
 - As many spots as possible get a complete airing within their hours, even one that was played for another spot of the same commercial. Spots that are due go first, and otherwise the nearest.

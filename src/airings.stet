@@ -187,9 +187,30 @@ fn on_air_pieces(play: Play, switches: [Switch]) -> List<Piece> {
 }
 
 // A switch to a machine that's partway through the same content carries the airing on. One that
-// starts it from the top begins another.
-fn Airing.is_continued_by(self, piece: Piece) -> Bool {
-  piece.span.from == @span().until and piece.offset() > 0
+// starts it from the top begins another. So does one that goes back over half of a commercial's
+// `length`, since that machine is nearer to the next copy than to this one.
+fn Airing.is_continued_by(self, piece: Piece, length: Length?) -> Bool {
+  lag = piece.play.span.from - @pieces[@pieces.size - 1].play.span.from
+  is_next_copy = length is some(frames) and lag > frames / 2
+  piece.span.from == @span().until and piece.offset() > 0 and not is_next_copy
+}
+
+// Whether a switch from `piece` to `next` takes viewers back over half of a commercial.
+spec fn goes_far_back(piece: Piece, next: Piece, length: Length?) -> Bool {
+  length is some(frames) and 2 * (piece.offset() + piece.span.size() - next.offset()) > frames
+}
+
+spec fn is_one_copy(airing: Airing, length: Length?) -> Bool {
+  every i in 1..airing.pieces.size {
+    not goes_far_back(airing.pieces[i - 1], airing.pieces[i], length)
+  }
+}
+
+// Whether there's a gap between the two, or the content starts again.
+spec fn are_separate(airing: Airing, next: Airing, length: Length?) -> Bool {
+  next.span().from != airing.span().until
+    or next.pieces[0].offset() == 0
+    or goes_far_back(airing.pieces[airing.pieces.size - 1], next.pieces[0], length)
 }
 
 proof fn one_machine_is_on_air(switches: [Switch], one: Piece, other: Piece) {
@@ -248,8 +269,9 @@ pub spec fn are_in_sequence(pieces: [Piece]) -> Bool {
   }
 }
 
-// Returns the airings in order of time. The switches have to be in that order too.
-pub fn reconstruct(plays: [Play], switches: [Switch]) -> List<Airing> {
+// Returns the airings in order of time. The switches have to be in that order too. `length` is none
+// unless the content is a commercial.
+pub fn reconstruct(plays: [Play], switches: [Switch], length: Length?) -> List<Airing> {
   // Anything played by a machine that was off the air counts for nothing.
   claim if are_in_order(switches) {
     every airing in result {
@@ -273,17 +295,15 @@ pub fn reconstruct(plays: [Play], switches: [Switch]) -> List<Airing> {
   // No two airings share a frame.
   claim if are_in_order(switches) and are_one_at_a_time(plays) { follow_each_other(result) }
 
-  // An airing ends just where there's a gap, or the content starts again from the top.
-  claim every airing in result { is_unbroken(airing) }
-  claim every i in 1..result.size {
-    result[i].span().from != result[i - 1].span().until or result[i].pieces[0].offset() == 0
-  }
+  // An airing ends just where there's a gap, or the content starts again.
+  claim every airing in result { is_unbroken(airing) and is_one_copy(airing, length) }
+  claim every i in 1..result.size { are_separate(result[i - 1], result[i], length) }
 
-  join(all_on_air_pieces(plays, switches))
+  join(all_on_air_pieces(plays, switches), length)
 }
 
 // Gathers pieces that are in order of time into airings.
-fn join(take pieces: List<Piece>) -> List<Airing> {
+fn join(take pieces: List<Piece>, length: Length?) -> List<Airing> {
   proved require every piece in pieces { is_part_of_play(piece) }
   claim every airing in result {
     every piece in airing.pieces { (old pieces).has(piece) }
@@ -294,10 +314,8 @@ fn join(take pieces: List<Piece>) -> List<Airing> {
   }
 
   claim if are_in_sequence(old pieces) { follow_each_other(result) }
-  claim every airing in result { is_unbroken(airing) }
-  claim every i in 1..result.size {
-    result[i].span().from != result[i - 1].span().until or result[i].pieces[0].offset() == 0
-  }
+  claim every airing in result { is_unbroken(airing) and is_one_copy(airing, length) }
+  claim every i in 1..result.size { are_separate(result[i - 1], result[i], length) }
 
   var airings = List<Airing>()
   for done, piece in take pieces {
@@ -309,7 +327,7 @@ fn join(take pieces: List<Piece>) -> List<Airing> {
       any k in 0..done { airing.span().until == (old pieces)[k].span.until }
     }
 
-    if airings.last() is some(latest) and latest.is_continued_by(piece) {
+    if airings.last() is some(latest) and latest.is_continued_by(piece, length) {
       airings[airings.size - 1].pieces.push(piece)
     } else {
       airings.push(Airing { pieces: [piece] })

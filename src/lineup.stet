@@ -83,10 +83,10 @@ fn Lineup.pair_content(edit self, content: Str) -> List<PairedAiring> {
   claim are_in_sequence(result)
 
   planned = @state.plan.all_by(it => it.content).under(content).to_list()
-  aired = @state.log.airings_of(content, @switches, @now)
 
   // allow(may-not-terminate): only spots look back, and only at programs, so it goes one level deep.
   expected = planned.map(((_, item)) => Item { ..item, start: item.start + @delay_of(item) })
+  aired = @state.log.airings_of(content, pairing.commercial_length(expected), @switches, @now)
   airing_of = pairing.pair(expected, aired, @state.rate(), @now)
 
   var paired = aired.map(airing => PairedAiring { content, airing })

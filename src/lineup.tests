@@ -29,12 +29,15 @@ fn play_cues(edit state: State, machine: Str, cues: [Cue]) -> List<Int?> {
   output
 }
 
-// How often the commercial ran from its first frame to its last, with no break and none skipped.
+// How often the commercial ran from its first frame to its last, with no break, none skipped and
+// no step back of over half of it.
 fn complete_viewings(screen: [Int?]) -> Int {
   var count = 0, awaited: Int? = none
-  for shown in screen {
+  for at, shown in screen {
     awaited = match (shown, awaited) {
       (some(0), _) => 1
+      (some(number), some(_))
+        if screen[at - 1] is some(before) and before + 1 - number > ad_length / 2 => none
       (some(number), some(next)) if number == next => next + 1
       (some(number), some(next)) if number < next or number >= ad_length => next
       else => none

@@ -39,7 +39,7 @@ pub fn pair(items: [Item], airings: [Airing], rate: FrameRate, now: Frame) -> Li
 }
 
 // The plan refuses items that disagree about a commercial, so the first speaks for all.
-fn commercial_length(items: [Item]) -> Length? {
+pub fn commercial_length(items: [Item]) -> Length? {
   first = try items.first()
   if first.booking is none { none } else { first.length }
 }

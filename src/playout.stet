@@ -4,7 +4,7 @@ import server/store
 import ./airings {
   Airing, are_in_order, are_one_at_a_time, follow_each_other, is_on_air, is_unbroken, Play, Switch,
 }
-import ./frames { Frame, last_frame, Span }
+import ./frames { Frame, last_frame, Length, Span }
 import ./names { Name }
 
 // `started` and `stopped` name a content, and `switched` the machine that went on the air.
@@ -309,8 +309,15 @@ pub spec fn PlayoutLog.is_playing(
   }
 }
 
-// Returns what viewers saw of `content`. The caller passes `all_switches`, to read them only once.
-pub fn PlayoutLog.airings_of(self, content: Str, switches: [Switch], now: Frame) -> List<Airing> {
+// Returns what viewers saw of `content`, which has a `length` if it's a commercial. The caller
+// passes `all_switches`, to read them only once.
+pub fn PlayoutLog.airings_of(
+  self,
+  content: Str,
+  length: Length?,
+  switches: [Switch],
+  now: Frame,
+) -> List<Airing> {
   proved require @lists_switches(switches)
   claim every airing in result { @shows(airing, content) }
   claim follow_each_other(result)
@@ -330,7 +337,7 @@ pub fn PlayoutLog.airings_of(self, content: Str, switches: [Switch], now: Frame)
     }
   }
 
-  airings.reconstruct(@plays_of(content, now), switches)
+  airings.reconstruct(@plays_of(content, now), switches, length)
 }
 
 // Viewers see one thing at a time.

@@ -74,13 +74,15 @@ data Viewing { from: Int, frames: List<Shown> }
 
 fn Viewing.span(self) -> Span { Span { from: @from, until: @from + @frames.size } }
 
-fn viewings_on(screen: [Shown?]) -> List<Viewing> {
+// The viewer only knows how long the commercial is if it's booked.
+fn viewings_on(screen: [Shown?], is_booked: Bool) -> List<Viewing> {
   var viewings = List<Viewing>()
   for at, picture in screen {
     shown = picture else continue
-    if shown.number == 0 or screen[at - 1] is none {
-      viewings.push(Viewing { from: at, frames: [] })
-    }
+    carries_on = shown.number > 0
+      and screen[at - 1] is some(before)
+      and (not is_booked or before.number + 1 - shown.number <= ad_length / 2)
+    if not carries_on { viewings.push(Viewing { from: at, frames: [] }) }
 
     viewings[viewings.size - 1].frames.push(shown)
   }
@@ -113,12 +115,12 @@ fn most_whole(bought: [Span], viewings: [Viewing]) -> Int {
   most
 }
 
-// Records the reports and the switches, and returns what the viewer saw.
+// Records the reports and the switches, and returns what was on the screen.
 fn broadcast(
   edit state: State,
   machines: [[Cue; 6]],
   cuts: [(Tick, MachineNumber)],
-) -> List<Viewing> {
+) -> List<Shown?> {
   reports = machines.map(cues => reports_of(cues))
   for machine, by_frame in reports {
     for at, report in by_frame {
@@ -133,10 +135,10 @@ fn broadcast(
   for at, machine in switches { expect state.log.record("m0", at, :switched("m{machine}")) }
 
   outputs = reports.map(by_frame => output_of(by_frame))
-  viewings_on(List.filled_by(now, at => {
+  List.filled_by(now, at => {
     latest = try switches.keys().filter(cut => cut <= at).max()
     outputs[switches[latest]][at]
-  }))
+  })
 }
 
 fn new_report(state: State) -> Lineup { Lineup(state, Moment.epoch() + 40ms * now) }
@@ -148,7 +150,7 @@ test "a period has just the airings that the viewer saw begin in it" (
   width: Tick,
 ) {
   var state = State { frame_rate: :fps_25 }
-  viewings = broadcast(edit state, machines, cuts)
+  viewings = viewings_on(broadcast(edit state, machines, cuts), is_booked: false)
   for period in [Span { from: 0, until: now }, Span { from, until: from + width }] {
     aired = new_report(state).airings_in(period).filter(paired => paired.content == "ad")
     expect aired.map(paired => paired.airing.span())
@@ -162,7 +164,7 @@ test "each spot has the verdict of a viewing of its own, and as many as possible
   booked: [(Tick, Tick, Tick); 4],
 ) {
   var state = State { frame_rate: :fps_25 }
-  viewings = broadcast(edit state, machines, cuts)
+  viewings = viewings_on(broadcast(edit state, machines, cuts), is_booked: true)
   bought = booked.map(((_, from, width)) => Span { from, until: from + width + ad_length })
   for id, (start, _, _) in booked {
     booking = Booking { advertiser: "acme", hours: bought[id] }
