@@ -129,3 +129,12 @@ test "no other pairing leaves fewer spots owed" (
   expect outcomes(spots, aired, each(Int(now), 9999)).count(outcome => outcome.starts_with("whole"))
     == most
 }
+
+fn program(start: Int) -> Item { Item { ..spot(start), booking: none } }
+
+test "a dropped bulletin isn't made up for by an extra one days later" {
+  hours = List.filled_by(48, hour => hour * 60)
+  aired = hours[1..].map(start => ran(start)) + [ran(47 * 60 + 30)]
+  paired = pair(hours.map(start => program(start)), aired, :fps_25, 9999 * minute)
+  expect paired == List.filled_by(48, hour => Size.of(hour - 1))
+}
