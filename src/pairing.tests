@@ -138,3 +138,23 @@ test "a dropped bulletin isn't made up for by an extra one days later" {
   paired = pair(hours.map(start => program(start)), aired, :fps_25, 9999 * minute)
   expect paired == List.filled_by(48, hour => Size.of(hour - 1))
 }
+
+// Four days, in steps of six hours.
+type QuarterDay = Int where 0 <= it < 16
+
+test "a program or a clipped spot that ran on time keeps its airing, whatever else ran" (
+  planned: Set<QuarterDay>,
+  played: Set<QuarterDay>,
+  are_spots: Bool,
+) {
+  items = planned.keys().map(step => {
+    start = step * 360
+    if are_spots { spot(start, start, start + 60) } else { program(start) }
+  })
+
+  aired = played.keys().sorted().map(step => ran(step * 360, minute - 1))
+  for index, airing in pair(items, aired, :fps_25, 9999 * minute) {
+    on_time = aired.find_where(one => one.span().from == items[index].start) else continue
+    expect airing == on_time
+  }
+}
