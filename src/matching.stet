@@ -19,22 +19,26 @@ type Matching {
   unvisited: SortedSet<Size>,
 }
 
+fn Matching.new(times: [Frame], wants: [Want]) -> Matching {
+  all = SortedSet.of(positions(times.size))
+  Matching { times, wants, holders: List.filled(times.size, none), free: all, unvisited: all }
+}
+
 // Returns the want that holds each time, with as many served as possible. `times` has to be sorted.
 pub fn assign(times: [Frame], wants: [Want]) -> List<Size?> {
-  all = SortedSet.of(positions(times.size))
-  var matching = Matching {
-    times,
-    wants,
-    holders: List.filled(times.size, none),
-    free: all,
-    unvisited: all,
-  }
-
+  var matching = Matching(times, wants)
   for is_urgent in [true, false] {
     waiting = positions(wants.size).filter(want => wants[want].is_urgent == is_urgent)
     for want in matching.serve_nearest(waiting) { matching.make_room_for(want) }
   }
 
+  matching.holders
+}
+
+// Like `assign`, but nobody steps aside or goes first, so fewer may be served.
+pub fn assign_nearest(times: [Frame], wants: [Want]) -> List<Size?> {
+  var matching = Matching(times, wants)
+  _ = matching.serve_nearest(positions(wants.size))
   matching.holders
 }
 

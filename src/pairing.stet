@@ -96,7 +96,9 @@ fn Pairing.pair_leftovers(edit self, candidates: [Size]) {
     }
   })
 
-  for index, holder in matching.assign(starts, wants) {
+  // Pairing as many as possible would shift items along, from one that was dropped to an unplanned
+  // airing any number of days away.
+  for index, holder in matching.assign_nearest(starts, wants) {
     @holders[spare[index]] = holder.map(want => waiting[want])
   }
 }
