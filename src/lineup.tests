@@ -249,3 +249,14 @@ test "each copy in a break has its own airing, wherever a switch falls" (
   expect verdicts.all(verdict => verdict.outcome is :whole | :clipped)
   expect verdicts.sum(verdict => verdict.delivered_frames) >= 30 + min(skew, 0)
 }
+
+test "a spot that ran isn't called missed because an overrun made it due after its hours" {
+  var state = with_match()
+  booking = Booking { advertiser: "acme", hours: Span { from: 0, until: 4 * hour } }
+  state.plan.put("spot", Item { ..spot_at(4 * hour - 10 * minute), booking })
+
+  // The match ends an hour late, but the schedule has caught up by the time of the spot.
+  air(edit state, "match", hour, 3 * hour)
+  air(edit state, "ad", 4 * hour - 10 * minute, 4 * hour - 10 * minute + 9)
+  expect outcome_at(state, "spot", 4 * hour) == :clipped
+}
