@@ -158,3 +158,19 @@ test "a program or a clipped spot that ran on time keeps its airing, whatever el
     expect airing == on_time
   }
 }
+
+test "no spot is missed while an airing near it goes to nobody" (
+  booked: [(Minute, Minute, Minute); 4],
+  played: [(Minute, Bool); 3],
+  now: Minute,
+) {
+  var runs = played.filter(run => run.0 < now).sorted()
+  runs.dedup_by(run => run.0)
+  aired = runs.map(((start, is_clipped)) => ran(start, if is_clipped { 9 } else { minute }))
+  spots = booked.map(((start, from, width)) => spot(start, from, from + width + 1))
+
+  found = outcomes(spots, aired, now)
+  if found.has("missed") {
+    expect found.count(outcome => outcome != "missed" and outcome != "pending") == aired.size
+  }
+}
