@@ -38,7 +38,7 @@ Playout
 
 Pairing
 - As many spots as possible get a complete airing within their hours, even one that was played for another spot of the same commercial. Spots that are due go first, and otherwise the nearest.
-- A spot is due at its planned start, plus however late the program before it ended. That program has to be planned to end within the 12 hours before it. While it's still playing, the spot isn't due.
+- A spot is due at its planned start, plus however late the program before it ended. That program has to be planned to end within the 12 hours before it. While it's still playing, the spot isn't due. But any spot is due once its hours are over.
 - The remaining items that are due get the remaining airings, up to 12 hours outside their start and their hours. The nearer pairs are made first, and none is broken up to serve one more item. Any other airing is unplanned, and counts for nobody.
 - Spots with the same hours, or programs with the same content, get their airings in planned order, except that those within 5 seconds of when they were due only trade with each other.
 - A commercial that's still playing isn't paired yet. An airing that only begins after the commercial's last frame is never paired.

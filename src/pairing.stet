@@ -55,8 +55,14 @@ fn is_under_way(airing: Airing, length: Length, now: Frame) -> Bool {
   not last.play.has_stop and now <= last.span.until and now <= last.play.span.from + length
 }
 
-// Gives as many spots as possible a complete airing within their hours. Those whose planned start
-// has come go first, since the others will have airings of their own.
+// A spot whose hours are over can't wait for a later start, or it would be judged never to have
+// run.
+fn is_due(item: Item, now: Frame) -> Bool {
+  item.start <= now or (item.booking is some(booking) and booking.hours.until <= now)
+}
+
+// Gives as many spots as possible a complete airing within their hours. Those that are due go
+// first, since the others will have airings of their own.
 fn Pairing.pair_whole_airings(edit self, length: Length) {
   complete = positions(@airings.size).filter_map(airing => {
     (airing, try delivery.complete_span(@airings[airing], length))
@@ -68,7 +74,7 @@ fn Pairing.pair_whole_airings(edit self, length: Length) {
       ideal: item.start,
       first: complete.partition_point(((_, span)) => span.from < hours.from),
       end: complete.partition_point(((_, span)) => span.until <= hours.until),
-      is_urgent: item.start <= @now,
+      is_urgent: is_due(item, @now),
     }
   })
 
@@ -78,11 +84,11 @@ fn Pairing.pair_whole_airings(edit self, length: Length) {
 }
 
 // Pairs what's left: programs, and spots that were clipped or ran outside their hours. An item
-// whose planned start is still to come waits for its own airing.
+// that isn't due waits for its own airing.
 fn Pairing.pair_leftovers(edit self, candidates: [Size]) {
   paired = Set.of(@holders.filter_map(holder => holder))
   waiting =
-    positions(@items.size).filter(item => not paired.has(item) and @items[item].start <= @now)
+    positions(@items.size).filter(item => not paired.has(item) and is_due(@items[item], @now))
   spare = candidates.filter(airing => @holders[airing] is none)
   starts = spare.map(airing => @airings[airing].span().from)
 
