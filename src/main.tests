@@ -48,6 +48,16 @@ test "a revoked key stops working, and a token is shown only once" with scenario
   })
 }
 
+test "a token that's given in place of its key's id isn't logged" with scenarios {
+  with_server(() => {
+    token = admin().post("/keys", key_for("staff", "eve")).text_at("token")
+    since = scenarios.checkpoint()
+    expect admin().delete("/keys/{token}").status() == 404
+    scenarios.wait(10s)
+    expect since.places_reached(token) == []
+  })
+}
+
 // A time of day, such as "20:00:00", on the day that the tests begin.
 fn at(clock: Str) -> Text { "2027-03-01T{clock}Z" }
 
