@@ -48,11 +48,23 @@ test "a revoked key stops working, and a token is shown only once" with scenario
   })
 }
 
-test "a token that's given in place of its key's id isn't logged" with scenarios {
+test "a token isn't logged, wherever it's put in a request" with scenarios {
   with_server(() => {
     token = admin().post("/keys", key_for("staff", "eve")).text_at("token")
     since = scenarios.checkpoint()
     expect admin().delete("/keys/{token}").status() == 404
+    expect admin().delete("/plan/{token}").status() == 404
+    expect admin().post("/keys", key_for(token, token)).status() == 400
+    for caller in [
+      admin(),
+      as_user("eve").with_header("authorization", "Bearer {token}"),
+      anonymous(),
+    ] {
+      for path in ["/keys", "/{token}", "/advertisers/{token}/spots", "/owed?from={token}"] {
+        _ = caller.get(path)
+      }
+    }
+
     scenarios.wait(10s)
     expect since.places_reached(token) == []
   })
