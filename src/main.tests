@@ -110,6 +110,17 @@ test "the plan is listed in order of time, by period and in pages" with scenario
   })
 }
 
+test "the log names what was removed, so that it can be redone after a restore" with scenarios {
+  with_server(() => {
+    key_id = admin().post("/keys", key_for("staff", "eve")).text_at("id")
+    expect schedule(admin(), [spot("soap-1", "19:00:00")]).status() == 204
+    since = scenarios.checkpoint()
+    expect admin().delete("/keys/{key_id}").status() == 204
+    expect admin().delete("/plan/soap-1").status() == 204
+    expect since.was_logged(key_id) and since.was_logged("soap-1")
+  })
+}
+
 test "a key that's revoked while its request is arriving saves nothing" with scenarios {
   with_server(() => {
     issued = admin().post("/keys", key_for("scheduler", "sam"))

@@ -36,9 +36,13 @@ fn list(_: Admin, request: Request) -> KeyList {
 }
 
 fn revoke(admin: Admin, request: Request, id: Str) -> Response {
-  database.write(request, admin.caller, (state, _) => {
+  database.write(request, admin.caller, (state, tx) => {
     if not state.keys.has(id) { fail error.not_found() }
     state.keys.remove(id)
+
+    // This lets it be redone after a restore. `logged_params` would also log a token that was given
+    // by mistake.
+    tx.log_after_commit("revoked the key {id}")
     http.empty(204)
   })
 }

@@ -102,6 +102,7 @@ fn remove(scheduler: Scheduler, request: Request, id: Str) -> Response {
     check_may_change(state, tx, id, none)
     state.plan.remove(id)
     check_replacement_of(state, id)
+    tx.log_after_commit("removed the item {id}")
     http.empty(204)
   })
 }
