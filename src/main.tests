@@ -690,6 +690,24 @@ test "a cursor from another list doesn't lead to a rival's spots" with scenarios
   })
 }
 
+test "an advertiser may have eight calls open, and the channel's own callers many more"
+    with scenarios {
+  with_server(() => {
+    for (role, method, path, served) in [
+      ("advertiser", "GET", "/advertisers/acme/totals", 8),
+      ("advertiser", "GET", "/advertisers/acme/spots", 8),
+      ("staff", "GET", "/advertisers/acme/totals", 40),
+      ("machine", "POST", "/events", 40),
+    ] {
+      // A report takes no time in a scene, so a slow body keeps each call open.
+      slow = client(role, "acme").with_slow_body(10s)
+      statuses = tasks.map_index(40, _ => slow.call(method, path, `{"events":[]}`).status())
+      expect statuses.count(status => status < 300) == served
+      expect statuses.count(status => status == 429) == 40 - served
+    }
+  })
+}
+
 // A customer is an advertiser. The next two tests find each route by themselves.
 fn set_up_customer(name: Str) -> Customer {
   (scheduler, machine) = (client("scheduler", "sam"), client("machine", "main"))
