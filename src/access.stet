@@ -75,8 +75,19 @@ pub fn AccountReader.spots(self, state: State, span: Span) -> AccountSpots {
     .before((@advertiser, span.until))
 }
 
-// A caller's id is their key's id, or "admin:" and their name.
+// How many calls an advertiser's key may have open. Reports are slow, so without a limit one
+// outsider could keep staff from getting theirs.
+pub const max_advertiser_calls = 8
+
 pub fn sign_in(admins: config.Tokens, request: http.SignInRequest) -> auth.SignIn<Text> {
+  // The size multiplies that limit, which puts it out of reach for the channel's own callers.
+  identify(admins, request).with_tenant_size(id => {
+    if database.state().key_holder(id, :advertiser) is none { 1_000_000 } else { 1 }
+  })
+}
+
+// A caller's id is their key's id, or "admin:" and their name.
+fn identify(admins: config.Tokens, request: http.SignInRequest) -> auth.SignIn<Text> {
   if auth.verify_token(request.bearer(), admins) is some(admin) {
     return auth.by_proof_lookup(admin, proof => :found("admin:{proof.id}", admin_rank))
   }

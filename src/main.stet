@@ -46,7 +46,11 @@ fn main() {
     FrameRate.parse,
     "23.976, 24, 25, 29.97, 30, 50, 59.94 or 60",
   ) else fail settings.invalid("FRAME_RATE", "is required")
-  http_config = http.Config { max_body: 65_536, staff_role: staff_rank }
+  http_config = http.Config {
+    max_body: 65_536,
+    staff_role: staff_rank,
+    calls_per_tenant: access.max_advertiser_calls,
+  }
 
   // Check the settings first, since opening the data may upgrade it, and that can't be undone.
   http_config.validate(host)
