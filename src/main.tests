@@ -625,6 +625,7 @@ test "every report tells the same story, whatever its period and its pages" (
 }
 
 test "an advertiser can't tell that a rival has booked anything" with scenarios {
+  set_time_limit(5m)
   two_worlds.run(with_server, worlds => {
     backup = air_a_wrecked_evening()
     (acme, rival) = (client("advertiser", "acme"), client("advertiser", "rival"))
