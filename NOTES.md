@@ -3,8 +3,11 @@
 ## Open questions
 - **What is "moved"?** Here it's a spot that ran in full, but outside its purchased hours. One that an overrun delayed within those hours is whole.
 - **Is a spot that never ran owed?** The spec names only those that were clipped or fell outside their hours. Here it's owed too, once its hours are over.
-- **Does a commercial count if its stop was never reported?** The machine may have died partway, so here it's clipped until the stop arrives, even if a backup finished it.
+- **Does a commercial count if its stop was never reported?** The machine may have died partway, so here it's clipped until the stop arrives, even if a backup finished it. So a clean failover from a machine that died still leaves the spot owed. The alternative is to trust that machine up to the switch.
 - **How late may a stop be?** Here it may be 300 frames after the machine starts something else. If the machine starts nothing, any later stop counts, since it may have held the last picture. So one that dies partway, and reports the stop when it's back, makes its spot whole unless it was switched off the air. The alternative is a limit on such holds.
+- **Is a program that resumes still the same item?** Here an item gets one airing. A match that's started again after a break, or afresh on the backup, is shown as ending there, and its later overrun delays no spot. That can change which spot is owed, but not how many are whole. Planning each segment as an item covers the breaks. The alternative needs a rule to tell a resumption from a rerun.
+- **May a scheduler book hours that are already over?** Here they may, so that a plan can be posted late. That also lets them make a replacement whole with an unplanned airing from before the debt.
+- **May a scheduler postpone a spot that was clipped?** Here a later start makes it pending again, and takes it off the owed list until it's due. The alternative is to keep it owed until a rerun airs.
 - **Should a wrong report be retractable?** Here nobody can change one, since it's the evidence for what is billed. A wrong switch can be followed by another a frame later, but a wrong start or stop stays.
 
 ## Rules that must always hold
@@ -22,6 +25,7 @@
 Time
 - One server is one channel.
 - A time is rounded to the nearest frame, counted from 1970 in UTC. So at 29.97, a spot of 900 frames has to play for 30.03 seconds.
+- The last time accepted is 9999-12-31T23:49:11Z.
 - A period or purchased hours include `from` and not `until`. `/aired` selects by when an airing began, and the other reports by planned start.
 
 The plan
@@ -33,11 +37,11 @@ Playout
 - No machine is on the air before the first switch.
 - A machine plays one thing at a time, from its first frame, so a start ends whatever it was playing. A stop with no start is ignored.
 - A stop on the frame of a start ends the copy before it, if that has no stop yet and this one isn't too late for it. Otherwise it ends the new copy, which then has no frames.
-- A report is refused if it's over a minute in the future, or if that frame already has a different switch, or a different start by that machine.
+- A report is refused if it's over a minute in the future, or if that frame already has a different switch, or a different start by that machine, even one that was stopped on that frame.
 - A switch to a machine that's partway through the same content continues the airing. Frames that it repeats count once, and any that it skips clip the spot. But one that goes back over half of a commercial's length begins another copy.
 
 Pairing
-- As many spots as possible get a complete airing within their hours, even one that was played for another spot of the same commercial. Spots that are due go first, and otherwise the nearest.
+- As many spots as possible get a complete airing within their hours, even one that was played for another spot of the same commercial. Spots that are due go first, and otherwise the nearest, to within a factor of two.
 - A spot is due at its planned start, plus however late the program before it ended. That program has to be planned to end within the 12 hours before it. While it's still playing, the spot isn't due. But any spot is due once its hours are over.
 - The remaining items that are due get the remaining airings, up to 12 hours outside their start and their hours. The nearer pairs are made first, and none is broken up to serve one more item. Any other airing is unplanned, and counts for nobody.
 - Spots with the same hours, or programs with the same content, get their airings in planned order, except that those within 5 seconds of when they were due only trade with each other.

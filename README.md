@@ -32,7 +32,7 @@ Once it's listening, book a 30-second spot, and have a switch to the backup cut 
     call $ADMIN /advertisers/acme/totals    # 1 booked and 1 clipped
 
 ## Routes
-Callers send a bearer token. A scheduler can do all that staff can, and an admin all that a scheduler can.
+Callers send a bearer token. A scheduler can do all that staff can, and an admin all that a scheduler can. An advertiser's key may have eight calls open at once, and any more get 429.
 
 | Route | Who | What it does |
 |-|-|-|
@@ -73,6 +73,7 @@ Proved of every request that writes, and also checked at each write:
 Proved, from the stored log up to the airings and verdicts from which a reply is written:
 - Recording a report adds just that report to the log, and a repeat adds nothing. The log refuses only a contradiction.
 - At every frame of an airing, the machine on the air had started that content, and hadn't since stopped it or started another. So off-air play counts for nothing.
+- A stop vouches for a copy only if that machine hadn't started another copy since, nor anything else over 300 frames before the stop.
 - A content's airings leave out no past frame of it that viewers saw, unless a stop was reported on the very frame of the start.
 - Two airings never share a frame, and within one request no frame is given to two items, whatever their contents.
 - A spot is whole only if its own airing showed each of its frames within its hours.
@@ -83,11 +84,14 @@ Proved, from the stored log up to the airings and verdicts from which a reply is
 Checked at every write, but not proved: who may change keys, the plan and the log, and that the frame rate stays the same.
 
 Only tested:
+- That a report uses the booked length to tell two copies apart at a switch.
 - Which spot gets which airing, including when an overrun makes it due, and that as many as possible are whole. That's compared with trying every pairing, and with a viewer who watches frame by frame, on logs with lost and late reports.
 - That separate requests pair alike, so that two periods or pages don't both count one airing.
 - Picking the rows for a period or a page, and writing the replies. So it's only tested that `/owed` lists each owed spot, and that the totals take in each of an advertiser's. All five reports are compared with each other, across drawn pages and periods.
 - That advertisers are kept apart. One's replies are compared byte for byte with and without a rival's spots, though not how long they take.
-- That a stop between two copies that touch ends only the first, that reports survive crashes, and rounding to frames.
+- That a stop between two copies that touch ends only the first, that reports survive crashes, that tokens stay out of the log, the limit on an advertiser's calls, and rounding to frames.
 
 ## Size
-The data is held in memory, and nothing expires. A year of 576 spots a day on two machines took about 140 MB. One advertiser's totals then took 0.1 s, and a staff report 2 s. A report reads the whole history of each commercial that it touches, so it slows as that grows.
+The data is held in memory, and nothing expires. A year of 576 spots a day on two machines took about 140 MB. One advertiser's totals then took 0.1 s, and a staff report 2 s. A report reads the whole history of each commercial that it touches, so it slows as that grows: with five years of the same commercials, a staff report took 12 to 15 s, even for one day. A request times out at 30 s.
+
+Pairing is quadratic at worst, when thousands of one commercial's spots have staggered hours and all run at the end of them. That took 2 s for 5,800 spots, and 23 s for 20,000.
