@@ -222,12 +222,10 @@ test "a switch between two copies doesn't make one airing of them" {
   expect ["0", "1"].map(id => outcome_at(state, id, 99 * hour)) == [first, :clipped]
 }
 
-type Skew = Int where -4 <= it <= 4
-
-test "each copy in a break has its own airing, wherever a switch falls" (
-  skew: Skew,
-  holds: [Pause; 3],
-) {
+test "each copy in a break has its own airing, wherever a switch falls" {
+  set_time_limit(2m)
+  skew = each(-4..5)
+  holds = [each(0..3), each(0..3), each(0..3)]
   var state = with_match(), start = hour
   for id, hold in holds {
     state.plan.put("{id}", Item { ..spot_at(start), length: 10 })
