@@ -78,7 +78,7 @@ Proved, from the stored log up to the airings and verdicts from which a reply is
 - Two airings never share a frame, and within one request no frame is given to two items, whatever their contents.
 - A spot is whole only if its own airing showed each of its frames within its hours.
 - Given the airing that a spot was paired with, or none, its outcome is exactly the one in the table above, and `delivered_frames` is exactly how many of its frames that airing showed. A play with no stop shows none.
-- An airing that's carried from start to finish within the hours makes its spot whole, across any switches, if each machine reported its stop and none was ahead of the one before.
+- An airing that's carried from start to finish within the hours makes its spot whole, across any switches, if each machine reported its stop in time and none was ahead of the one before. A machine that's over half the commercial behind begins another airing.
 - Clipped, moved and missed are the outcomes that count as owed. The five counts add up to the spots given, and those three to the ones that are owed.
 
 Checked at every write, but not proved: who may change keys, the plan and the log, and that the frame rate stays the same.
