@@ -353,10 +353,7 @@ test "the plan shows how each item aired, and each airing shows its item" with s
     planned = client("staff", "sue").get("/plan")
     expect planned.int_at("items.0.aired.overrun_frames") == 60_000
     expect planned.int_at("items.1.aired.late_frames") == 60_000
-
-    aired = json.parse(aired_since("00:00:00").body)
-    items = aired.at("airings").items().map(airing => airing.at("item").opt_text() else "unplanned")
-    expect items == ["final", "a", "r", "b", "d", "unplanned"]
+    expect items_aired() == ["final", "a", "r", "b", "d", "unplanned"]
   })
 }
 
@@ -466,6 +463,90 @@ test "a replacement has to be fair, and stay so" with scenarios {
     }
 
     expect admin().delete("/plan/b").status() == 409
+  })
+}
+
+fn match_at(id: Str, clock: Str, frames: Int = 180_000) -> Text {
+  json.object()
+    .put("id", id)
+    .put("content", "match")
+    .put("start", at(clock))
+    .put("frames", frames)
+    .finish()
+}
+
+// Plans the items, and at 23:00 has main report the events. It's on the air from 16:00.
+fn air_an_evening(items: [Text], take events: List<Text>) {
+  expect schedule(admin(), items).status() == 204
+  move_clock(14h)
+  expect report(client("machine", "main"), events + [switch("16:00:00", "main")]).status() == 204
+}
+
+fn match_parts(parts: [(Str, Str)]) -> List<Text> {
+  parts.flat_map(((from, until)) => played(from, until, "match"))
+}
+
+fn items_aired() -> List<Text> {
+  aired = json.parse(aired_since("00:00:00").body)
+  aired.at("airings").items().map(airing => airing.at("item").opt_text() else "unplanned")
+}
+
+// How long the plan's item at `index` ran, how late it began and how far over it went.
+fn timing_of(index: Int) -> List<Int> {
+  planned = admin().get("/plan")
+  ["frames", "late_frames", "overrun_frames"].map(
+    field => planned.int_at("items.{index}.aired.{field}")
+  )
+}
+
+test "a match that resumes after a break overruns, and delays the spots after it" with scenarios {
+  with_server(() => {
+    air_an_evening(
+      [match_at("final", "18:00:00"), spot("a", "20:00:00"), spot("b", "20:30:00")],
+      match_parts([("18:00:00", "19:00:00"), ("19:03:00", "20:25:00")])
+        + played("20:25:00", "20:25:30"),
+    )
+
+    expect timing_of(0) == [217_500, 0, 37_500]
+    expect admin().get("/plan").text_at("items.0.aired.start") == at("18:00:00.000")
+    expect items_aired() == ["final", "final", "a"]
+    expect aired_since("19:01:00").text_at("airings.0.item") == "final"
+    expect column(admin().get("/advertisers/acme/spots"), "outcome") == ["whole", "missed"]
+    expect column(admin().get("/owed"), "id") == ["b"]
+  })
+}
+
+test "dead air at a failover doesn't end a match" with scenarios {
+  with_server(() => {
+    air_an_evening([match_at("final", "18:00:00")], played("18:00:00", "19:00:00", "match"))
+    rest = played("18:00:00", "20:13:20", "match") + [switch("19:00:02", "backup")]
+    expect report(client("machine", "backup"), rest).status() == 204
+    expect timing_of(0) == [200_000, 0, 20_000]
+  })
+}
+
+test "a break may last 20 minutes, and no longer" with scenarios {
+  (resumed, frames, third) =
+    each(("19:20:00", 195_000, "final"), ("19:20:00.040", 90_000, "unplanned"))
+  with_server(() => {
+    air_an_evening([match_at("final", "18:00:00")], match_parts([
+      ("18:00:00", "18:30:00"),
+      ("18:33:00", "19:00:00"),
+      (resumed, "20:10:00"),
+    ]))
+
+    expect timing_of(0)[0] == frames and items_aired() == ["final", "final", third]
+  })
+}
+
+test "halves that are planned as two items each keep their own parts" with scenarios {
+  with_server(() => {
+    air_an_evening(
+      [match_at("h1", "18:00:00", 90_000), match_at("h2", "19:03:00", 90_000)],
+      match_parts([("18:00:00", "19:00:00"), ("19:05:00", "19:30:00"), ("19:33:00", "20:10:00")]),
+    )
+
+    expect timing_of(0) == [90_000, 0, 0] and timing_of(1) == [97_500, 3000, 7500]
   })
 }
 
