@@ -155,6 +155,46 @@ test "an overrun that was off the air delays nothing" {
   expect delay_at(state, 2 * hour) == 5
 }
 
+type Break = restart | dead_air | commercial | switched_away
+type Share = Int where 0 <= it <= 3
+
+// Its break lasts `share` thirds of the longest one, or else a frame.
+data Resumption { after: Break, share: Share, frames: u16 }
+
+test "however a program is broken up, each part is its own, and it ends when the last does" (
+  resumptions: List<Resumption>,
+) {
+  (rate, twenty_minutes) =
+    each((FrameRate.fps_25, 30_000), (FrameRate.fps_29_97, 35_964), (FrameRate.fps_60, 72_000))
+  var state = with_match(rate), started = hour, end = 2 * hour
+  for part in resumptions {
+    resumed = end + if part.after is :restart { 0 } else { max(twenty_minutes * part.share / 3, 1) }
+    if part.after is :switched_away {
+      expect state.log.record("main", end, :switched("backup"))
+      expect state.log.record("main", resumed, :switched("main"))
+    } else {
+      air(edit state, "match", started, end)
+      if part.after is :commercial { air(edit state, "ad", end, resumed) }
+      started = resumed
+    }
+
+    end = resumed + part.frames + 1
+  }
+
+  air(edit state, "match", started, end)
+
+  // A rerun begins a frame too late to be a part, and has a break of its own.
+  rerun = end + twenty_minutes + 1
+  for from in [rerun, rerun + 2 * minute] { air(edit state, "match", from, from + minute) }
+
+  var report = lineup_at(state, rerun + hour)
+  aired =
+    report.airings_in(Span { from: 0, until: rerun + hour }).filter(one => one.content == "match")
+  expect aired.map(one => one.item == "match")
+    == List.filled(resumptions.size + 1, true) + [false, false]
+  expect report.delay_of(spot_at(2 * hour)) == end - 2 * hour
+}
+
 fn outcome_at(state: State, id: Str, now: Frame) -> delivery.Outcome {
   lineup_at(state, now).verdict_on(id, state.plan.get(id) else panic("not planned")).outcome
 }
