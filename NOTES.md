@@ -5,13 +5,12 @@
 - **Is a spot that never ran owed?** The spec names only those that were clipped or fell outside their hours. Here it's owed too, once its hours are over.
 - **Does a commercial count if its stop was never reported?** The machine may have died partway, so here it's clipped until the stop arrives, even if a backup finished it. So a clean failover from a machine that died still leaves the spot owed. The alternative is to trust that machine up to the switch.
 - **How late may a stop be?** Here it may be 300 frames after the machine starts something else. If the machine starts nothing, any later stop counts, since it may have held the last picture. So one that dies partway, and reports the stop when it's back, makes its spot whole unless it was switched off the air. The alternative is a limit on such holds.
-- **Is a program that resumes still the same item?** Here an item gets one airing. A match that's started again after a break, or afresh on the backup, is shown as ending there, and its later overrun delays no spot. That can change which spot is owed, but not how many are whole. Planning each segment as an item covers the breaks. The alternative needs a rule to tell a resumption from a rerun.
 - **May a scheduler book hours that are already over?** Here they may, so that a plan can be posted late. That also lets them make a replacement whole with an unplanned airing from before the debt.
 - **May a scheduler postpone a spot that was clipped?** Here a later start makes it pending again, and takes it off the owed list until it's due. The alternative is to keep it owed until a rerun airs.
 - **Should a wrong report be retractable?** Here nobody can change one, since it's the evidence for what is billed. A wrong switch can be followed by another a frame later, but a wrong start or stop stays.
 
 ## Rules that must always hold
-1. One airing satisfies at most one booked spot, whichever report or period is asked for.
+1. One airing satisfies at most one booked spot, whichever report or period is asked for. No frame that viewers saw is given to two items, and a spot never has more than one airing.
 2. Anything played by a machine that was off the air counts for nothing.
 3. A spot is whole only if viewers saw every frame of it, within its purchased hours. One frame short is clipped.
 4. A spot that was clipped, fell outside its purchased hours or never ran is listed as owed, and a whole one isn't.
@@ -42,8 +41,8 @@ Playout
 
 Pairing
 - As many spots as possible get a complete airing within their hours, even one that was played for another spot of the same commercial. Spots that are due go first, and otherwise the nearest, to within a factor of two.
-- A spot is due at its planned start, plus however late the program before it ended. That program has to be planned to end within the 12 hours before it. While it's still playing, the spot isn't due. But any spot is due once its hours are over.
-- The remaining items that are due get the remaining airings, up to 12 hours outside their start and their hours. The nearer pairs are made first, and none is broken up to serve one more item. Any other airing is unplanned, and counts for nobody.
+- A spot is due at its planned start, plus however late the last part of the program before it ended. That program has to be planned to end within the 12 hours before it. While it's still playing, the spot isn't due. But any spot is due once its hours are over.
+- The remaining items that are due get the remaining airings, up to 12 hours outside their start and their hours. The nearer pairs are made first, and none is broken up to serve one more item. Any other airing is unplanned, and counts for nobody, unless it's a further part of a program (README.md).
 - Spots with the same hours, or programs with the same content, get their airings in planned order, except that those within 5 seconds of when they were due only trade with each other.
 - A commercial that's still playing isn't paired yet. An airing that only begins after the commercial's last frame is never paired.
 - An outcome is never final: a rerun, a late report or a change of plan can alter it.

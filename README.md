@@ -62,6 +62,14 @@ The five reports take `from` and `until`. `/aired` needs both, at most 31 days a
 
 To book a replacement, put `"replaces":"s1"` in the new spot's `booking`. The original stays in `/owed` with a `replaced_by`, so the entries without one are those left to book. NOTES.md has the finer rules.
 
+## What the log can't tell
+**A resumption from a rerun.** Each program first gets the airing nearest to its planned start. An airing that's left over is another part of a program if the previous airing of its content is that program's, or one of its parts, and ended at most 20 minutes before it began. `/aired` lists each part. In `/plan`, `frames` runs from the first part's start to the last part's end, breaks included, and the spots after the program are due by that end. Commercials never have parts. The rule has these limits:
+- After a break of over 20 minutes, the rest is unplanned, and the program is shown as ending at that break.
+- An unplanned rerun that begins within 20 minutes is taken for a part, and so for an overrun.
+- A resumption goes to another item with the same content, if it's that item's nearest airing.
+- If a program began so early that a later part is nearest to its planned start, the parts before that one are unplanned.
+- During a break, the program is taken to have ended, until its next part is reported.
+
 ## What's proved, and what's tested
 Here "viewers saw" means that the machines' reports say so. The proofs assume that the store's tables work as their authors say.
 
@@ -75,7 +83,7 @@ Proved, from the stored log up to the airings and verdicts from which a reply is
 - At every frame of an airing, the machine on the air had started that content, and hadn't since stopped it or started another. So off-air play counts for nothing.
 - A stop vouches for a copy only if that machine hadn't started another copy since, nor anything else over 300 frames before the stop.
 - A content's airings leave out no past frame of it that viewers saw, unless a stop was reported on the very frame of the start.
-- Two airings never share a frame, and within one request no frame is given to two items, whatever their contents.
+- Two airings never share a frame, and within one request no frame is given to two items, whatever their contents. No spot has more than one airing.
 - A spot is whole only if its own airing showed each of its frames within its hours.
 - Given the airing that a spot was paired with, or none, its outcome is exactly the one in the table above, and `delivered_frames` is exactly how many of its frames that airing showed. A play with no stop shows none.
 - An airing that's carried from start to finish within the hours makes its spot whole, across any switches, if each machine reported its stop in time and none was ahead of the one before. A machine that's over half the commercial behind begins another airing.
@@ -86,6 +94,7 @@ Checked at every write, but not proved: who may change keys, the plan and the lo
 Only tested:
 - That a report uses the booked length to tell two copies apart at a switch.
 - Which spot gets which airing, including when an overrun makes it due, and that as many as possible are whole. That's compared with trying every pairing, and with a viewer who watches frame by frame, on logs with lost and late reports.
+- Which airings are a program's parts, and when it's taken to have ended.
 - That separate requests pair alike, so that two periods or pages don't both count one airing.
 - Picking the rows for a period or a page, and writing the replies. So it's only tested that `/owed` lists each owed spot, and that the totals take in each of an advertiser's. All five reports are compared with each other, across drawn pages and periods.
 - That advertisers are kept apart. One's replies are compared byte for byte with and without a rival's spots, though not how long they take.

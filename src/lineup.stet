@@ -18,22 +18,31 @@ pub type Lineup {
   switches: List<Switch>,
 
   // For each content that has been paired so far, the airings of its items, by id.
-  by_content: Map<Text, Map<Text, Airing>> = Map(),
+  by_content: Map<Text, Map<Text, List<Airing>>> = Map(),
 }
   claim @state.log.lists_switches(@switches)
   claim every content, by_item in @by_content { are_shared_out(by_item, content, @state) }
 
-// Each airing is of `content` and is borne out by the log, and no two items have the same frame.
-spec fn are_shared_out(by_item: Map<Text, Airing>, content: Str, state: State) -> Bool {
-  every id, airing in by_item {
-    state.log.shows(airing, content)
-      and every other_id, other in by_item { id == other_id or share_no_frame(airing, other) }
+// Each airing is of `content` and is borne out by the log, no two items have the same frame, and no
+// spot has two airings.
+spec fn are_shared_out(by_item: Map<Text, List<Airing>>, content: Str, state: State) -> Bool {
+  every id, own in by_item {
+    (own.size <= 1 or is_program(state, id)) and every airing in own {
+      state.log.shows(airing, content) and every other_id, others in by_item {
+        id == other_id or every other in others { share_no_frame(airing, other) }
+      }
+    }
   }
 }
 
-// The airing that this report has given to an item, if any.
-spec fn Lineup.given(self, content: Str, id: Str) -> Airing? {
-  (try @by_content.get(content)).get(id)
+spec fn is_program(state: State, id: Str) -> Bool {
+  state.plan.row(id) is some(item) and item.booking is none
+}
+
+// The airings that this report has given to an item.
+spec fn Lineup.given(self, content: Str, id: Str) -> [Airing] {
+  by_item = @by_content.get(content) else return []
+  by_item.get(id) else []
 }
 
 // Whether this is the same report as `earlier`, and has gone back on none of its pairings.
@@ -49,13 +58,16 @@ spec fn Lineup.stands_by(self, earlier: Lineup) -> Bool {
 // contents.
 pub proof fn no_frame_is_given_twice(lineup: Lineup, one: (Text, Text), other: (Text, Text)) {
   require one != other
-  claim if lineup.given(one.0, one.1) is some(first)
-      and lineup.given(other.0, other.1) is some(second) {
-    share_no_frame(first, second)
-  }
-
-  if lineup.given(one.0, one.1) is some(first) and lineup.given(other.0, other.1) is some(second) {
+  claim every first in lineup.given(one.0, one.1) {
+    every second in lineup.given(other.0, other.1) { share_no_frame(first, second) }
+  } by {
     playout.contents_share_no_frame(lineup.state.log, first, one.0, second, other.0)
+  }
+}
+
+pub proof fn no_spot_has_two_airings(lineup: Lineup, id: Str) {
+  claim if lineup.state.plan.row(id) is some(item) and item.booking is not none {
+    lineup.given(item.content, id).size <= 1
   }
 }
 
@@ -74,27 +86,35 @@ spec fn are_in_sequence(paired: [PairedAiring]) -> Bool {
   }
 }
 
+spec fn only_programs_recur(paired: [PairedAiring], state: State) -> Bool {
+  every j in 0..paired.size {
+    every i in 0..j {
+      if paired[i].item is some(id) and paired[j].item == id { is_program(state, id) }
+    }
+  }
+}
+
 fn Lineup.pair_content(edit self, content: Str) -> List<PairedAiring> {
   claim @stands_by(old self)
   claim every one in result {
     one.content == content and @state.log.shows(one.airing, content)
   }
 
-  claim are_in_sequence(result)
+  claim are_in_sequence(result) and only_programs_recur(result, @state)
 
-  planned = @state.plan.all_by(it => it.content).under(content).to_list()
+  planned = @state.plan.all_by(it => it.content).under(content).to_map()
+  ids = planned.keys()
 
   // allow(may-not-terminate): only spots look back, and only at programs, so it goes one level deep.
-  expected = planned.map(((_, item)) => Item { ..item, start: item.start + @delay_of(item) })
+  expected = planned.map((_, item) => Item { ..item, start: item.start + @delay_of(item) })
   aired = @state.log.airings_of(content, pairing.commercial_length(expected), @switches, @now)
   airing_of = pairing.pair(expected, aired, @state.rate(), @now)
-
-  var paired = aired.map(airing => PairedAiring { content, airing })
-  for index, (id, _) in planned {
-    if airing_of[index] is some(airing) { paired[airing].item = id }
-  }
-
-  paired
+  owner_of = pairing.owners(expected, aired, airing_of, @state.rate())
+  List.filled_by(aired.size, index => PairedAiring {
+    content,
+    airing: aired[index],
+    item: owner_of[index].map(owner => copy ids[owner]),
+  })
 }
 
 // A spot is expected as late as the program before it ended, unless it was planned during that
@@ -110,31 +130,46 @@ fn Lineup.delay_of(edit self, item: Item) -> Int {
   planned_end = program.start + program.length
   if not (0 <= item.start - planned_end <= @state.rate().frames_in(pairing.max_drift)) { return 0 }
 
-  airing = @airing_of(id, program) else return 0
-  max(airing.earliest_end(@now) - planned_end, 0)
+  @pair_once(program.content)
+  last_part = @by_content[program.content].get(id)?.last() else return 0
+  max(last_part.earliest_end(@now) - planned_end, 0)
 }
 
-pub fn Lineup.airing_of(edit self, id: Str, item: Item) -> Airing? {
+fn Lineup.pair_once(edit self, content: Str) {
+  claim @stands_by(old self) and @by_content.has(content)
+
+  if not @by_content.has(content) {
+    by_item = airings_by_item(@pair_content(content))
+    @by_content[content] = by_item
+  }
+}
+
+// Returns a spot's airing, or a program's parts in order of time. It's empty if nothing aired.
+pub fn Lineup.airings_of(edit self, id: Str, item: Item) -> List<Airing> {
   claim @stands_by(old self)
   claim result == @given(item.content, id)
-  claim if result is some(airing) { @state.log.shows(airing, item.content) }
+  claim every airing in result { @state.log.shows(airing, item.content) }
 
-  if not @by_content.has(item.content) {
-    by_item = airings_by_item(@pair_content(item.content))
-    @by_content[item.content] = by_item
-  }
-
-  @by_content[item.content].get(id)
+  @pair_once(item.content)
+  @by_content[item.content].get(id) else []
 }
 
-fn airings_by_item(paired: [PairedAiring]) -> Map<Text, Airing> {
-  claim every id, airing in result {
-    any one in paired { one.item == id and one.airing == airing }
+fn airings_by_item(paired: [PairedAiring]) -> Map<Text, List<Airing>> {
+  claim every id, own in result {
+    every airing in own {
+      any one in paired { one.item == id and one.airing == airing }
+    }
   }
 
-  var by_item = Map<Text, Airing>()
+  claim every id, own in result {
+    own.size <= 1 or any j in 0..paired.size {
+      any i in 0..j { paired[i].item == id and paired[j].item == id }
+    }
+  }
+
+  var by_item = Map<Text, List<Airing>>()
   for one in paired {
-    if one.item is some(id) { by_item[id] = one.airing }
+    if one.item is some(id) { by_item.get_or_insert(id, []).push(one.airing) }
   }
 
   by_item
@@ -147,7 +182,7 @@ pub fn Lineup.verdict_on(edit self, id: Str, spot: Item) -> Verdict {
   // was played within its hours, by the machine that was on the air.
   claim if result.outcome is :whole {
     spot.booking is some(booking)
-      and @given(spot.content, id) is some(own)
+      and @given(spot.content, id).first() is some(own)
       and every number in 0..spot.length {
         any piece in own.pieces {
           Play { machine, span, .. } = piece.play
@@ -166,19 +201,20 @@ pub fn Lineup.verdict_on(edit self, id: Str, spot: Item) -> Verdict {
       result.outcome,
       booking.hours,
       spot.length,
-      @given(spot.content, id),
+      @given(spot.content, id).first(),
       @now,
     )
   claim result.booked_frames == spot.length
   claim result.delivered_frames
-    == if @given(spot.content, id) is some(own) {
+    == if @given(spot.content, id).first() is some(own) {
       delivery.frames_shown(own, spot.length)
     } else {
       0
     }
 
   booking = spot.booking else panic("only spots are judged")
-  airing = @airing_of(id, spot)
+  own = @airings_of(id, spot)
+  airing: read Airing? = own.first()
   Verdict {
     outcome: delivery.judge(booking.hours, spot.length, airing, @now),
     booked_frames: spot.length,

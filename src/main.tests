@@ -686,7 +686,8 @@ test "every report tells the same story, whatever its period and its pages" (
     expect planned.filter(line => line.id != "p").map(line => (line.id, line.aired))
       == all.map(line => (line.id, line.aired))
 
-    // Each item that aired has one airing, which names it and no other.
+    // An item aired from the first to the last of the airings that name it, and a spot has just
+    // one.
     airings = [(at("00:00:00"), early), (early, late), (late, at("23:00:00"))].flat_map(
       ((from, until)) => {
         json.parse(admin().get("/aired?from={from}&until={until}").body)
@@ -695,8 +696,10 @@ test "every report tells the same story, whatever its period and its pages" (
     )
     for line in planned {
       own = airings.filter(airing => airing.item == line.id)
-      expect own.map(airing => (airing.start, airing.frames))
-        == [line].filter_map(one => one.aired).map(aired => (aired.start, aired.frames))
+      expect own.size <= 1 or line.id == "p"
+      expect own.first()?.start == line.aired?.start
+      expect own.last().map(last => last.start + 40ms * last.frames)
+        == line.aired.map(aired => aired.start + 40ms * aired.frames)
     }
 
     for index in 1..airings.size {

@@ -12,6 +12,9 @@ pub const max_drift = 12h
 // margin, a delayed copy would often fall on a later item's time by chance.
 const on_time_margin = 5s
 
+// A program that comes back after longer than this is taken for a rerun.
+const max_break = 20m
+
 // `holders` has the item that each airing is paired with, so an airing has no room for a second.
 type Pairing { items: [Item], airings: [Airing], rate: FrameRate, now: Frame, holders: List<Size?> }
 
@@ -143,4 +146,36 @@ fn by_item(holders: [Size?], item_count: Size) -> List<Size?> {
   }
 
   airing_of
+}
+
+// Returns the position of each airing's item, given what `pair` returned. A program also gets the
+// unpaired airings in which it resumed.
+pub fn owners(
+  items: [Item],
+  airings: [Airing],
+  airing_of: [Size?],
+  rate: FrameRate,
+) -> List<Size?> {
+  claim result.size == airings.size
+
+  // A commercial has no parts.
+  claim every airing, owner in result {
+    if owner is some(item) {
+      airing_of.get(item) == some(airing) or (item < items.size and items[item].booking is none)
+    }
+  }
+
+  var owner_of: List<Size?> = List.filled(airings.size, none)
+  for item, paired in airing_of {
+    if paired is some(airing) { owner_of[airing] = item }
+  }
+
+  longest_break = rate.frames_in(max_break)
+  for next in 1..airings.size {
+    item = owner_of[next - 1] else continue
+    is_soon = airings[next].span().from - airings[next - 1].span().until <= longest_break
+    if items[item].booking is none and owner_of[next] is none and is_soon { owner_of[next] = item }
+  }
+
+  owner_of
 }

@@ -180,13 +180,14 @@ test "each spot has the verdict of a viewing of its own, and as many as possible
     verdict = report.verdict_on(id, spot)
     if verdict.outcome is :whole { whole += 1 }
 
-    expected: (Outcome, Int) = match report.airing_of(id, spot) {
-      some(airing) => {
+    expected: (Outcome, Int) = match report.airings_of(id, spot) {
+      [airing] => {
         position = unclaimed.find_where(seen => seen.span() == airing.span())
           else panic("nobody saw that airing, or another spot has it")
         unclaimed.remove(position).verdict(bought[index])
       }
-      none => (if bought[index].until <= now { :missed } else { :pending }, 0)
+      [] => (if bought[index].until <= now { :missed } else { :pending }, 0)
+      else => panic("a spot has several airings")
     }
 
     expect (verdict.outcome, verdict.delivered_frames) == expected

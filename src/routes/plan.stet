@@ -119,7 +119,7 @@ fn list(_: Staff<Text>, request: Request, period: Period, paging: Paging) -> Pla
     rows = state.plan.all_by(it => it.start).from(span.from).before(span.until)
     page = rows.page(paging.cursor, paging.limit, (id, item) => PlanLine {
       item: format.Flat(ItemJson.of(id, item, rate)),
-      aired: lineup.airing_of(id, item).map(airing => AiredJson.of(item, airing, rate)),
+      aired: AiredJson.of(item, lineup.airings_of(id, item), rate),
     })
 
     PlanPage { items: page.items, next: page.next }

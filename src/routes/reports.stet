@@ -47,7 +47,7 @@ fn SpotLine.of(edit lineup: Lineup, id: Str, spot: Item, state: State) -> SpotLi
     item: Flat(ItemJson.of(id, spot, rate)),
     outcome: verdict.outcome,
     delivered_frames: verdict.delivered_frames,
-    aired: lineup.airing_of(id, spot).map(airing => AiredJson.of(spot, airing, rate)),
+    aired: AiredJson.of(spot, lineup.airings_of(id, spot), rate),
     replaced_by: plan.replacement_for(state.plan, id),
   }
 }

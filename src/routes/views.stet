@@ -44,8 +44,9 @@ pub fn ItemJson.of(id: Str, item: Item, rate: FrameRate) -> ItemJson {
 // When an item aired, and how far that was from its plan. Early is negative, and so is short.
 pub data AiredJson { start: Moment, frames: Int, late_frames: Int, overrun_frames: Int }
 
-pub fn AiredJson.of(item: Item, airing: Airing, rate: FrameRate) -> AiredJson {
-  span = airing.span()
+// A program's frames include the breaks between its parts.
+pub fn AiredJson.of(item: Item, airings: [Airing], rate: FrameRate) -> AiredJson? {
+  span = (try airings.first()).span().joined((try airings.last()).span())
   AiredJson {
     start: rate.time_of(span.from),
     frames: span.size(),
