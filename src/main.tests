@@ -512,7 +512,7 @@ test "a match that resumes after a break overruns, and delays the spots after it
     expect items_aired() == ["final", "final", "a"]
     expect aired_since("19:01:00").text_at("airings.0.item") == "final"
     expect column(admin().get("/advertisers/acme/spots"), "outcome") == ["whole", "missed"]
-    expect column(admin().get("/owed"), "id") == ["b"]
+    expect owed() == ["b"]
   })
 }
 
@@ -547,6 +547,53 @@ test "halves that are planned as two items each keep their own parts" with scena
     )
 
     expect timing_of(0) == [90_000, 0, 0] and timing_of(1) == [97_500, 3000, 7500]
+  })
+}
+
+const tomorrow = "2027-03-02T09:00:00Z"
+
+// A spot whose hours began an hour before the tests do, and last a week.
+fn open_spot(id: Str, planned: Str) -> Text {
+  spot(id, "00:00:00")
+    .replace(at("18:00:00"), at("08:00:00"))
+    .replace("03-01T22", "03-08T22")
+    .replace(at("00:00:00"), planned)
+}
+
+// The outcome of each of acme's spots and the frames delivered, in order of id.
+fn verdicts() -> List<Text> {
+  lines = all_pages(admin(), "/advertisers/acme/spots?limit=1000")
+  lines.map(line => "{line.id} {line.outcome} {line.delivered_frames}").sorted()
+}
+
+fn owed() -> List<Text> { column(admin().get("/owed"), "id") }
+
+test "a clipped spot that's postponed stays owed until a complete copy runs" with scenarios {
+  with_server(() => {
+    (sam, primary) = (client("scheduler", "sam"), client("machine", "main"))
+    expect report(primary, played("08:30:00", "08:30:12") + [switch("07:00:00", "main")]).status()
+      == 204
+    for planned in [at("08:30:00"), tomorrow, tomorrow] {
+      expect schedule(sam, [open_spot("a", planned)]).status() == 204
+      expect verdicts() == ["a clipped 300"] and owed() == ["a"]
+    }
+
+    kill()
+    start([])
+    expect verdicts() == ["a clipped 300"] and owed() == ["a"]
+
+    expect report(primary, played("08:55:00", "08:55:30")).status() == 204
+    expect verdicts() == ["a whole 750"] and owed() == []
+  })
+}
+
+test "a false start doesn't make tomorrow's spot owed" with scenarios {
+  with_server(() => {
+    items = [open_spot("a", at("08:30:00")), open_spot("b", tomorrow)]
+    expect schedule(client("scheduler", "sam"), items).status() == 204
+    copies = played("08:30:00", "08:30:02") + played("08:31:00", "08:31:30")
+    expect report(client("machine", "main"), copies + [switch("07:00:00", "main")]).status() == 204
+    expect verdicts() == ["a whole 750", "b pending 0"] and owed() == []
   })
 }
 
