@@ -755,6 +755,29 @@ test "every report tells the same story, whatever its period and its pages" (
   })
 }
 
+type SpotNumber = Int where 0 <= it < 7
+type LaterDay = Int where 2 <= it <= 9
+
+test "postponing spots to another day, once their starts have passed, changes no verdict" (
+  spots: [DrawnSpot; 7],
+  plays: [DrawnPlay; 8],
+  failover: Step,
+  moves: [(SpotNumber, LaterDay, Bool); 6],
+) with scenarios {
+  set_time_limit(2m)
+  with_server(() => {
+    air_a_drawn_morning(spots, plays, failover)
+    sam = client("scheduler", "sam")
+    before = (verdicts(), owed().sorted())
+    for (number, day, is_by_admin) in moves {
+      postponed = spots[number].json("s{number}")
+        .replace(`"start":"2027-03-01`, `"start":"2027-03-0` + "{day}")
+      expect schedule(if is_by_admin { admin() } else { sam }, [postponed]).status() == 204
+      expect (verdicts(), owed().sorted()) == before
+    }
+  })
+}
+
 test "an advertiser can't tell that a rival has booked anything" with scenarios {
   set_time_limit(5m)
   two_worlds.run(with_server, worlds => {
