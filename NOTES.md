@@ -6,7 +6,6 @@
 - **Does a commercial count if its stop was never reported?** The machine may have died partway, so here it's clipped until the stop arrives, even if a backup finished it. So a clean failover from a machine that died still leaves the spot owed. The alternative is to trust that machine up to the switch.
 - **How late may a stop be?** Here it may be 300 frames after the machine starts something else. If the machine starts nothing, any later stop counts, since it may have held the last picture. So one that dies partway, and reports the stop when it's back, makes its spot whole unless it was switched off the air. The alternative is a limit on such holds.
 - **May a scheduler book hours that are already over?** Here they may, so that a plan can be posted late. That also lets them make a replacement whole with an unplanned airing from before the debt.
-- **May a scheduler postpone a spot that was clipped?** Here a later start makes it pending again, and takes it off the owed list until it's due. The alternative is to keep it owed until a rerun airs.
 - **Should a wrong report be retractable?** Here nobody can change one, since it's the evidence for what is billed. A wrong switch can be followed by another a frame later, but a wrong start or stop stays.
 
 ## Rules that must always hold
@@ -42,6 +41,8 @@ Playout
 Pairing
 - As many spots as possible get a complete airing within their hours, even one that was played for another spot of the same commercial. Spots that are due go first, and otherwise the nearest, to within a factor of two.
 - A spot is due at its planned start, plus however late the last part of the program before it ended. That program has to be planned to end within the 12 hours before it. While it's still playing, the spot isn't due. But any spot is due once its hours are over.
+- If a spot's planned start has passed, and only its start is then made later, it's due from then on. That lasts until an admin changes something else about it, so a scheduler's other changes, before its hours begin, don't end it. A spot whose start has never passed waits.
+- Such a spot is paired as if planned at whichever is nearest to the airing: its start, or one that it was postponed from. So it doesn't lose its clipped airing to another spot. Reports still list it, and count `late_frames`, by its new start.
 - The remaining items that are due get the remaining airings, up to 12 hours outside their start and their hours. The nearer pairs are made first, and none is broken up to serve one more item. Any other airing is unplanned, and counts for nobody, unless it's a further part of a program (README.md).
 - Spots with the same hours, or programs with the same content, get their airings in planned order, except that those within 5 seconds of when they were due only trade with each other.
 - A commercial that's still playing isn't paired yet. An airing that only begins after the commercial's last frame is never paired.

@@ -60,7 +60,7 @@ The five reports take `from` and `until`. `/aired` needs both, at most 31 days a
 | `missed` | It never ran, and its hours are over | yes |
 | `pending` | It hasn't run, and its hours aren't over | no |
 
-To book a replacement, put `"replaces":"s1"` in the new spot's `booking`. The original stays in `/owed` with a `replaced_by`, so the entries without one are those left to book. NOTES.md has the finer rules.
+To book a replacement, put `"replaces":"s1"` in the new spot's `booking`. The original stays in `/owed` with a `replaced_by`, so the entries without one are those left to book. A clipped spot can also be postponed, by posting it with a later `start`, and stays owed until a complete copy runs within its hours. NOTES.md has the finer rules.
 
 ## What the log can't tell
 **A resumption from a rerun.** Each program first gets the airing nearest to its planned start. An airing that's left over is another part of a program if the previous airing of its content is that program's, or one of its parts, and ended at most 20 minutes before it began. `/aired` lists each part. In `/plan`, `frames` runs from the first part's start to the last part's end, breaks included, and the spots after the program are due by that end. Commercials never have parts. The rule has these limits:
@@ -89,12 +89,13 @@ Proved, from the stored log up to the airings and verdicts from which a reply is
 - An airing that's carried from start to finish within the hours makes its spot whole, across any switches, if each machine reported its stop in time and none was ahead of the one before. A machine that's over half the commercial behind begins another airing.
 - Clipped, moved and missed are the outcomes that count as owed. The five counts add up to the spots given, and those three to the ones that are owed.
 
-Checked at every write, but not proved: who may change keys, the plan and the log, and that the frame rate stays the same.
+Checked at every write, but not proved: who may change keys, the plan and the log, that only an admin lets a postponed spot wait again, and that the frame rate stays the same.
 
 Only tested:
 - That a report uses the booked length to tell two copies apart at a switch.
 - Which spot gets which airing, including when an overrun makes it due, and that as many as possible are whole. That's compared with trying every pairing, and with a viewer who watches frame by frame, on logs with lost and late reports.
 - Which airings are a program's parts, and when it's taken to have ended.
+- That a clipped spot stays owed when it's postponed. It's proved which changes mark a spot as due and which clear the mark, but saving and using it are only tested.
 - That separate requests pair alike, so that two periods or pages don't both count one airing.
 - Picking the rows for a period or a page, and writing the replies. So it's only tested that `/owed` lists each owed spot, and that the totals take in each of an advertiser's. All five reports are compared with each other, across drawn pages and periods.
 - That advertisers are kept apart. One's replies are compared byte for byte with and without a rival's spots, though not how long they take.

@@ -29,6 +29,16 @@ pub fn Span.joined(self, other: Span) -> Span {
   Span { from: min(@from, other.from), until: max(@until, other.until) }
 }
 
+// Returns whichever of `first` and `others` is nearest to `frame`.
+pub fn nearest_to(frame: Frame, first: Frame, others: [Frame]) -> Frame {
+  var nearest = first
+  for other in others {
+    if (other - frame).abs() < (nearest - frame).abs() { nearest = other }
+  }
+
+  nearest
+}
+
 // Each rate is exactly `frames` in `millis`.
 pub table FrameRate | label: Str | frames: u8 | millis: u16 {
   fps_23_976        | "23.976"   | 24         | 1001

@@ -106,7 +106,7 @@ fn Lineup.pair_content(edit self, content: Str) -> List<PairedAiring> {
   ids = planned.keys()
 
   // allow(may-not-terminate): only spots look back, and only at programs, so it goes one level deep.
-  expected = planned.map((_, item) => Item { ..item, start: item.start + @delay_of(item) })
+  expected = planned.map((_, item) => @as_delayed(item))
   aired = @state.log.airings_of(content, pairing.commercial_length(expected), @switches, @now)
   airing_of = pairing.pair(expected, aired, @state.rate(), @now)
   owner_of = pairing.owners(expected, aired, airing_of, @state.rate())
@@ -117,18 +117,24 @@ fn Lineup.pair_content(edit self, content: Str) -> List<PairedAiring> {
   })
 }
 
-// A spot is expected as late as the program before it ended, unless it was planned during that
-// program or long after.
-fn Lineup.delay_of(edit self, item: Item) -> Int {
+fn Lineup.as_delayed(edit self, item: Item) -> Item {
+  claim @stands_by(old self) and result.booking == item.booking
+
+  if item.booking is none { return item }
+
+  passed_starts = item.passed_starts.map(start => Frame(start + @delay_at(start)))
+  Item { ..item, start: item.start + @delay_at(item.start), passed_starts }
+}
+
+// A spot is expected as late as the program before it ended, unless it was planned to start during
+// that program or long after.
+fn Lineup.delay_at(edit self, start: Frame) -> Int {
   claim @stands_by(old self)
 
-  if item.booking is none { return 0 }
-
-  earlier =
-    @state.plan.all_by(it => it.program_start).before(item.start).reversed().limit(1).to_list()
+  earlier = @state.plan.all_by(it => it.program_start).before(start).reversed().limit(1).to_list()
   (id, program) = earlier.first() else return 0
   planned_end = program.start + program.length
-  if not (0 <= item.start - planned_end <= @state.rate().frames_in(pairing.max_drift)) { return 0 }
+  if not (0 <= start - planned_end <= @state.rate().frames_in(pairing.max_drift)) { return 0 }
 
   @pair_once(program.content)
   last_part = @by_content[program.content].get(id)?.last() else return 0

@@ -108,7 +108,7 @@ fn spot_at(start: Int) -> Item {
 fn lineup_at(state: State, now: Frame) -> Lineup { Lineup(state, state.rate().time_of(now)) }
 
 fn delay_at(state: State, start: Int) -> Int {
-  lineup_at(state, 99 * hour).delay_of(spot_at(start))
+  lineup_at(state, 99 * hour).as_delayed(spot_at(start)).start - start
 }
 
 test "an overrun delays the spots from the program's planned end until 12 hours later" {
@@ -144,8 +144,8 @@ test "a later program that ends on time puts the spots after it back on time" {
 test "an overrun doesn't delay when a program is due" {
   var state = with_match()
   air(edit state, "match", hour, 3 * hour)
-  expect lineup_at(state, 99 * hour).delay_of(Item { content: "news", start: 2 * hour, length: 1 })
-    == 0
+  news = Item { content: "news", start: 2 * hour, length: 1 }
+  expect lineup_at(state, 99 * hour).as_delayed(news) == news
 }
 
 test "an overrun that was off the air delays nothing" {
@@ -192,7 +192,7 @@ test "however a program is broken up, each part is its own, and it ends when the
     report.airings_in(Span { from: 0, until: rerun + hour }).filter(one => one.content == "match")
   expect aired.map(one => one.item == "match")
     == List.filled(resumptions.size + 1, true) + [false, false]
-  expect report.delay_of(spot_at(2 * hour)) == end - 2 * hour
+  expect report.delay_at(2 * hour) == end - 2 * hour
 }
 
 fn outcome_at(state: State, id: Str, now: Frame) -> delivery.Outcome {
@@ -206,6 +206,15 @@ test "an airing goes to the spot that an overrun delayed, and not the one planne
   air(edit state, "match", hour, 3 * hour)
   air(edit state, "ad", 3 * hour, 3 * hour + minute)
   expect ["first", "second"].map(id => outcome_at(state, id, 99 * hour)) == [:whole, :missed]
+}
+
+test "a spot that was clipped after an overrun keeps that airing when it's postponed" {
+  var state = with_match()
+  state.plan.put("first", Item { ..spot_at(20 * hour), passed_starts: [2 * hour] })
+  state.plan.put("second", spot_at(2 * hour + 10 * minute))
+  air(edit state, "match", hour, 3 * hour)
+  air(edit state, "ad", 3 * hour, 3 * hour + 9)
+  expect ["first", "second"].map(id => outcome_at(state, id, 4 * hour)) == [:clipped, :pending]
 }
 
 test "a spot isn't charged with an earlier clipped airing until it's due" {

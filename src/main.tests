@@ -587,6 +587,40 @@ test "a clipped spot that's postponed stays owed until a complete copy runs" wit
   })
 }
 
+test "a postponed spot stays due until an admin changes something else about it" with scenarios {
+  with_server(() => {
+    sam = client("scheduler", "sam")
+    events = played("08:30:00", "08:30:12") + [switch("07:00:00", "main")]
+    expect report(client("machine", "main"), events).status() == 204
+
+    // Its hours are over 12 hours after it ran, and haven't begun, so a scheduler may change them.
+    for (caller, planned, hours_begin, verdict) in [
+      (sam, at("08:30:00"), "03-02T08", "a clipped 300"),
+      (sam, tomorrow, "03-02T08", "a clipped 300"),
+      (admin(), at("23:00:00"), "03-02T08", "a clipped 300"),
+      (sam, tomorrow, "03-02T07", "a clipped 300"),
+      (admin(), tomorrow, "03-02T08", "a pending 0"),
+      (sam, "2027-03-03T09:00:00Z", "03-02T08", "a pending 0"),
+    ] {
+      item = open_spot("a", planned).replace("03-01T08:00", "{hours_begin}:00")
+      expect schedule(caller, [item]).status() == 204 and verdicts() == [verdict]
+    }
+  })
+}
+
+test "a spot that's postponed before its start waits" with scenarios {
+  with_server(() => {
+    events = played("08:30:00", "08:30:02") + [switch("07:00:00", "main")]
+    expect report(client("machine", "main"), events).status() == 204
+    for planned in [at("10:00:00"), tomorrow] {
+      expect schedule(admin(), [open_spot("a", planned)]).status() == 204
+    }
+
+    move_clock(2h)
+    expect verdicts() == ["a pending 0"]
+  })
+}
+
 test "a false start doesn't make tomorrow's spot owed" with scenarios {
   with_server(() => {
     items = [open_spot("a", at("08:30:00")), open_spot("b", tomorrow)]

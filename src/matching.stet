@@ -3,10 +3,17 @@
 // Nearest pairs are made first, so that the want that's left out is the one that nothing came near.
 // That alone could leave one out needlessly, so others then step aside where they can.
 import sorted { SortedSet }
-import ./frames { Frame }
+import ./frames { Frame, nearest_to }
 
-// `first..end` are the positions of the times that it can use. Urgent wants are served first.
-pub data Want { ideal: Frame, first: Size, end: Size, is_urgent: Bool = true }
+// `first..end` are the positions of the times that it can use. Urgent wants are served first. A
+// time is as near as it is to the nearest of its ideals.
+pub data Want {
+  ideal: Frame,
+  other_ideals: List<Frame> = [],
+  first: Size,
+  end: Size,
+  is_urgent: Bool = true,
+}
 
 type Matching {
   times: [Frame],
@@ -45,16 +52,31 @@ pub fn assign_nearest(times: [Frame], wants: [Want]) -> List<Size?> {
 pub fn positions(count: Size) -> List<Size> { List.filled_by(count, index => Size(index)) }
 
 fn Matching.distance(self, want: Size, time: Size) -> Int {
-  (@times[time] - @wants[want].ideal).abs()
+  Want { ideal, other_ideals, .. } = @wants[want]
+  (@times[time] - nearest_to(@times[time], ideal, other_ideals)).abs()
 }
 
 fn Matching.nearest_free(self, want: Size) -> Size? {
-  Want { ideal, first, end, .. } = @wants[want]
+  var nearest = @free_beside(want, @wants[want].ideal)
+  for ideal in @wants[want].other_ideals {
+    nearest = @nearer(want, @free_beside(want, ideal), nearest)
+  }
+
+  nearest
+}
+
+fn Matching.free_beside(self, want: Size, ideal: Frame) -> Size? {
+  Want { first, end, .. } = @wants[want]
   middle = @times.partition_point(time => time < ideal)
   earlier = @free.iter().at_least(first).less_than(min(middle, end)).descending().first()
   later = @free.iter().at_least(max(middle, first)).less_than(end).first()
-  (some(before), some(after)) = (earlier, later) else return earlier else later
-  if @distance(want, before) < @distance(want, after) { before } else { after }
+  @nearer(want, earlier, later)
+}
+
+// A tie goes to the second.
+fn Matching.nearer(self, want: Size, first: Size?, second: Size?) -> Size? {
+  (some(one), some(other)) = (first, second) else return first else second
+  if @distance(want, one) < @distance(want, other) { one } else { other }
 }
 
 // Gives out free times, and returns the wants for which none was left. A want whose nearest time

@@ -1,7 +1,7 @@
 // Pairs all the planned items of one content with all of its airings.
 import ./airings { Airing }
 import ./delivery
-import ./frames { Frame, FrameRate, Length, Span }
+import ./frames { Frame, FrameRate, Length, nearest_to, Span }
 import ./matching { positions, Want }
 import ./plan { Item }
 
@@ -19,7 +19,7 @@ const max_break = 20m
 type Pairing { items: [Item], airings: [Airing], rate: FrameRate, now: Frame, holders: List<Size?> }
 
 // Returns the position of each item's airing. The airings have to be in order of time, and each
-// item's start should already allow for any overrun that's known.
+// item's starts should already allow for any overrun that's known.
 pub fn pair(items: [Item], airings: [Airing], rate: FrameRate, now: Frame) -> List<Size?> {
   claim result.size == items.size
 
@@ -61,7 +61,9 @@ fn is_under_way(airing: Airing, length: Length, now: Frame) -> Bool {
 // A spot whose hours are over can't wait for a later start, or it would be judged never to have
 // run.
 fn is_due(item: Item, now: Frame) -> Bool {
-  item.start <= now or (item.booking is some(booking) and booking.hours.until <= now)
+  item.start <= now
+    or item.is_overdue()
+    or (item.booking is some(booking) and booking.hours.until <= now)
 }
 
 // Gives as many spots as possible a complete airing within their hours. Those that are due go
@@ -75,6 +77,7 @@ fn Pairing.pair_whole_airings(edit self, length: Length) {
     hours = item.booking?.hours else panic("every item of a commercial is a spot")
     Want {
       ideal: item.start,
+      other_ideals: item.passed_starts,
       first: complete.partition_point(((_, span)) => span.from < hours.from),
       end: complete.partition_point(((_, span)) => span.until <= hours.until),
       is_urgent: is_due(item, @now),
@@ -100,6 +103,7 @@ fn Pairing.pair_leftovers(edit self, candidates: [Size]) {
     expected = expected_span(@items[item])
     Want {
       ideal: @items[item].start,
+      other_ideals: @items[item].passed_starts,
       first: starts.partition_point(start => start < expected.from - drift),
       end: starts.partition_point(start => start <= expected.until + drift),
     }
@@ -113,7 +117,8 @@ fn Pairing.pair_leftovers(edit self, candidates: [Size]) {
 }
 
 fn expected_span(item: Item) -> Span {
-  planned = Span { from: item.start, until: item.start }
+  var planned = Span { from: item.start, until: item.start }
+  for start in item.passed_starts { planned = planned.joined(Span { from: start, until: start }) }
   planned.joined(item.booking?.hours else planned)
 }
 
@@ -124,14 +129,19 @@ fn Pairing.restore_planned_order(edit self) {
   margin = @rate.frames_in(on_time_margin)
   pairs = positions(@airings.size).filter_map(airing => (try @holders[airing], airing))
   groups = pairs.group_by(((item, airing)) => {
-    is_on_time = (@airings[airing].span().from - @items[item].start).abs() <= margin
+    is_on_time = (@airings[airing].span().from - @start_for(item, airing)).abs() <= margin
     (@items[item].booking?.hours, is_on_time)
   })
 
   for _, group in groups {
-    in_planned_order = group.map(((item, _)) => item).sorted_by(item => @items[item].start)
-    for index, (_, airing) in group { @holders[airing] = in_planned_order[index] }
+    in_planned_order = group.sorted_by(((item, airing)) => @start_for(item, airing))
+    for index, (_, airing) in group { @holders[airing] = in_planned_order[index].0 }
   }
+}
+
+// A postponed spot may have aired for one of its earlier starts.
+fn Pairing.start_for(self, item: Size, airing: Size) -> Frame {
+  nearest_to(@airings[airing].span().from, @items[item].start, @items[item].passed_starts)
 }
 
 fn by_item(holders: [Size?], item_count: Size) -> List<Size?> {

@@ -84,6 +84,14 @@ test "a spot that isn't due yet takes no airing from one that is, nor its leftov
     == ["whole 115", "pending"]
 }
 
+test "a postponed spot is near to an airing at any of its starts" {
+  postponed = Item { ..spot(180), passed_starts: [60 * minute, 120 * minute] }
+  start = each(60, 120, 180)
+  (frames, outcome) = each((9, "clipped"), (minute, "whole"))
+  expect outcomes([spot(start + 10), postponed], [ran(start, frames)])
+    == ["missed", "{outcome} {start}"]
+}
+
 test "a spot is pending while it plays, and clipped if no stop follows" {
   expect outcomes([spot(60)], [ran(60, minute, has_stop: false)], now: 61) == ["pending"]
   expect outcomes([spot(60)], [ran(60, 2 * minute, has_stop: false)], now: 62) == ["clipped 60"]

@@ -9,7 +9,17 @@ pub data Booking { advertiser: Name, hours: Span, replaces: Name? = none }
 
 // An item with a booking is a spot, and any other is called a program. `content` is the name by
 // which the machines know its video.
-pub data Item { content: Name, start: Frame, length: Length, booking: Booking? = none }
+pub data Item {
+  content: Name,
+  start: Frame,
+  length: Length,
+  booking: Booking? = none,
+
+  // The starts that had already passed when this spot was postponed. With any, it counts as due.
+  passed_starts: List<Frame> = [],
+}
+
+pub fn Item.is_overdue(self) -> Bool { not @passed_starts.is_empty() }
 
 pub data PlanIndexes {
   start: store.Index<Int>,
@@ -102,11 +112,34 @@ fn greatest_with(plan: Plan, content: Str) -> Item? {
   plan.all_by(it => it.content).under(content).reversed().limit(1).values().first()
 }
 
+fn Item.is_same_but_for_start(self, other: Item) -> Bool {
+  Item { ..other, start: @start, passed_starts: @passed_starts } == self
+}
+
+// Returns what to save when `sent` is posted in place of this item.
+pub fn Item.changed_to(self, sent: Item, now: Frame, is_by_admin: Bool) -> Item {
+  spec is_same = sent.content == @content and sent.length == @length and sent.booking == @booking
+  spec is_postponed = is_same and @start <= now and @start < sent.start
+  spec is_corrected = is_by_admin and not is_same
+  claim result.is_overdue()
+    == (sent.booking is not none and (is_postponed or (@is_overdue() and not is_corrected)))
+  claim Item { ..result, passed_starts: sent.passed_starts } == sent
+
+  is_only_moved = @is_same_but_for_start(sent)
+  if sent.booking is none or (is_by_admin and not is_only_moved) {
+    return Item { ..sent, passed_starts: [] }
+  }
+
+  var passed_starts = @passed_starts
+  if is_only_moved and @start <= now and @start < sent.start { passed_starts.push_unique(@start) }
+  Item { ..sent, passed_starts }
+}
+
 // Whether a change would alter or remove a purchase whose hours have begun, which could erase a
 // debt. Moving its planned start doesn't.
 pub fn Item.is_purchase_rewritten_by(self, changed: Item?, now: Frame) -> Bool {
   has_begun = @booking is some(booking) and booking.hours.from <= now
-  has_begun and not (changed is some(item) and Item { ..item, start: @start } == self)
+  has_begun and not (changed is some(item) and @is_same_but_for_start(item))
 }
 
 pub fn replacement_for(plan: Plan, id: Str) -> Text? {

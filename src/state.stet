@@ -86,6 +86,13 @@ pub State is saved_state.Stored {
 
     tx.guard_rule("only an admin changes a purchase whose hours have begun", purchases_kept)
 
+    still_due = is_admin or plan.all_changes(before.plan, (_, old_item, new_item) => {
+      (some(was), some(item)) = (old_item, new_item) else return true
+      item.booking is none or item.is_overdue() or not was.is_overdue()
+    })
+
+    tx.guard_rule("only an admin lets an overdue spot wait again", still_due)
+
     items_agree = plan.all_changes(before.plan, (_, _, new_item) => {
       item = new_item else return true
       items_agree_on(plan, item.content)

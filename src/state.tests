@@ -43,6 +43,14 @@ test "a scheduler changes the plan, but not a purchase whose hours have begun" {
   expect is_allowed(before, admin_rank, state => state.plan.remove("begun"))
 }
 
+test "only an admin lets an overdue spot wait again" {
+  waiting = spot(hours_from: each(90_000, 90_001))
+  var before = State { frame_rate: :fps_25 }
+  before.plan.put("a", plan.Item { ..waiting, passed_starts: [0] })
+  expect not is_allowed(before, scheduler_rank, state => state.plan.put("a", waiting))
+  expect is_allowed(before, admin_rank, state => state.plan.put("a", waiting))
+}
+
 fn sold(
   content: Str,
   advertiser: Str = "acme",

@@ -41,7 +41,11 @@ fn put_all(edit state: State, tx: Tx, items: [ItemJson]) {
   }
 
   batches.for_each("items", items, sent => {
-    item = sent.to_item(state.rate())
+    var item = sent.to_item(state.rate())
+    if state.plan.get(sent.id) is some(saved) {
+      item = saved.changed_to(item, state.rate().frame_at(tx.now), access.is_admin(tx))
+    }
+
     check_may_change(state, tx, sent.id, item)
     state.plan.put(sent.id, item)
   })
