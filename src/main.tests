@@ -631,6 +631,34 @@ test "a false start doesn't make tomorrow's spot owed" with scenarios {
   })
 }
 
+test "a commercial may stay on the air for 300 frames past its end, and no longer" with scenarios {
+  (stop, frames, verdict, debts) = each(
+    ("20:00:42", 1050, "a whole 750", 0),
+    ("20:00:42.040", 1051, "a clipped 0", 1),
+    ("20:10:00", 15_000, "a clipped 0", 1),
+  )
+  with_server(() => {
+    air_an_evening([spot("a", "20:00:00")], played("20:00:00", stop))
+    expect verdicts() == [verdict] and owed().size == debts
+
+    piece = json.object()
+      .put("machine", "main")
+      .put("offset", 0)
+      .put("frames", frames)
+      .put("has_stop", true)
+    expect aired_since("20:00:00").json_at("airings.0.pieces") == "[{piece.finish()}]"
+  })
+}
+
+test "a commercial that hangs off the air does no harm" with scenarios {
+  with_server(() => {
+    air_an_evening([spot("a", "20:00:00")], played("20:00:00", "20:10:00"))
+    rest = played("20:00:00", "20:00:30") + [switch("20:00:12", "backup")]
+    expect report(client("machine", "backup"), rest).status() == 204
+    expect verdicts() == ["a whole 750"]
+  })
+}
+
 // Drawn times are in steps of 15 seconds from 08:00, so that many of them tie.
 type Step = Int where 0 <= it <= 15
 type Commercial = acme_long | acme_short | rival_long
