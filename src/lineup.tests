@@ -255,6 +255,17 @@ test "a commercial whose machine died isn't made whole by another copy's stop" {
   expect outcome_at(state, "spot", 99 * hour) == :clipped
 }
 
+test "only the part of a hold that's on the air counts, however it's split" {
+  (first, away, total) = (each(0, 1, 150, 300), each(1, 300, hour), each(300, 301))
+  end = 2 * hour + minute
+  var state = with_match()
+  state.plan.put("spot", spot_at(2 * hour))
+  air(edit state, "ad", 2 * hour, end + away + total)
+  expect state.log.record("main", end + first, :switched("backup"))
+  expect state.log.record("main", end + first + away, :switched("main"))
+  expect outcome_at(state, "spot", 99 * hour) == if total == 300 { :whole } else { :clipped }
+}
+
 test "a switch between two copies doesn't make one airing of them" {
   var state = with_match()
   for id, start in [2 * hour, 2 * hour + minute] {

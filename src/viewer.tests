@@ -1,5 +1,5 @@
 // Checks every airing and verdict against a viewer who watches frame by frame, on logs in which
-// starts and stops are lost or late. The viewer shares no code with the service.
+// starts and stops are lost or late, and machines hang. The viewer shares no code with the service.
 import ./delivery { Outcome }
 import ./frames { Span }
 import ./lineup { Lineup }
@@ -8,13 +8,21 @@ import ./state { State }
 
 const ad_length = 4
 
-// Every report is before this frame, which is when the verdicts are asked for.
-const now = 70
+// Every report is before this tick, which is when the verdicts are asked for.
+const last_tick = 70
 
 type Pause = Int where 0 <= it <= 2
 type RunLength = Int where 0 <= it <= 6
 type Tick = Int where 0 <= it <= 40
 type MachineNumber = Int where 0 <= it <= 2
+
+// Each tick lasts a frame, unless every machine hangs at it for about as long as a hold may last.
+type HangLength = Int where 299 <= it <= 304
+data Hang { tick: Tick, frames: HangLength }
+
+fn frame_at(tick: Int, hang: Hang?) -> Int {
+  if hang is some(long) and long.tick < tick { tick + long.frames } else { tick }
+}
 
 // A third of the cues are for the news, and half have both their reports right.
 type Die = Int where 1 <= it <= 6
@@ -23,32 +31,35 @@ data Cue { pause: Pause, frames: RunLength, content_roll: Die, report_roll: Die 
 // What one machine reported about one frame.
 data Reported { started: Text? = none, stopped: List<Text> = [] }
 
-fn reports_of(cues: [Cue]) -> List<Reported> {
-  var reports = List.filled(now, Reported {}), at = 0
+fn reports_of(cues: [Cue], hang: Hang?) -> List<Reported> {
+  var reports = List.filled(frame_at(last_tick, hang), Reported {}), at = 0
   for cue in cues {
     content = if cue.content_roll <= 4 { "ad" } else { "news" }
     (is_start_lost, is_stop_lost, is_stop_late) =
       (cue.report_roll == 4, cue.report_roll == 5, cue.report_roll == 6)
     at += cue.pause
-    if not is_start_lost { reports[at].started = content }
+    if not is_start_lost { reports[frame_at(at, hang)].started = content }
     at += (cue.frames + ad_length) % 7  // Small draws are the commonest, so 0 is the right length.
     if not is_stop_lost {
-      reports[if is_stop_late { at + 2 } else { at }].stopped.push(content)
+      reports[frame_at(if is_stop_late { at + 2 } else { at }, hang)].stopped.push(content)
     }
   }
 
   reports
 }
 
-// One frame of the commercial, and whether the copy that it's from had a stop.
-data Shown { number: Int, has_stop: Bool }
+// One frame of the commercial, and whether the copy that it's from had a stop, or froze.
+data Shown { number: Int, has_stop: Bool, is_frozen: Bool = false }
 
 // What a machine put out at each frame, or none if it wasn't the commercial.
 fn output_of(reports: [Reported]) -> List<Shown?> {
   // A copy goes by the frame at which it was started.
-  var playing: Int? = none, awaiting_stop: Int? = none
+  var playing: Int? = none, awaiting_stop: Int? = none, frames_since_ended = 0
   var copies = List<Int?>(), stopped_copies = Set<Int>()
   for at, report in reports {
+    frames_since_ended = if playing is none { frames_since_ended + 1 } else { 0 }
+    if frames_since_ended > 300 { awaiting_stop = none }
+
     var has_stop = report.stopped.has("ad")
     if has_stop and awaiting_stop is some(earlier) {
       stopped_copies.add(earlier)
@@ -63,7 +74,7 @@ fn output_of(reports: [Reported]) -> List<Shown?> {
     copies.push(playing)
   }
 
-  List.filled_by(now, at => {
+  List.filled_by(reports.size, at => {
     start = try copies[at]
     Shown { number: at - start, has_stop: stopped_copies.has(start) }
   })
@@ -94,7 +105,8 @@ fn viewings_on(screen: [Shown?], is_booked: Bool) -> List<Viewing> {
 fn Viewing.verdict(self, hours: Span) -> (Outcome, Int) {
   var seen = List<Int>(), is_within_hours = true
   for index, shown in @frames {
-    if shown.has_stop and shown.number < ad_length and not seen.has(shown.number) {
+    counts = shown.has_stop and not shown.is_frozen
+    if counts and shown.number < ad_length and not seen.has(shown.number) {
       seen.push(shown.number)
       if not (hours.from <= @from + index < hours.until) { is_within_hours = false }
     }
@@ -120,8 +132,9 @@ fn broadcast(
   edit state: State,
   machines: [[Cue; 6]],
   cuts: [(Tick, MachineNumber)],
+  hang: Hang?,
 ) -> List<Shown?> {
-  reports = machines.map(cues => reports_of(cues))
+  reports = machines.map(cues => reports_of(cues, hang))
   for machine, by_frame in reports {
     for at, report in by_frame {
       for content in report.stopped { expect state.log.record("m{machine}", at, :stopped(content)) }
@@ -131,28 +144,47 @@ fn broadcast(
     }
   }
 
-  switches = Map.of_pairs(cuts)
+  switches = Map.of(cuts, ((tick, machine)) => (frame_at(tick, hang), machine))
   for at, machine in switches { expect state.log.record("m0", at, :switched("m{machine}")) }
 
   outputs = reports.map(by_frame => output_of(by_frame))
-  List.filled_by(now, at => {
-    latest = try switches.keys().filter(cut => cut <= at).max()
-    outputs[switches[latest]][at]
+  var screen = List<Shown?>(), copies = List<(Int, Int)?>(), held = Map<(Int, Int), Int>()
+  var on_air: Int? = none
+  for at in 0..frame_at(last_tick, hang) {
+    if switches.get(at) is some(machine) { on_air = machine }
+    if on_air is some(machine) and outputs[machine][at] is some(shown) {
+      screen.push(shown)
+      copies.push((machine, at - shown.number))
+      if shown.number >= ad_length { held.increment((machine, at - shown.number)) }
+    } else {
+      screen.push(none)
+      copies.push(none)
+    }
+  }
+
+  List.filled_by(screen.size, at => {
+    Shown { ..try screen[at], is_frozen: held.get(try copies[at]) is some(count) and count > 300 }
   })
 }
 
-fn new_report(state: State) -> Lineup { Lineup(state, Moment.epoch() + 40ms * now) }
+fn new_report(state: State, now: Int) -> Lineup { Lineup(state, Moment.epoch() + 40ms * now) }
 
 test "a period has just the airings that the viewer saw begin in it" (
   machines: [[Cue; 6]; 3],
   cuts: List<(Tick, MachineNumber)>,
+  drawn_hang: Hang,
   from: Tick,
   width: Tick,
 ) {
   var state = State { frame_rate: :fps_25 }
-  viewings = viewings_on(broadcast(edit state, machines, cuts), is_booked: false)
-  for period in [Span { from: 0, until: now }, Span { from, until: from + width }] {
-    aired = new_report(state).airings_in(period).filter(paired => paired.content == "ad")
+  hang = each(none, some(drawn_hang))
+  now = frame_at(last_tick, hang)
+  viewings = viewings_on(broadcast(edit state, machines, cuts, hang), is_booked: false)
+  for period in [
+    Span { from: 0, until: now },
+    Span { from: frame_at(from, hang), until: frame_at(from + width, hang) },
+  ] {
+    aired = new_report(state, now).airings_in(period).filter(paired => paired.content == "ad")
     expect aired.map(paired => paired.airing.span())
       == viewings.filter(seen => period.from <= seen.from < period.until).map(seen => seen.span())
   }
@@ -161,11 +193,18 @@ test "a period has just the airings that the viewer saw begin in it" (
 test "each spot has the verdict of a viewing of its own, and as many as possible are whole" (
   machines: [[Cue; 6]; 3],
   cuts: List<(Tick, MachineNumber)>,
+  drawn_hang: Hang,
   booked: [(Tick, Tick, Tick); 4],
 ) {
   var state = State { frame_rate: :fps_25 }
-  viewings = viewings_on(broadcast(edit state, machines, cuts), is_booked: true)
-  bought = booked.map(((_, from, width)) => Span { from, until: from + width + ad_length })
+  hang = each(none, some(drawn_hang))
+  now = frame_at(last_tick, hang)
+  viewings = viewings_on(broadcast(edit state, machines, cuts, hang), is_booked: true)
+  bought = booked.map(((_, from, width)) => Span {
+    from: frame_at(from, hang),
+    until: frame_at(from + width + ad_length, hang),
+  })
+
   for id, (start, _, _) in booked {
     booking = Booking { advertiser: "acme", hours: bought[id] }
     state.plan.put("{id}", Item { content: "ad", start, length: ad_length, booking })
@@ -176,7 +215,7 @@ test "each spot has the verdict of a viewing of its own, and as many as possible
   var unclaimed = copy glimpsed, whole = 0
   for index, (id, spot) in state.plan.all().to_list() {
     // Each spot gets a report of its own, so this would find two that counted one airing.
-    var report = new_report(state)
+    var report = new_report(state, now)
     verdict = report.verdict_on(id, spot)
     if verdict.outcome is :whole { whole += 1 }
 
