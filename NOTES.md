@@ -4,7 +4,6 @@
 - **What is "moved"?** Here it's a spot that ran in full, but outside its purchased hours. One that an overrun delayed within those hours is whole.
 - **Is a spot that never ran owed?** The spec names only those that were clipped or fell outside their hours. Here it's owed too, once its hours are over.
 - **Does a commercial count if its stop was never reported?** The machine may have died partway, so here it's clipped until the stop arrives, even if a backup finished it. So a clean failover from a machine that died still leaves the spot owed. The alternative is to trust that machine up to the switch.
-- **How late may a stop be?** Here it may be 300 frames after the machine starts something else. If the machine starts nothing, any later stop counts, since it may have held the last picture. So one that dies partway, and reports the stop when it's back, makes its spot whole unless it was switched off the air. The alternative is a limit on such holds.
 - **May a scheduler book hours that are already over?** Here they may, so that a plan can be posted late. That also lets them make a replacement whole with an unplanned airing from before the debt.
 - **Should a wrong report be retractable?** Here nobody can change one, since it's the evidence for what is billed. A wrong switch can be followed by another a frame later, but a wrong start or stop stays.
 
@@ -34,6 +33,8 @@ The plan
 Playout
 - No machine is on the air before the first switch.
 - A machine plays one thing at a time, from its first frame, so a start ends whatever it was playing. A stop with no start is ignored.
+- A stop counts up to 300 frames after its machine has started something else. If the machine has started nothing, any later stop counts.
+- A copy of a commercial that's on the air for over 300 frames after its last booked frame delivers no frames. Each machine's copy is counted by itself, and all its stretches on the air add up, even after a switch away and back. `/aired` still says that it had a stop.
 - A stop on the frame of a start ends the copy before it, if that has no stop yet and this one isn't too late for it. Otherwise it ends the new copy, which then has no frames.
 - A report is refused if it's over a minute in the future, or if that frame already has a different switch, or a different start by that machine, even one that was stopped on that frame.
 - A switch to a machine that's partway through the same content continues the airing. Frames that it repeats count once, and any that it skips clip the spot. But one that goes back over half of a commercial's length begins another copy.

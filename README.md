@@ -55,7 +55,7 @@ The five reports take `from` and `until`. `/aired` needs both, at most 31 days a
 | Outcome | Meaning | Owed |
 |-|-|-|
 | `whole` | Every frame went out within the purchased hours, however late | no |
-| `clipped` | It aired, but lost or skipped a frame, or its stop wasn't reported | yes |
+| `clipped` | It aired, but lost or skipped a frame, froze, or its stop wasn't reported | yes |
 | `moved` | Every frame went out, but not all within the purchased hours | yes |
 | `missed` | It never ran, and its hours are over | yes |
 | `pending` | It hasn't run, and its hours aren't over | no |
@@ -69,6 +69,8 @@ To book a replacement, put `"replaces":"s1"` in the new spot's `booking`. The or
 - A resumption goes to another item with the same content, if it's that item's nearest airing.
 - If a program began so early that a later part is nearest to its planned start, the parts before that one are unplanned.
 - During a break, the program is taken to have ended, until its next part is reported.
+
+**A hang from a held last picture.** A copy of a commercial that stays on the air for over 300 frames after its last booked frame delivers no frames, like a copy with no stop. A hold off the air doesn't count towards the 300, and programs have no such limit. So a copy that played in full and was then held for longer is clipped. And one that hung still counts, if it was stopped or taken off the air within the 300.
 
 ## What's proved, and what's tested
 Here "viewers saw" means that the machines' reports say so. The proofs assume that the store's tables work as their authors say.
@@ -85,14 +87,15 @@ Proved, from the stored log up to the airings and verdicts from which a reply is
 - A content's airings leave out no past frame of it that viewers saw, unless a stop was reported on the very frame of the start.
 - Two airings never share a frame, and within one request no frame is given to two items, whatever their contents. No spot has more than one airing.
 - A spot is whole only if its own airing showed each of its frames within its hours.
-- Given the airing that a spot was paired with, or none, its outcome is exactly the one in the table above, and `delivered_frames` is exactly how many of its frames that airing showed. A play with no stop shows none.
-- An airing that's carried from start to finish within the hours makes its spot whole, across any switches, if each machine reported its stop in time and none was ahead of the one before. A machine that's over half the commercial behind begins another airing.
+- Given the airing that a spot was paired with, or none, its outcome is exactly the one in the table above, and `delivered_frames` is exactly how many of its frames that airing showed. A play that has no stop, or that froze, shows none.
+- Given a commercial's length, a copy is taken to have frozen just if it was on the air for over 300 frames after that.
+- An airing that's carried from start to finish within the hours makes its spot whole, across any switches, if each machine reported its stop in time, none froze and none was ahead of the one before. A machine that's over half the commercial behind begins another airing.
 - Clipped, moved and missed are the outcomes that count as owed. The five counts add up to the spots given, and those three to the ones that are owed.
 
 Checked at every write, but not proved: who may change keys, the plan and the log, that only an admin lets a postponed spot wait again, and that the frame rate stays the same.
 
 Only tested:
-- That a report uses the booked length to tell two copies apart at a switch.
+- That a report uses the booked length to tell two copies apart at a switch, and to find those that froze.
 - Which spot gets which airing, including when an overrun makes it due, and that as many as possible are whole. That's compared with trying every pairing, and with a viewer who watches frame by frame, on logs with lost and late reports.
 - Which airings are a program's parts, and when it's taken to have ended.
 - That a clipped spot stays owed when it's postponed. It's proved which changes mark a spot as due and which clear the mark, but saving and using it are only tested.

@@ -8,8 +8,12 @@ pub data Switch { at: Frame, machine: Text }
 // machine reported a stop, the span's end is only the latest that it could be.
 pub data Play { machine: Text, span: Span, has_stop: Bool }
 
-// A part of a play that went out.
-pub data Piece { play: Play, span: Span }
+// A part of a play that went out. It's frozen if the play, in all of its pieces together, was on
+// the air for over `max_hold` frames after a commercial's end.
+pub data Piece { play: Play, span: Span, is_frozen: Bool = false }
+
+// A copy may hold its last picture for this many frames. Any longer is taken for a hang.
+const max_hold = 300
 
 // How many frames into the content the piece begins.
 pub fn Piece.offset(self) -> Int { @span.from - @play.span.from }
@@ -186,6 +190,73 @@ fn on_air_pieces(play: Play, switches: [Switch]) -> List<Piece> {
   pieces
 }
 
+// How many of the frames in `from..until` the machine was on the air for.
+spec fn frames_on_air(switches: [Switch], machine: Str, from: Int, until: Int) -> Int {
+  range_list(from, until).count(frame => is_on_air(switches, machine, frame))
+}
+
+spec fn froze(play: Play, switches: [Switch], length: Length?) -> Bool {
+  length is some(frames)
+    and frames_on_air(switches, play.machine, play.span.from + frames, play.span.until) > 300
+}
+
+// Returns the play's pieces, marked as frozen if it held its last picture on the air for too long.
+fn marked_pieces(play: Play, switches: [Switch], length: Length?) -> List<Piece> {
+  claim if are_in_order(switches) {
+    every piece in result { piece.is_frozen == froze(play, switches, length) }
+  }
+
+  pieces = on_air_pieces(play, switches)
+  frames = length else return pieces
+  end = play.span.from + frames
+  held = pieces.sum(piece => max(piece.span.until - max(piece.span.from, end), 0))
+  prove if are_in_order(switches) {
+    held == frames_on_air(switches, play.machine, end, play.span.until)
+  } by {
+    frames_add_up(pieces, end, play.span.until)
+    count_same(
+      range_list(end, play.span.until),
+      frame => is_in_any(pieces, frame),
+      frame => is_on_air(switches, play.machine, frame),
+    )
+  }
+
+  if held <= max_hold { pieces } else { pieces.map(piece => Piece { ..piece, is_frozen: true }) }
+}
+
+spec fn is_in_any(pieces: [Piece], frame: Int) -> Bool {
+  any piece in pieces { piece.span.from <= frame < piece.span.until }
+}
+
+spec fn overlap(piece: Piece, from: Int, until: Int) -> Int {
+  max(min(piece.span.until, until) - max(piece.span.from, from), 0)
+}
+
+spec fn count_in(pieces: [Piece], from: Int, until: Int) -> Int {
+  range_list(from, until).count(frame => is_in_any(pieces, frame))
+}
+
+proof fn last_piece_adds_its_frames(pieces: [Piece], from: Int, until: Int) {
+  require pieces.size > 0, are_all_apart(pieces)
+  decreases max(until - from, 0)
+  claim count_in(pieces, from, until)
+    == count_in(pieces[..pieces.size - 1], from, until)
+      + overlap(pieces[pieces.size - 1], from, until)
+
+  if from < until { last_piece_adds_its_frames(pieces, from, until - 1) }
+}
+
+proof fn frames_add_up(pieces: [Piece], from: Int, until: Int) {
+  require are_all_apart(pieces), every piece in pieces { piece.span.until <= until }
+  claim count_in(pieces, from, until)
+    == pieces.sum(piece => max(piece.span.until - max(piece.span.from, from), 0))
+
+  if pieces.size > 0 {
+    frames_add_up(pieces[..pieces.size - 1], from, until)
+    last_piece_adds_its_frames(pieces, from, until)
+  }
+}
+
 // A switch to a machine that's partway through the same content carries the airing on. One that
 // starts it from the top begins another. So does one that goes back over half of a commercial's
 // `length`, since that machine is nearer to the next copy than to this one.
@@ -222,10 +293,12 @@ proof fn one_machine_is_on_air(switches: [Switch], one: Piece, other: Piece) {
 }
 
 // Returns the parts of the plays that went out, in order of time.
-fn all_on_air_pieces(plays: [Play], switches: [Switch]) -> List<Piece> {
+fn all_on_air_pieces(plays: [Play], switches: [Switch], length: Length?) -> List<Piece> {
   claim every piece in result { plays.has(piece.play) and is_part_of_play(piece) }
   claim if are_in_order(switches) {
-    every piece in result { went_out(piece, switches) }
+    every piece in result {
+      went_out(piece, switches) and piece.is_frozen == froze(piece.play, switches, length)
+    }
   }
 
   claim if are_in_order(switches) and are_one_at_a_time(plays) { are_in_sequence(result) }
@@ -247,7 +320,7 @@ fn all_on_air_pieces(plays: [Play], switches: [Switch]) -> List<Piece> {
 
     invariant if are_in_order(switches) and are_one_at_a_time(plays) { are_all_apart(pieces) }
 
-    added = on_air_pieces(play, switches)
+    added = marked_pieces(play, switches, length)
     prove every one in pieces {
       every other in added {
         if are_in_order(switches) and are_one_at_a_time(plays) { are_apart(one, other) }
@@ -292,6 +365,13 @@ pub fn reconstruct(plays: [Play], switches: [Switch], length: Length?) -> List<A
     }
   }
 
+  // A copy is frozen just if it was on the air for over 300 frames after its last booked one.
+  claim if are_in_order(switches) {
+    every airing in result {
+      every piece in airing.pieces { piece.is_frozen == froze(piece.play, switches, length) }
+    }
+  }
+
   // No two airings share a frame.
   claim if are_in_order(switches) and are_one_at_a_time(plays) { follow_each_other(result) }
 
@@ -299,7 +379,7 @@ pub fn reconstruct(plays: [Play], switches: [Switch], length: Length?) -> List<A
   claim every airing in result { is_unbroken(airing) and is_one_copy(airing, length) }
   claim every i in 1..result.size { are_separate(result[i - 1], result[i], length) }
 
-  join(all_on_air_pieces(plays, switches), length)
+  join(all_on_air_pieces(plays, switches, length), length)
 }
 
 // Gathers pieces that are in order of time into airings.

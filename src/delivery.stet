@@ -12,10 +12,16 @@ pub table Outcome | is_owed: Bool {
 
 claim every outcome: Outcome { outcome.is_owed == (outcome is :clipped | :moved | :missed) }
 
-// Whether the piece showed the commercial's frame `number`. A play with no stop shows nothing,
-// since its machine may have died at any point.
+// A play that has no stop, or that froze, shows nothing. Its machine may have died or hung at any
+// point.
+fn can_deliver(piece: Piece) -> Bool { piece.play.has_stop and not piece.is_frozen }
+
+// The claims have their own word for that, so that one slip can't change both them and the code.
+spec fn is_vouched_for(piece: Piece) -> Bool { piece.play.has_stop and not piece.is_frozen }
+
+// Whether the piece showed the commercial's frame `number`.
 spec fn has_frame(piece: Piece, number: Int) -> Bool {
-  piece.play.has_stop and piece.span.from <= piece.play.span.from + number < piece.span.until
+  is_vouched_for(piece) and piece.span.from <= piece.play.span.from + number < piece.span.until
 }
 
 // How many of the commercial's frames some piece showed.
@@ -30,7 +36,7 @@ pub fn delivered_frames(airing: Airing, length: Length) -> Int {
   claim 0 <= result <= length
 
   var runs = airing.pieces
-    .filter(piece => piece.play.has_stop)
+    .filter(piece => can_deliver(piece))
     .map(piece => (piece.offset(), piece.offset() + piece.span.size()))
   runs.sort_by_int(run => run.0)
 
@@ -100,7 +106,7 @@ spec fn shows(piece: Piece, number: Int, span: Span) -> Bool {
 // Whether the airing's first piece alone showed the commercial from start to finish.
 spec fn starts_in_full(airing: Airing, length: Int) -> Bool {
   first = airing.pieces[0]
-  first.play.has_stop
+  is_vouched_for(first)
     and first.span.from == first.play.span.from
     and first.span.until >= first.span.from + length
 }
@@ -114,7 +120,7 @@ spec fn runs_through(airing: Airing, length: Int) -> Bool {
 
 // Whether the piece joins the commercial beyond a frame that none of the `earlier` ones showed.
 spec fn skips(earlier: [Piece], piece: Piece, length: Int) -> Bool {
-  piece.play.has_stop and piece.offset() < length and any number in 0..piece.offset() {
+  is_vouched_for(piece) and piece.offset() < length and any number in 0..piece.offset() {
     every seen in earlier { not has_frame(seen, number) }
   }
 }
@@ -132,7 +138,7 @@ spec fn is_handed_over_in_time(airing: Airing, length: Int) -> Bool {
   last = pieces[pieces.size - 1]
   pieces[0].offset() == 0
     and last.offset() + last.span.size() >= length
-    and every piece in pieces { piece.play.has_stop }
+    and every piece in pieces { is_vouched_for(piece) }
     and every i in 1..pieces.size { pieces[i].play.span.from >= pieces[i - 1].play.span.from }
 }
 
@@ -201,7 +207,7 @@ pub fn complete_span(airing: Airing, length: Length) -> Span? {
 
     first = max(piece.offset(), reached)
     end = min(piece.offset() + piece.span.size(), length)
-    if piece.play.has_stop and first < end {
+    if can_deliver(piece) and first < end {
       if first > reached { return none }
       reached = end
       span = span.joined(Span { from: piece.span.from, until: piece.play.span.from + end })
