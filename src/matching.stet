@@ -2,7 +2,7 @@
 //
 // Nearest pairs are made first, so that the want that's left out is the one that nothing came near.
 // That alone could leave one out needlessly, so others then step aside where they can.
-import sorted { SortedSet }
+import sorted { SortedMap, SortedSet }
 import ./frames { Frame, nearest_to }
 
 // `first..end` are the positions of the times that it can use. Urgent wants are served first. A
@@ -19,24 +19,52 @@ type Matching {
   times: [Frame],
   wants: [Want],
   holders: List<Size?>,
-  free: SortedSet<Size>,
+  free: SortedMap<Size, ()>,  // A SortedSet has no claims for a proof to use.
 
   // The times that a search may still visit. One that fails has shown that those it visited can
   // never be freed, so they stay out.
   unvisited: SortedSet<Size>,
 }
+  claim @holders.size == @times.size and @free.is_valid()
+  claim every time: Size {
+    @free.has(time) == (time < @holders.size and @holders[time] is none)
+  }
 
 fn Matching.new(times: [Frame], wants: [Want]) -> Matching {
-  all = SortedSet.of(positions(times.size))
-  Matching { times, wants, holders: List.filled(times.size, none), free: all, unvisited: all }
+  var free = SortedMap<Size, ()>.new()
+  for time in 0..times.size {
+    invariant free.is_valid() and every other: Size { free.has(other) == (other < time) }
+
+    _ = free.put(time, ())
+  }
+
+  unvisited = SortedSet.of(positions(times.size))
+  Matching { times, wants, holders: List.filled(times.size, none), free, unvisited }
+}
+
+// Whether every time that was held still is, and every holder still has one.
+pub spec fn loses_nothing(before: [Size?], after: [Size?]) -> Bool {
+  after.size == before.size and every time, holder in before {
+    holder is none or (after[time] is not none and after.has(holder))
+  }
+}
+
+// Whether the want holds a time, or else every time that it could use is taken.
+pub spec fn is_settled(holders: [Size?], wants: [Want], want: Size) -> Bool {
+  want < wants.size
+    and (holders.has(some(want)) or every time, holder in holders {
+      if wants[want].first <= time < wants[want].end { holder is not none }
+    })
 }
 
 // Returns the want that holds each time, with as many served as possible. `times` has to be sorted.
 pub fn assign(times: [Frame], wants: [Want]) -> List<Size?> {
+  claim result.size == times.size
+  claim every want in 0..wants.size { is_settled(result, wants, want) }
+
   var matching = Matching(times, wants)
   for is_urgent in [true, false] {
-    waiting = positions(wants.size).filter(want => wants[want].is_urgent == is_urgent)
-    for want in matching.serve_nearest(waiting) { matching.make_room_for(want) }
+    matching.serve(positions(wants.size).filter(want => wants[want].is_urgent == is_urgent))
   }
 
   matching.holders
@@ -49,7 +77,24 @@ pub fn assign_nearest(times: [Frame], wants: [Want]) -> List<Size?> {
   matching.holders
 }
 
-pub fn positions(count: Size) -> List<Size> { List.filled_by(count, index => Size(index)) }
+pub fn positions(count: Size) -> List<Size> {
+  claim result.size == count and every index in 0..count { result[index] == index }
+
+  List.filled_by(count, index => Size(index))
+}
+
+fn Matching.serve(edit self, waiting: [Size]) {
+  claim loses_nothing(old @holders, @holders)
+  claim every want in waiting { is_settled(@holders, @wants, want) }
+
+  unserved = @serve_nearest(waiting)
+  spec nearest = @holders
+  for want in unserved {
+    invariant loses_nothing(nearest, @holders)
+
+    @make_room_for(want)
+  }
+}
 
 fn Matching.distance(self, want: Size, time: Size) -> Int {
   Want { ideal, other_ideals, .. } = @wants[want]
@@ -57,6 +102,13 @@ fn Matching.distance(self, want: Size, time: Size) -> Int {
 }
 
 fn Matching.nearest_free(self, want: Size) -> Size? {
+  claim want < @wants.size
+  claim if result is some(time) {
+    time < @holders.size and @holders[time] is none
+  } else {
+    is_settled(@holders, @wants, want)
+  }
+
   var nearest = @free_beside(want, @wants[want].ideal)
   for ideal in @wants[want].other_ideals {
     nearest = @nearer(want, @free_beside(want, ideal), nearest)
@@ -66,10 +118,17 @@ fn Matching.nearest_free(self, want: Size) -> Size? {
 }
 
 fn Matching.free_beside(self, want: Size, ideal: Frame) -> Size? {
+  claim want < @wants.size
+  claim if result is some(time) {
+    time < @holders.size and @holders[time] is none
+  } else {
+    is_settled(@holders, @wants, want)
+  }
+
   Want { first, end, .. } = @wants[want]
   middle = @times.partition_point(time => time < ideal)
-  earlier = @free.iter().at_least(first).less_than(min(middle, end)).descending().first()
-  later = @free.iter().at_least(max(middle, first)).less_than(end).first()
+  earlier = @free.iter().at_least(first).less_than(min(middle, end)).descending().first()?.key
+  later = @free.iter().at_least(max(middle, first)).less_than(end).first()?.key
   @nearer(want, earlier, later)
 }
 
@@ -83,10 +142,20 @@ fn Matching.nearer(self, want: Size, first: Size?, second: Size?) -> Size? {
 // was just taken has to wait for those that are now much nearer to theirs. Each round at least
 // doubles the distance, so there are few.
 fn Matching.serve_nearest(edit self, take waiting: List<Size>) -> List<Size> {
+  claim loses_nothing(old @holders, @holders)
+  claim every want in old waiting { is_settled(@holders, @wants, want) }
+
   var unserved = List<Size>()
   loop {
+    invariant loses_nothing(old @holders, @holders)
+    invariant every want in old waiting { waiting.has(want) or is_settled(@holders, @wants, want) }
+
     var queue = List<(Int, Size)>()
-    for want in replace(edit waiting, []) {
+    for done, want in waiting {
+      invariant every seen in waiting[..done] {
+        is_settled(@holders, @wants, seen) or any queued in queue { queued.1 == seen }
+      }
+
       match @nearest_free(want) {
         some(time) => queue.push((@distance(want, time), want))
         none => unserved.push(want)
@@ -95,28 +164,65 @@ fn Matching.serve_nearest(edit self, take waiting: List<Size>) -> List<Size> {
 
     queue.sort()
     (least, _) = queue.first() else return unserved
-    for (_, want) in queue {
-      if @nearest_free(want) is some(time) and @distance(want, time) <= 2 * least {
-        _ = @free.remove(time)
-        @holders[time] = want
-      } else {
-        waiting.push(want)
-      }
+    waiting = @serve_within(2 * least, queue)
+  }
+}
+
+// Serves each want that still has a free time within `reach`, and returns the others.
+fn Matching.serve_within(edit self, reach: Int, queue: [(Int, Size)]) -> List<Size> {
+  claim loses_nothing(old @holders, @holders)
+  claim every (_, want) in queue { result.has(want) or is_settled(@holders, @wants, want) }
+
+  var waiting = List<Size>()
+  for done, (_, want) in queue {
+    invariant loses_nothing(old @holders, @holders)
+    invariant every i in 0..done {
+      waiting.has(queue[i].1) or (queue[i].1 < @wants.size and @holders.has(some(queue[i].1)))
+    }
+
+    if @nearest_free(want) is some(time) and @distance(want, time) <= reach {
+      @give(time, want)
+    } else {
+      waiting.push(want)
     }
   }
+
+  waiting
+}
+
+fn Matching.give(edit self, time: Size, want: Size) {
+  proved require time < @holders.size and @holders[time] is none
+  claim loses_nothing(old @holders, @holders) and @holders[time] == want
+
+  _ = @free.remove(time)
+  @holders[time] = want
 }
 
 // A want that a search has reached. If it finds another time, it gives its own to an earlier step.
 data Step { want: Size, gives: Handover? = none }
 data Handover { time: Size, to_step: Size }
 
+spec fn are_held(steps: [Step], holders: [Size?]) -> Bool {
+  every step in steps {
+    if step.gives is some(handover) {
+      handover.time < holders.size and holders[handover.time] is not none
+    }
+  }
+}
+
 // Searches breadth first for a chain of holders who can each move on to another time, the last of
 // them to a free one. That's an augmenting path, so if there's none, the want can't be served.
 fn Matching.make_room_for(edit self, want: Size) {
+  claim loses_nothing(old @holders, @holders)
+
   var steps: List<Step> = [Step { want }], current = 0
   while current < steps.size {
+    invariant @holders == old @holders and are_held(steps, @holders)
+
     Want { first, end, .. } = @wants[steps[current].want]
     while @visit_one(first, end) is some(time) {
+      invariant @holders == old @holders and are_held(steps, @holders)
+
       holder = @holders[time] else panic("a want that could use a free time ends the search")
       steps.push(Step { want: holder, gives: Handover { time, to_step: current } })
       if @nearest_free(holder) is some(spare) { return @shift_along(steps, spare) }
@@ -132,15 +238,30 @@ fn Matching.visit_one(edit self, first: Size, end: Size) -> Size? {
   time
 }
 
-// Ends a search whose last step can use the free time `spare`.
+// Ends a search whose last step can use the free time `spare`. The first step's want takes it, and
+// then trades with each holder in the chain, so nobody is ever without a time.
 fn Matching.shift_along(edit self, steps: [Step], spare: Size) {
-  var step = steps[steps.size - 1]
-  _ = @free.remove(spare)
-  @holders[spare] = step.want
+  proved require spare < @holders.size and @holders[spare] is none and are_held(steps, @holders)
+  claim loses_nothing(old @holders, @holders)
+
+  @give(spare, steps[0].want)
+  var step = steps[steps.size - 1], held = spare
   while step.gives is some(handover) {
+    invariant steps.has(step) and held < @holders.size and @holders[held] is not none
+    invariant loses_nothing(old @holders, @holders)
+
+    @trade(held, handover.time)
+    held = handover.time
     step = steps[handover.to_step]
-    @holders[handover.time] = step.want
   }
 
   for visited in steps.filter_map(reached => reached.gives) { _ = @unvisited.add(visited.time) }
+}
+
+fn Matching.trade(edit self, one: Size, other: Size) {
+  proved require one < @holders.size and other < @holders.size
+  proved require @holders[one] is not none and @holders[other] is not none
+  claim loses_nothing(old @holders, @holders)
+
+  @holders.swap(one, other)
 }
