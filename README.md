@@ -92,6 +92,9 @@ Proved, from the stored log up to the airings and verdicts from which a reply is
 - An airing that's carried from start to finish within the hours makes its spot whole, across any switches, if each machine reported its stop in time, none froze and none was ahead of the one before. A machine that's over half the commercial behind begins another airing.
 - Clipped, moved and missed are the outcomes that count as owed. The five counts add up to the spots given, and those three to the ones that are owed.
 
+Proved of pairing a commercial's spots with its airings:
+- No spot is left without an airing, and so missed or pending, while a complete one within its hours goes to nobody. That rests on no spot holding two airings at once, which is checked on every call. Looking up the spots, and passing the pairs on to a report, are only tested.
+
 Checked at every write, but not proved: who may change keys, the plan and the log, that only an admin lets a postponed spot wait again, and that the frame rate stays the same.
 
 Only tested:

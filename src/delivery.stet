@@ -155,6 +155,10 @@ pub fn complete_span(airing: Airing, length: Length) -> Span? {
     result is some(span) and airing.span().covers(span)
   }
 
+  claim if is_unbroken(airing) and result is some(span) {
+    airing.span().covers(span) and span.size() > 0
+  }
+
   // The span is no longer than it has to be.
   claim if is_unbroken(airing) and result is some(span) {
     every piece in airing.pieces {

@@ -1,8 +1,8 @@
 // Pairs all the planned items of one content with all of its airings.
-import ./airings { Airing }
+import ./airings { Airing, follow_each_other, is_unbroken }
 import ./delivery
 import ./frames { Frame, FrameRate, Length, nearest_to, Span }
-import ./matching { positions, Want }
+import ./matching { loses_nothing, positions, Want }
 import ./plan { Item }
 
 // How far from its planned start, or outside its hours, an airing can still be taken for an item.
@@ -18,6 +18,23 @@ const max_break = 20m
 // `holders` has the item that each airing is paired with, so an airing has no room for a second.
 type Pairing { items: [Item], airings: [Airing], rate: FrameRate, now: Frame, holders: List<Size?> }
 
+spec fn are_reconstructed(airings: [Airing]) -> Bool {
+  follow_each_other(airings) and every airing in airings { is_unbroken(airing) }
+}
+
+spec fn would_be_whole(spot: Item, length: Length, airing: Airing) -> Bool {
+  spot.booking is some(booking) and delivery.deserves(:whole, booking.hours, length, airing, 0)
+}
+
+// Whether each spot holds an airing, or else all those that would make it whole are held.
+spec fn wastes_none(holders: [Size?], items: [Item], airings: [Airing], length: Length) -> Bool {
+  holders.size == airings.size and every item, spot in items {
+    holders.has(some(item)) or every airing in 0..airings.size {
+      if would_be_whole(spot, length, airings[airing]) { holders[airing] is not none }
+    }
+  }
+}
+
 // Returns the position of each item's airing. The airings have to be in order of time, and each
 // item's starts should already allow for any overrun that's known.
 pub fn pair(items: [Item], airings: [Airing], rate: FrameRate, now: Frame) -> List<Size?> {
@@ -26,6 +43,17 @@ pub fn pair(items: [Item], airings: [Airing], rate: FrameRate, now: Frame) -> Li
   // One airing satisfies at most one booked spot.
   claim every j in 0..result.size {
     every i in 0..j { result[i] is none or result[i] != result[j] }
+  }
+
+  // No spot is left missed or pending while a complete airing within its hours goes to nobody.
+  claim if are_reconstructed(airings) and commercial_length(items) is some(length) {
+    every item, spot in items {
+      every airing in 0..airings.size {
+        if result[item] is none and would_be_whole(spot, length, airings[airing]) {
+          result.has(some(airing))
+        }
+      }
+    }
   }
 
   var pairing = Pairing { items, airings, rate, now, holders: List.filled(airings.size, none) }
@@ -69,10 +97,10 @@ fn is_due(item: Item, now: Frame) -> Bool {
 // Gives as many spots as possible a complete airing within their hours. Those that are due go
 // first, since the others will have airings of their own.
 fn Pairing.pair_whole_airings(edit self, length: Length) {
-  complete = positions(@airings.size).filter_map(airing => {
-    (airing, try delivery.complete_span(@airings[airing], length))
-  })
+  proved require @holders.size == @airings.size
+  claim if are_reconstructed(@airings) { wastes_none(@holders, @items, @airings, length) }
 
+  complete = complete_airings(@airings, length)
   wants = @items.map(item => {
     hours = item.booking?.hours else panic("every item of a commercial is a spot")
     Want {
@@ -84,14 +112,58 @@ fn Pairing.pair_whole_airings(edit self, length: Length) {
     }
   })
 
-  for index, holder in matching.assign(complete.map(((_, span)) => span.from), wants) {
+  prove if are_reconstructed(@airings) {
+    every item, spot in @items {
+      every index in 0..complete.size {
+        if spot.booking is some(booking) and booking.hours.covers(complete[index].1) {
+          wants[item].first <= index < wants[item].end
+        }
+      }
+    }
+  }
+
+  assigned = matching.assign(complete.map(((_, span)) => span.from), wants)
+  for index, holder in assigned {
+    invariant every i in 0..index { @holders[complete[i].0] == assigned[i] }
+
     @holders[complete[index].0] = holder
   }
+}
+
+// Returns the position of each airing that showed the commercial in full, and when it did.
+fn complete_airings(airings: [Airing], length: Length) -> List<(Size, Span)> {
+  claim every (airing, _) in result { airing < airings.size }
+  claim if are_reconstructed(airings) {
+    every j in 0..result.size {
+      every i in 0..j {
+        result[i].0 < result[j].0
+          and result[i].1.from <= result[j].1.from
+          and result[i].1.until <= result[j].1.until
+      }
+    }
+  }
+
+  claim if are_reconstructed(airings) {
+    every spot: Item {
+      every airing in 0..airings.size {
+        if would_be_whole(spot, length, airings[airing]) {
+          spot.booking is some(booking)
+            and any found in result { found.0 == airing and booking.hours.covers(found.1) }
+        }
+      }
+    }
+  }
+
+  positions(airings.size).filter_map(airing => {
+    (airing, try delivery.complete_span(airings[airing], length))
+  })
 }
 
 // Pairs what's left: programs, and spots that were clipped or ran outside their hours. An item
 // that isn't due waits for its own airing.
 fn Pairing.pair_leftovers(edit self, candidates: [Size]) {
+  claim loses_nothing(old @holders, @holders)
+
   paired = Set.of(@holders.filter_map(holder => holder))
   waiting =
     positions(@items.size).filter(item => not paired.has(item) and is_due(@items[item], @now))
@@ -112,6 +184,8 @@ fn Pairing.pair_leftovers(edit self, candidates: [Size]) {
   // Pairing as many as possible would shift items along, from one that was dropped to an unplanned
   // airing any number of days away.
   for index, holder in matching.assign_nearest(starts, wants) {
+    invariant every airing, held in old @holders { held is none or @holders[airing] == held }
+
     @holders[spare[index]] = holder.map(want => waiting[want])
   }
 }
@@ -126,22 +200,64 @@ fn expected_span(item: Item) -> Span {
 // can trade airings without changing any total, so they're dealt again in their planned order.
 // Those that aired on time only trade with each other.
 fn Pairing.restore_planned_order(edit self) {
-  margin = @rate.frames_in(on_time_margin)
-  pairs = positions(@airings.size).filter_map(airing => (try @holders[airing], airing))
-  groups = pairs.group_by(((item, airing)) => {
-    is_on_time = (@airings[airing].span().from - @start_for(item, airing)).abs() <= margin
-    (@items[item].booking?.hours, is_on_time)
-  })
+  claim loses_nothing(old @holders, @holders)
 
-  for _, group in groups {
-    in_planned_order = group.sorted_by(((item, airing)) => @start_for(item, airing))
-    for index, (_, airing) in group { @holders[airing] = in_planned_order[index].0 }
+  for _, group in @trading_groups() {
+    invariant loses_nothing(old @holders, @holders)
+
+    deal_again(edit @holders, group, group.sorted_by(airing => @start_for(airing)))
   }
 }
 
-// A postponed spot may have aired for one of its earlier starts.
-fn Pairing.start_for(self, item: Size, airing: Size) -> Frame {
-  nearest_to(@airings[airing].span().from, @items[item].start, @items[item].passed_starts)
+// Returns the airings that are held, by their items' hours and whether they were on time.
+fn Pairing.trading_groups(self) -> Map<(Span?, Bool), List<Size>> {
+  claim every _, group in result {
+    is_ascending(group)
+      and every airing in group { airing < @holders.size and @holders[airing] is not none }
+  }
+
+  margin = @rate.frames_in(on_time_margin)
+  var groups = Map<(Span?, Bool), List<Size>>()
+  for airing, holder in @holders {
+    invariant every _, group in groups {
+      is_ascending(group) and every seen in group { seen < airing and @holders[seen] is not none }
+    }
+
+    item = holder else continue
+    is_on_time = (@airings[airing].span().from - @start_for(airing)).abs() <= margin
+    groups.get_or_insert((@items[item].booking?.hours, is_on_time), []).push(airing)
+  }
+
+  groups
+}
+
+spec fn is_ascending(group: [Size]) -> Bool {
+  every j in 0..group.size {
+    every i in 0..j { group[i] < group[j] }
+  }
+}
+
+// Gives each airing in `group` the holder of the one at the same place in `reordered`.
+fn deal_again(edit holders: List<Size?>, group: [Size], reordered: [Size]) {
+  proved require is_ascending(group) and is_permutation(group, reordered)
+  proved require every airing in group { airing < holders.size and holders[airing] is not none }
+  claim loses_nothing(old holders, holders)
+
+  dealt = reordered.map(airing => holders[airing])
+  for index, airing in group {
+    invariant every i in 0..index { holders[group[i]] == dealt[i] }
+    invariant every other in 0..holders.size {
+      group.has(other) or holders[other] == (old holders)[other]
+    }
+
+    holders[airing] = dealt[index]
+  }
+}
+
+// Returns when the airing's item was due. A postponed spot may have aired for an earlier start.
+fn Pairing.start_for(self, airing: Size) -> Frame {
+  item = @items[@holders[airing] else panic("only airings that are held are dealt again")]
+  nearest_to(@airings[airing].span().from, item.start, item.passed_starts)
 }
 
 fn by_item(holders: [Size?], item_count: Size) -> List<Size?> {
@@ -150,9 +266,15 @@ fn by_item(holders: [Size?], item_count: Size) -> List<Size?> {
     if paired is some(airing) { airing < holders.size and holders[airing] == item }
   }
 
+  claim every airing, holder in holders {
+    if holder is some(item) { item < item_count and result[item] == airing }
+  }
+
   var airing_of: List<Size?> = List.filled(item_count, none)
   for airing, holder in holders {
-    if holder is some(item) { airing_of[item] = airing }
+    item = holder else continue
+    if airing_of[item] is not none { panic("an item holds at most one airing") }
+    airing_of[item] = airing
   }
 
   airing_of
