@@ -290,6 +290,13 @@ pub fn owners(
 ) -> List<Size?> {
   claim result.size == airings.size
 
+  // No airing that was paired goes to nobody, or is taken as another item's part.
+  claim every paired in airing_of {
+    if paired is some(airing) {
+      result.get(airing) is some(some(item)) and airing_of.get(item) == some(airing)
+    }
+  }
+
   // A commercial has no parts.
   claim every airing, owner in result {
     if owner is some(item) {
