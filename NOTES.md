@@ -1,11 +1,7 @@
 # Notes
 
 ## Open questions
-- **What is "moved"?** Here it's a spot that ran in full, but outside its purchased hours. One that an overrun delayed within those hours is whole.
-- **Is a spot that never ran owed?** The spec names only those that were clipped or fell outside their hours. Here it's owed too, once its hours are over.
-- **Does a commercial count if its stop was never reported?** The machine may have died partway, so here it's clipped until the stop arrives, even if a backup finished it. So a clean failover from a machine that died still leaves the spot owed. The alternative is to trust that machine up to the switch.
-- **May a scheduler book hours that are already over?** Here they may, so that a plan can be posted late. That also lets them make a replacement whole with an unplanned airing from before the debt.
-- **Should a wrong report be retractable?** Here nobody can change one, since it's the evidence for what is billed. A wrong switch can be followed by another a frame later, but a wrong start or stop stays.
+None.
 
 ## Rules that must always hold
 1. One airing satisfies at most one booked spot, whichever report or period is asked for. No frame that viewers saw is given to two items, and a spot never has more than one airing.
@@ -25,9 +21,15 @@ Time
 - The last time accepted is 9999-12-31T23:49:11Z.
 - A period or purchased hours include `from` and not `until`. `/aired` selects by when an airing began, and the other reports by planned start.
 
+Outcomes
+- Moved means complete, but outside the purchased hours. A spot that an overrun delayed within them is whole.
+- A spot that never ran is owed, once its hours are over.
+- A copy with no reported stop is clipped, even if a backup finished it.
+
 The plan
 - An item lasts at most 36,288,000 frames, and a spot has to be no longer than its hours. It may be planned outside them.
 - Once a spot's hours begin, a scheduler can change only its start. An admin can still correct or remove it.
+- A scheduler may book hours that are over, and an extra copy that the advertiser has already had may serve a replacement.
 - A replacement may be booked before the original is owed. It counts in the totals as a spot of its own, and is owed in turn if it fails.
 
 Playout
@@ -36,6 +38,7 @@ Playout
 - A stop counts up to 300 frames after its machine has started something else. If the machine has started nothing, any later stop counts.
 - A copy of a commercial that's on the air for over 300 frames after its last booked frame delivers no frames. Each machine's copy is counted by itself, and all its stretches on the air add up, even after a switch away and back. `/aired` still says that it had a stop.
 - A stop on the frame of a start ends the copy before it, if that has no stop yet and this one isn't too late for it. Otherwise it ends the new copy, which then has no frames.
+- Reports can't be retracted, and a contradiction refuses its whole batch.
 - A report is refused if it's over a minute in the future, or if that frame already has a different switch, or a different start by that machine, even one that was stopped on that frame.
 - A switch to a machine that's partway through the same content continues the airing. Frames that it repeats count once, and any that it skips clip the spot. But one that goes back over half of a commercial's length begins another copy.
 

@@ -70,6 +70,8 @@ To book a replacement, put `"replaces":"s1"` in the new spot's `booking`. The or
 - If a program began so early that a later part is nearest to its planned start, the parts before that one are unplanned.
 - During a break, the program is taken to have ended, until its next part is reported.
 
+**A late repeat from the next one.** Programs, and spots that aren't whole, are paired by nearness. So in a long run of repeats that are so late that each is nearer to a later item's start than to its own, the airings shift along. The first item can be left with no airing and the last airing unplanned, and those between look less late than they were.
+
 **A hang from a held last picture.** A copy of a commercial that stays on the air for over 300 frames after its last booked frame delivers no frames, like a copy with no stop. A hold off the air doesn't count towards the 300, and programs have no such limit. So a copy that played in full and was then held for longer is clipped. And one that hung still counts, if it was stopped or taken off the air within the 300.
 
 ## What's proved, and what's tested
@@ -99,7 +101,7 @@ Checked at every write, but not proved: who may change keys, the plan and the lo
 
 Only tested:
 - That a report uses the booked length to tell two copies apart at a switch, and to find those that froze.
-- Which spot gets which airing, including when an overrun makes it due, and that as many as possible are whole. That's compared with trying every pairing, and with a viewer who watches frame by frame, on logs with lost and late reports.
+- Which spot gets which airing, including when an overrun makes it due, and that as many as possible are whole. That's compared with trying every pairing, and with a viewer who watches frame by frame, on logs with lost and late reports and machines that hang.
 - Which airings are a program's parts, and when it's taken to have ended.
 - That a clipped spot stays owed when it's postponed. It's proved which changes mark a spot as due and which clear the mark, but saving and using it are only tested.
 - That separate requests pair alike, so that two periods or pages don't both count one airing.
