@@ -32,11 +32,7 @@ type Matching {
 
 fn Matching.new(times: [Frame], wants: [Want]) -> Matching {
   var free = SortedMap<Size, ()>.new()
-  for time in 0..times.size {
-    invariant free.is_valid() and every other: Size { free.has(other) == (other < time) }
-
-    _ = free.put(time, ())
-  }
+  for time in 0..times.size { _ = free.put(time, ()) }
 
   unvisited = SortedSet.of(positions(times.size))
   Matching { times, wants, holders: List.filled(times.size, none), free, unvisited }
@@ -88,12 +84,7 @@ fn Matching.serve(edit self, waiting: [Size]) {
   claim every want in waiting { is_settled(@holders, @wants, want) }
 
   unserved = @serve_nearest(waiting)
-  spec nearest = @holders
-  for want in unserved {
-    invariant loses_nothing(nearest, @holders)
-
-    @make_room_for(want)
-  }
+  for want in unserved { @make_room_for(want) }
 }
 
 fn Matching.distance(self, want: Size, time: Size) -> Int {
@@ -147,7 +138,6 @@ fn Matching.serve_nearest(edit self, take waiting: List<Size>) -> List<Size> {
 
   var unserved = List<Size>()
   loop {
-    invariant loses_nothing(old @holders, @holders)
     invariant every want in old waiting { waiting.has(want) or is_settled(@holders, @wants, want) }
 
     var queue = List<(Int, Size)>()
@@ -174,12 +164,7 @@ fn Matching.serve_within(edit self, reach: Int, queue: [(Int, Size)]) -> List<Si
   claim every (_, want) in queue { result.has(want) or is_settled(@holders, @wants, want) }
 
   var waiting = List<Size>()
-  for done, (_, want) in queue {
-    invariant loses_nothing(old @holders, @holders)
-    invariant every i in 0..done {
-      waiting.has(queue[i].1) or (queue[i].1 < @wants.size and @holders.has(some(queue[i].1)))
-    }
-
+  for (_, want) in queue {
     if @nearest_free(want) is some(time) and @distance(want, time) <= reach {
       @give(time, want)
     } else {
@@ -217,12 +202,8 @@ fn Matching.make_room_for(edit self, want: Size) {
 
   var steps: List<Step> = [Step { want }], current = 0
   while current < steps.size {
-    invariant @holders == old @holders and are_held(steps, @holders)
-
     Want { first, end, .. } = @wants[steps[current].want]
     while @visit_one(first, end) is some(time) {
-      invariant @holders == old @holders and are_held(steps, @holders)
-
       holder = @holders[time] else panic("a want that could use a free time ends the search")
       steps.push(Step { want: holder, gives: Handover { time, to_step: current } })
       if @nearest_free(holder) is some(spare) { return @shift_along(steps, spare) }
@@ -248,7 +229,6 @@ fn Matching.shift_along(edit self, steps: [Step], spare: Size) {
   var step = steps[steps.size - 1], held = spare
   while step.gives is some(handover) {
     invariant steps.has(step) and held < @holders.size and @holders[held] is not none
-    invariant loses_nothing(old @holders, @holders)
 
     @trade(held, handover.time)
     held = handover.time

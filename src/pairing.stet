@@ -203,8 +203,6 @@ fn Pairing.restore_planned_order(edit self) {
   claim loses_nothing(old @holders, @holders)
 
   for _, group in @trading_groups() {
-    invariant loses_nothing(old @holders, @holders)
-
     deal_again(edit @holders, group, group.sorted_by(airing => @start_for(airing)))
   }
 }
@@ -245,7 +243,6 @@ fn deal_again(edit holders: List<Size?>, group: [Size], reordered: [Size]) {
 
   dealt = reordered.map(airing => holders[airing])
   for index, airing in group {
-    invariant every i in 0..index { holders[group[i]] == dealt[i] }
     invariant every other in 0..holders.size {
       group.has(other) or holders[other] == (old holders)[other]
     }
