@@ -5,12 +5,12 @@ import ./frames { Frame, Length, Span }
 pub data Switch { at: Frame, machine: Text }
 
 // One machine's run of the content from its first frame, whether on the air or not. Unless the
-// machine reported a stop, the span's end is only the latest that it could be.
-pub data Play { machine: Text, span: Span, has_stop: Bool }
+// machine reported a stop, the span's end is only the latest that it could be. Only `mark_frozen`
+// can tell whether it froze.
+pub data Play { machine: Text, span: Span, has_stop: Bool, is_frozen: Bool = false }
 
-// A part of a play that went out. It's frozen if the play, in all of its pieces together, was on
-// the air for over `max_hold` frames after a commercial's end.
-pub data Piece { play: Play, span: Span, is_frozen: Bool = false }
+// A part of a play that went out.
+pub data Piece { play: Play, span: Span }
 
 // A copy may hold its last picture for this many frames. Any longer is taken for a hang.
 const max_hold = 300
@@ -191,37 +191,37 @@ fn on_air_pieces(play: Play, switches: [Switch]) -> List<Piece> {
 }
 
 // How many of the frames in `from..until` the machine was on the air for.
-spec fn frames_on_air(switches: [Switch], machine: Str, from: Int, until: Int) -> Int {
+pub spec fn frames_on_air(switches: [Switch], machine: Str, from: Int, until: Int) -> Int {
   range_list(from, until).count(frame => is_on_air(switches, machine, frame))
 }
 
-spec fn froze(play: Play, switches: [Switch], length: Length?) -> Bool {
-  length is some(frames)
-    and frames_on_air(switches, play.machine, play.span.from + frames, play.span.until) > 300
+// Says which plays of a commercial held its last picture on the air for too long.
+pub fn mark_frozen(edit plays: List<Play>, switches: [Switch], length: Length) {
+  proved require are_in_order(switches)
+  claim plays.size == (old plays).size and every index, play in old plays {
+    held = frames_on_air(switches, play.machine, play.span.from + length, play.span.until)
+    plays[index] == Play { ..play, is_frozen: held > 300 }
+  }
+
+  for edit play in plays {
+    play.is_frozen = frames_aired_from(play, switches, play.span.from + length) > max_hold
+  }
 }
 
-// Returns the play's pieces, marked as frozen if it held its last picture on the air for too long.
-fn marked_pieces(play: Play, switches: [Switch], length: Length?) -> List<Piece> {
-  claim if are_in_order(switches) {
-    every piece in result { piece.is_frozen == froze(play, switches, length) }
-  }
+fn frames_aired_from(play: Play, switches: [Switch], from: Int) -> Int {
+  proved require are_in_order(switches) and from >= play.span.from
+  claim result == frames_on_air(switches, play.machine, from, play.span.until)
+
+  if from >= play.span.until { return 0 }
 
   pieces = on_air_pieces(play, switches)
-  frames = length else return pieces
-  end = play.span.from + frames
-  held = pieces.sum(piece => max(piece.span.until - max(piece.span.from, end), 0))
-  prove if are_in_order(switches) {
-    held == frames_on_air(switches, play.machine, end, play.span.until)
-  } by {
-    frames_add_up(pieces, end, play.span.until)
-    count_same(
-      range_list(end, play.span.until),
-      frame => is_in_any(pieces, frame),
-      frame => is_on_air(switches, play.machine, frame),
-    )
-  }
-
-  if held <= max_hold { pieces } else { pieces.map(piece => Piece { ..piece, is_frozen: true }) }
+  proof frames_add_up(pieces, from, play.span.until)
+  proof count_same(
+    range_list(from, play.span.until),
+    frame => is_in_any(pieces, frame),
+    frame => is_on_air(switches, play.machine, frame),
+  )
+  pieces.sum(piece => max(piece.span.until - max(piece.span.from, from), 0))
 }
 
 spec fn is_in_any(pieces: [Piece], frame: Int) -> Bool {
@@ -293,12 +293,10 @@ proof fn one_machine_is_on_air(switches: [Switch], one: Piece, other: Piece) {
 }
 
 // Returns the parts of the plays that went out, in order of time.
-fn all_on_air_pieces(plays: [Play], switches: [Switch], length: Length?) -> List<Piece> {
+fn all_on_air_pieces(plays: [Play], switches: [Switch]) -> List<Piece> {
   claim every piece in result { plays.has(piece.play) and is_part_of_play(piece) }
   claim if are_in_order(switches) {
-    every piece in result {
-      went_out(piece, switches) and piece.is_frozen == froze(piece.play, switches, length)
-    }
+    every piece in result { went_out(piece, switches) }
   }
 
   claim if are_in_order(switches) and are_one_at_a_time(plays) { are_in_sequence(result) }
@@ -320,7 +318,7 @@ fn all_on_air_pieces(plays: [Play], switches: [Switch], length: Length?) -> List
 
     invariant if are_in_order(switches) and are_one_at_a_time(plays) { are_all_apart(pieces) }
 
-    added = marked_pieces(play, switches, length)
+    added = on_air_pieces(play, switches)
     prove every one in pieces {
       every other in added {
         if are_in_order(switches) and are_one_at_a_time(plays) { are_apart(one, other) }
@@ -365,13 +363,6 @@ pub fn reconstruct(plays: [Play], switches: [Switch], length: Length?) -> List<A
     }
   }
 
-  // A copy is frozen just if it was on the air for over 300 frames after its last booked one.
-  claim if are_in_order(switches) {
-    every airing in result {
-      every piece in airing.pieces { piece.is_frozen == froze(piece.play, switches, length) }
-    }
-  }
-
   // No two airings share a frame.
   claim if are_in_order(switches) and are_one_at_a_time(plays) { follow_each_other(result) }
 
@@ -379,7 +370,7 @@ pub fn reconstruct(plays: [Play], switches: [Switch], length: Length?) -> List<A
   claim every airing in result { is_unbroken(airing) and is_one_copy(airing, length) }
   claim every i in 1..result.size { are_separate(result[i - 1], result[i], length) }
 
-  join(all_on_air_pieces(plays, switches, length), length)
+  join(all_on_air_pieces(plays, switches), length)
 }
 
 // Gathers pieces that are in order of time into airings.

@@ -14,10 +14,10 @@ claim every outcome: Outcome { outcome.is_owed == (outcome is :clipped | :moved 
 
 // A play that has no stop, or that froze, shows nothing. Its machine may have died or hung at any
 // point.
-fn can_deliver(piece: Piece) -> Bool { piece.play.has_stop and not piece.is_frozen }
+fn can_deliver(piece: Piece) -> Bool { piece.play.has_stop and not piece.play.is_frozen }
 
 // The claims have their own word for that, so that one slip can't change both them and the code.
-spec fn is_vouched_for(piece: Piece) -> Bool { piece.play.has_stop and not piece.is_frozen }
+spec fn is_vouched_for(piece: Piece) -> Bool { piece.play.has_stop and not piece.play.is_frozen }
 
 // Whether the piece showed the commercial's frame `number`.
 spec fn has_frame(piece: Piece, number: Int) -> Bool {

@@ -146,7 +146,7 @@ spec fn PlayoutLog.has_stop_for(self, play: Play, content: Str, stop: Int) -> Bo
 // Whether the machine reported that it started `content` then, and reported no stop of it and no
 // other start before the play's end. If the play has a stop, that was reported too.
 pub spec fn PlayoutLog.bears_out(self, play: Play, content: Str) -> Bool {
-  Play { machine, span, has_stop } = play
+  Play { machine, span, has_stop, .. } = play
   @starts.row((machine, span.from)) == content
     and every at: Int {
       if span.from < at < span.until {
@@ -160,7 +160,7 @@ pub spec fn PlayoutLog.bears_out(self, play: Play, content: Str) -> Bool {
 
 // Whether the play lasts until a stop, another start or `now`, and has any stop that's its own.
 spec fn PlayoutLog.gives_in_full(self, play: Play, content: Str, now: Int) -> Bool {
-  Play { machine, span, has_stop } = play
+  Play { machine, span, has_stop, .. } = play
   is_stopped = span.until >= span.from and @stops.row((machine, content, span.until)) is not none
   is_replaced = span.until > span.from and @starts.row((machine, span.until)) is not none
   (if has_stop {
@@ -177,7 +177,7 @@ spec fn PlayoutLog.gives_in_full(self, play: Play, content: Str, now: Int) -> Bo
 // `now`.
 pub fn PlayoutLog.plays_of(self, content: Str, now: Frame) -> List<Play> {
   claim every play in result {
-    @bears_out(play, content) and @gives_in_full(play, content, now)
+    @bears_out(play, content) and @gives_in_full(play, content, now) and not play.is_frozen
   }
 
   claim are_one_at_a_time(result)
@@ -322,6 +322,16 @@ pub fn PlayoutLog.airings_of(
   claim every airing in result { @shows(airing, content) }
   claim follow_each_other(result)
 
+  // A copy froze just if it was on the air for over 300 frames after a commercial's last one.
+  claim every airing in result {
+    every piece in airing.pieces {
+      Play { machine, span, is_frozen, .. } = piece.play
+      is_frozen
+        == (length is some(frames)
+          and airings.frames_on_air(switches, machine, span.from + frames, span.until) > 300)
+    }
+  }
+
   // No frame that viewers saw is left out, unless its play was stopped on the frame that it began.
   claim every machine: Text {
     every start: Frame {
@@ -337,7 +347,9 @@ pub fn PlayoutLog.airings_of(
     }
   }
 
-  airings.reconstruct(@plays_of(content, now), switches, length)
+  var plays = @plays_of(content, now)
+  if length is some(frames) { airings.mark_frozen(edit plays, switches, frames) }
+  airings.reconstruct(plays, switches, length)
 }
 
 // Viewers see one thing at a time.
