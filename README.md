@@ -70,7 +70,7 @@ To book a replacement, put `"replaces":"s1"` in the new spot's `booking`. The or
 - If a program began so early that a later part is nearest to its planned start, the parts before that one are unplanned.
 - During a break, the program is taken to have ended, until its next part is reported.
 
-**A late repeat from the next one.** Programs, and spots that aren't whole, are paired by nearness. So in a long run of repeats that are so late that each is nearer to a later item's start than to its own, the airings shift along. The first item can be left with no airing and the last airing unplanned, and those between look less late than they were.
+**A late repeat from the next one.** Programs, and spots that aren't whole, are paired by nearness. So in a long run of repeats that are so late that each is nearer to a later item's start than to its own, the airings shift along. The first item can be left with no airing and the last airing unplanned, and those between look less late than they were, or even early.
 
 **A hang from a held last picture.** A copy of a commercial that stays on the air for over 300 frames after its last booked frame delivers no frames, like a copy with no stop. A hold off the air doesn't count towards the 300, and programs have no such limit. So a copy that played in full and was then held for longer is clipped. And one that hung still counts, if it was stopped or taken off the air within the 300.
 
@@ -110,6 +110,6 @@ Only tested:
 - That a stop between two copies that touch ends only the first, that reports survive crashes, that tokens stay out of the log, the limit on an advertiser's calls, and rounding to frames.
 
 ## Size
-The data is held in memory, and nothing expires. A year of 576 spots a day on two machines took about 140 MB. One advertiser's totals then took 0.1 s, and a staff report 2 s. A report reads the whole history of each commercial that it touches, so it slows as that grows: with five years of the same commercials, a staff report took 12 to 15 s, even for one day. A request times out at 30 s.
+The data is held in memory, and nothing expires. A year of 576 spots a day on two machines took about 140 MB. One advertiser's totals then took 0.1 s, and a staff report 2 s. A report reads the whole history of each commercial that it touches, so it slows as that grows: with five years of the same commercials, a staff report took 12 to 15 s, even for one day. It also needed about 210 MB. A request times out at 30 s, and gets 507 if it needs over 256 MiB.
 
 Pairing is quadratic at worst, when thousands of one commercial's spots have staggered hours and all run at the end of them. That took 2 s for 5,800 spots, and 23 s for 20,000.

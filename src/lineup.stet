@@ -12,24 +12,51 @@ import ./playout
 import ./state { State }
 import ./totals { Verdict }
 
+// An item's airings. A report keeps those of every spot that it touches, and a list for each would
+// take it over its memory limit.
+type Share = single(Airing) | parts(List<Airing>)
+
+spec fn Share.all(self) -> [Airing] {
+  match self {
+    :single(airing) => [airing]
+    :parts(parts) => parts
+  }
+}
+
+fn Share.into_list(take self) -> List<Airing> {
+  claim result == (old self).all()
+
+  match take self {
+    :single(airing) => [airing]
+    :parts(parts) => parts
+  }
+}
+
+fn Share.last(self) -> read Airing {
+  match self {
+    :single(airing) => airing
+    :parts(parts) => parts[parts.size - 1]
+  }
+}
+
 pub type Lineup {
   state: read State,
   now: Frame,
   switches: List<Switch>,
 
   // For each content that has been paired so far, the airings of its items, by id.
-  by_content: Map<Text, Map<Text, List<Airing>>> = Map(),
+  by_content: Map<Text, Map<Text, Share>> = Map(),
 }
   claim @state.log.lists_switches(@switches)
   claim every content, by_item in @by_content { are_shared_out(by_item, content, @state) }
 
 // Each airing is of `content` and is borne out by the log, no two items have the same frame, and no
 // spot has two airings.
-spec fn are_shared_out(by_item: Map<Text, List<Airing>>, content: Str, state: State) -> Bool {
+spec fn are_shared_out(by_item: Map<Text, Share>, content: Str, state: State) -> Bool {
   every id, own in by_item {
-    (own.size <= 1 or is_program(state, id)) and every airing in own {
+    (own.all().size <= 1 or is_program(state, id)) and every airing in own.all() {
       state.log.shows(airing, content) and every other_id, others in by_item {
-        id == other_id or every other in others { share_no_frame(airing, other) }
+        id == other_id or every other in others.all() { share_no_frame(airing, other) }
       }
     }
   }
@@ -42,7 +69,8 @@ spec fn is_program(state: State, id: Str) -> Bool {
 // The airings that this report has given to an item.
 spec fn Lineup.given(self, content: Str, id: Str) -> [Airing] {
   by_item = @by_content.get(content) else return []
-  by_item.get(id) else []
+  own = by_item.get(id) else return []
+  own.all()
 }
 
 // Whether this is the same report as `earlier`, and has gone back on none of its pairings.
@@ -157,25 +185,41 @@ pub fn Lineup.airings_of(edit self, id: Str, item: Item) -> List<Airing> {
   claim every airing in result { @state.log.shows(airing, item.content) }
 
   @pair_once(item.content)
-  @by_content[item.content].get(id) else []
+  own = @by_content[item.content].get(id) else return []
+  (copy own).into_list()
 }
 
-fn airings_by_item(paired: [PairedAiring]) -> Map<Text, List<Airing>> {
+fn airings_by_item(paired: [PairedAiring]) -> Map<Text, Share> {
   claim every id, own in result {
-    every airing in own {
+    every airing in own.all() {
       any one in paired { one.item == id and one.airing == airing }
     }
   }
 
   claim every id, own in result {
-    own.size <= 1 or any j in 0..paired.size {
+    own.all().size <= 1 or any j in 0..paired.size {
       any i in 0..j { paired[i].item == id and paired[j].item == id }
     }
   }
 
-  var by_item = Map<Text, List<Airing>>()
-  for one in paired {
-    if one.item is some(id) { by_item.get_or_insert(id, []).push(one.airing) }
+  var by_item = Map<Text, Share>()
+  by_item.reserve(paired.count(one => one.item is not none))
+  for done, one in paired {
+    // An item has parts only once a second airing has named it.
+    invariant every id, own in by_item {
+      any j in 0..done {
+        paired[j].item == id and (own is :single(_) or any i in 0..j { paired[i].item == id })
+      }
+    }
+
+    id = one.item else continue
+    if by_item.swap_remove(id) is some(earlier) {
+      var parts = earlier.into_list()
+      parts.push(one.airing)
+      by_item[id] = :parts(parts)
+    } else {
+      by_item[id] = :single(one.airing)
+    }
   }
 
   by_item

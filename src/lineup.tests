@@ -156,10 +156,10 @@ test "an overrun that was off the air delays nothing" {
 }
 
 type Break = restart | dead_air | commercial | switched_away
-type Share = Int where 0 <= it <= 3
+type Thirds = Int where 0 <= it <= 3
 
-// Its break lasts `share` thirds of the longest one, or else a frame.
-data Resumption { after: Break, share: Share, frames: u16 }
+// Its break lasts so many thirds of the longest one, or else a frame.
+data Resumption { after: Break, thirds: Thirds, frames: u16 }
 
 test "however a program is broken up, each part is its own, and it ends when the last does" (
   resumptions: List<Resumption>,
@@ -168,7 +168,8 @@ test "however a program is broken up, each part is its own, and it ends when the
     each((FrameRate.fps_25, 30_000), (FrameRate.fps_29_97, 35_964), (FrameRate.fps_60, 72_000))
   var state = with_match(rate), started = hour, end = 2 * hour
   for part in resumptions {
-    resumed = end + if part.after is :restart { 0 } else { max(twenty_minutes * part.share / 3, 1) }
+    resumed = end
+      + if part.after is :restart { 0 } else { max(twenty_minutes * part.thirds / 3, 1) }
     if part.after is :switched_away {
       expect state.log.record("main", end, :switched("backup"))
       expect state.log.record("main", resumed, :switched("main"))
