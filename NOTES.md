@@ -52,3 +52,6 @@ Pairing
 - A commercial that's still playing isn't paired yet. An airing that only begins after the commercial's last frame is never paired.
 - An outcome is never final: a rerun, a late report or a change of plan can alter it.
 - `delivered_frames` counts each of a commercial's frames that viewers saw, in any order, and includes those of clipped and moved spots. So a spot that skipped frames, and went back to them, is clipped with all of them delivered.
+
+Callers
+- An advertiser's key may have eight calls open at once.

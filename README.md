@@ -66,7 +66,7 @@ To book a replacement, put `"replaces":"s1"` in the new spot's `booking`. The or
 **A resumption from a rerun.** Each program first gets the airing nearest to its planned start. An airing that's left over is another part of a program if the previous airing of its content is that program's, or one of its parts, and ended at most 20 minutes before it began. `/aired` lists each part. In `/plan`, `frames` runs from the first part's start to the last part's end, breaks included, and the spots after the program are due by that end. Commercials never have parts. The rule has these limits:
 - After a break of over 20 minutes, the rest is unplanned, and the program is shown as ending at that break.
 - An unplanned rerun that begins within 20 minutes is taken for a part, and so for an overrun.
-- A resumption goes to another item with the same content, if it's that item's nearest airing.
+- A resumption goes to another item with the same content, if that item is due, is planned within 12 hours of it and has no nearer airing. So a dropped repeat can take a program's later parts.
 - If a program began so early that a later part is nearest to its planned start, the parts before that one are unplanned.
 - During a break, the program is taken to have ended, until its next part is reported.
 
@@ -95,7 +95,7 @@ Proved, from the stored log up to the airings and verdicts from which a reply is
 - Clipped, moved and missed are the outcomes that count as owed. The five counts add up to the spots given, and those three to the ones that are owed.
 
 Proved of pairing a commercial's spots with its airings:
-- No spot is left without an airing, and so missed or pending, while a complete one within its hours goes to nobody. That rests on no spot holding two airings at once, which is checked on every call. Looking up the spots, and passing the pairs on to a report, are only tested.
+- No spot is left without an airing, and so missed or pending, while a complete one within its hours goes to nobody. That rests on no spot holding two airings at once, which is checked on every call. Looking up the spots and their length, and passing the pairs on to a report, are only tested.
 
 Checked at every write, but not proved: who may change keys, the plan and the log, that only an admin lets a postponed spot wait again, and that the frame rate stays the same.
 
