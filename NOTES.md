@@ -9,10 +9,13 @@ None.
 3. A spot is whole only if viewers saw every frame of it, within its purchased hours. One frame short is clipped.
 4. A spot that was clipped, fell outside its purchased hours or never ran is listed as owed, and a whole one isn't.
 5. Every booked spot is counted exactly once in its advertiser's totals.
-6. An advertiser sees only their own spots and totals, and those don't depend on another's spots.
+6. An advertiser sees only their own spots, totals and statements, and those don't depend on another's spots.
 7. What a machine reported is never lost or changed, and sending it late, twice or out of order makes no difference.
 8. All the spots for one content have the same advertiser and length, and no program has that content.
 9. A spot has at most one replacement, which starts later, is at least as long and is for the same advertiser. It can't be removed while it has one.
+10. A statement, once issued, never changes or disappears, whoever asks and whatever is reported later.
+11. No purchase and no airing ever has two standing charges on an advertiser's account, even if statements are requested at the same moment.
+12. An advertiser's statements add up to exactly the prices of the purchases that had earned a charge when the last was issued.
 
 ## Other rules
 Time
@@ -29,8 +32,9 @@ Outcomes
 The plan
 - An item lasts at most 36,288,000 frames, and a spot has to be no longer than its hours. It may be planned outside them.
 - Once a spot's hours begin, a scheduler can change only its start. An admin can still correct or remove it.
+- A booking with no price is shown with none. It costs the same as one with a price of 0, but going from one to the other is a change of price. So a scheduler who moves a spot has to send its price as it stands.
 - A scheduler may book hours that are over, and an extra copy that the advertiser has already had may serve a replacement.
-- A replacement may be booked before the original is owed. It counts in the totals as a spot of its own, and is owed in turn if it fails.
+- A replacement may be booked before the original is owed. It counts in the totals as a spot of its own, but not as a purchase, and is owed in turn if it fails.
 
 Playout
 - No machine is on the air before the first switch.
@@ -45,13 +49,20 @@ Playout
 Pairing
 - As many spots as possible get a complete airing within their hours, even one that was played for another spot of the same commercial. Spots that are due go first, and otherwise the nearest, to within a factor of two.
 - A spot is due at its planned start, plus however late the last part of the program before it ended. That program has to be planned to end within the 12 hours before it. While it's still playing, the spot isn't due. But any spot is due once its hours are over.
-- If a spot's planned start has passed, and only its start is then made later, it's due from then on. That lasts until an admin changes something else about it, so a scheduler's other changes, before its hours begin, don't end it. A spot whose start has never passed waits.
+- If a spot's planned start has passed, and only its start is then made later, it's due from then on. That lasts until an admin changes something else about it, so a scheduler's other changes, before its hours begin, don't end it. A spot whose start has never passed waits. The price counts for nothing here: changing it doesn't end that, nor keep a postponement in the same post from counting.
 - Such a spot is paired as if planned at whichever is nearest to the airing: its start, or one that it was postponed from. So it doesn't lose its clipped airing to another spot. Reports still list it, and count `late_frames`, by its new start.
 - The remaining items that are due get the remaining airings, up to 12 hours outside their start and their hours. The nearer pairs are made first, and none is broken up to serve one more item. Any other airing is unplanned, and counts for nobody, unless it's a further part of a program (README.md).
 - Spots with the same hours, or programs with the same content, get their airings in planned order, except that those within 5 seconds of when they were due only trade with each other.
 - A commercial that's still playing isn't paired yet. An airing that only begins after the commercial's last frame is never paired.
 - An outcome is never final: a rerun, a late report or a change of plan can alter it.
 - `delivered_frames` counts each of a commercial's frames that viewers saw, in any order, and includes those of clipped and moved spots. So a spot that skipped frames, and went back to them, is clipped with all of them delivered.
+
+Billing
+- With `to_book=true`, a period selects by the planned start of a purchase's last spot.
+- A statement's `until` is rounded to a frame before it's compared with the last one, and is shown as rounded.
+- A statement takes in every report and change of plan that was saved before it was.
+- Any advertiser's name can be given a statement, even one with no spots.
+- Accounts are settled one at a time. So a spot that's given to another advertiser can be charged to both, until the first one's next statement.
 
 Callers
 - An advertiser's key may have eight calls open at once.
