@@ -659,6 +659,65 @@ test "a commercial that hangs off the air does no harm" with scenarios {
   })
 }
 
+fn priced(item: Str, price: Str) -> Text { item.replace(`"from"`, `"price":` + price + `,"from"`) }
+
+test "a price is whole cents within its limit, is shown back, and isn't for a replacement"
+    with scenarios {
+  with_server(() => {
+    a = spot("a", "20:00:00")
+    air_an_evening([a], [])
+    expect not admin().get("/plan").contains("price")
+    for price in ["0", "10000000000"] {
+      expect schedule(admin(), [priced(a, price)]).status() == 204
+      for (path, list) in [
+        ("/plan", "items"),
+        ("/owed", "spots"),
+        ("/advertisers/acme/spots", "spots"),
+      ] {
+        expect admin().get(path).json_at("{list}.0.booking.price") == price
+      }
+
+      expect schedule(admin(), [priced(replacement("a2", "a"), price)]).status() == 400
+    }
+
+    for price in ["-1", "1.5", "10000000001"] {
+      expect schedule(admin(), [priced(a, price)]).status() == 400
+    }
+  })
+}
+
+test "once its hours begin, only an admin changes a price" with scenarios {
+  with_server(() => {
+    (sam, a) = (client("scheduler", "sam"), spot("a", "19:00:00"))
+    for price in ["1", "50000"] { expect schedule(sam, [priced(a, price)]).status() == 204 }
+    move_clock(10h)
+
+    expect schedule(sam, [priced(spot("a", "21:00:00"), "50000")]).status() == 204
+    for item in [priced(a, "45000"), a] {
+      expect schedule(sam, [item]).text_at("error") == "hours_begun"
+    }
+
+    expect schedule(admin(), [priced(a, "45000")]).status() == 204
+  })
+}
+
+test "a postponed spot stays clipped when it's given a price, then or later" with scenarios {
+  postponed = open_spot("a", tomorrow)
+  first_change = each(postponed, priced(postponed, "100"))
+  with_server(() => {
+    events = played("08:30:00", "08:30:12") + [switch("07:00:00", "main")]
+    expect report(client("machine", "main"), events).status() == 204
+    for item in [
+      open_spot("a", at("08:30:00")),
+      first_change,
+      priced(postponed, "50000"),
+      postponed,
+    ] {
+      expect schedule(admin(), [item]).status() == 204 and verdicts() == ["a clipped 300"]
+    }
+  })
+}
+
 // Drawn times are in steps of 15 seconds from 08:00, so that many of them tie.
 type Step = Int where 0 <= it <= 15
 type Commercial = acme_long | acme_short | rival_long

@@ -3,9 +3,13 @@ import server/store
 import ./frames { Frame, Length, Span }
 import ./names { Name }
 
+// In cents.
+pub type Price = Int where 0 <= it <= 10_000_000_000
+
 // What an advertiser bought: one airing, anywhere within `hours`. If it's given in place of a spot
 // that is owed, `replaces` is that spot's id.
-pub data Booking { advertiser: Name, hours: Span, replaces: Name? = none }
+pub data Booking { advertiser: Name, hours: Span, replaces: Name? = none, price: Price? = none }
+  where replaces is none or price is none
 
 // An item with a booking is a spot, and any other is called a program. `content` is the name by
 // which the machines know its video.
@@ -116,16 +120,30 @@ fn Item.is_same_but_for_start(self, other: Item) -> Bool {
   Item { ..other, start: @start, passed_starts: @passed_starts } == self
 }
 
-// Returns what to save when `sent` is posted in place of this item.
+fn Item.without_price(self) -> Item {
+  Item { ..self, booking: @booking.map(booking => Booking { ..booking, price: none }) }
+}
+
+// Returns what to save when `sent` is posted in place of this item. Its price has no bearing on
+// whether it's due, so that changing one alters no outcome.
 pub fn Item.changed_to(self, sent: Item, now: Frame, is_by_admin: Bool) -> Item {
-  spec is_same = sent.content == @content and sent.length == @length and sent.booking == @booking
+  spec is_same = sent.content == @content
+    and sent.length == @length
+    and sent.booking?.advertiser == @booking?.advertiser
+    and sent.booking?.hours == @booking?.hours
+    and sent.booking?.replaces == @booking?.replaces
   spec is_postponed = is_same and @start <= now and @start < sent.start
   spec is_corrected = is_by_admin and not is_same
   claim result.is_overdue()
     == (sent.booking is not none and (is_postponed or (@is_overdue() and not is_corrected)))
   claim Item { ..result, passed_starts: sent.passed_starts } == sent
 
-  is_only_moved = @is_same_but_for_start(sent)
+  // Changing only a spot's price keeps all that it's paired by.
+  claim if sent.booking is not none and is_same and sent.start == @start {
+    result.passed_starts == @passed_starts
+  }
+
+  is_only_moved = @without_price().is_same_but_for_start(sent.without_price())
   if sent.booking is none or (is_by_admin and not is_only_moved) {
     return Item { ..sent, passed_starts: [] }
   }

@@ -21,13 +21,13 @@ test "the frame rate is set once" {
   })
 }
 
-fn spot(hours_from: Int) -> plan.Item {
+fn spot(hours_from: Int, price: plan.Price? = none) -> plan.Item {
   hours = frames.Span { from: hours_from, until: 900_000 }
   plan.Item {
     content: "soap",
     start: 0,
     length: 750,
-    booking: plan.Booking { advertiser: "acme", hours },
+    booking: plan.Booking { advertiser: "acme", hours, price },
   }
 }
 
@@ -41,6 +41,15 @@ test "a scheduler changes the plan, but not a purchase whose hours have begun" {
   expect not is_allowed(before, scheduler_rank, state => state.plan.remove("begun"))
   expect not is_allowed(before, scheduler_rank, state => state.plan.put("begun", spot(0)))
   expect is_allowed(before, admin_rank, state => state.plan.remove("begun"))
+}
+
+test "only an admin changes a price once its hours have begun" {
+  (hours_from, may_scheduler) = each((90_000, false), (90_001, true))
+  var before = State { frame_rate: :fps_25 }
+  before.plan.put("a", spot(hours_from))
+  priced = spot(hours_from, price: 1)
+  expect is_allowed(before, scheduler_rank, state => state.plan.put("a", priced)) == may_scheduler
+  expect is_allowed(before, admin_rank, state => state.plan.put("a", priced))
 }
 
 test "only an admin lets an overdue spot wait again" {

@@ -4,17 +4,22 @@ import json { Json }
 import /src/airings { Airing }
 import /src/frames { FrameRate, Length, Span, Time }
 import /src/names { Name }
-import /src/plan { Booking, Item }
+import /src/plan { Booking, Item, Price }
 
-pub data BookingJson { advertiser: Name, from: Time, until: Time, replaces: Name? }
+pub data BookingJson { advertiser: Name, from: Time, until: Time, replaces: Name?, price: Price? }
 pub data ItemJson { id: Name, content: Name, start: Time, frames: Length, booking: BookingJson? }
 pub ItemJson is Json
 
 pub fn ItemJson.to_item(self, rate: FrameRate) -> Item {
+  if @booking?.replaces is not none and @booking?.price is not none {
+    fail error.bad_request("a replacement can't have a price")
+  }
+
   booking = @booking.map(sent => Booking {
     advertiser: sent.advertiser,
     hours: Span { from: rate.frame_at(sent.from), until: rate.frame_at(sent.until) },
     replaces: sent.replaces,
+    price: sent.price,
   })
 
   if booking is some(bought) and bought.hours.size() < @frames {
@@ -30,6 +35,7 @@ pub fn ItemJson.of(id: Str, item: Item, rate: FrameRate) -> ItemJson {
     from: rate.time_of(bought.hours.from),
     until: rate.time_of(bought.hours.until),
     replaces: bought.replaces,
+    price: bought.price,
   })
 
   ItemJson {
