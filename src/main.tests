@@ -367,7 +367,8 @@ test "an advertiser reads their own totals and spots, and nobody else's" with sc
     _ = air_a_wrecked_evening()
     acme = client("advertiser", "acme")
     expected = `{"advertiser":"acme","booked":4,"whole":1,"clipped":1,"moved":1,"missed":1,`
-      + `"pending":0,"booked_frames":3000,"delivered_frames":1800}`
+      + `"pending":0,"booked_frames":3000,"delivered_frames":1800,`
+      + `"purchases":4,"purchases_delivered":1}`
     for reader in [acme, client("staff", "sue")] {
       expect reader.get("/advertisers/acme/totals").body == expected
     }
@@ -445,7 +446,8 @@ test "a spot is listed as it was booked, with all that's known of it" with scena
         + `"booking":{"advertiser":"acme","from":"2027-03-02T18:00:00.000Z",`
         + `"until":"2027-03-02T22:00:00.000Z","replaces":"b"},`
         + `"outcome":"clipped","delivered_frames":0,"aired":{"start":"2027-03-02T19:00:02.000Z",`
-        + `"frames":200,"late_frames":50,"overrun_frames":-550}}`
+        + `"frames":200,"late_frames":50,"overrun_frames":-550},`
+        + `"purchase":"b","purchase_state":"owed"}`
     aired = admin().get("/aired?from=2027-03-02T00:00:00Z&until=2027-03-03T00:00:00Z")
     expect aired.json_at("airings.0.pieces")
       == `[{"machine":"backup","offset":0,"frames":200,"has_stop":false}]`
@@ -718,6 +720,99 @@ test "a postponed spot stays clipped when it's given a price, then or later" wit
   })
 }
 
+// Moves an item or an event from the first day to another in March.
+fn on_day(day: Int, text: Str) -> Text { text.replace("03-01", "03-{day.zero_pad(2)}") }
+
+fn in_place_of(original: Str, item: Str) -> Text {
+  item.replace(`"from"`, `"replaces":` + json.quote(original) + `,"from"`)
+}
+
+// Has main report a complete copy of acme's commercial, which began on a minute such as "20:00".
+fn run_copy(day: Int, minute: Str) {
+  events = played("{minute}:00", "{minute}:30").map(text => on_day(day, text))
+  expect report(client("machine", "main"), events).status() == 204
+}
+
+fn to_book() -> List<Text> { column(admin().get("/owed?to_book=true"), "id") }
+
+// Each spot in a list, with its purchase and the state of that.
+fn purchases_in(path: Str) -> List<Text> {
+  all_pages(admin(), path).map(line => "{line.id} {line.purchase} {line.purchase_state}")
+}
+
+// Three spots run on time, but b for only 300 frames. It ends at 23:00 on the next day.
+fn air_a_priced_evening() {
+  air_an_evening(
+    [
+      priced(spot("a", "19:00:00"), "50000"),
+      priced(spot("b", "20:00:00"), "30000"),
+      spot("c", "21:00:00"),
+    ],
+    played("19:00:00", "19:00:30")
+      + played("20:00:00", "20:00:12")
+      + played("21:00:00", "21:00:30"),
+  )
+  move_clock(24h)
+}
+
+test "a purchase is left to book until one of its spots is pending or whole" with scenarios {
+  with_server(() => {
+    air_a_priced_evening()
+    expect purchases_in("/owed?limit=1") == ["b b owed"] and to_book() == ["b"]
+    expect schedule(admin(), [on_day(2, in_place_of("b", spot("b2", "20:00:00")))]).status() == 204
+    expect to_book() == ["b2"]
+    expect schedule(admin(), [on_day(3, in_place_of("b2", spot("b3", "20:00:00")))]).status() == 204
+    expect purchases_in("/owed?limit=1") == ["b b waiting", "b2 b waiting"] and to_book() == []
+
+    move_clock(24h)
+    run_copy(3, "20:00")
+    expect to_book() == []
+    expect purchases_in("/owed?to_book=false") == ["b b delivered", "b2 b delivered"]
+    first_day = "from={at("00:00:00")}&until={on_day(2, at("00:00:00"))}"
+    expect purchases_in("/owed?{first_day}") == ["b b delivered"]
+    expect purchases_in("/advertisers/acme/spots?limit=1")
+      == ["a a delivered", "b b delivered", "c c delivered", "b2 b delivered", "b3 b delivered"]
+
+    for (period, counts) in [
+      ("", [5, 3, 3]),
+      (first_day[..], [3, 3, 3]),
+      ("from=2027-03-02T00:00:00Z", [2, 0, 0]),
+    ] {
+      totals = admin().get("/advertisers/acme/totals?{period}")
+      expect ["booked", "purchases", "purchases_delivered"].map(name => totals.int_at(name))
+        == counts
+    }
+
+    expect admin().get("/owed?to_book=maybe").status() == 400
+  })
+}
+
+test "a missed replacement isn't left to book if its original was whole" with scenarios {
+  with_server(() => {
+    air_an_evening(
+      [spot("a", "20:00:00"), on_day(2, in_place_of("a", spot("a2", "20:00:00")))],
+      played("20:00:00", "20:00:30"),
+    )
+    move_clock(24h)
+    expect purchases_in("/owed?limit=1") == ["a2 a delivered"] and to_book() == []
+  })
+}
+
+test "a postponed spot that was clipped is left to book until it's replaced" with scenarios {
+  with_server(() => {
+    events = played("08:30:00", "08:30:12") + [switch("07:00:00", "main")]
+    expect report(client("machine", "main"), events).status() == 204
+    postponed = open_spot("a", tomorrow)
+    for item in [open_spot("a", at("08:30:00")), postponed, priced(postponed, "50000")] {
+      expect schedule(admin(), [item]).status() == 204
+    }
+
+    expect verdicts() == ["a clipped 300"] and to_book() == ["a"]
+    expect schedule(admin(), [on_day(4, in_place_of("a", spot("a2", "20:00:00")))]).status() == 204
+    expect purchases_in("/owed?limit=1") == ["a a waiting"] and to_book() == []
+  })
+}
+
 // Drawn times are in steps of 15 seconds from 08:00, so that many of them tie.
 type Step = Int where 0 <= it <= 15
 type Commercial = acme_long | acme_short | rival_long
@@ -786,6 +881,8 @@ data Line is Json {
   outcome: Text = "",
   delivered_frames: Int = 0,
   aired: AiredLine?,
+  purchase: Text = "",
+  purchase_state: Text = "",
 }
 
 // Reads a list to its end. `path` has a query string.

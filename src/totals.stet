@@ -1,7 +1,8 @@
-// Adds up spots' verdicts.
+// Adds up spots' verdicts, and the purchases that they begin.
 import json { Json }
 import ./delivery { Outcome }
 import ./frames { Length }
+import ./purchases { PurchaseState }
 
 pub data Verdict { outcome: Outcome, booked_frames: Length, delivered_frames: Int }
 
@@ -14,9 +15,11 @@ pub data Totals is Json {
   pending: Int,
   booked_frames: Int,
   delivered_frames: Int,
+  purchases: Int,
+  purchases_delivered: Int,
 }
 
-pub fn Totals.of(verdicts: [Verdict]) -> Totals {
+pub fn Totals.of(verdicts: [Verdict], bought: [PurchaseState]) -> Totals {
   // Every spot is counted exactly once.
   claim result.booked == verdicts.size
   claim result.whole + result.clipped + result.moved + result.missed + result.pending
@@ -35,5 +38,7 @@ pub fn Totals.of(verdicts: [Verdict]) -> Totals {
     pending: verdicts.count(verdict => verdict.outcome is :pending),
     booked_frames: verdicts.sum(verdict => Int(verdict.booked_frames)),
     delivered_frames: verdicts.sum(verdict => verdict.delivered_frames),
+    purchases: bought.size,
+    purchases_delivered: bought.count(state => state is :delivered),
   }
 }

@@ -7,8 +7,9 @@ import /src/access { AccountReader }
 import /src/delivery { Outcome }
 import /src/lineup { Lineup }
 import /src/plan { Item }
+import /src/purchases { Membership, Memberships, Purchase, PurchaseState }
 import /src/state { database, State }
-import /src/totals { Totals }
+import /src/totals { Totals, Verdict }
 import ./queries { Paging, Period }
 import ./views { AiredJson, ItemJson }
 
@@ -24,9 +25,16 @@ fn show_totals(reader: AccountReader, request: Request, period: Period) -> Accou
   now = Clock.now()
   database.read(request, state => {
     var lineup = Lineup(state, now)
-    spots = reader.spots(state, period.span(state.rate()))
-    verdicts = spots.map(row => lineup.verdict_on(row.key(), row.value()))
-    AccountTotals { advertiser: reader.advertiser, totals: Flat(Totals.of(verdicts)) }
+    var verdicts = List<Verdict>(), bought = List<PurchaseState>()
+    for row in reader.spots(state, period.span(state.rate())) {
+      (id, spot) = (row.key(), row.value())
+      verdicts.push(lineup.verdict_on(id, spot))
+      if Purchase.begun_by(edit lineup, state.plan, id, spot) is some(purchase) {
+        bought.push(purchase.state())
+      }
+    }
+
+    AccountTotals { advertiser: reader.advertiser, totals: Flat(Totals.of(verdicts, bought)) }
   })
 }
 
@@ -36,11 +44,18 @@ data SpotLine {
   delivered_frames: Int,
   aired: AiredJson?,
   replaced_by: Text?,
+  membership: Flat<Membership>,
 }
 
 data SpotPage is Json { spots: List<SpotLine>, next: Text? }
 
-fn SpotLine.of(edit lineup: Lineup, id: Str, spot: Item, state: State) -> SpotLine {
+fn SpotLine.of(
+  edit lineup: Lineup,
+  edit memberships: Memberships,
+  id: Str,
+  spot: Item,
+  state: State,
+) -> SpotLine {
   rate = state.rate()
   verdict = lineup.verdict_on(id, spot)
   SpotLine {
@@ -49,28 +64,47 @@ fn SpotLine.of(edit lineup: Lineup, id: Str, spot: Item, state: State) -> SpotLi
     delivered_frames: verdict.delivered_frames,
     aired: AiredJson.of(spot, lineup.airings_of(id, spot), rate),
     replaced_by: plan.replacement_for(state.plan, id),
+    membership: Flat(memberships.of(edit lineup, state.plan, id)),
   }
 }
 
 fn list_spots(reader: AccountReader, request: Request, period: Period, paging: Paging) -> SpotPage {
   now = Clock.now()
   database.read(request, state => {
-    var lineup = Lineup(state, now)
+    var lineup = Lineup(state, now), memberships = Memberships()
     page = reader.spots(state, period.span(state.rate()))
-      .page(paging.cursor, paging.limit, (id, spot) => SpotLine.of(edit lineup, id, spot, state))
+      .page(paging.cursor, paging.limit, (id, spot) => {
+        SpotLine.of(edit lineup, edit memberships, id, spot, state)
+      })
+
     SpotPage { spots: page.items, next: page.next }
   })
 }
 
-fn list_owed(_: Staff<Text>, request: Request, period: Period, paging: Paging) -> SpotPage {
+data OwedFilter is http.Query { to_book: Bool = false }
+
+// The last spot of a purchase that's owed is the one to replace.
+fn SpotLine.is_to_book(self) -> Bool {
+  @replaced_by is none and @membership.value.purchase_state is :owed
+}
+
+fn list_owed(
+  _: Staff<Text>,
+  request: Request,
+  period: Period,
+  paging: Paging,
+  filter: OwedFilter,
+) -> SpotPage {
   now = Clock.now()
   database.read(request, state => {
     span = period.span(state.rate())
-    var lineup = Lineup(state, now)
+    var lineup = Lineup(state, now), memberships = Memberships()
     rows = state.plan.all_by(it => it.start).from(span.from).before(span.until)
     page = rows.page(paging.cursor, paging.limit, (id, item) => {
       is_owed = item.booking is not none and lineup.verdict_on(id, item).outcome.is_owed
-      if is_owed { SpotLine.of(edit lineup, id, item, state) } else { none }
+      if not is_owed { return none }
+      line = SpotLine.of(edit lineup, edit memberships, id, item, state)
+      if filter.to_book and not line.is_to_book() { none } else { line }
     })
 
     SpotPage { spots: page.items, next: page.next }

@@ -1,0 +1,66 @@
+// A purchase is a spot that replaces none, with its replacement, that one's replacement and so on.
+import ./delivery { Outcome }
+import ./lineup { Lineup }
+import ./plan { Item, Plan }
+
+pub type PurchaseState = delivered | waiting | owed
+
+// What became of one of a purchase's spots.
+pub data Attempt { spot: Text, outcome: Outcome }
+
+// `id` is its first spot's.
+pub data Purchase { id: Text, attempts: List<Attempt> }
+
+// Returns the purchase that begins with this spot, or none if the spot is a replacement.
+pub fn Purchase.begun_by(edit lineup: Lineup, items: Plan, id: Str, first: Item) -> Purchase? {
+  if first.booking?.replaces is not none { return none }
+
+  var attempts: List<Attempt> = [Attempt.of(edit lineup, id, first)]
+  while plan.replacement_for(items, attempts[attempts.size - 1].spot) is some(next) {
+    spot = items.get(next) else panic("the index has just found it")
+    attempts.push(Attempt.of(edit lineup, next, spot))
+  }
+
+  Purchase { id, attempts }
+}
+
+fn Attempt.of(edit lineup: Lineup, id: Str, spot: Item) -> Attempt {
+  Attempt { spot: id, outcome: lineup.verdict_on(id, spot).outcome }
+}
+
+fn Purchase.containing(edit lineup: Lineup, items: Plan, spot_id: Str) -> Purchase {
+  var id: Text = spot_id
+  loop {
+    spot = items.get(id) else panic("a spot can't be removed while it has a replacement")
+    if Purchase.begun_by(edit lineup, items, id, spot) is some(purchase) { return purchase }
+    id = spot.booking?.replaces else panic("a spot that begins no purchase is a replacement")
+  }
+}
+
+pub fn Purchase.state(self) -> PurchaseState {
+  claim (result is :delivered) == any attempt in @attempts { attempt.outcome is :whole }
+
+  // Nobody is told to replace a purchase that ran or still could, and no other is left off the
+  // list.
+  claim (result is :owed) == every attempt in @attempts { attempt.outcome.is_owed }
+
+  if @attempts.any(attempt => attempt.outcome is :whole) { return :delivered }
+  if @attempts.any(attempt => attempt.outcome is :pending) { :waiting } else { :owed }
+}
+
+pub data Membership { purchase: Text, purchase_state: PurchaseState }
+
+// Finds spots' purchases for one report. It remembers them, or a long run of replacements would be
+// walked again for each of its spots.
+pub type Memberships { by_spot: Map<Text, Membership> = Map() }
+
+pub fn Memberships.new() -> Memberships { Memberships {} }
+
+pub fn Memberships.of(edit self, edit lineup: Lineup, items: Plan, spot_id: Str) -> Membership {
+  if @by_spot.get(spot_id) is some(known) { return known }
+
+  purchase = Purchase.containing(edit lineup, items, spot_id)
+  membership = Membership { purchase: purchase.id, purchase_state: purchase.state() }
+  for attempt in purchase.attempts { @by_spot[attempt.spot] = membership }
+  membership
+}
