@@ -3,6 +3,7 @@ import error
 import server/saved_state { Tx }
 import server/store
 import ./frames { FrameRate }
+import ./ledger { Ledger }
 import ./names { Name }
 import ./plan { has_fair_replacement, is_agreed, is_replaced_fairly, items_agree_on, Plan }
 import ./playout { PlayoutLog }
@@ -34,6 +35,7 @@ pub type State {
   pub keys: store.Table<Text, AccessKey, store.InMemory, KeyIndexes> = store.Table(),
   pub plan: Plan = store.Table(),
   pub log: PlayoutLog = PlayoutLog(),
+  pub ledger: Ledger = Ledger(),
 }
 
 pub State is store.Tables
@@ -67,7 +69,7 @@ pub State is saved_state.Stored {
 
   fn rules(before: State, after: State, edit tx: Tx) {
     // A new table won't compile until it's listed here.
-    State { frame_rate, keys, plan, log } = after
+    State { frame_rate, keys, plan, log, ledger } = after
     is_admin = tx.role >= admin_rank
 
     same_rate = before.frame_rate is none or frame_rate == before.frame_rate
@@ -122,5 +124,19 @@ pub State is saved_state.Stored {
     reports_kept =
       tx.keeps_rule("a report is never changed or removed", log.only_adds_to(before.log))
     proved require reports_kept
+
+    billed_by_scheduler = tx.role >= scheduler_rank or ledger.is_same_as(before.ledger)
+    tx.guard_rule("only a scheduler issues a statement", billed_by_scheduler)
+
+    statements_kept = tx.keeps_rule(
+      "a statement never changes or disappears",
+      ledger.keeps_statements_of(before.ledger),
+    )
+    proved require statements_kept
+
+    tx.guard_rule(
+      "statements add up to the standing charges",
+      ledger.is_balanced_since(before.ledger),
+    )
   }
 }

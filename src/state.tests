@@ -139,3 +139,14 @@ test "a machine reports only for itself, and nobody removes a report" {
   expect before.log.record("main", 5, event)
   expect not is_allowed(before, 0, state => { state.log = PlayoutLog() })
 }
+
+test "only a scheduler issues a statement, and nobody removes one" {
+  var before = State {}
+  for rank in [0, staff_rank, scheduler_rank, admin_rank] {
+    expect is_allowed(before, rank, state => { _ = state.ledger.issue("acme", 5, Map()) })
+      == (rank >= scheduler_rank)
+  }
+
+  _ = before.ledger.issue("acme", 5, Map())
+  expect not is_allowed(before, admin_rank, state => { state.ledger = Ledger() })
+}
