@@ -44,7 +44,7 @@ pub Machine is verbs.Caller<Text> {
   }
 }
 
-// Someone who may read the spots of the advertiser in the path: that advertiser, or staff.
+// Someone who may read the account of the advertiser in the path: that advertiser, or staff.
 pub check AccountReader { pub readonly advertiser: Text }
 
 data InAccount { advertiser: Name }

@@ -15,6 +15,7 @@ import ./routes/events as event_routes
 import ./routes/keys as key_routes
 import ./routes/plan as plan_routes
 import ./routes/reports as report_routes
+import ./routes/statements as statement_routes
 import ./state { database, staff_rank }
 
 fn add_routes(edit router: http.Router<Text>) {
@@ -23,6 +24,7 @@ fn add_routes(edit router: http.Router<Text>) {
   event_routes.add_routes(edit router)
   aired_routes.add_routes(edit router)
   report_routes.add_routes(edit router)
+  statement_routes.add_routes(edit router)
   router.health("/healthz", () => true)
 }
 

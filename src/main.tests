@@ -813,6 +813,87 @@ test "a postponed spot that was clipped is left to book until it's replaced" wit
   })
 }
 
+const statements = "/advertisers/acme/statements"
+
+fn midnight(day: Int) -> Text { on_day(day, at("00:00:00")) }
+
+fn bill(caller: TestClient, until: Str, advertiser: Str = "acme") -> Reply {
+  caller.post("/advertisers/{advertiser}/statements", json.object().put("until", until).finish())
+}
+
+data BillLine is Json { kind: Text, purchase: Text, spot: Text, aired_at: Moment, amount: Int }
+
+// Its time is written as a day and a minute, as in "charge a a2 1 19:00 50000".
+fn BillLine.summary(self) -> Text {
+  time = "{@aired_at}".trim_prefix("2027-03-0").trim_suffix(":00.000Z").replace("T", " ")
+  "{@kind} {@purchase} {@spot} {time} {@amount}"
+}
+
+// Reads one of acme's statements, two lines at a time.
+fn lines_on(number: Int) -> List<BillLine> {
+  read_pages<BillLine>(admin(), "{statements}/{number}?limit=2", "lines")
+}
+
+// Issues acme's next statement, and checks all of it.
+fn expect_statement(number: Int, until: Str, total: Int, lines: [Str]) {
+  issued = bill(admin(), until)
+  expect issued.status() == 201
+  expect issued.int_at("number") == number and issued.int_at("total") == total
+  expect admin().get(statements).json_at("statements.{number - 1}") == issued.body
+  written = lines_on(number).map(line => line.summary())
+  expect written.join(", ") == lines.join(", ")
+}
+
+test "a statement charges for whole spots, once, and is for its advertiser and staff"
+    with scenarios {
+  with_server(() => {
+    air_a_priced_evening()
+    (acme, sue, sam) =
+      (client("advertiser", "acme"), client("staff", "sue"), client("scheduler", "sam"))
+    expect bill(sam, midnight(3)).status() == 400
+    for reader in [acme, sue] { expect bill(reader, midnight(2)).status() == 403 }
+    expect bill(sam, midnight(2)).body
+      == `{"number":1,"until":"2027-03-02T00:00:00.000Z","total":50000}`
+    for until in [midnight(2), midnight(1), "2027-03-02T00:00:00.010Z"] {
+      expect bill(sam, until).status() == 409
+    }
+
+    for reader in [acme, sue] {
+      expect reader.get("{statements}/1").body
+        == `{"number":1,"until":"2027-03-02T00:00:00.000Z","total":50000,"lines":[`
+          + `{"kind":"charge","purchase":"a","spot":"a","aired_at":"2027-03-01T19:00:00.000Z","amount":50000},`
+          + `{"kind":"charge","purchase":"c","spot":"c","aired_at":"2027-03-01T21:00:00.000Z","amount":0}]}`
+      expect reader.get(statements).int_at("statements.size") == 1
+      for number in ["0", "2", "first"] {
+        expect reader.get("{statements}/{number}").status() == 404
+      }
+    }
+
+    rival = client("advertiser", "rival")
+    for end in ["", "/1", "/2"] { expect rival.get("{statements}{end}").status() == 403 }
+    expect bill(sam, midnight(2), "rival").int_at("number") == 1
+    expect bill(sam, "2027-03-02T01:00:00Z").int_at("number") == 2
+    first = acme.get("{statements}?limit=1")
+    expect acme.get("{statements}?cursor={first.text_at("next")}").int_at("statements.0.number")
+      == 2
+  })
+}
+
+test "a replacement earns its purchase's price, once until is past its first frame" with scenarios {
+  with_server(() => {
+    air_a_priced_evening()
+    expect_statement(1, midnight(2), 50_000, ["charge a a 1 19:00 50000", "charge c c 1 21:00 0"])
+    expect schedule(admin(), [
+      on_day(2, in_place_of("b", spot("b2", "20:00:00"))),
+      on_day(3, in_place_of("b2", spot("b3", "20:00:00"))),
+    ]).status() == 204
+    move_clock(24h)
+    run_copy(3, "20:00")
+    expect_statement(2, "2027-03-03T20:00:00Z", 0, [])
+    expect_statement(3, "2027-03-03T20:00:00.040Z", 30_000, ["charge b b3 3 20:00 30000"])
+  })
+}
+
 // Drawn times are in steps of 15 seconds from 08:00, so that many of them tie.
 type Step = Int where 0 <= it <= 15
 type Commercial = acme_long | acme_short | rival_long
@@ -885,12 +966,16 @@ data Line is Json {
   purchase_state: Text = "",
 }
 
-// Reads a list to its end. `path` has a query string.
 fn all_pages(reader: TestClient, path: Str, field: Str = "spots") -> List<Line> {
-  var lines = List<Line>(), cursor = ""
+  read_pages<Line>(reader, path, field)
+}
+
+// Reads a list to its end. `path` has a query string.
+fn read_pages<T: Json + Copy + Owned>(reader: TestClient, path: Str, field: Str) -> List<T> {
+  var lines = List<T>(), cursor = ""
   loop {
     page = json.parse(reader.get("{path}&cursor={cursor}").body)
-    lines += page.at(field).decode<List<Line>>()
+    lines += page.at(field).decode<List<T>>()
     cursor = page.at("next").opt_text() else return lines
   }
 }
@@ -1101,12 +1186,27 @@ fn set_up_customer(name: Str) -> Customer {
   _ = report(machine, ad + [switch("07:00:00", "main")])
   _ = aired_since("00:00:00")
 
+  // This one is whole, so the statement has a line.
+  paid = priced(open_spot("{name}-4", at("08:00:00")), "{length}")
+    .replace("acme-ad", "{name}-paid")
+    .replace("acme", name)
+  _ = schedule(scheduler, [paid])
+  _ = report(machine, played("08:{minute}:25", "08:{minute}:55", "{name}-paid"))
+  expect bill(scheduler, at("09:00:00"), name).int_at("total") == length
+
   spare = admin().post("/keys", key_for("advertiser", name))
   revoke_spare = admin().new_request("DELETE", "/keys/{spare.text_at("id")}", "")
   Customer {
     people: [client("advertiser", name)],
     staff: [admin(), scheduler, machine],
-    staff_only: ["/keys/*", "/plan/*", "/events", "/aired", "/owed"],
+    staff_only: [
+      "/keys/*",
+      "/plan/*",
+      "/events",
+      "/aired",
+      "/owed",
+      "POST /advertisers/:advertiser/statements",
+    ],
     refused: [(scheduler, "/keys/*"), (machine, "/* except /events /healthz")],
     leavers: [(as_user("{name}-spare").with_login(spare), revoke_spare)],
   }

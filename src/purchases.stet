@@ -1,15 +1,18 @@
 // A purchase is a spot that replaces none, with its replacement, that one's replacement and so on.
 import ./delivery { Outcome }
+import ./frames { Frame }
+import ./ledger { Charge, Charges }
 import ./lineup { Lineup }
-import ./plan { Item, Plan }
+import ./plan { Item, Plan, Price }
+import ./state { State }
 
 pub type PurchaseState = delivered | waiting | owed
 
 // What became of one of a purchase's spots.
-pub data Attempt { spot: Text, outcome: Outcome }
+pub data Attempt { spot: Text, outcome: Outcome, aired_at: Frame? }
 
-// `id` is its first spot's.
-pub data Purchase { id: Text, attempts: List<Attempt> }
+// It has its first spot's id and price.
+pub data Purchase { id: Text, price: Price, attempts: List<Attempt> }
 
 // Returns the purchase that begins with this spot, or none if the spot is a replacement.
 pub fn Purchase.begun_by(edit lineup: Lineup, items: Plan, id: Str, first: Item) -> Purchase? {
@@ -21,11 +24,12 @@ pub fn Purchase.begun_by(edit lineup: Lineup, items: Plan, id: Str, first: Item)
     attempts.push(Attempt.of(edit lineup, next, spot))
   }
 
-  Purchase { id, attempts }
+  Purchase { id, price: first.booking?.price else 0, attempts }
 }
 
 fn Attempt.of(edit lineup: Lineup, id: Str, spot: Item) -> Attempt {
-  Attempt { spot: id, outcome: lineup.verdict_on(id, spot).outcome }
+  outcome = lineup.verdict_on(id, spot).outcome
+  Attempt { spot: id, outcome, aired_at: lineup.airings_of(id, spot).first()?.span().from }
 }
 
 fn Purchase.containing(edit lineup: Lineup, items: Plan, spot_id: Str) -> Purchase {
@@ -46,6 +50,45 @@ pub fn Purchase.state(self) -> PurchaseState {
 
   if @attempts.any(attempt => attempt.outcome is :whole) { return :delivered }
   if @attempts.any(attempt => attempt.outcome is :pending) { :waiting } else { :owed }
+}
+
+spec fn earns(attempt: Attempt, until: Int) -> Bool {
+  attempt.outcome is :whole and attempt.aired_at is some(start) and start < until
+}
+
+// Returns the charge for the earliest airing that began before `until` and made a spot whole.
+fn Purchase.charge(self, until: Frame) -> Charge? {
+  claim (result is not none) == any attempt in @attempts { earns(attempt, until) }
+  claim if result is some(charge) {
+    charge.amount == @price
+      and any attempt in @attempts {
+        earns(attempt, until)
+          and attempt.spot == charge.spot
+          and attempt.aired_at == charge.aired_at
+      }
+      and every attempt in @attempts {
+        if earns(attempt, until) and attempt.aired_at is some(start) { charge.aired_at <= start }
+      }
+  }
+
+  candidates = @attempts.filter_map(attempt => {
+    aired_at = try attempt.aired_at
+    if attempt.outcome is not :whole or aired_at >= until { return none }
+    Charge { spot: attempt.spot, aired_at, amount: @price }
+  })
+
+  copy try candidates.min_by(charge => charge.aired_at)
+}
+
+// Returns what all of an advertiser's purchases have earned by airings that began before `until`.
+pub fn charges_earned(state: State, advertiser: Str, until: Frame, now: Moment) -> Charges {
+  var lineup = Lineup(state, now), earned = Charges()
+  for row in state.plan.all_by(it => it.advertiser_and_start).under(advertiser) {
+    purchase = Purchase.begun_by(edit lineup, state.plan, row.key(), row.value()) else continue
+    if purchase.charge(until) is some(charge) { earned[purchase.id] = charge }
+  }
+
+  earned
 }
 
 pub data Membership { purchase: Text, purchase_state: PurchaseState }
