@@ -894,6 +894,156 @@ test "a replacement earns its purchase's price, once until is past its first fra
   })
 }
 
+// Plans the items, has main run a copy on each of the minutes, and ends at 23:00 on March 4.
+fn air_copies(items: [Text], minutes: [Str]) {
+  air_an_evening(items, minutes.flat_map(minute => played("{minute}:00", "{minute}:30")))
+  move_clock(72h)
+}
+
+fn two_priced_spots() -> List<Text> {
+  [priced(spot("a", "19:00:00"), "50000"), priced(spot("b", "20:00:00"), "30000")]
+}
+
+test "a late switch reverses a charge once, and leaves its statement as it was" with scenarios {
+  with_server(() => {
+    air_copies([priced(spot("a", "20:00:00"), "50000")], ["20:00"])
+    expect_statement(1, midnight(2), 50_000, ["charge a a 1 20:00 50000"])
+    first = admin().get("{statements}/1").body
+
+    expect report(client("machine", "backup"), [switch("20:00:12", "backup")]).status() == 204
+    expect owed() == ["a"]
+    expect_statement(2, midnight(3), -50_000, ["reversal a a 1 20:00 -50000"])
+    kill()
+    start([])
+    expect_statement(3, midnight(4), 0, [])
+    expect admin().get("{statements}/1").body == first
+  })
+}
+
+test "a late report passes an airing's charge to another purchase" with scenarios {
+  with_server(() => {
+    air_copies(two_priced_spots(), ["19:10"])
+    expect_statement(1, midnight(2), 50_000, ["charge a a 1 19:10 50000"])
+    run_copy(1, "19:00")
+    expect_statement(2, midnight(3), 30_000, [
+      "reversal a a 1 19:10 -50000",
+      "charge a a 1 19:00 50000",
+      "charge b b 1 19:10 30000",
+    ])
+  })
+}
+
+test "a purchase with two whole spots is charged once, for the earlier airing" with scenarios {
+  with_server(() => {
+    air_copies(
+      [priced(spot("a", "20:00:00"), "50000"), in_place_of("a", spot("a2", "21:00:00"))],
+      ["21:00"],
+    )
+    primary = client("machine", "main")
+    expect report(primary, [event("started", "20:00:00")]).status() == 204
+    expect_statement(1, midnight(2), 50_000, ["charge a a2 1 21:00 50000"])
+    expect report(primary, [event("stopped", "20:00:30")]).status() == 204
+    expect_statement(2, midnight(3), 0, [
+      "reversal a a2 1 21:00 -50000",
+      "charge a a 1 20:00 50000",
+    ])
+  })
+}
+
+test "an admin's corrections reach the next statement" with scenarios {
+  with_server(() => {
+    air_copies(two_priced_spots(), ["19:00", "20:00"])
+    expect bill(admin(), midnight(2)).int_at("total") == 80_000
+    cheaper = priced(spot("a", "19:00:00"), "45000")
+    expect schedule(client("scheduler", "sam"), [cheaper]).status() == 409
+    expect schedule(admin(), [cheaper]).status() == 204
+      and admin().delete("/plan/b").status() == 204
+    expect_statement(2, midnight(3), -35_000, [
+      "reversal a a 1 19:00 -50000",
+      "charge a a 1 19:00 45000",
+      "reversal b b 1 20:00 -30000",
+    ])
+
+    expect schedule(admin(), [cheaper.replace(`"acme"`, `"rival"`)]).status() == 204
+    expect bill(admin(), midnight(4), "rival").int_at("total") == 45_000
+    expect_statement(3, midnight(4), -45_000, ["reversal a a 1 19:00 -45000"])
+  })
+}
+
+data BillHead is Json { number: Int, until: Moment, total: Int }
+
+// Goes through acme's statements as an accountant would, and returns the charges that stand.
+fn audit() -> Map<Text, BillLine> {
+  var standing = Map<Text, BillLine>()
+  heads = read_pages<BillHead>(admin(), "{statements}?limit=2", "statements")
+  for index, head in heads {
+    expect head.number == index + 1 and (index == 0 or heads[index - 1].until < head.until)
+    lines = lines_on(head.number)
+    expect head.total == lines.sum(line => line.amount)
+    expect lines == lines.sorted_by(line => (line.purchase[..], line.kind == "charge"))
+    before = copy standing
+    for line in lines {
+      if line.kind == "charge" {
+        expect not standing.has(line.purchase) and before.get(line.purchase) != line
+        standing[line.purchase] = line
+      } else {
+        expect standing.swap_remove(line.purchase)
+          == BillLine { ..line, kind: "charge", amount: -line.amount }
+      }
+    }
+
+    expect Set.of(standing.map((_, line) => line.aired_at)).size == standing.size
+  }
+
+  standing
+}
+
+fn standing_charges() -> List<Text> { audit().map((_, line) => line.summary()).sorted() }
+
+test "statements that are requested at once, during a late report, bill nothing twice"
+    with scenarios {
+  with_server(() => {
+    air_copies(two_priced_spots(), ["19:10"])
+    (sam, primary) = (client("scheduler", "sam"), client("machine", "main"))
+    statuses = simulate(only: [], () => tasks.map_index(4, i => {
+      if i == 0 {
+        return report(primary, played("19:00:00", "19:00:30")).status()
+      }
+
+      bill(sam, midnight(max(i, 2))).status()
+    }))
+
+    // The two for March 2 are both refused if the one for March 3 comes first.
+    expect statuses is [204, 201, 409, 201] | [204, 409, 201, 201] | [204, 409, 409, 201]
+    expect bill(sam, midnight(4)).int_at("number") == statuses.count(status => status == 201) + 1
+    expect standing_charges() == ["charge a a 1 19:00 50000", "charge b b 1 19:10 30000"]
+  })
+}
+
+test "whatever fails, an acknowledged statement is kept and a retry bills nothing twice"
+    with scenarios {
+  with_server(() => {
+    air_copies(two_priced_spots(), ["19:00", "20:00"])
+    untils = [at("19:30:00"), at("20:30:00")]
+    replies = simulate(() => tasks.map_index(2, i => bill(admin(), untils[i])))
+    for reply in replies {
+      if reply.end is :status(201) { expect admin().get(statements).body.contains(reply.body) }
+    }
+
+    for until in untils { _ = bill(admin(), until) }
+    expect standing_charges() == ["charge a a 1 19:00 50000", "charge b b 1 20:00 30000"]
+  })
+}
+
+test "a statement that's retried with its idempotency key gets the first reply" with scenarios {
+  with_server(() => {
+    air_copies(two_priced_spots(), ["19:00"])
+    caller = admin().with_header("idempotency-key", "march")
+    first = bill(caller, midnight(2))
+    expect first.status() == 201 and bill(caller, midnight(2)).body == first.body
+  })
+}
+
 // Drawn times are in steps of 15 seconds from 08:00, so that many of them tie.
 type Step = Int where 0 <= it <= 15
 type Commercial = acme_long | acme_short | rival_long
