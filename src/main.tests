@@ -1102,6 +1102,7 @@ fn air_a_drawn_morning(spots: [DrawnSpot], plays: [DrawnPlay], failover: Step) {
   expect report(client("machine", "main"), events).status() == 204
 }
 
+data BookingLine { replaces: Text?, price: Int = 0 }
 data AiredLine { start: Moment, frames: Int, late_frames: Int }
 
 // A spot in any of the lists, or an item of the plan.
@@ -1111,6 +1112,7 @@ data Line is Json {
   frames: Int,
   outcome: Text = "",
   delivered_frames: Int = 0,
+  booking: BookingLine?,
   aired: AiredLine?,
   purchase: Text = "",
   purchase_state: Text = "",
@@ -1231,6 +1233,110 @@ test "postponing spots to another day, once their starts have passed, changes no
   })
 }
 
+type Correction =
+  | reprice(SpotNumber, u8)
+  | remove(SpotNumber)
+  | late_switch(Step, Bool)
+  | late_stop(Step, Commercial)
+
+// Some are refused, as when the spot has a replacement or the frame has another switch.
+fn Correction.send(self, spots: [DrawnSpot], primary: TestClient) {
+  reply = match self {
+    :reprice(number, price) =>
+      schedule(admin(), [priced(spots[number].json("s{number}"), "{price}")])
+    :remove(number) => admin().delete("/plan/s{number}")
+    :late_switch(step, is_to_main) =>
+      report(primary, [switch(clock_at(step), if is_to_main { "main" } else { "backup" })])
+    :late_stop(step, commercial) =>
+      report(primary, [event("stopped", clock_at(step), commercial.name)])
+  }
+
+  expect reply.status() is 204 | 404 | 409
+}
+
+fn first_of_purchase(line: Line, lines: [Line]) -> Line {
+  original = line.booking?.replaces else return line
+  first_of_purchase(
+    lines.first_where(other => other.id == original) else panic("it's listed"),
+    lines,
+  )
+}
+
+// Works out acme's purchases from its spots' outcomes, and compares the reports and the bills.
+fn expect_account_follows_outcomes(until: Moment) {
+  lines = all_pages(admin(), "/advertisers/acme/spots?limit=3")
+  var earned = List<Text>(), left_to_book = List<Text>(), delivered = 0
+  firsts = lines.filter(line => line.booking?.replaces is none)
+  for first in firsts {
+    own = lines.filter(line => first_of_purchase(line, lines).id == first.id)
+    whole = own.filter(line => line.outcome == "whole")
+    state = if not whole.is_empty() {
+      "delivered"
+    } else if own.any(line => line.outcome == "pending") {
+      "waiting"
+    } else {
+      "owed"
+    }
+
+    expect own.all(line => line.purchase == first.id and line.purchase_state == state)
+    if state == "delivered" { delivered += 1 }
+    if state == "owed" { left_to_book.push(own[own.size - 1].id) }
+
+    (aired_at, id) =
+      whole.filter_map(line => ((try line.aired).start, line.id)).sorted().first() else continue
+    amount = first.booking?.price else panic("it's a spot")
+    if aired_at < until {
+      earned.push(
+        BillLine { kind: "charge", purchase: first.id, spot: id, aired_at, amount }.summary()
+      )
+    }
+  }
+
+  expect standing_charges() == earned.sorted()
+  expect to_book().filter(id => lines.any(line => line.id == id)).sorted() == left_to_book.sorted()
+  totals = admin().get("/advertisers/acme/totals")
+  expect totals.int_at("purchases") == firsts.size
+    and totals.int_at("purchases_delivered") == delivered
+}
+
+test "purchases and statements follow from the spots' outcomes, through any corrections" (
+  spots: [DrawnSpot; 7],
+  plays: [DrawnPlay; 8],
+  failover: Step,
+  prices: [u8; 7],
+  is_replacement: [Bool; 7],
+  rounds: [[Correction; 2]; 3],
+) with scenarios {
+  set_time_limit(2m)
+  with_server(() => {
+    air_a_drawn_morning(spots, plays, failover)
+
+    // A replacement takes the place of acme's spot before it, where the plan allows that.
+    var previous = "none"
+    for number in List.filled_by(spots.size, n => n).sorted_by(n => spots[n].start) {
+      item = spots[number].json("s{number}")
+      expect schedule(admin(), [priced(item, "{prices[number]}")]).status() == 204
+      if is_replacement[number] {
+        expect schedule(admin(), [in_place_of(previous, item)]).status() is 204 | 409
+      }
+
+      if spots[number].commercial is not :rival_long { previous = "s{number}" }
+    }
+
+    primary = client("machine", "main")
+    var issued = List<Text>()
+    for round, corrections in rounds {
+      until = at(clock_at(6 + 6 * round))
+      expect bill(admin(), until).status() == 201
+      expect_account_follows_outcomes(json.decode<Moment>(json.quote(until)))
+      issued.push(admin().get("{statements}/{round + 1}").body)
+      for correction in corrections { correction.send(spots, primary) }
+    }
+
+    for index, body in issued { expect admin().get("{statements}/{index + 1}").body == body }
+  })
+}
+
 test "an advertiser can't tell that a rival has booked anything" with scenarios {
   set_time_limit(5m)
   two_worlds.run(with_server, worlds => {
@@ -1246,12 +1352,17 @@ test "an advertiser can't tell that a rival has booked anything" with scenarios 
       replacement("r4", "r2", "rival"),
     ]
 
-    _ = worlds.secretly(
-      owner: rival,
-      outsiders: [acme, backup, anonymous()],
-      () => schedule(admin(), secret),
-    )
+    _ = worlds.secretly(owner: rival, outsiders: [acme, backup, anonymous()], () => {
+      _ = schedule(admin(), secret)
+      bill(admin(), at("23:00:00"), "rival")
+    })
+
+    _ = bill(admin(), at("22:00:00"))
     worlds.also_get([
+      "/advertisers/acme/statements",
+      "/advertisers/acme/statements/1",
+      "/advertisers/rival/statements",
+      "/advertisers/rival/statements/1",
       "/advertisers/acme/totals",
       "/advertisers/acme/spots",
       "/advertisers/acme/spots?limit=1",
