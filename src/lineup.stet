@@ -255,6 +255,7 @@ pub fn Lineup.verdict_on(edit self, id: Str, spot: Item) -> Verdict {
       @now,
     )
   claim result.booked_frames == spot.length
+  claim result.aired_at == @given(spot.content, id).first()?.span().from
   claim result.delivered_frames
     == if @given(spot.content, id).first() is some(own) {
       delivery.frames_shown(own, spot.length)
@@ -269,6 +270,7 @@ pub fn Lineup.verdict_on(edit self, id: Str, spot: Item) -> Verdict {
     outcome: delivery.judge(booking.hours, spot.length, airing, @now),
     booked_frames: spot.length,
     delivered_frames: airing.map(aired => delivery.delivered_frames(aired, spot.length)) else 0,
+    aired_at: airing?.span().from,
   }
 }
 

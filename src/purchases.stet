@@ -1,15 +1,15 @@
 // A purchase is a spot that replaces none, with its replacement, that one's replacement and so on.
-import ./delivery { Outcome }
 import ./frames { Frame }
 import ./ledger { Charge, Charges }
 import ./lineup { Lineup }
 import ./plan { Item, Plan, Price }
 import ./state { State }
+import ./totals { Verdict }
 
 pub type PurchaseState = delivered | waiting | owed
 
 // What became of one of a purchase's spots.
-pub data Attempt { spot: Text, outcome: Outcome, aired_at: Frame? }
+pub data Attempt { spot: Text, verdict: Verdict }
 
 // It has its first spot's id and price.
 pub data Purchase { id: Text, price: Price, attempts: List<Attempt> }
@@ -18,18 +18,13 @@ pub data Purchase { id: Text, price: Price, attempts: List<Attempt> }
 pub fn Purchase.begun_by(edit lineup: Lineup, items: Plan, id: Str, first: Item) -> Purchase? {
   if first.booking?.replaces is not none { return none }
 
-  var attempts: List<Attempt> = [Attempt.of(edit lineup, id, first)]
+  var attempts: List<Attempt> = [Attempt { spot: id, verdict: lineup.verdict_on(id, first) }]
   while plan.replacement_for(items, attempts[attempts.size - 1].spot) is some(next) {
     spot = items.get(next) else panic("the index has just found it")
-    attempts.push(Attempt.of(edit lineup, next, spot))
+    attempts.push(Attempt { spot: next, verdict: lineup.verdict_on(next, spot) })
   }
 
   Purchase { id, price: first.booking?.price else 0, attempts }
-}
-
-fn Attempt.of(edit lineup: Lineup, id: Str, spot: Item) -> Attempt {
-  outcome = lineup.verdict_on(id, spot).outcome
-  Attempt { spot: id, outcome, aired_at: lineup.airings_of(id, spot).first()?.span().from }
 }
 
 fn Purchase.containing(edit lineup: Lineup, items: Plan, spot_id: Str) -> Purchase {
@@ -42,18 +37,18 @@ fn Purchase.containing(edit lineup: Lineup, items: Plan, spot_id: Str) -> Purcha
 }
 
 pub fn Purchase.state(self) -> PurchaseState {
-  claim (result is :delivered) == any attempt in @attempts { attempt.outcome is :whole }
+  claim (result is :delivered) == any attempt in @attempts { attempt.verdict.outcome is :whole }
 
   // Nobody is told to replace a purchase that ran or still could, and no other is left off the
   // list.
-  claim (result is :owed) == every attempt in @attempts { attempt.outcome.is_owed }
+  claim (result is :owed) == every attempt in @attempts { attempt.verdict.outcome.is_owed }
 
-  if @attempts.any(attempt => attempt.outcome is :whole) { return :delivered }
-  if @attempts.any(attempt => attempt.outcome is :pending) { :waiting } else { :owed }
+  if @attempts.any(attempt => attempt.verdict.outcome is :whole) { return :delivered }
+  if @attempts.any(attempt => attempt.verdict.outcome is :pending) { :waiting } else { :owed }
 }
 
 spec fn earns(attempt: Attempt, until: Int) -> Bool {
-  attempt.outcome is :whole and attempt.aired_at is some(start) and start < until
+  attempt.verdict.outcome is :whole and attempt.verdict.aired_at is some(start) and start < until
 }
 
 // Returns the charge for the earliest airing that began before `until` and made a spot whole.
@@ -64,16 +59,18 @@ fn Purchase.charge(self, until: Frame) -> Charge? {
       and any attempt in @attempts {
         earns(attempt, until)
           and attempt.spot == charge.spot
-          and attempt.aired_at == charge.aired_at
+          and attempt.verdict.aired_at == charge.aired_at
       }
       and every attempt in @attempts {
-        if earns(attempt, until) and attempt.aired_at is some(start) { charge.aired_at <= start }
+        if earns(attempt, until) and attempt.verdict.aired_at is some(start) {
+          charge.aired_at <= start
+        }
       }
   }
 
   candidates = @attempts.filter_map(attempt => {
-    aired_at = try attempt.aired_at
-    if attempt.outcome is not :whole or aired_at >= until { return none }
+    aired_at = try attempt.verdict.aired_at
+    if attempt.verdict.outcome is not :whole or aired_at >= until { return none }
     Charge { spot: attempt.spot, aired_at, amount: @price }
   })
 

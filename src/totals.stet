@@ -1,10 +1,16 @@
 // Adds up spots' verdicts, and the purchases that they begin.
 import json { Json }
 import ./delivery { Outcome }
-import ./frames { Length }
+import ./frames { Frame, Length }
 import ./purchases { PurchaseState }
 
-pub data Verdict { outcome: Outcome, booked_frames: Length, delivered_frames: Int }
+// `aired_at` is when the spot's airing began.
+pub data Verdict {
+  outcome: Outcome,
+  booked_frames: Length,
+  delivered_frames: Int,
+  aired_at: Frame?,
+}
 
 pub data Totals is Json {
   booked: Int,

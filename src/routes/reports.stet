@@ -28,9 +28,11 @@ fn show_totals(reader: AccountReader, request: Request, period: Period) -> Accou
     var verdicts = List<Verdict>(), bought = List<PurchaseState>()
     for row in reader.spots(state, period.span(state.rate())) {
       (id, spot) = (row.key(), row.value())
-      verdicts.push(lineup.verdict_on(id, spot))
       if Purchase.begun_by(edit lineup, state.plan, id, spot) is some(purchase) {
         bought.push(purchase.state())
+        verdicts.push(purchase.attempts[0].verdict)
+      } else {
+        verdicts.push(lineup.verdict_on(id, spot))
       }
     }
 
