@@ -58,15 +58,9 @@ pub fn Ledger.next_number(self, advertiser: Str, until: Frame) -> Int? {
   if last.until < until { number + 1 } else { none }
 }
 
-// Issues the statement that leaves just the `earned` charges standing, and returns it with its
-// number. It returns none, and changes nothing, if the account has no next number.
-pub fn Ledger.issue(
-  edit self,
-  advertiser: Str,
-  until: Frame,
-  earned: Charges,
-) -> (Int, Statement)? {
-  number = try @next_number(advertiser, until)
+// Issues the statement that leaves just the `earned` charges standing.
+pub fn Ledger.issue(edit self, advertiser: Str, until: Frame, earned: Charges) -> Statement {
+  number = @next_number(advertiser, until) else panic("the route refuses an until that's no later")
   var total = 0
   for (_, purchase) in @standing.keys_in(:under(advertiser)) {
     charge = @standing.get((advertiser, purchase)) else panic("its key was just read")
@@ -83,7 +77,7 @@ pub fn Ledger.issue(
 
   statement = Statement { until, total }
   @statements.insert((advertiser, number), statement)
-  (number, statement)
+  statement
 }
 
 // Returns the line's amount.

@@ -40,8 +40,8 @@ test "each statement has just the lines that take an account from what stood to 
       }
     }
 
-    (number, _) = ledger.issue(advertiser, until, earned) else panic("it was refused")
-    expect number == past.size and ledger.lines_of(advertiser, number) == expected
+    _ = ledger.issue(advertiser, until, earned)
+    expect ledger.lines_of(advertiser, past.size) == expected
     expect ledger.statements.all().under(advertiser).values().sum(statement => statement.total)
       == earned.values().sum(charge => Int(charge.amount))
     past.push(earned)
@@ -54,9 +54,9 @@ fn one_charge(amount: Price) -> Charges {
 
 test "a statement that's no later than the last is refused, and uses up no number" {
   var ledger = Ledger()
-  expect ledger.issue("acme", 10, one_charge(7)) == (1, Statement { until: 10, total: 7 })
-  expect ledger.issue("acme", each(9, 10), Charges()) is none
-  expect ledger.issue("acme", 11, Charges()) == (2, Statement { until: 11, total: -7 })
+  expect ledger.issue("acme", 10, one_charge(7)) == Statement { until: 10, total: 7 }
+  expect ledger.next_number("acme", each(9, 10)) is none and ledger.next_number("acme", 11) == 2
+  expect ledger.issue("acme", 11, Charges()) == Statement { until: 11, total: -7 }
 }
 
 // Only this module can make the edits that these rules are there to refuse.

@@ -1020,6 +1020,28 @@ test "statements that are requested at once, during a late report, bill nothing 
   })
 }
 
+test "a statement takes in a correction that was saved while it was being worked out"
+    with scenarios {
+  (is_report, total) = each((true, 80_000), (false, 45_000))
+  with_server(() => {
+    air_copies(two_priced_spots(), ["19:10"])
+    primary = client("machine", "main")
+    seen = simulate(only: [], () => tasks.map_index(2, i => {
+      if i == 0 { return bill(admin(), midnight(2)) }
+      correction = if is_report {
+        report(primary, played("19:00:00", "19:00:30"))
+      } else {
+        schedule(admin(), [priced(spot("a", "19:00:00"), "45000")])
+      }
+
+      expect correction.status() == 204
+      admin().get(statements)
+    }))
+
+    if seen[1].int_at("statements.size") == 0 { expect seen[0].int_at("total") == total }
+  })
+}
+
 test "whatever fails, an acknowledged statement is kept and a retry bills nothing twice"
     with scenarios {
   with_server(() => {

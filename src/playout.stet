@@ -91,6 +91,10 @@ pub fn PlayoutLog.only_adds_to(self, before: PlayoutLog) -> Bool {
     and @switches.all_old_rows(before.switches, _ => false)
 }
 
+pub fn PlayoutLog.is_same_as(self, before: PlayoutLog) -> Bool {
+  @is_changed_only_by(before, reporter: none)
+}
+
 // Whether `reporter`, which is none if the caller isn't a machine, may have made every change.
 pub fn PlayoutLog.is_changed_only_by(self, before: PlayoutLog, reporter: Text?) -> Bool {
   @starts.all_changes(before.starts, ((machine, _), _, _) => reporter == machine)

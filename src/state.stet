@@ -36,6 +36,9 @@ pub type State {
   pub plan: Plan = store.Table(),
   pub log: PlayoutLog = PlayoutLog(),
   pub ledger: Ledger = Ledger(),
+
+  // Counts the changes to the plan and the log, to tell whether verdicts are out of date.
+  pub revision: Int = 0,
 }
 
 pub State is store.Tables
@@ -67,9 +70,14 @@ pub State is saved_state.Stored {
     }
   }
 
+  fn add_to_change(before: State, edit after: State, edit _tx: Tx) {
+    is_same_plan = after.plan.all_changes(before.plan, (_, _, _) => false)
+    if not (is_same_plan and after.log.is_same_as(before.log)) { after.revision += 1 }
+  }
+
   fn rules(before: State, after: State, edit tx: Tx) {
     // A new table won't compile until it's listed here.
-    State { frame_rate, keys, plan, log, ledger } = after
+    State { frame_rate, keys, plan, log, ledger, revision: _ } = after
     is_admin = tx.role >= admin_rank
 
     same_rate = before.frame_rate is none or frame_rate == before.frame_rate

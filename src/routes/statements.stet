@@ -13,7 +13,11 @@ import /src/state { database }
 import ./queries { Paging }
 
 pub fn add_routes(edit router: http.Router<Text>) {
-  router.write("POST /advertisers/:advertiser/statements", issue)
+  // A change only gets a second by default. This is as long as a report may take.
+  router.with(http.Options { cpu: 30s }, group => {
+    group.write("POST /advertisers/:advertiser/statements", issue)
+  })
+
   router.read("GET /advertisers/:advertiser/statements", list)
   router.read("GET /advertisers/:advertiser/statements/:number", show)
 }
@@ -30,13 +34,26 @@ fn issue(scheduler: Scheduler, request: Request, advertiser: Name, new: NewState
   now = Clock.now()
   error.check(new.until <= now, "until can't be in the future", code: "in_future")
 
-  database.write(request, scheduler.caller, (state, _) => {
-    until = state.rate().frame_at(new.until)
-    earned = purchases.charges_earned(state, advertiser, until, now)
-    (number, statement) = state.ledger.issue(advertiser, until, earned) else fail error.conflict(
+  // Other writers wait for a change, so the slow part is done first. It's only done again inside
+  // the change if the plan or the log has moved on, since a steady run of reports would starve a
+  // retry.
+  until = database.state().rate().frame_at(new.until)
+  (revision, draft) = database.read(request, state => {
+    (state.revision, Frozen.of(purchases.charges_earned(state, advertiser, until, now)))
+  })
+
+  database.write(request, scheduler.caller, (state, tx) => {
+    number = state.ledger.next_number(advertiser, until) else fail error.conflict(
       "until has to be later than the last statement's",
       code: "already_billed",
     )
+    earned = if state.revision == revision {
+      draft
+    } else {
+      Frozen.of(purchases.charges_earned(state, advertiser, until, tx.now))
+    }
+
+    statement = state.ledger.issue(advertiser, until, earned)
     http.json_of(201, StatementView.of(number, statement, state.rate()))
   })
 }
