@@ -6,16 +6,21 @@ import settings
 import web
 
 data Issued is Json { token: Text }
-data Booking { advertiser: Text, from: Moment, until: Moment }
+data Booking { advertiser: Text, from: Moment, until: Moment, price: Int? = none }
 data Spot { id: Text, content: Text, start: Moment, frames: Int, booking: Booking }
 data Plan is Json { items: List<Spot> }
 data Event { kind: Text, at: Moment, content: Text? = none, to: Text? = none }
 Event is Json { kind as "type" }
 data Events is Json { events: List<Event> }
 data Totals is Json { booked: Int, whole: Int, clipped: Int, moved: Int, missed: Int }
+data NewStatement is Json { until: Moment }
+data Line { purchase: Text, amount: Int }
+data Statement is Json { total: Int, lines: List<Line> = [], next: Text? }
 
 const admin_token = "a-long-token-for-tests"
 const spot_count = 5800  // Their plan is just under 1 MiB.
+const billed_count = 20_000
+const top_price = 10_000_000_000
 const first_start = Moment.from_seconds(1_700_000_000)
 
 // Starts the server and waits until it's ready, or returns none if it exits instead.
@@ -76,12 +81,54 @@ fn playout() -> Events {
   Events { events }
 }
 
+// Books and airs another advertiser's spots at this price, with the longest ids. They begin once
+// acme's are over.
+fn air_billed_spots(admin: web.Client, machine: web.Client, price: Int) {
+  for batch in List.filled_by(billed_count, n => n).chunks(2500) {
+    var items = List<Spot>(), events = List<Event>()
+    for n in batch {
+      at = first_start + 200h + 1m * n
+      booking = Booking { advertiser: "big", from: at, until: at + 1h, price }
+      items.push(Spot { id: n.zero_pad(64), content: "long-run", start: at, frames: 750, booking })
+      events.push(Event { kind: "started", at, content: "long-run" })
+      events.push(Event { kind: "stopped", at: at + 30s, content: "long-run" })
+    }
+
+    post(admin, "/plan", json.encode(Plan { items }))
+    post(machine, "/events", json.encode(Events { events }))
+  }
+}
+
+fn check_statement(admin: web.Client, number: Int, line_count: Int, total: Int) {
+  var lines = List<Line>(), cursor = ""
+  loop {
+    page =
+      admin.get_json<Statement>("/advertisers/big/statements/{number}?limit=1000&cursor={cursor}")
+    if page.total != total { panic("statement {number} has a total of {page.total}") }
+    lines += page.lines
+    cursor = page.next else break
+  }
+
+  if lines.size != line_count { panic("statement {number} has {lines.size} lines") }
+  if lines.sum(line => line.amount) != total { panic("statement {number} doesn't add up") }
+  if not lines.map(line => line.purchase).is_sorted() {
+    panic("statement {number} is out of order")
+  }
+}
+
 fn main() {
   var server = start("25") else panic("the server didn't start")
   admin = client(admin_token)
   machine = client(admin.post_json<Issued>("/keys", `{"role":"machine","name":"main"}`).token)
   post(admin, "/plan", json.encode(plan()))
   post(machine, "/events", json.encode(playout()))
+
+  // The second statement reverses every charge of the first, and makes it again.
+  for round, price in [top_price, 1] {
+    air_billed_spots(admin, machine, price)
+    until = first_start + 1000h + 1h * round
+    post(admin, "/advertisers/big/statements", json.encode(NewStatement { until }))
+  }
 
   _ = exec.stop(server, :kill, 0s)
   if start("30") is some(unwanted) {
@@ -93,6 +140,8 @@ fn main() {
   totals = admin.get_json<Totals>("/advertisers/acme/totals")
   expected = Totals { booked: spot_count, whole: 4560, clipped: 580, moved: 80, missed: 580 }
   if totals != expected { panic("the totals are {totals}") }
+  check_statement(admin, 1, billed_count, billed_count * top_price)
+  check_statement(admin, 2, 2 * billed_count, billed_count * (1 - top_price))
 
   if exec.stop(server, :term, 10s) is not :exited(0) { panic("the server didn't stop cleanly") }
 }
