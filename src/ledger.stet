@@ -58,26 +58,82 @@ pub fn Ledger.next_number(self, advertiser: Str, until: Frame) -> Int? {
   if last.until < until { number + 1 } else { none }
 }
 
+// Whether only this account's charges differ from `before`, by `amount` in all, and the lines by as
+// much.
+spec fn Ledger.has_billed(self, before: Ledger, advertiser: Str, amount: Int) -> Bool {
+  amount == @standing.sum_change(before.standing, charge => charge.amount)
+    and amount == @lines.sum_change(before.lines, line => line.amount())
+    and every key: (Text, Text) {
+      key.0 == advertiser or @standing.row(key) == before.standing.row(key)
+    }
+}
+
 // Issues the statement that leaves just the `earned` charges standing.
 pub fn Ledger.issue(edit self, advertiser: Str, until: Frame, earned: Charges) -> Statement {
+  claim every purchase: Text {
+    @standing.row((advertiser, purchase)) == earned.get(purchase)
+  }
+
+  claim @has_billed(old self, advertiser, result.total)
+
   number = @next_number(advertiser, until) else panic("the route refuses an until that's no later")
+  reversed = @reverse_unearned(advertiser, number, earned)
+  statement = Statement { until, total: reversed + @charge_unbilled(advertiser, number, earned) }
+  @statements.insert((advertiser, number), statement)
+  statement
+}
+
+// Returns the sum of the lines that it adds.
+fn Ledger.reverse_unearned(edit self, advertiser: Str, number: Int, earned: Charges) -> Int {
+  claim @has_billed(old self, advertiser, result)
+  claim every purchase: Text {
+    stood = (old @standing).row((advertiser, purchase))
+    @standing.row((advertiser, purchase))
+      == if stood == earned.get(purchase) { stood } else { none }
+  }
+
   var total = 0
-  for (_, purchase) in @standing.keys_in(:under(advertiser)) {
+  keys = @standing.keys_in(:under(advertiser))
+  for done, (_, purchase) in keys {
+    invariant @has_billed(old self, advertiser, total)
+    invariant every id: Text {
+      stood = (old @standing).row((advertiser, id))
+      is_reversed = stood != earned.get(id) and any i in 0..done { keys[i].1 == id }
+      @standing.row((advertiser, id)) == if is_reversed { none } else { stood }
+    }
+
     charge = @standing.get((advertiser, purchase)) else panic("its key was just read")
     if earned.get(purchase) == charge { continue }
     @standing.remove((advertiser, purchase))
     total += @add_line(advertiser, number, purchase, Line { kind: :reversal, charge })
   }
 
+  total
+}
+
+// Returns the sum of the lines that it adds.
+fn Ledger.charge_unbilled(edit self, advertiser: Str, number: Int, earned: Charges) -> Int {
+  claim @has_billed(old self, advertiser, result)
+  claim every purchase: Text {
+    @standing.row((advertiser, purchase))
+      == ((old @standing).row((advertiser, purchase)) else earned.get(purchase))
+  }
+
+  var total = 0
   for purchase, charge in earned {
+    invariant @has_billed(old self, advertiser, total)
+    invariant every id: Text {
+      stood = (old @standing).row((advertiser, id))
+      @standing.row((advertiser, id))
+        == if _rest.has(id) { stood } else { stood else earned.get(id) }
+    }
+
     if @standing.has((advertiser, purchase)) { continue }
     @standing.insert((advertiser, purchase), charge)
     total += @add_line(advertiser, number, purchase, Line { kind: :charge, charge })
   }
 
-  statement = Statement { until, total }
-  @statements.insert((advertiser, number), statement)
-  statement
+  total
 }
 
 // Returns the line's amount.

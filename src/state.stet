@@ -142,9 +142,10 @@ pub State is saved_state.Stored {
     )
     proved require statements_kept
 
-    tx.guard_rule(
+    balance_kept = tx.keeps_rule(
       "statements add up to the standing charges",
       ledger.is_balanced_since(before.ledger),
     )
+    proved require balance_kept
   }
 }
