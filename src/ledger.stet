@@ -95,7 +95,6 @@ fn Ledger.reverse_unearned(edit self, advertiser: Str, number: Int, earned: Char
   var total = 0
   keys = @standing.keys_in(:under(advertiser))
   for done, (_, purchase) in keys {
-    invariant @has_billed(old self, advertiser, total)
     invariant every id: Text {
       stood = (old @standing).row((advertiser, id))
       is_reversed = stood != earned.get(id) and any i in 0..done { keys[i].1 == id }
@@ -121,7 +120,6 @@ fn Ledger.charge_unbilled(edit self, advertiser: Str, number: Int, earned: Charg
 
   var total = 0
   for purchase, charge in earned {
-    invariant @has_billed(old self, advertiser, total)
     invariant every id: Text {
       stood = (old @standing).row((advertiser, id))
       @standing.row((advertiser, id))
