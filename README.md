@@ -1,6 +1,6 @@
 # Planned and Aired
 
-An HTTP service that lines up a television channel's actual playout against its schedule, and totals the commercials that ran whole, clipped, moved or never.
+An HTTP service that lines up a television channel's actual playout against its schedule, and totals the commercials that ran whole, clipped, moved or never. It bills advertisers for those that ran whole.
 
 ## Running it
 
@@ -43,14 +43,17 @@ Callers send a bearer token. A scheduler can do all that staff can, and an admin
 | `POST /events` | machine | Records what the caller started and stopped, and switches to any machine |
 | `GET /plan` | staff | Each item, with when it aired, how late and how far over |
 | `GET /aired` | staff | What viewers saw, from which machines, and as which planned item |
-| `GET /owed` | staff | The spots for which a replacement airing is owed |
-| `GET /advertisers/:advertiser/totals` | that advertiser, staff | The count of each outcome, and the frames booked and delivered |
+| `GET /owed` | staff | The spots that were clipped, moved or missed. With `to_book=true`, just those that need a replacement |
+| `GET /advertisers/:advertiser/totals` | that advertiser, staff | The count of each outcome, and the frames and purchases booked and delivered |
 | `GET /advertisers/:advertiser/spots` | that advertiser, staff | Each spot and its outcome |
+| `POST /advertisers/:advertiser/statements` | scheduler | Issues a statement, for the airings that began before `until` |
+| `GET /advertisers/:advertiser/statements` | that advertiser, staff | Each statement's `number`, `until` and `total` |
+| `GET /advertisers/:advertiser/statements/:number` | that advertiser, staff | The same for one statement, with its `lines` |
 | `GET /healthz` | anyone | Whether the service is up |
 
 Times are RFC 3339, and durations are whole frames. Names and ids are 1 to 64 letters, digits, hyphens or underscores. A batch may be 1 MiB, and is saved whole or not at all.
 
-The five reports take `from` and `until`. `/aired` needs both, at most 31 days apart. The other lists come in pages: pass a `limit` of up to 1,000, and the last page's `next` as `cursor`.
+The five reports take `from` and `until`. `/aired` needs both, at most 31 days apart. The other lists, and a statement's lines, come in pages: pass a `limit` of up to 1,000, and the last page's `next` as `cursor`.
 
 | Outcome | Meaning | Owed |
 |-|-|-|
@@ -60,7 +63,22 @@ The five reports take `from` and `until`. `/aired` needs both, at most 31 days a
 | `missed` | It never ran, and its hours are over | yes |
 | `pending` | It hasn't run, and its hours aren't over | no |
 
-To book a replacement, put `"replaces":"s1"` in the new spot's `booking`. The original stays in `/owed` with a `replaced_by`, so the entries without one are those left to book. A clipped spot can also be postponed, by posting it with a later `start`, and stays owed until a complete copy runs within its hours. NOTES.md has the finer rules.
+To book a replacement, put `"replaces":"s1"` in the new spot's `booking`. The original stays in `/owed` with a `replaced_by`. A clipped spot can also be postponed, by posting it with a later `start`, and stays owed until a complete copy runs within its hours. NOTES.md has the finer rules.
+
+## Purchases and statements
+A booking may have a `price`, in whole cents from 0 to 10,000,000,000. With none, it costs 0, and a replacement can't have one. Once the hours begin, only an admin can change it. Changing only a price alters no outcome.
+
+A purchase is a spot that replaces none, with its replacement, that one's replacement and so on. It has its first spot's id and price. It's `delivered` if any of its spots is whole, else `waiting` if any is pending, else `owed`, whatever period or page is asked for. Each line of `/owed` and of an advertiser's spots gives its `purchase` and `purchase_state`, and `/owed?to_book=true` keeps only the last spot of each purchase that's `owed`. The totals' `purchases` and `purchases_delivered` count those whose first spot is planned in the period.
+
+    call $ADMIN /advertisers/acme/statements '{"until":"2026-12-02T00:00:00Z"}'
+    call $ADMIN /advertisers/acme/statements/1
+
+A statement brings the advertiser's whole account up to date, by what's known when it's issued:
+- A purchase earns one charge, for its price, if any of its spots is whole by an airing that began before `until`. The charge names the earliest such airing and its spot.
+- A charge stands until it's reversed. The statement reverses each standing charge that's no longer earned with the same purchase, spot, airing time and amount, and makes each earned charge that isn't standing.
+- A line has a `kind` (`charge` or `reversal`), `purchase`, `spot`, `aired_at` and `amount`, which a reversal negates. Lines are in byte order of `purchase`, with a reversal first. `total` is their sum.
+
+Statements are numbered from 1 for each advertiser, and never change. An `until` in the future gets 400, and one that's no later than the last gets 409, so a retry bills nothing twice. Late reports and corrections are still accepted, and reach the bill on the next statement.
 
 ## What the log can't tell
 **A resumption from a rerun.** Each program first gets the airing nearest to its planned start. An airing that's left over is another part of a program if the previous airing of its content is that program's, or one of its parts, and ended at most 20 minutes before it began. `/aired` lists each part. In `/plan`, `frames` runs from the first part's start to the last part's end, breaks included, and the spots after the program are due by that end. Commercials never have parts. The rule has these limits:
@@ -81,6 +99,8 @@ Proved of every request that writes, and also checked at each write:
 - No machine's report is changed or removed.
 - All the spots for a commercial have one advertiser and one length, and no program has that content.
 - A spot has at most one replacement, which starts later, is at least as long and is for the same advertiser.
+- No statement is changed or removed, and none of its lines is changed, removed or added later.
+- Over all accounts together, the statements' totals, their lines and the standing charges change by the same amount.
 
 Proved, from the stored log up to the airings and verdicts from which a reply is written:
 - Recording a report adds just that report to the log, and a repeat adds nothing. The log refuses only a contradiction.
@@ -97,13 +117,21 @@ Proved, from the stored log up to the airings and verdicts from which a reply is
 Proved of pairing a commercial's spots with its airings:
 - No spot is left without an airing, and so missed or pending, while a complete one within its hours goes to nobody. That rests on no spot holding two airings at once, which is checked on every call. Looking up the spots and their length, and passing the pairs on to a report, are only tested.
 
-Checked at every write, but not proved: who may change keys, the plan and the log, that only an admin lets a postponed spot wait again, and that the frame rate stays the same.
+Proved of billing:
+- Given the verdicts on a purchase's spots, it's `delivered` just if one is whole, and `owed` just if all are owed. It earns a charge just if one is whole by an airing that began before `until`, and that charge is for its price and names the earliest such airing and its spot.
+- Given the charges that an account has earned, a statement leaves exactly those standing, and alters no other account's. Its total is how much the standing charges went up, and is the sum of the lines that it adds.
+- Posting a spot with only its price changed saves the rest as it was, including the starts that it was postponed from.
+
+Checked at every write, but not proved: who may change keys, the plan and the log or issue a statement, that no airing has two standing charges on an account (they're stored by purchase, so a purchase can't), that a replacement has no price, that only an admin lets a postponed spot wait again, and that the frame rate stays the same.
 
 Only tested:
 - That a report uses the booked length to tell two copies apart at a switch, and to find those that froze.
 - Which spot gets which airing, including when an overrun makes it due, and that as many as possible are whole. That's compared with trying every pairing, and with a viewer who watches frame by frame, on logs with lost and late reports and machines that hang.
 - Which airings are a program's parts, and when it's taken to have ended.
 - That a clipped spot stays owed when it's postponed. It's proved which changes mark a spot as due and which clear the mark, but saving and using it are only tested.
+- Finding an advertiser's purchases and their spots, and passing their prices and charges on to a statement. Also a statement's number, which lines it has and their order, `to_book` and the counts of purchases. They're compared with a model, through drawn corrections.
+- That a statement takes in what was saved while it was being worked out, and that races, retries and crashes bill nothing twice.
+- That pairing takes no account of a price.
 - That separate requests pair alike, so that two periods or pages don't both count one airing.
 - Picking the rows for a period or a page, and writing the replies. So it's only tested that `/owed` lists each owed spot, and that the totals take in each of an advertiser's. All five reports are compared with each other, across drawn pages and periods.
 - That advertisers are kept apart. One's replies are compared byte for byte with and without a rival's spots, though not how long they take.
@@ -113,3 +141,5 @@ Only tested:
 The data is held in memory, and nothing expires. A year of 576 spots a day on two machines took about 140 MB. One advertiser's totals then took 0.1 s, and a staff report 2 s. A report reads the whole history of each commercial that it touches, so it slows as that grows: with five years of the same commercials, a staff report took 12 to 15 s, even for one day. It also needed about 210 MB. A request times out at 30 s, and gets 507 if it needs over 256 MiB.
 
 Pairing is quadratic at worst, when thousands of one commercial's spots have staggered hours and all run at the end of them. That took 2 s for 5,800 spots, and 23 s for 20,000.
+
+A statement of 20,000 lines took 0.2 s, and one of 210,000 took 2.5 s. Its charges take about as long to work out as the advertiser's totals, and other writes go on meanwhile. But if one of those changes the plan or the log, the charges are worked out again while writers wait: 0.2 s in all for 20,000 spots, and 1 s for 210,000. The store lets writers wait 10 s at most. Past that, as in the quadratic case, the statement gets 503 and isn't issued, and can be requested again.
