@@ -120,7 +120,7 @@ Proved of pairing a commercial's spots with its airings:
 Proved of billing:
 - Given the verdicts on a purchase's spots, it's `delivered` just if one is whole, and `owed` just if all are owed. It earns a charge just if one is whole by an airing that began before `until`, and that charge is for its price and names the earliest such airing and its spot.
 - Given the charges that an account has earned, a statement leaves exactly those standing, and alters no other account's. Its total is how much the standing charges went up, and is the sum of the lines that it adds.
-- Posting a spot with only its price changed saves the rest as it was, including the starts that it was postponed from.
+- A change of price alone leaves the rest of a spot as it was, including the starts that it was postponed from. Saving the result is only tested.
 
 Checked at every write, but not proved: who may change keys, the plan and the log or issue a statement, that no airing has two standing charges on an account (they're stored by purchase, so a purchase can't), that a replacement has no price, that only an admin lets a postponed spot wait again, and that the frame rate stays the same.
 
