@@ -1,7 +1,7 @@
 # Notes
 
 ## Open questions
-None.
+- May an advertiser's key be shown a rival's commercial as `preceded_by` or `followed_by`? The ticket that added them makes no exception, but that would show a rival's spot, with when and how long it ran, and rule 6 forbids it. So that side is left out. So is content that's nowhere in the plan, such as a slate: if it were shown, a rival's booking of it would change the advertiser's reply, which rule 6 forbids too. If what was broadcast is no secret, rule 6 needs an exception.
 
 ## Rules that must always hold
 1. One airing satisfies at most one booked spot, whichever report or period is asked for. No frame that viewers saw is given to two items, and a spot never has more than one airing.
@@ -16,6 +16,7 @@ None.
 10. A statement, once issued, never changes or disappears, whoever asks and whatever is reported later.
 11. No purchase and no airing ever has two standing charges on an advertiser's account, even if statements are requested at the same moment.
 12. An advertiser's statements add up to exactly the prices of the purchases that had earned a charge when the last was issued.
+13. What's shown beside a spot is an airing that viewers saw, with no other airing between the two. It has no bearing on any outcome, total or charge.
 
 ## Other rules
 Time
@@ -56,6 +57,10 @@ Pairing
 - A commercial that's still playing isn't paired yet. An airing that only begins after the commercial's last frame is never paired.
 - An outcome is never final: a rerun, a late report or a change of plan can alter it.
 - `delivered_frames` counts each of a commercial's frames that viewers saw, in any order, and includes those of clipped and moved spots. So a spot that skipped frames, and went back to them, is clipped with all of them delivered.
+
+Beside a spot
+- An advertiser's key is shown an airing beside a spot only if its content is in the plan, as a program or as one of that advertiser's commercials. The airing itself may be unplanned. Otherwise that side is left out, and nothing further off takes its place.
+- Staff are shown any airing, in an advertiser's spots as well as in `/owed`.
 
 Billing
 - With `to_book=true`, a period selects by the planned start of a purchase's last spot.
