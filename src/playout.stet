@@ -234,13 +234,7 @@ pub fn PlayoutLog.plays_of(self, content: Str, now: Frame) -> List<Play> {
     stop = first_between(stops, max(from, unused_from), latest_stop)
     if stop is some(at) { unused_from = at + 1 }
 
-    until = match (stop, next_start) {
-      (some(stopped), some(started)) => min(stopped, started)
-      (some(end), none) | (none, some(end)) => end
-      (none, none) => max(from, now)
-    }
-
-    play = Play { machine, span: Span { from, until }, has_stop: stop is not none }
+    play = new_play(machine, from, stop, next_start, now)
     prove if stop is some(at) { @has_stop_for(play, content, at) }
     prove @bears_out(play, content)
     prove @gives_in_full(play, content, now)
@@ -248,6 +242,16 @@ pub fn PlayoutLog.plays_of(self, content: Str, now: Frame) -> List<Play> {
   }
 
   plays
+}
+
+fn new_play(machine: Str, from: Int, stop: Int?, next_start: Int?, now: Frame) -> Play {
+  until = match (stop, next_start) {
+    (some(stopped), some(started)) => min(stopped, started)
+    (some(end), none) | (none, some(end)) => end
+    (none, none) => max(from, now)
+  }
+
+  Play { machine, span: Span { from, until }, has_stop: stop is not none }
 }
 
 spec fn PlayoutLog.lists_stops(self, stops: [Int], machine: Str, content: Str) -> Bool {
@@ -286,6 +290,80 @@ fn PlayoutLog.next_start(self, machine: Str, after: Int) -> Int? {
   }
 
   @starts.all().under(machine).after((machine, after)).limit(1).keys().first()?.1
+}
+
+// Whether the copy that a machine started at a frame was stopped at once. A report remembers these,
+// or a long run of copies that touch would be walked again for each of them.
+pub type StoppedAtOnce = Map<(Text, Int), Bool>
+
+// Returns each play that `machine` could have been in during `span`, with its content. They're the
+// plays that `plays_of` gives, but finding them doesn't take a content's whole history.
+pub fn PlayoutLog.plays_during(
+  self,
+  machine: Str,
+  span: Span,
+  now: Frame,
+  edit known: StoppedAtOnce,
+) -> List<(Text, Play)> {
+  var plays = List<(Text, Play)>()
+  for ((_, from), content) in @starts_for(machine, span) {
+    is_empty = @is_stopped_at_once(machine, content, from, edit known)
+    stop = if is_empty { some(from) } else { @later_stop(machine, content, from) }
+    plays.push((content, new_play(machine, from, stop, @next_start(machine, from), now)))
+  }
+
+  plays
+}
+
+// Returns the machine's starts up to the end of `span`, from the last one at or before it begins.
+fn PlayoutLog.starts_for(self, machine: Str, span: Span) -> List<((Text, Int), Text)> {
+  latest = @starts.all().under(machine).through((machine, span.from)).reversed().limit(1).keys()
+  from = latest.first()?.1 else span.from
+  @starts.all().under(machine).from((machine, from)).before((machine, span.until)).to_list()
+}
+
+// Returns the stop of the copy that was started at `from`, supposing that it wasn't stopped at
+// once.
+fn PlayoutLog.later_stop(self, machine: Str, content: Str, from: Int) -> Int? {
+  stops = @stops.all().under((machine, content)).after((machine, content, from))
+  stop = try stops.limit(1).keys().first()?.2
+  next_start = @next_start(machine, from) else return stop
+  if stop <= next_start { return stop }
+
+  copies = @starts.all_with_key(it => it.content, content).under(machine)
+  next_copy = copies.after((machine, from)).limit(1).keys().first()?.1 else last_frame
+  if stop <= min(next_copy, next_start + max_stop_lag) { stop } else { none }
+}
+
+// A stop on the frame of a start ends the new copy, unless the copy before takes it. That one does
+// so only if it wasn't stopped at once itself, so the first of a run of copies settles them all.
+fn PlayoutLog.is_stopped_at_once(
+  self,
+  machine: Str,
+  content: Str,
+  start: Int,
+  edit known: StoppedAtOnce,
+) -> Bool {
+  var at = start, run = List<Int>(), is_stopped = false
+  while @stops.has((machine, content, at)) {
+    if known.get((machine, at)) is some(answer) {
+      is_stopped = answer
+      break
+    }
+
+    run.push(at)
+    copies = @starts.all_with_key(it => it.content, content).under(machine)
+    previous = copies.before((machine, at)).reversed().limit(1).keys().first()?.1
+    if previous is some(from) and @later_stop(machine, content, from) == at {
+      at = from
+    } else {
+      is_stopped = true
+      break
+    }
+  }
+
+  for from in run { known[(machine, from)] = is_stopped }
+  is_stopped
 }
 
 // Whether the reports say that viewers saw `content` at each of the airing's frames.

@@ -53,3 +53,53 @@ test "the order and the repeats of reports make no difference" (
   expect jumbled.plays_of("ad", 99) == in_order.plays_of("ad", 99)
   expect jumbled.all_switches() == in_order.all_switches()
 }
+
+type Content = ad | news
+data Reports { started: Content?, stops_ad: Bool, stops_news: Bool }
+
+// A step is a frame, or so long that a stop three steps late is just in time, or just too late.
+test "looking up a span finds the same plays as reading the whole log" (
+  steps: [Reports; 12],
+  spans: List<(Tick, Tick)>,
+  now: Tick,
+) {
+  step = each(1, 100, 101)
+  var log = PlayoutLog()
+  for tick, reports in steps {
+    // The machines on either side of main in the log's order are a step behind it.
+    for (machine, at) in [("a", tick + 1), ("main", tick), ("z", tick + 1)] {
+      if reports.started is some(content) {
+        expect log.record(machine, at * step, :started(content.name))
+      }
+
+      if reports.stops_ad { expect log.record(machine, at * step, :stopped("ad")) }
+      if reports.stops_news { expect log.record(machine, at * step, :stopped("news")) }
+    }
+  }
+
+  var all = List<(Text, Play)>()
+  for content in ["ad", "news"] {
+    for play in log.plays_of(content, now * step) {
+      if play.machine == "main" { all.push((content, play)) }
+    }
+  }
+
+  all.sort_by(((_, play)) => play.span.from)
+  var known = StoppedAtOnce()
+  for (from, width) in spans {
+    span = Span { from: from * step, until: (from + width) * step + 1 }
+    first = all.last_where(((_, play)) => play.span.from <= span.from)?.1.span.from else 0
+    expect log.plays_during("main", span, now * step, edit known)
+      == all.filter(((_, play)) => first <= play.span.from < span.until)
+  }
+}
+
+test "looking up the last of a run of copies that touch goes back to the first" {
+  run = [10, 20, 30].flat_map(at => [(at, start), (at + 10, stop)])
+  for (events, until) in [(run, 40), (run + [(10, stop)], 30)] {
+    var known = StoppedAtOnce()
+    found = log_of(events).plays_during("main", Span { from: 35, until: 36 }, 99, edit known)
+    expect found.map(((_, play)) => play.span) == [Span { from: 30, until }]
+    expect plays_after(events).last() == (30, until, true)
+  }
+}
