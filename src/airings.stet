@@ -1,5 +1,5 @@
 // Works out what viewers saw of one content, from what each machine played and when it was on air.
-import ./frames { Frame, Length, Span }
+import ./frames { Frame, last_frame, Length, Span }
 
 // `machine` is on the air from `at` until the next switch. Before the first switch, none is.
 pub data Switch { at: Frame, machine: Text }
@@ -79,6 +79,21 @@ pub fn without_repeats(switches: [Switch]) -> List<Switch> {
   }
 
   kept
+}
+
+// Returns each machine that was on the air during `span`, and when that turn began and ended.
+pub fn turns_during(switches: [Switch], span: Span) -> List<(Text, Span)> {
+  var turns = List<(Text, Span)>()
+  switches_so_far = switches.partition_point(switch => switch.at <= span.from)
+  for index in max(switches_so_far - 1, 0)..switches.size {
+    switch = switches[index]
+    if switch.at >= span.until { break }
+
+    until = switches.get(index + 1)?.at else last_frame
+    turns.push((switch.machine, Span { from: switch.at, until }))
+  }
+
+  turns
 }
 
 // At each of the piece's frames, its machine was both playing and on the air.
@@ -260,10 +275,10 @@ proof fn frames_add_up(pieces: [Piece], from: Int, until: Int) {
 // A switch to a machine that's partway through the same content carries the airing on. One that
 // starts it from the top begins another. So does one that goes back over half of a commercial's
 // `length`, since that machine is nearer to the next copy than to this one.
-fn Airing.is_continued_by(self, piece: Piece, length: Length?) -> Bool {
-  lag = piece.play.span.from - @pieces[@pieces.size - 1].play.span.from
+pub fn Piece.is_continued_by(self, next: Piece, length: Length?) -> Bool {
+  lag = next.play.span.from - @play.span.from
   is_next_copy = length is some(frames) and lag > frames / 2
-  piece.span.from == @span().until and piece.offset() > 0 and not is_next_copy
+  next.span.from == @span.until and next.offset() > 0 and not is_next_copy
 }
 
 // Whether a switch from `piece` to `next` takes viewers back over half of a commercial.
@@ -398,7 +413,8 @@ fn join(take pieces: List<Piece>, length: Length?) -> List<Airing> {
       any k in 0..done { airing.span().until == (old pieces)[k].span.until }
     }
 
-    if airings.last() is some(latest) and latest.is_continued_by(piece, length) {
+    if airings.last() is some(latest)
+        and latest.pieces[latest.pieces.size - 1].is_continued_by(piece, length) {
       airings[airings.size - 1].pieces.push(piece)
     } else {
       airings.push(Airing { pieces: [piece] })

@@ -29,6 +29,11 @@ pub fn Span.joined(self, other: Span) -> Span {
   Span { from: min(@from, other.from), until: max(@until, other.until) }
 }
 
+// The frames that are in both. If there are none, its size is 0 or less.
+pub fn Span.shared_with(self, other: Span) -> Span {
+  Span { from: max(@from, other.from), until: min(@until, other.until) }
+}
+
 // Returns whichever of `first` and `others` is nearest to `frame`.
 pub fn nearest_to(frame: Frame, first: Frame, others: [Frame]) -> Frame {
   var nearest = first

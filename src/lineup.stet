@@ -40,9 +40,9 @@ fn Share.last(self) -> read Airing {
 }
 
 pub type Lineup {
-  state: read State,
-  now: Frame,
-  switches: List<Switch>,
+  pub readonly state: read State,
+  pub readonly now: Frame,
+  pub readonly switches: List<Switch>,
 
   // For each content that has been paired so far, the airings of its items, by id.
   by_content: Map<Text, Map<Text, Share>> = Map(),

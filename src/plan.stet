@@ -83,6 +83,12 @@ pub fn items_agree_on(plan: Plan, content: Str) -> Bool {
     == greatest_with(plan, content).map(item => item.content_key())
 }
 
+// Returns the length that the spots for `content` agree on, or none if it has no spots.
+pub fn commercial_length(plan: Plan, content: Str) -> Length? {
+  item = try least_with(plan, content)
+  if item.booking is none { none } else { item.length }
+}
+
 spec fn sorts_no_later(one: Item, other: Item) -> Bool {
   (a, b) = (one.content_key(), other.content_key())
   a.1 <= b.1 and (a.1 != b.1 or a.2 <= b.2)
