@@ -9,7 +9,7 @@ import server/store
 import server/verbs
 import ./frames { Span }
 import ./names { Name }
-import ./plan { Item }
+import ./plan { Item, Plan }
 import ./state { AccessKey, admin_rank, database, scheduler_rank, staff_rank, State }
 
 pub type Admin = verbs.HasRole<Text, admin_rank>
@@ -44,8 +44,19 @@ pub Machine is verbs.Caller<Text> {
   }
 }
 
+// Whom a report is written for.
+pub type Audience = staff | advertiser(Text)
+
+// An airing of a rival's commercial would give away their spot. Content that isn't in the plan is
+// kept from an advertiser too, or its disappearing would show that a rival had booked it.
+pub fn Audience.may_see_airings_of(self, content: Str, items: Plan) -> Bool {
+  :advertiser(name) = self else return true
+  item = plan.least_with(items, content) else return false
+  item.booking is none or item.booking?.advertiser == name
+}
+
 // Someone who may read the account of the advertiser in the path: that advertiser, or staff.
-pub check AccountReader { pub readonly advertiser: Text }
+pub check AccountReader { pub readonly advertiser: Text, pub readonly audience: Audience }
 
 data InAccount { advertiser: Name }
 
@@ -60,7 +71,8 @@ pub AccountReader is verbs.Caller<Text> {
     state = database.state()
     is_own = state.key_holder(by.id, :advertiser) == given.advertiser
     if not is_own and by.role < staff_rank { fail refusal(state, by.id, by.role) }
-    AccountReader { advertiser: given.advertiser }
+    audience: Audience = if by.role >= staff_rank { :staff } else { :advertiser(given.advertiser) }
+    AccountReader { advertiser: given.advertiser, audience }
   }
 }
 

@@ -661,6 +661,161 @@ test "a commercial that hangs off the air does no harm" with scenarios {
   })
 }
 
+data NeighborLine { content: Text, start: Moment, frames: Int }
+data Sides is Json { id: Text, preceded_by: NeighborLine?, followed_by: NeighborLine? }
+
+// Such as "news 19:30:00.000 45000".
+fn NeighborLine.summary(self) -> Text {
+  clock = "{@start}".trim_prefix("2027-03-01T").trim_suffix("Z")
+  "{@content} {clock} {@frames}"
+}
+
+// Each spot's id between its neighbors, with "-" for one that's left out.
+fn sides_in(reader: TestClient, path: Str = "/advertisers/acme/spots?limit=1") -> List<Text> {
+  read_pages<Sides>(reader, path, "spots").map(line => {
+    "{line.preceded_by?.summary() else "-"}, {line.id}, {line.followed_by?.summary() else "-"}"
+  })
+}
+
+fn news_spot_and_film() -> List<Text> {
+  [
+    match_at("news", "19:30:00", 45_000).replace("match", "news"),
+    spot("a", "20:00:00"),
+    match_at("film", "20:00:30", 90_000).replace("match", "film"),
+  ]
+}
+
+test "a spot shows what aired on either side of it, whatever the period" with scenarios {
+  with_server(() => {
+    programs = played("19:30:00", "20:00:00", "news") + played("20:00:30", "21:00:30", "film")
+    air_an_evening(news_spot_and_film(), programs + played("20:00:00", "20:00:30"))
+    for reader in [client("advertiser", "acme"), client("staff", "sue")] {
+      for query in ["limit=9", "from={at("20:00:00")}&until={at("20:00:01")}"] {
+        expect sides_in(reader, "/advertisers/acme/spots?{query}")
+          == ["news 19:30:00.000 45000, a, film 20:00:30.000 90000"]
+      }
+    }
+
+    expect admin().get("/advertisers/acme/spots").json_at("spots.0.preceded_by")
+      == `{"content":"news","start":"2027-03-01T19:30:00.000Z","frames":45000}`
+  })
+}
+
+test "a neighbor may be 125 frames from a spot, and no more" with scenarios {
+  (news_end, film_start, expected) = each(
+    ("19:59:55", "20:00:35.040", "news 19:30:00.000 44875, a, -"),
+    ("19:59:54.960", "20:00:35", "-, a, film 20:00:35.000 89125"),
+  )
+  with_server(() => {
+    programs = played("19:30:00", news_end, "news") + played(film_start, "21:00:00", "film")
+    air_an_evening(news_spot_and_film(), programs + played("20:00:00", "20:00:30"))
+    expect sides_in(client("advertiser", "acme")) == [expected]
+  })
+}
+
+test "spots that touch show each other across pages, and a missed one shows nothing"
+    with scenarios {
+  with_server(() => {
+    items = news_spot_and_film() + [spot("b", "20:00:30"), spot("c", "21:00:00")]
+    air_an_evening(items, played("20:00:00", "20:00:30") + played("20:00:30", "20:01:00"))
+    expect sides_in(client("advertiser", "acme"))
+      == ["-, a, acme-ad 20:00:30.000 750", "acme-ad 20:00:00.000 750, b, -", "-, c, -"]
+
+    missed = admin().get("/owed")
+    expect column(missed, "outcome") == ["missed"]
+    expect not missed.contains("preceded_by") and not missed.contains("followed_by")
+  })
+}
+
+test "a clipped spot is followed by what cut it off" with scenarios {
+  with_server(() => {
+    air_an_evening(
+      news_spot_and_film(),
+      played("19:30:00", "20:00:00", "news") + played("20:00:00", "20:00:30"),
+    )
+    takeover = played("20:00:00", "21:00:00", "film") + [switch("20:00:12", "backup")]
+    expect report(client("machine", "backup"), takeover).status() == 204
+    for (reader, path) in [
+      (client("staff", "sue"), "/owed?limit=1"),
+      (client("advertiser", "acme"), "/advertisers/acme/spots?limit=1"),
+    ] {
+      page = reader.get(path)
+      expect column(page, "outcome") == ["clipped"] and page.int_at("spots.0.aired.frames") == 300
+      expect sides_in(reader, path) == ["news 19:30:00.000 45000, a, film 20:00:12.000 89700"]
+    }
+  })
+}
+
+test "what's played off the air is no neighbor, until a late switch puts it on" with scenarios {
+  with_server(() => {
+    air_an_evening(news_spot_and_film(), played("20:00:00", "20:00:30"))
+    (acme, backup) = (client("advertiser", "acme"), client("machine", "backup"))
+    programs = played("19:30:00", "20:00:00", "news") + played("20:00:30", "21:00:30", "film")
+    expect report(backup, programs).status() == 204
+    expect sides_in(acme) == ["-, a, -"]
+
+    expect report(backup, [switch("20:00:31", "backup")]).status() == 204
+    expect sides_in(acme) == ["-, a, film 20:00:31.000 89975"]
+    expect column(acme.get("/advertisers/acme/spots"), "outcome") == ["whole"]
+  })
+}
+
+test "a neighbor may be one part of a program, or unplanned" with scenarios {
+  with_server(() => {
+    news = played("19:30:00", "19:45:00", "news") + played("19:48:00", "20:00:00", "news")
+    cut_off = played("20:00:00", "20:00:12") + played("20:00:12", "20:00:22", "slate")
+    air_an_evening(news_spot_and_film(), news + cut_off)
+    expect sides_in(client("staff", "sue"), "/owed?limit=1")
+      == ["news 19:48:00.000 18000, a, slate 20:00:12.000 250"]
+  })
+}
+
+test "a neighbor that's still playing has its frames so far" with scenarios {
+  with_server(() => {
+    film = event("started", "20:00:30", "film")
+    air_an_evening(news_spot_and_film(), played("20:00:00", "20:00:30") + [film])
+    for (clock, frames) in [("23:30:30", 315_000), ("23:31:30", 316_500)] {
+      move_clock(json.decode<Moment>(json.quote(at(clock))) - Clock.now())
+      expect sides_in(admin(), "/advertisers/acme/spots?limit=9")
+        == ["-, a, film 20:00:30.000 {frames}"]
+    }
+  })
+}
+
+test "only staff see a rival's commercial beside a spot, whether or not it's booked"
+    with scenarios {
+  with_server(() => {
+    // The programs are within 125 frames of the spot, but the rival's commercial comes between.
+    events = played("19:30:00", "19:59:58", "news")
+      + played("19:59:58", "20:00:00", "rival-ad")
+      + played("20:00:00", "20:00:30")
+      + played("20:00:30", "20:00:32", "rival-ad")
+      + played("20:00:32", "21:00:00", "film")
+    air_an_evening(news_spot_and_film(), events)
+    (acme, staff) = (client("advertiser", "acme"), client("staff", "sue"))
+    for is_booked in [false, true] {
+      if is_booked {
+        expect schedule(admin(), [spot("r", "20:00:30", "rival")]).status() == 204
+      }
+
+      expect sides_in(acme) == ["-, a, -"]
+      expect sides_in(staff) == ["rival-ad 19:59:58.000 50, a, rival-ad 20:00:30.000 50"]
+    }
+  })
+}
+
+test "an advertiser sees an unplanned airing of a program, or of their own commercial"
+    with scenarios {
+  with_server(() => {
+    news = played("19:30:00", "19:35:00", "news") + played("19:59:00", "20:00:00", "news")
+    copies = played("20:00:00", "20:00:30") + played("20:00:30", "20:01:00")
+    air_an_evening(news_spot_and_film(), news + copies)
+    expect items_aired() == ["news", "unplanned", "a", "unplanned"]
+    expect sides_in(client("advertiser", "acme"))
+      == ["news 19:59:00.000 1500, a, acme-ad 20:00:30.000 750"]
+  })
+}
+
 fn priced(item: Str, price: Str) -> Text { item.replace(`"from"`, `"price":` + price + `,"from"`) }
 
 test "a price is whole cents within its limit, is shown back, and isn't for a replacement"

@@ -2,10 +2,11 @@
 //
 // It reads only the log nearby. A page's spots may be next to every content that the channel has,
 // so going through each one's history, as /aired does, would take the whole log.
+import ./access { Audience }
 import ./airings { Piece }
 import ./frames { Span }
 import ./lineup { Lineup }
-import ./plan
+import ./plan { Plan }
 import ./playout { StoppedAtOnce }
 
 // How many frames of black may come between neighbors, at any frame rate.
@@ -17,8 +18,28 @@ pub type Neighbors { stopped_at_once: StoppedAtOnce = Map() }
 
 pub fn Neighbors.new() -> Neighbors { Neighbors {} }
 
+// Returns what to show before and after the airing that has the span `own`. If the audience may not
+// see a neighbor, nothing further off takes its place.
+pub fn Neighbors.shown_to(
+  edit self,
+  audience: Audience,
+  lineup: Lineup,
+  own: Span,
+) -> (Neighbor?, Neighbor?) {
+  items = lineup.state.plan
+  (
+    unless_hidden(@preceding(lineup, own), audience, items),
+    unless_hidden(@following(lineup, own), audience, items),
+  )
+}
+
+fn unless_hidden(found: Neighbor?, audience: Audience, items: Plan) -> Neighbor? {
+  neighbor = try found
+  if audience.may_see_airings_of(neighbor.content, items) { neighbor } else { none }
+}
+
 // Returns the last airing before the one that has the span `own`, unless it's too far off.
-pub fn Neighbors.preceding(edit self, lineup: Lineup, own: Span) -> Neighbor? {
+fn Neighbors.preceding(edit self, lineup: Lineup, own: Span) -> Neighbor? {
   reach = Span { from: max(own.from - max_gap - 1, 0), until: own.from }
   nearby = @pieces_during(lineup, reach)
   (content, last) = try nearby.max_by(((_, piece)) => piece.span.until)
@@ -35,7 +56,7 @@ pub fn Neighbors.preceding(edit self, lineup: Lineup, own: Span) -> Neighbor? {
 }
 
 // Returns the first airing after the one that has the span `own`, unless it's too far off.
-pub fn Neighbors.following(edit self, lineup: Lineup, own: Span) -> Neighbor? {
+fn Neighbors.following(edit self, lineup: Lineup, own: Span) -> Neighbor? {
   reach = Span { from: own.until, until: own.until + max_gap + 1 }
   nearby = @pieces_during(lineup, reach)
   (content, first) = try nearby.min_by(((_, piece)) => piece.span.from)

@@ -94,7 +94,8 @@ spec fn sorts_no_later(one: Item, other: Item) -> Bool {
   a.1 <= b.1 and (a.1 != b.1 or a.2 <= b.2)
 }
 
-fn least_with(plan: Plan, content: Str) -> Item? {
+// Returns the first item with this content, by advertiser and then length.
+pub fn least_with(plan: Plan, content: Str) -> Item? {
   claim if result is some(least) {
     least.content == content and any id: Text { plan.row(id) == least }
   }

@@ -3,9 +3,11 @@ import format { Flat }
 import json { Json }
 import server/http { Request, Staff }
 import server/verbs { Verbs }
-import /src/access { AccountReader }
+import /src/access { AccountReader, Audience }
 import /src/delivery { Outcome }
+import /src/frames { FrameRate }
 import /src/lineup { Lineup }
+import /src/neighbors { Neighbor, Neighbors }
 import /src/plan { Item }
 import /src/purchases { Membership, Memberships, Purchase, PurchaseState }
 import /src/state { database, State }
@@ -40,11 +42,20 @@ fn show_totals(reader: AccountReader, request: Request, period: Period) -> Accou
   })
 }
 
+data NeighborJson { content: Text, start: Moment, frames: Int }
+
+fn NeighborJson.of(neighbor: Neighbor, rate: FrameRate) -> NeighborJson {
+  Neighbor { content, span } = neighbor
+  NeighborJson { content, start: rate.time_of(span.from), frames: span.size() }
+}
+
 data SpotLine {
   item: Flat<ItemJson>,
   outcome: Outcome,
   delivered_frames: Int,
   aired: AiredJson?,
+  preceded_by: NeighborJson?,
+  followed_by: NeighborJson?,
   replaced_by: Text?,
   membership: Flat<Membership>,
 }
@@ -54,17 +65,27 @@ data SpotPage is Json { spots: List<SpotLine>, next: Text? }
 fn SpotLine.of(
   edit lineup: Lineup,
   edit memberships: Memberships,
+  edit neighbors: Neighbors,
+  audience: Audience,
   id: Str,
   spot: Item,
   state: State,
 ) -> SpotLine {
   rate = state.rate()
   verdict = lineup.verdict_on(id, spot)
+  own = lineup.airings_of(id, spot)
+  (before, after) = match own.first() {
+    some(airing) => neighbors.shown_to(audience, lineup, airing.span())
+    none => (none, none)
+  }
+
   SpotLine {
     item: Flat(ItemJson.of(id, spot, rate)),
     outcome: verdict.outcome,
     delivered_frames: verdict.delivered_frames,
-    aired: AiredJson.of(spot, lineup.airings_of(id, spot), rate),
+    aired: AiredJson.of(spot, own, rate),
+    preceded_by: before.map(neighbor => NeighborJson.of(neighbor, rate)),
+    followed_by: after.map(neighbor => NeighborJson.of(neighbor, rate)),
     replaced_by: plan.replacement_for(state.plan, id),
     membership: Flat(memberships.of(edit lineup, state.plan, id)),
   }
@@ -73,10 +94,10 @@ fn SpotLine.of(
 fn list_spots(reader: AccountReader, request: Request, period: Period, paging: Paging) -> SpotPage {
   now = Clock.now()
   database.read(request, state => {
-    var lineup = Lineup(state, now), memberships = Memberships()
+    var lineup = Lineup(state, now), memberships = Memberships(), neighbors = Neighbors()
     page = reader.spots(state, period.span(state.rate()))
       .page(paging.cursor, paging.limit, (id, spot) => {
-        SpotLine.of(edit lineup, edit memberships, id, spot, state)
+        SpotLine.of(edit lineup, edit memberships, edit neighbors, reader.audience, id, spot, state)
       })
 
     SpotPage { spots: page.items, next: page.next }
@@ -100,12 +121,12 @@ fn list_owed(
   now = Clock.now()
   database.read(request, state => {
     span = period.span(state.rate())
-    var lineup = Lineup(state, now), memberships = Memberships()
+    var lineup = Lineup(state, now), memberships = Memberships(), neighbors = Neighbors()
     rows = state.plan.all_by(it => it.start).from(span.from).before(span.until)
     page = rows.page(paging.cursor, paging.limit, (id, item) => {
       is_owed = item.booking is not none and lineup.verdict_on(id, item).outcome.is_owed
       if not is_owed { return none }
-      line = SpotLine.of(edit lineup, edit memberships, id, item, state)
+      line = SpotLine.of(edit lineup, edit memberships, edit neighbors, :staff, id, item, state)
       if filter.to_book and not line.is_to_book() { none } else { line }
     })
 
