@@ -661,8 +661,10 @@ test "a commercial that hangs off the air does no harm" with scenarios {
   })
 }
 
-data NeighborLine { content: Text, start: Moment, frames: Int }
+data NeighborLine is Json { content: Text, start: Moment, frames: Int }
 data Sides is Json { id: Text, preceded_by: NeighborLine?, followed_by: NeighborLine? }
+
+fn NeighborLine.end(self) -> Moment { @start + 40ms * @frames }
 
 // Such as "news 19:30:00.000 45000".
 fn NeighborLine.summary(self) -> Text {
@@ -1383,6 +1385,38 @@ test "every report tells the same story, whatever its period and its pages" (
 
     for index in 1..airings.size {
       expect airings[index - 1].start + 40ms * airings[index - 1].frames <= airings[index].start
+    }
+  })
+}
+
+test "a spot's neighbors are next to it in /aired, less those that its reader may not see" (
+  spots: [DrawnSpot; 7],
+  plays: [DrawnPlay; 8],
+  failover: Step,
+  limit: SmallPage,
+) with scenarios {
+  set_time_limit(2m)
+  with_server(() => {
+    air_a_drawn_morning(spots, plays, failover)
+    aired = json.parse(aired_since("00:00:00").body).at("airings").decode<List<NeighborLine>>()
+    owners = items_aired()
+    for (role, name, path) in [
+      ("staff", "sue", "/owed"),
+      ("staff", "sue", "/advertisers/acme/spots"),
+      ("advertiser", "acme", "/advertisers/acme/spots"),
+      ("advertiser", "rival", "/advertisers/rival/spots"),
+    ] {
+      booked = spots.map(drawn => drawn.commercial).filter(one => one.advertiser() == name)
+      visible = aired.filter(airing => {
+        role == "staff" or airing.content == "news" or booked.any(one => one.name == airing.content)
+      })
+
+      // A step is longer than 125 frames, so neighbors touch.
+      for line in read_pages<Sides>(client(role, name), "{path}?limit={limit}", "spots") {
+        own = owners.find(line.id).map(index => copy aired[index])
+        expect line.preceded_by == visible.first_where(airing => own?.start == airing.end())
+        expect line.followed_by == visible.first_where(airing => own?.end() == airing.start)
+      }
     }
   })
 }

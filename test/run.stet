@@ -16,10 +16,14 @@ data Totals is Json { booked: Int, whole: Int, clipped: Int, moved: Int, missed:
 data NewStatement is Json { until: Moment }
 data Line { purchase: Text, amount: Int }
 data Statement is Json { total: Int, lines: List<Line> = [], next: Text? }
+data Neighbor { content: Text, start: Moment, frames: Int }
+data SpotLine { start: Moment, preceded_by: Neighbor?, followed_by: Neighbor? }
+data SpotPage is Json { spots: List<SpotLine>, next: Text? }
 
 const admin_token = "a-long-token-for-tests"
 const spot_count = 5800  // Their plan is just under 1 MiB.
 const billed_count = 20_000
+const touching_count = 5000
 const top_price = 10_000_000_000
 const first_start = Moment.from_seconds(1_700_000_000)
 
@@ -116,6 +120,38 @@ fn check_statement(admin: web.Client, number: Int, line_count: Int, total: Int) 
   }
 }
 
+// Airs one commercial over and over with no gap, so that each copy's stop is on the frame of the
+// next one's start.
+fn check_touching_spots(admin: web.Client, machine: web.Client) {
+  starts = List.filled_by(touching_count, n => first_start + 600h + 30s * n)
+  var items = List<Spot>(), events = List<Event>()
+  for n, at in starts {
+    booking = Booking { advertiser: "loop", from: at, until: at + 1h }
+    items.push(Spot { id: "t{n}", content: "loop", start: at, frames: 750, booking })
+    events.push(Event { kind: "started", at, content: "loop" })
+    events.push(Event { kind: "stopped", at: at + 30s, content: "loop" })
+  }
+
+  post(admin, "/plan", json.encode(Plan { items }))
+  post(machine, "/events", json.encode(Events { events }))
+
+  var lines = List<SpotLine>(), cursor = ""
+  loop {
+    page = admin.get_json<SpotPage>("/advertisers/loop/spots?limit=1000&cursor={cursor}")
+    lines += page.spots
+    cursor = page.next else break
+  }
+
+  copies = starts.map(at => Neighbor { content: "loop", start: at, frames: 750 })
+  expected = List.filled_by(touching_count, n => SpotLine {
+    start: starts[n],
+    preceded_by: copies.get(n - 1),
+    followed_by: copies.get(n + 1),
+  })
+
+  if lines != expected { panic("spots that touch don't show each other") }
+}
+
 fn main() {
   var server = start("25") else panic("the server didn't start")
   admin = client(admin_token)
@@ -142,6 +178,7 @@ fn main() {
   if totals != expected { panic("the totals are {totals}") }
   check_statement(admin, 1, billed_count, billed_count * top_price)
   check_statement(admin, 2, 2 * billed_count, billed_count * (1 - top_price))
+  check_touching_spots(admin, machine)
 
   if exec.stop(server, :term, 10s) is not :exited(0) { panic("the server didn't stop cleanly") }
 }
