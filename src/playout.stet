@@ -307,7 +307,12 @@ pub fn PlayoutLog.plays_during(
 ) -> List<(Text, Play)> {
   var plays = List<(Text, Play)>()
   for ((_, from), content) in @starts_for(machine, span) {
-    is_empty = @is_stopped_at_once(machine, content, from, edit known)
+    var is_empty = false
+    if @stops.has((machine, content, from)) {
+      is_empty = known.get((machine, from)) else @stops_new_copy(machine, content, from, known)
+      known[(machine, from)] = is_empty
+    }
+
     stop = if is_empty { some(from) } else { @later_stop(machine, content, from) }
     plays.push((content, new_play(machine, from, stop, @next_start(machine, from), now)))
   }
@@ -335,35 +340,31 @@ fn PlayoutLog.later_stop(self, machine: Str, content: Str, from: Int) -> Int? {
   if stop <= min(next_copy, next_start + max_stop_lag) { stop } else { none }
 }
 
-// A stop on the frame of a start ends the new copy, unless the copy before takes it. That one does
-// so only if it wasn't stopped at once itself, so the first of a run of copies settles them all.
-fn PlayoutLog.is_stopped_at_once(
+// Whether the stop on the frame of `start` ends the new copy. It does unless the copy before takes
+// it, which that one can't if it was stopped at once itself. So in a run of copies that touch, the
+// first settles them all.
+fn PlayoutLog.stops_new_copy(
   self,
   machine: Str,
   content: Str,
   start: Int,
-  edit known: StoppedAtOnce,
+  known: StoppedAtOnce,
 ) -> Bool {
-  var at = start, run = List<Int>(), is_stopped = false
-  while @stops.has((machine, content, at)) {
-    if known.get((machine, at)) is some(answer) {
-      is_stopped = answer
-      break
+  var stops = @stops.all().under((machine, content)).before((machine, content, start)).reversed()
+  var stop = start
+  for row in @starts.all().under(machine).before((machine, start)).reversed() {
+    key = row.key()
+    if row.value() != content {
+      if stop - key.1 > max_stop_lag { return true }
+      continue
     }
 
-    run.push(at)
-    copies = @starts.all_with_key(it => it.content, content).under(machine)
-    previous = copies.before((machine, at)).reversed().limit(1).keys().first()?.1
-    if previous is some(from) and @later_stop(machine, content, from) == at {
-      at = from
-    } else {
-      is_stopped = true
-      break
-    }
+    stop = stops.next()?.key().2 else return false
+    if stop != key.1 { return stop > key.1 }
+    if known.get(key) is some(answer) { return answer }
   }
 
-  for from in run { known[(machine, from)] = is_stopped }
-  is_stopped
+  true
 }
 
 // Whether the reports say that viewers saw `content` at each of the airing's frames.
