@@ -50,6 +50,15 @@ pub type Audience = staff | advertiser(Text)
 // An airing of a rival's commercial would give away their spot. Content that isn't in the plan is
 // kept from an advertiser too, or its disappearing would show that a rival had booked it.
 pub fn Audience.may_see_airings_of(self, content: Str, items: Plan) -> Bool {
+  claim if self is :staff { result }
+  claim if self is :advertiser(name) and plan.is_agreed(items, content) {
+    result == any id: Text {
+      items.row(id) is some(item)
+        and item.content == content
+        and (item.booking is none or item.booking?.advertiser == name)
+    }
+  }
+
   :advertiser(name) = self else return true
   item = plan.least_with(items, content) else return false
   item.booking is none or item.booking?.advertiser == name

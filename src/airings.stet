@@ -83,6 +83,19 @@ pub fn without_repeats(switches: [Switch]) -> List<Switch> {
 
 // Returns each machine that was on the air during `span`, and when that turn began and ended.
 pub fn turns_during(switches: [Switch], span: Span) -> List<(Text, Span)> {
+  proved require are_in_order(switches)
+  claim every (machine, turn) in result {
+    every frame in turn.from..turn.until { is_on_air(switches, machine, frame) }
+  }
+
+  claim every machine: Text {
+    every frame in span.from..span.until {
+      if is_on_air(switches, machine, frame) {
+        any (on_air, turn) in result { on_air == machine and turn.has(frame) }
+      }
+    }
+  }
+
   var turns = List<(Text, Span)>()
   switches_so_far = switches.partition_point(switch => switch.at <= span.from)
   for index in max(switches_so_far - 1, 0)..switches.size {

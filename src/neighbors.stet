@@ -7,7 +7,7 @@ import ./airings { Piece }
 import ./frames { Span }
 import ./lineup { Lineup }
 import ./plan { Plan }
-import ./playout { StoppedAtOnce }
+import ./playout { PlayoutLog, StoppedAtOnce }
 
 // How many frames of black may come between neighbors, at any frame rate.
 const max_gap = 125
@@ -18,6 +18,31 @@ pub type Neighbors { stopped_at_once: StoppedAtOnce = Map() }
 
 pub fn Neighbors.new() -> Neighbors { Neighbors {} }
 
+// Whether, at each of the frames, `content` is what the machine on the air had last started.
+spec fn was_on_air(log: PlayoutLog, content: Str, from: Int, until: Int) -> Bool {
+  from < until and every frame in from..until {
+    any machine: Text {
+      log.has_on_air(machine, frame) and log.last_started(machine, content, frame)
+    }
+  }
+}
+
+// Whether `frame` is past, and the machine on the air was playing something then.
+spec fn had_picture(lineup: Lineup, frame: Int) -> Bool {
+  frame < lineup.now and any machine: Text {
+    lineup.state.log.has_on_air(machine, frame) and lineup.state.log.is_busy(machine, frame)
+  }
+}
+
+spec fn is_booked_by_rival(items: Plan, content: Str, advertiser: Str) -> Bool {
+  any id: Text {
+    items.row(id) is some(item)
+      and item.content == content
+      and item.booking is some(booking)
+      and booking.advertiser != advertiser
+  }
+}
+
 // Returns what to show before and after the airing that has the span `own`. If the audience may not
 // see a neighbor, nothing further off takes its place.
 pub fn Neighbors.shown_to(
@@ -26,6 +51,15 @@ pub fn Neighbors.shown_to(
   lineup: Lineup,
   own: Span,
 ) -> (Neighbor?, Neighbor?) {
+  // An advertiser is never shown a rival's commercial.
+  claim every side in [result.0, result.1] {
+    if side is some(shown)
+        and audience is :advertiser(name)
+        and plan.is_agreed(lineup.state.plan, shown.content) {
+      not is_booked_by_rival(lineup.state.plan, shown.content, name)
+    }
+  }
+
   items = lineup.state.plan
   (
     unless_hidden(@preceding(lineup, own), audience, items),
@@ -40,6 +74,19 @@ fn unless_hidden(found: Neighbor?, audience: Audience, items: Plan) -> Neighbor?
 
 // Returns the last airing before the one that has the span `own`, unless it's too far off.
 fn Neighbors.preceding(edit self, lineup: Lineup, own: Span) -> Neighbor? {
+  claim if result is some(found) {
+    was_on_air(lineup.state.log, found.content, found.span.from, found.span.until)
+      and found.span.from < own.from
+      and own.from - found.span.until <= 125
+  }
+
+  // Nothing that viewers saw within reach is passed over.
+  claim every frame in 0..own.from {
+    if own.from - (frame + 1) <= 125 and had_picture(lineup, frame) {
+      result is some(found) and frame < found.span.until
+    }
+  }
+
   reach = Span { from: max(own.from - max_gap - 1, 0), until: own.from }
   nearby = @pieces_during(lineup, reach)
   (content, last) = try nearby.max_by(((_, piece)) => piece.span.until)
@@ -49,6 +96,9 @@ fn Neighbors.preceding(edit self, lineup: Lineup, own: Span) -> Neighbor? {
   while first.offset() > 0
       and @piece_at(lineup, content, first.span.from - 1) is some(earlier)
       and earlier.is_continued_by(first, length) {
+    invariant was_on_air(lineup.state.log, content, first.span.from, last.span.until)
+    invariant first.span.from < own.from
+
     first = earlier
   }
 
@@ -57,6 +107,19 @@ fn Neighbors.preceding(edit self, lineup: Lineup, own: Span) -> Neighbor? {
 
 // Returns the first airing after the one that has the span `own`, unless it's too far off.
 fn Neighbors.following(edit self, lineup: Lineup, own: Span) -> Neighbor? {
+  claim if result is some(found) {
+    was_on_air(lineup.state.log, found.content, found.span.from, found.span.until)
+      and own.until < found.span.until
+      and found.span.from - own.until <= 125
+  }
+
+  // Nothing that viewers saw within reach is passed over.
+  claim every frame: Int {
+    if 0 <= frame - own.until <= 125 and had_picture(lineup, frame) {
+      result is some(found) and found.span.from <= frame
+    }
+  }
+
   reach = Span { from: own.until, until: own.until + max_gap + 1 }
   nearby = @pieces_during(lineup, reach)
   (content, first) = try nearby.min_by(((_, piece)) => piece.span.from)
@@ -65,6 +128,9 @@ fn Neighbors.following(edit self, lineup: Lineup, own: Span) -> Neighbor? {
   var last = first
   while @piece_at(lineup, content, last.span.until) is some(later)
       and last.is_continued_by(later, length) {
+    invariant was_on_air(lineup.state.log, content, first.span.from, last.span.until)
+    invariant own.until < last.span.until
+
     last = later
   }
 
@@ -73,6 +139,10 @@ fn Neighbors.following(edit self, lineup: Lineup, own: Span) -> Neighbor? {
 
 // Returns the piece that was on the air at `frame`, if it was of this content.
 fn Neighbors.piece_at(edit self, lineup: Lineup, content: Str, frame: Int) -> Piece? {
+  claim if result is some(piece) {
+    was_on_air(lineup.state.log, content, piece.span.from, piece.span.until)
+  }
+
   pieces = @pieces_during(lineup, Span { from: frame, until: frame + 1 })
   (shown, piece) = try pieces.first()
   if shown == content { piece } else { none }
@@ -80,14 +150,37 @@ fn Neighbors.piece_at(edit self, lineup: Lineup, content: Str, frame: Int) -> Pi
 
 // Returns the whole of each piece that was on the air during some of `span`, with its content.
 fn Neighbors.pieces_during(edit self, lineup: Lineup, span: Span) -> List<(Text, Piece)> {
+  claim every (content, piece) in result {
+    was_on_air(lineup.state.log, content, piece.span.from, piece.span.until)
+      and piece.span.from < span.until
+      and span.from < piece.span.until
+  }
+
+  claim every frame in span.from..span.until {
+    if had_picture(lineup, frame) {
+      any (_, piece) in result { piece.span.has(frame) }
+    }
+  }
+
+  turns = airings.turns_during(lineup.switches, span)
   var pieces = List<(Text, Piece)>()
-  for (machine, turn) in airings.turns_during(lineup.switches, span) {
+  for done, (machine, turn) in turns {
+    invariant every i in 0..done {
+      every frame in span.from..span.until {
+        if turns[i].1.has(frame)
+            and frame < lineup.now
+            and lineup.state.log.is_busy(turns[i].0, frame) {
+          any (_, piece) in pieces { piece.span.has(frame) }
+        }
+      }
+    }
+
     wanted = turn.shared_with(span)
     plays = lineup.state.log.plays_during(machine, wanted, lineup.now, edit @stopped_at_once)
-    for (content, play) in plays {
+    pieces += plays.filter_map(((content, play)) => {
       piece = Piece { play, span: play.span.shared_with(turn) }
-      if piece.span.shared_with(span).size() > 0 { pieces.push((content, piece)) }
-    }
+      if piece.span.shared_with(span).size() > 0 { (content, piece) } else { none }
+    })
   }
 
   pieces

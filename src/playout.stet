@@ -292,6 +292,35 @@ fn PlayoutLog.next_start(self, machine: Str, after: Int) -> Int? {
   @starts.all().under(machine).after((machine, after)).limit(1).keys().first()?.1
 }
 
+fn PlayoutLog.next_stop(self, machine: Str, content: Str, after: Int) -> Int? {
+  claim if result is some(next) {
+    next > after and @stops.row((machine, content, next)) is not none
+  }
+
+  // The prover can't follow a bound on a key of three parts, so this is tested, and the bound is
+  // checked below.
+  tested claim result == @stops_of(machine, content).first_where(at => at > after)
+
+  stops = @stops.all().under((machine, content)).after((machine, content, after))
+  next = try stops.limit(1).keys().first()?.2
+  if next <= after { panic("the walk began after that frame") }
+  next
+}
+
+fn PlayoutLog.latest_start(self, machine: Str, through: Int) -> Int? {
+  claim if result is some(latest) {
+    latest <= through and @starts.row((machine, latest)) is not none
+  }
+
+  claim every at: Int {
+    if at <= through and @starts.row((machine, at)) is not none {
+      result is some(latest) and at <= latest
+    }
+  }
+
+  @starts.all().under(machine).through((machine, through)).reversed().limit(1).keys().first()?.1
+}
+
 // Whether the copy that a machine started at a frame was stopped at once. A report remembers these,
 // or a long run of copies that touch would be walked again for each of them.
 pub type StoppedAtOnce = Map<(Text, Int), Bool>
@@ -305,8 +334,29 @@ pub fn PlayoutLog.plays_during(
   now: Frame,
   edit known: StoppedAtOnce,
 ) -> List<(Text, Play)> {
+  claim every (content, play) in result {
+    every frame in play.span.from..play.span.until { @last_started(machine, content, frame) }
+  }
+
+  claim every frame in span.from..span.until {
+    if frame < now and @is_busy(machine, frame) {
+      any (_, play) in result { play.span.has(frame) }
+    }
+  }
+
+  starts = @starts_for(machine, span)
   var plays = List<(Text, Play)>()
-  for ((_, from), content) in @starts_for(machine, span) {
+  for done, ((_, from), content) in starts {
+    invariant plays.size == done
+    invariant every i in 0..done {
+      every frame in 0..now {
+        if @is_playing(machine, starts[i].1, starts[i].0.1, frame)
+            and @stops.row((machine, starts[i].1, starts[i].0.1)) is none {
+          plays[i].1.span.has(frame)
+        }
+      }
+    }
+
     var is_empty = false
     if @stops.has((machine, content, from)) {
       is_empty = known.get((machine, from)) else @stops_new_copy(machine, content, from, known)
@@ -322,16 +372,29 @@ pub fn PlayoutLog.plays_during(
 
 // Returns the machine's starts up to the end of `span`, from the last one at or before it begins.
 fn PlayoutLog.starts_for(self, machine: Str, span: Span) -> List<((Text, Int), Text)> {
-  latest = @starts.all().under(machine).through((machine, span.from)).reversed().limit(1).keys()
-  from = latest.first()?.1 else span.from
+  claim every (key, content) in result { key.0 == machine and @starts.row(key) == content }
+  claim every start: Int {
+    is_replaced = any at: Int {
+      start < at <= span.from and @starts.row((machine, at)) is not none
+    }
+
+    if start < span.until and @starts.row((machine, start)) is not none and not is_replaced {
+      any (key, _) in result { key.1 == start }
+    }
+  }
+
+  from = @latest_start(machine, span.from) else span.from
   @starts.all().under(machine).from((machine, from)).before((machine, span.until)).to_list()
 }
 
 // Returns the stop of the copy that was started at `from`, supposing that it wasn't stopped at
 // once.
 fn PlayoutLog.later_stop(self, machine: Str, content: Str, from: Int) -> Int? {
-  stops = @stops.all().under((machine, content)).after((machine, content, from))
-  stop = try stops.limit(1).keys().first()?.2
+  claim if result is some(stop) {
+    stop > from and @stops.row((machine, content, stop)) is not none
+  }
+
+  stop = try @next_stop(machine, content, from)
   next_start = @next_start(machine, from) else return stop
   if stop <= next_start { return stop }
 
@@ -388,6 +451,24 @@ pub spec fn PlayoutLog.is_playing(
   @starts.row((machine, start)) == content and start <= frame and every at: Int {
     if start < at <= frame {
       @starts.row((machine, at)) is none and @stops.row((machine, content, at)) is none
+    }
+  }
+}
+
+// Whether `content` is the last thing that `machine` had started by `frame`.
+pub spec fn PlayoutLog.last_started(self, machine: Str, content: Str, frame: Int) -> Bool {
+  any start: Int {
+    @starts.row((machine, start)) == content and start <= frame and every at: Int {
+      if start < at <= frame { @starts.row((machine, at)) is none }
+    }
+  }
+}
+
+// Whether `machine` was playing something at `frame`, with no stop on the frame that it began.
+pub spec fn PlayoutLog.is_busy(self, machine: Str, frame: Int) -> Bool {
+  any content: Text {
+    any start: Int {
+      @is_playing(machine, content, start, frame) and @stops.row((machine, content, start)) is none
     }
   }
 }
