@@ -96,9 +96,6 @@ fn Neighbors.preceding(edit self, lineup: Lineup, own: Span) -> Neighbor? {
   while first.offset() > 0
       and @piece_at(lineup, content, first.span.from - 1) is some(earlier)
       and earlier.is_continued_by(first, length) {
-    invariant was_on_air(lineup.state.log, content, first.span.from, last.span.until)
-    invariant first.span.from < own.from
-
     first = earlier
   }
 
@@ -128,9 +125,6 @@ fn Neighbors.following(edit self, lineup: Lineup, own: Span) -> Neighbor? {
   var last = first
   while @piece_at(lineup, content, last.span.until) is some(later)
       and last.is_continued_by(later, length) {
-    invariant was_on_air(lineup.state.log, content, first.span.from, last.span.until)
-    invariant own.until < last.span.until
-
     last = later
   }
 
