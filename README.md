@@ -65,6 +65,15 @@ The five reports take `from` and `until`. `/aired` needs both, at most 31 days a
 
 To book a replacement, put `"replaces":"s1"` in the new spot's `booking`. The original stays in `/owed` with a `replaced_by`. A clipped spot can also be postponed, by posting it with a later `start`, and stays owed until a complete copy runs within its hours. NOTES.md has the finer rules.
 
+## What aired on either side
+A line of `/owed` or of an advertiser's spots that has `aired` may also have:
+- `preceded_by`, the last airing before the spot's own, if it ended at most 125 frames before that began.
+- `followed_by`, the first airing after it, if that began at most 125 frames after the spot really left the air.
+
+Each has the airing's `content`, `start` and `frames`, as `/aired` gives them, whatever period or page is asked for. So it may be one part of a program, still playing, or unplanned. A side with nothing to show is left out.
+
+Staff are shown any airing. An advertiser's key is shown only programs and that advertiser's own commercials, so for them a side is also left out if it's a rival's commercial, or content that's nowhere in the plan. NOTES.md says why.
+
 ## Purchases and statements
 A booking may have a `price`, in whole cents from 0 to 10,000,000,000. With none, it costs 0, and a replacement can't have one. Once the hours begin, only an admin can change it. Changing only a price alters no outcome.
 
@@ -117,6 +126,11 @@ Proved, from the stored log up to the airings and verdicts from which a reply is
 Proved of pairing a commercial's spots with its airings:
 - No spot is left without an airing, and so missed or pending, while a complete one within its hours goes to nobody. That rests on no spot holding two airings at once, which is checked on every call. Looking up the spots and their length, and passing the pairs on to a report, are only tested.
 
+Proved of finding what aired on either side of a spot:
+- It's within 125 frames, and at each of its frames its content was the last that the machine on the air had started. So off-air play is never shown.
+- No past frame that viewers saw lies between it and the spot, and it's found whenever there's such a frame within the 125. That leaves out a play with a stop on the very frame of its start. It rests on the next stop that's looked up being after the start, which is checked on every call.
+- Given that a reply is for an advertiser, it's never a commercial that a rival has booked.
+
 Proved of billing:
 - Given the verdicts on a purchase's spots, it's `delivered` just if one is whole, and `owed` just if all are owed. It earns a charge just if one is whole by an airing that began before `until`, and that charge is for its price and names the earliest such airing and its spot.
 - Given the charges that an account has earned, a statement leaves exactly those standing, and alters no other account's. Its total is how much the standing charges went up, and is the sum of the lines that it adds.
@@ -128,6 +142,7 @@ Only tested:
 - That a report uses the booked length to tell two copies apart at a switch, and to find those that froze.
 - Which spot gets which airing, including when an overrun makes it due, and that as many as possible are whole. That's compared with trying every pairing, and with a viewer who watches frame by frame, on logs with lost and late reports and machines that hang.
 - Which airings are a program's parts, and when it's taken to have ended.
+- That what's shown beside a spot ends at its stop, and has just the start and frames that `/aired` gives. Also telling an advertiser's key from staff's for it, and passing it on to a reply. They're compared with `/aired` on drawn logs.
 - That a clipped spot stays owed when it's postponed. It's proved which changes mark a spot as due and which clear the mark, but saving and using it are only tested.
 - Finding an advertiser's purchases and their spots, and passing their prices and charges on to a statement. Also a statement's number, which lines it has and their order, `to_book` and the counts of purchases. They're compared with a model, through drawn corrections.
 - That a statement takes in what was saved while it was being worked out, and that races, retries and crashes bill nothing twice.
@@ -139,6 +154,8 @@ Only tested:
 
 ## Size
 The data is held in memory, and nothing expires. A year of 576 spots a day on two machines took about 140 MB. One advertiser's totals then took 0.1 s, and a staff report 2 s. A report reads the whole history of each commercial that it touches, so it slows as that grows: with five years of the same commercials, a staff report took 12 to 15 s, even for one day. It also needed about 210 MB. A request times out at 30 s, and gets 507 if it needs over 256 MiB.
+
+What aired on either side is read from the log nearby. On that year, it added about 0.02 s to a page of 1,000 spots. A run of copies that touch is read back to its first, so with a spot after a six-hour loop of an ident every night, it added 0.1 s.
 
 Pairing is quadratic at worst, when thousands of one commercial's spots have staggered hours and all run at the end of them. That took 2 s for 5,800 spots, and 23 s for 20,000.
 
