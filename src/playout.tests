@@ -60,7 +60,7 @@ data Reports { started: Content?, stops_ad: Bool, stops_news: Bool }
 // A step is a frame, or so long that a stop three steps late is just in time, or just too late.
 test "looking up a span finds the same plays as reading the whole log" (
   steps: [Reports; 12],
-  spans: List<(Tick, Tick)>,
+  spans: [(Tick, Tick); 4],
   now: Tick,
 ) {
   step = each(1, 100, 101)
