@@ -104,6 +104,8 @@ Statements are numbered from 1 for each advertiser, and never change. An `until`
 ## What's proved, and what's tested
 Here "viewers saw" means that the machines' reports say so. The proofs assume that the store's tables work as their authors say.
 
+The proofs that no frame is overlooked, in airings or beside a spot, leave out a copy if its machine also reported a stop of that content on the frame that it started. When copies run back to back, that's every one but the first. Those are only tested, and one lost or extra report can hide them all (REVIEWS.md).
+
 Proved of every request that writes, and also checked at each write:
 - No machine's report is changed or removed.
 - All the spots for a commercial have one advertiser and one length, and no program has that content.
@@ -112,24 +114,24 @@ Proved of every request that writes, and also checked at each write:
 - Over all accounts together, the statements' totals, their lines and the standing charges change by the same amount.
 
 Proved, from the stored log up to the airings and verdicts from which a reply is written:
-- Recording a report adds just that report to the log, and a repeat adds nothing. The log refuses only a contradiction.
+- Recording a report adds just that report to the log, and a repeat adds nothing. The log refuses only a contradiction. Passing a request's reports on to the log is only tested.
 - At every frame of an airing, the machine on the air had started that content, and hadn't since stopped it or started another. So off-air play counts for nothing.
-- A stop vouches for a copy only if that machine hadn't started another copy since, nor anything else over 300 frames before the stop.
-- A content's airings leave out no past frame of it that viewers saw, unless a stop was reported on the very frame of the start.
+- A stop counts for a copy only if it's in time: no later than that machine's next start of the same content, and at most 300 frames after its next start of anything else.
+- A content's airings leave out no past frame of it that viewers saw.
 - Two airings never share a frame, and within one request no frame is given to two items, whatever their contents. No spot has more than one airing.
 - A spot is whole only if its own airing showed each of its frames within its hours.
-- Given the airing that a spot was paired with, or none, its outcome is exactly the one in the table above, and `delivered_frames` is exactly how many of its frames that airing showed. A play that has no stop, or that froze, shows none.
+- Given the airing that a spot was paired with, or none, its outcome is exactly the one in the table above, and `delivered_frames` is exactly how many of its frames that airing showed. A copy that has no stop, or that froze, shows none. Any gap ends an airing, so frames of the same copy that viewers saw after a gap aren't counted for that spot.
 - Given a commercial's length, a copy is taken to have frozen just if it was on the air for over 300 frames after that.
 - An airing that's carried from start to finish within the hours makes its spot whole, across any switches, if each machine reported its stop in time, none froze and none was ahead of the one before. A machine that's over half the commercial behind begins another airing.
-- Clipped, moved and missed are the outcomes that count as owed. The five counts add up to the spots given, and those three to the ones that are owed.
+- Clipped, moved and missed are the outcomes that count as owed. Given the spots that were found for the totals, the five counts add up to their number, and those three to the number that are owed.
 
 Proved of pairing a commercial's spots with its airings:
 - No spot is left without an airing, and so missed or pending, while a complete one within its hours goes to nobody. That rests on no spot holding two airings at once, which is checked on every call. Looking up the spots and their length, and passing the pairs on to a report, are only tested.
 
 Proved of finding what aired on either side of a spot:
-- It's within 125 frames, and at each of its frames its content was the last that the machine on the air had started. So off-air play is never shown.
-- No past frame that viewers saw lies between it and the spot, and it's found whenever there's such a frame within the 125. That leaves out a play with a stop on the very frame of its start. It rests on the next stop that's looked up being after the start, which is checked on every call.
-- Given that a reply is for an advertiser, it's never a commercial that a rival has booked.
+- What's found is within 125 frames of the spot, and at each of its frames was the last thing that the machine on the air had started. That the machine hadn't already stopped it, perhaps before coming on the air, is only tested.
+- If viewers saw anything within the 125 frames, something is found, and they saw nothing between it and the spot. That rests on a copy's next stop being after its start, which is checked on every call.
+- Given that a reply is for an advertiser, it never shows a commercial that a rival has booked.
 
 Proved of billing:
 - Given the verdicts on a purchase's spots, it's `delivered` just if one is whole, and `owed` just if all are owed. It earns a charge just if one is whole by an airing that began before `until`, and that charge is for its price and names the earliest such airing and its spot.
@@ -142,7 +144,7 @@ Only tested:
 - That a report uses the booked length to tell two copies apart at a switch, and to find those that froze.
 - Which spot gets which airing, including when an overrun makes it due, and that as many as possible are whole. That's compared with trying every pairing, and with a viewer who watches frame by frame, on logs with lost and late reports and machines that hang.
 - Which airings are a program's parts, and when it's taken to have ended.
-- That what's shown beside a spot ends at its stop, and has just the start and frames that `/aired` gives. Also telling an advertiser's key from staff's for it, and passing it on to a reply. They're compared with `/aired` on drawn logs.
+- That what's found beside a spot has just the start and frames that `/aired` gives, and reaches the reply, and that an advertiser's key isn't taken for staff's there. Replies are compared with `/aired` on drawn logs.
 - That a clipped spot stays owed when it's postponed. It's proved which changes mark a spot as due and which clear the mark, but saving and using it are only tested.
 - Finding an advertiser's purchases and their spots, and passing their prices and charges on to a statement. Also a statement's number, which lines it has and their order, `to_book` and the counts of purchases. They're compared with a model, through drawn corrections.
 - That a statement takes in what was saved while it was being worked out, and that races, retries and crashes bill nothing twice.
@@ -150,7 +152,7 @@ Only tested:
 - That separate requests pair alike, so that two periods or pages don't both count one airing.
 - Picking the rows for a period or a page, and writing the replies. So it's only tested that `/owed` lists each owed spot, and that the totals take in each of an advertiser's. All five reports are compared with each other, across drawn pages and periods.
 - That advertisers are kept apart. One's replies are compared byte for byte with and without a rival's spots, though not how long they take.
-- That a stop between two copies that touch ends only the first, that reports survive crashes, that tokens stay out of the log, the limit on an advertiser's calls, and rounding to frames.
+- That reports survive crashes, that tokens stay out of the log, the limit on an advertiser's calls, and rounding to frames.
 
 ## Size
 The data is held in memory, and nothing expires. A year of 576 spots a day on two machines took about 140 MB. One advertiser's totals then took 0.1 s, and a staff report 2 s. A report reads the whole history of each commercial that it touches, so it slows as that grows: with five years of the same commercials, a staff report took 12 to 15 s, even for one day. It also needed about 210 MB. A request times out at 30 s, and gets 507 if it needs over 256 MiB.
