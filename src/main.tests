@@ -1692,3 +1692,33 @@ test "each route keeps advertisers apart" with scenarios {
 test "no sequence of requests breaks a rule" (seed: request_search.Seed) with scenarios {
   request_search.run(with_server, seed, set_up_customer)
 }
+
+fn program(name: Str, clock: Str, frames: Int) -> Text {
+  match_at(name, clock, frames).replace(`"match"`, json.quote(name))
+}
+
+// Issues acme's first statement, for all that has aired, and returns its total.
+fn total_billed() -> Int { bill(admin(), "{Clock.now()}").int_at("total") }
+
+test "spots keep their order after an overrun, though the second is planned in the next program"
+    with scenarios {
+  quiz_parts = played("20:25:20", "20:35:10", "quiz") + played("20:35:40", "20:55:50", "quiz")
+  (quiz_frames, quiz_events) = each((45_000, quiz_parts), (14_250, List<Text>()))
+  with_server(() => {
+    air_an_evening(
+      [
+        program("match", "18:00:00", 180_000),
+        priced(spot("a", "20:00:00"), "50000"),
+        program("quiz", "20:00:30", quiz_frames),
+        priced(spot("b", "20:10:00"), "30000"),
+      ],
+      played("18:00:00", "20:25:00", "match")
+        + played("20:25:10", "20:25:20")
+        + played("20:35:10", "20:35:40")
+        + quiz_events,
+    )
+
+    expect verdicts() == ["a clipped 250", "b whole 750"] and to_book() == ["a"]
+    expect total_billed() == 30_000
+  })
+}
