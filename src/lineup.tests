@@ -1,5 +1,6 @@
 // Checks the whole path from reports to verdicts against a viewer who watches frame by frame, and
 // then how an overrun delays a spot.
+import random
 import ./frames { FrameRate }
 import ./plan { Booking }
 
@@ -318,4 +319,44 @@ test "a spot that ran isn't called missed because an overrun made it due after i
   air(edit state, "match", hour, 3 * hour)
   air(edit state, "ad", 4 * hour - 10 * minute, 4 * hour - 10 * minute + 9)
   expect outcome_at(state, "spot", 4 * hour) == :clipped
+}
+
+// Plans programs that may overlap, and spots with the same hours, all on whole minutes. What airs
+// takes no notice of the plan.
+fn draw_an_hour(edit rng: random.Rng) -> State {
+  var state = State { frame_rate: :fps_25 }
+  expect state.log.record("main", 0, :switched("main"))
+  for n in 0..4 {
+    (start, length) = (rng.below(12) * minute, (1 + rng.below(8)) * minute)
+    state.plan.put("p{n}", Item { content: "p{n}", start, length })
+    state.plan.put("s{n}", spot_at(rng.below(20) * minute))
+  }
+
+  var at = 0
+  for _ in 0..10 {
+    content = if rng.below(2) == 0 { "ad" } else { "p{rng.below(4)}" }
+    (start, minutes) = (at + [0, 125, 126][rng.below(3)], 2 + rng.below(4))
+    frames = if content == "ad" { minute - rng.below(2) } else { at + minutes * minute - start }
+    air(edit state, content, start, start + frames)
+    at += minutes * minute
+  }
+
+  state
+}
+
+test "whatever programs are planned, only a spot that aired when it was due is out of order" (
+  seed: u64,
+) {
+  var rng = random.new(seed)
+  for _ in 0..10 {
+    state = draw_an_hour(edit rng)
+    var report = lineup_at(state, 99 * hour), displaced = List<(Int, Int)>()
+    for (id, spot) in state.plan.all().with_prefix("s").to_list() {
+      aired_at = report.verdict_on(id, spot).aired_at else continue
+      due = spot.start + report.delay_at(spot.start)
+      if (aired_at - due).abs() > 125 { displaced.push((aired_at, spot.start)) }
+    }
+
+    expect displaced.sorted().map(((_, planned)) => planned).is_sorted()
+  }
 }
