@@ -53,7 +53,7 @@ Pairing
 - If a spot's planned start has passed, and only its start is then made later, it's due from then on. That lasts until an admin changes something else about it, so a scheduler's other changes, before its hours begin, don't end it. A spot whose start has never passed waits. The price counts for nothing here: changing it doesn't end that, nor keep a postponement in the same post from counting.
 - Such a spot is paired as if planned at whichever is nearest to the airing: its start, or one that it was postponed from. So it doesn't lose its clipped airing to another spot. Reports still list it, and count `late_frames`, by its new start.
 - The remaining items that are due get the remaining airings, up to 12 hours outside their start and their hours. The nearer pairs are made first, and none is broken up to serve one more item. Any other airing is unplanned, and counts for nobody, unless it's a further part of a program (README.md).
-- Spots with the same hours, or programs with the same content, get their airings in planned order, except that those within 5 seconds of when they were due only trade with each other.
+- Spots with the same hours, or programs with the same content, get their airings in planned order, however an overrun has changed when each is due. But those within 5 seconds of when they were due only trade with each other, in the order that they were due, so a spot that ran on time stays on time.
 - A commercial that's still playing isn't paired yet. An airing that only begins after the commercial's last frame is never paired.
 - An outcome is never final: a rerun, a late report or a change of plan can alter it.
 - `delivered_frames` counts each of a commercial's frames that viewers saw, in any order, and includes those of clipped and moved spots. So a spot that skipped frames, and went back to them, is clipped with all of them delivered.

@@ -6,7 +6,7 @@
 import ./airings { Airing, Play, share_no_frame, Switch }
 import ./delivery
 import ./frames { Frame, Span }
-import ./pairing
+import ./pairing { Due }
 import ./plan { Item }
 import ./playout
 import ./state { State }
@@ -131,13 +131,13 @@ fn Lineup.pair_content(edit self, content: Str) -> List<PairedAiring> {
   claim are_in_sequence(result) and only_programs_recur(result, @state)
 
   planned = @state.plan.all_by(it => it.content).under(content).to_map()
-  ids = planned.keys()
+  (ids, items) = (planned.keys(), planned.values())
 
   // allow(may-not-terminate): only spots look back, and only at programs, so it goes one level deep.
-  expected = planned.map((_, item) => @as_delayed(item))
-  aired = @state.log.airings_of(content, pairing.commercial_length(expected), @switches, @now)
-  airing_of = pairing.pair(expected, aired, @state.rate(), @now)
-  owner_of = pairing.owners(expected, aired, airing_of, @state.rate())
+  due = items.map(item => @when_due(item))
+  aired = @state.log.airings_of(content, pairing.commercial_length(items), @switches, @now)
+  airing_of = pairing.pair(items, due, aired, @state.rate(), @now)
+  owner_of = pairing.owners(items, aired, airing_of, @state.rate())
   List.filled_by(aired.size, index => PairedAiring {
     content,
     airing: aired[index],
@@ -145,13 +145,13 @@ fn Lineup.pair_content(edit self, content: Str) -> List<PairedAiring> {
   })
 }
 
-fn Lineup.as_delayed(edit self, item: Item) -> Item {
-  claim @stands_by(old self) and result.booking == item.booking
+fn Lineup.when_due(edit self, item: Item) -> Due {
+  claim @stands_by(old self)
 
-  if item.booking is none { return item }
+  if item.booking is none { return Due.as_planned(item) }
 
   passed_starts = item.passed_starts.map(start => Frame(start + @delay_at(start)))
-  Item { ..item, start: item.start + @delay_at(item.start), passed_starts }
+  Due { start: item.start + @delay_at(item.start), passed_starts }
 }
 
 // A spot is expected as late as the program before it ended, unless it was planned to start during

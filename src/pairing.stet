@@ -15,8 +15,24 @@ const on_time_margin = 5s
 // A program that comes back after longer than this is taken for a rerun.
 const max_break = 20m
 
-// `holders` has the item that each airing is paired with, so an airing has no room for a second.
-type Pairing { items: [Item], airings: [Airing], rate: FrameRate, now: Frame, holders: List<Size?> }
+// When an item's start, and each that it was postponed from, falls due after any overrun that's
+// known. An overrun delays some spots and not others, so these needn't be in planned order.
+pub data Due { start: Frame, passed_starts: List<Frame> }
+
+pub fn Due.as_planned(item: Item) -> Due {
+  Due { start: item.start, passed_starts: item.passed_starts }
+}
+
+type Pairing {
+  items: [Item],
+  due: [Due],
+  airings: [Airing],
+  rate: FrameRate,
+  now: Frame,
+
+  // The item that each airing is paired with, so an airing has no room for a second.
+  holders: List<Size?>,
+}
 
 spec fn are_reconstructed(airings: [Airing]) -> Bool {
   follow_each_other(airings) and every airing in airings { is_unbroken(airing) }
@@ -35,9 +51,15 @@ spec fn wastes_none(holders: [Size?], items: [Item], airings: [Airing], length: 
   }
 }
 
-// Returns the position of each item's airing. The airings have to be in order of time, and each
-// item's starts should already allow for any overrun that's known.
-pub fn pair(items: [Item], airings: [Airing], rate: FrameRate, now: Frame) -> List<Size?> {
+// Returns the position of each item's airing. `due` has an entry for each item, and the airings
+// have to be in order of time.
+pub fn pair(
+  items: [Item],
+  due: [Due],
+  airings: [Airing],
+  rate: FrameRate,
+  now: Frame,
+) -> List<Size?> {
   claim result.size == items.size
 
   // One airing satisfies at most one booked spot.
@@ -56,7 +78,7 @@ pub fn pair(items: [Item], airings: [Airing], rate: FrameRate, now: Frame) -> Li
     }
   }
 
-  var pairing = Pairing { items, airings, rate, now, holders: List.filled(airings.size, none) }
+  var pairing = Pairing { items, due, airings, rate, now, holders: List.filled(airings.size, none) }
   var candidates = positions(airings.size)
   if commercial_length(items) is some(length) {
     candidates.retain(airing => has_any_frame(airings[airing], length))
@@ -88,10 +110,10 @@ fn is_under_way(airing: Airing, length: Length, now: Frame) -> Bool {
 
 // A spot whose hours are over can't wait for a later start, or it would be judged never to have
 // run.
-fn is_due(item: Item, now: Frame) -> Bool {
-  item.start <= now
-    or item.is_overdue()
-    or (item.booking is some(booking) and booking.hours.until <= now)
+fn Pairing.is_due(self, item: Size) -> Bool {
+  @due[item].start <= @now
+    or @items[item].is_overdue()
+    or (@items[item].booking is some(booking) and booking.hours.until <= @now)
 }
 
 // Gives as many spots as possible a complete airing within their hours. Those that are due go
@@ -101,14 +123,14 @@ fn Pairing.pair_whole_airings(edit self, length: Length) {
   claim if are_reconstructed(@airings) { wastes_none(@holders, @items, @airings, length) }
 
   complete = complete_airings(@airings, length)
-  wants = @items.map(item => {
-    hours = item.booking?.hours else panic("every item of a commercial is a spot")
+  wants = positions(@items.size).map(item => {
+    hours = @items[item].booking?.hours else panic("every item of a commercial is a spot")
     Want {
-      ideal: item.start,
-      other_ideals: item.passed_starts,
+      ideal: @due[item].start,
+      other_ideals: @due[item].passed_starts,
       first: complete.partition_point(((_, span)) => span.from < hours.from),
       end: complete.partition_point(((_, span)) => span.until <= hours.until),
-      is_urgent: is_due(item, @now),
+      is_urgent: @is_due(item),
     }
   })
 
@@ -165,17 +187,16 @@ fn Pairing.pair_leftovers(edit self, candidates: [Size]) {
   claim loses_nothing(old @holders, @holders)
 
   paired = Set.of(@holders.filter_map(holder => holder))
-  waiting =
-    positions(@items.size).filter(item => not paired.has(item) and is_due(@items[item], @now))
+  waiting = positions(@items.size).filter(item => not paired.has(item) and @is_due(item))
   spare = candidates.filter(airing => @holders[airing] is none)
   starts = spare.map(airing => @airings[airing].span().from)
 
   drift = @rate.frames_in(max_drift)
   wants = waiting.map(item => {
-    expected = expected_span(@items[item])
+    expected = expected_span(@items[item], @due[item])
     Want {
-      ideal: @items[item].start,
-      other_ideals: @items[item].passed_starts,
+      ideal: @due[item].start,
+      other_ideals: @due[item].passed_starts,
       first: starts.partition_point(start => start < expected.from - drift),
       end: starts.partition_point(start => start <= expected.until + drift),
     }
@@ -190,20 +211,25 @@ fn Pairing.pair_leftovers(edit self, candidates: [Size]) {
   }
 }
 
-fn expected_span(item: Item) -> Span {
-  var planned = Span { from: item.start, until: item.start }
-  for start in item.passed_starts { planned = planned.joined(Span { from: start, until: start }) }
-  planned.joined(item.booking?.hours else planned)
+fn expected_span(item: Item, due: Due) -> Span {
+  var starts = Span { from: due.start, until: due.start }
+  for start in due.passed_starts { starts = starts.joined(Span { from: start, until: start }) }
+  starts.joined(item.booking?.hours else starts)
 }
 
 // A long overrun leaves each copy nearest to a later item than its own. Items with the same hours
 // can trade airings without changing any total, so they're dealt again in their planned order.
-// Those that aired on time only trade with each other.
+// Those that aired on time only trade with each other, in the order that keeps them on time.
 fn Pairing.restore_planned_order(edit self) {
   claim loses_nothing(old @holders, @holders)
 
-  for _, group in @trading_groups() {
-    deal_again(edit @holders, group, group.sorted_by(airing => @start_for(airing)))
+  for (_, is_on_time), group in @trading_groups() {
+    reordered = group.sorted_by(airing => {
+      (planned, due) = @start_for(airing)
+      (if is_on_time { due } else { planned }, planned)
+    })
+
+    deal_again(edit @holders, group, reordered)
   }
 }
 
@@ -222,7 +248,8 @@ fn Pairing.trading_groups(self) -> Map<(Span?, Bool), List<Size>> {
     }
 
     item = holder else continue
-    is_on_time = (@airings[airing].span().from - @start_for(airing)).abs() <= margin
+    (_, due) = @start_for(airing)
+    is_on_time = (@airings[airing].span().from - due).abs() <= margin
     groups.get_or_insert((@items[item].booking?.hours, is_on_time), []).push(airing)
   }
 
@@ -251,10 +278,14 @@ fn deal_again(edit holders: List<Size?>, group: [Size], reordered: [Size]) {
   }
 }
 
-// Returns when the airing's item was due. A postponed spot may have aired for an earlier start.
-fn Pairing.start_for(self, airing: Size) -> Frame {
-  item = @items[@holders[airing] else panic("only airings that are held are dealt again")]
-  nearest_to(@airings[airing].span().from, item.start, item.passed_starts)
+// Returns when the airing's item was planned, and when it was due. A postponed spot may have aired
+// for an earlier start.
+fn Pairing.start_for(self, airing: Size) -> (Frame, Frame) {
+  item = @holders[airing] else panic("only airings that are held are dealt again")
+  Due { start, passed_starts } = @due[item]
+  due = nearest_to(@airings[airing].span().from, start, passed_starts)
+  passed = passed_starts.find(due) else return (@items[item].start, due)
+  (@items[item].passed_starts[passed], due)
 }
 
 fn by_item(holders: [Size?], item_count: Size) -> List<Size?> {

@@ -18,9 +18,13 @@ fn ran(start: Int, frames: Int = minute, has_stop: Bool = true) -> Airing {
   Airing { pieces: [Piece { play: Play { machine: "main", span, has_stop }, span }] }
 }
 
+fn pair_with_no_overrun(items: [Item], aired: [Airing], now: Int = 9999) -> List<Size?> {
+  pair(items, items.map(item => Due.as_planned(item)), aired, :fps_25, now * minute)
+}
+
 // Each spot's outcome, and when it aired.
 fn outcomes(spots: [Item], aired: [Airing], now: Int = 9999) -> List<Text> {
-  paired = pair(spots, aired, :fps_25, now * minute)
+  paired = pair_with_no_overrun(spots, aired, now)
   positions(spots.size).map(index => {
     airing = paired[index].map(position => copy aired[position])
     hours = spots[index].booking?.hours else panic("not a spot")
@@ -71,6 +75,26 @@ test "a spot keeps its airing if that's within five seconds of when it was due" 
     (Item { ..spot(0), start: 120 * minute - 125 }, Item { ..spot(0), start: 120 * minute - 126 })
   expect outcomes([spot(60), on_time], aired) == ["whole 180", "whole 120"]
   expect outcomes([spot(60), late], aired) == ["whole 120", "whole 180"]
+}
+
+test "a spot that's due after a later one still airs first, unless they air when they're due" {
+  first = each(spot(60), Item { ..spot(200), passed_starts: [60 * minute] })
+  due = [
+    Due {
+      start: first.start + 25 * minute,
+      passed_starts: first.passed_starts.map(at => Frame(at + 25 * minute)),
+    },
+    Due.as_planned(spot(70)),
+  ]
+  for (starts, order) in [
+    ([86, 95], [0, 1]),
+    ([71, 86], [0, 1]),
+    ([70, 86], [1, 0]),
+    ([70, 85], [1, 0]),
+  ] {
+    paired = pair([first, spot(70)], due, starts.map(start => ran(start)), :fps_25, 9999 * minute)
+    expect paired == order.map(airing => Size.of(airing))
+  }
 }
 
 test "a spot is due from the frame of its start" {
@@ -143,7 +167,7 @@ fn program(start: Int) -> Item { Item { ..spot(start), booking: none } }
 test "a dropped bulletin isn't made up for by an extra one days later" {
   hours = List.filled_by(48, hour => hour * 60)
   aired = hours[1..].map(start => ran(start)) + [ran(47 * 60 + 30)]
-  paired = pair(hours.map(start => program(start)), aired, :fps_25, 9999 * minute)
+  paired = pair_with_no_overrun(hours.map(start => program(start)), aired)
   expect paired == List.filled_by(48, hour => Size.of(hour - 1))
 }
 
@@ -161,7 +185,7 @@ test "a program or a clipped spot that ran on time keeps its airing, whatever el
   })
 
   aired = played.keys().sorted().map(step => ran(step * 360, minute - 1))
-  for index, airing in pair(items, aired, :fps_25, 9999 * minute) {
+  for index, airing in pair_with_no_overrun(items, aired) {
     on_time = aired.find_where(one => one.span().from == items[index].start) else continue
     expect airing == on_time
   }
