@@ -1722,3 +1722,41 @@ test "spots keep their order after an overrun, though the second is planned in t
     expect total_billed() == 30_000
   })
 }
+
+fn match_with_bulletin() -> List<Text> {
+  [
+    program("match", "18:00:00", 180_000),
+    program("news", "19:00:00", 4500),
+    priced(spot("a", "20:00:00"), "50000"),
+  ]
+}
+
+fn first_half_and_bulletin() -> List<Text> {
+  played("18:00:00", "19:00:00", "match") + played("19:00:00", "19:03:00", "news")
+}
+
+test "a match's overrun delays the spot after it, though a bulletin is planned at halftime"
+    with scenarios {
+  with_server(() => {
+    air_an_evening(
+      match_with_bulletin() + [priced(spot("b", "20:30:00"), "30000")],
+      first_half_and_bulletin()
+        + played("19:03:00", "20:25:00", "match")
+        + played("20:25:00", "20:25:30"),
+    )
+
+    expect verdicts() == ["a whole 750", "b missed 0"] and total_billed() == 50_000
+  })
+}
+
+test "a spot isn't due while a match with a halftime bulletin is still playing" with scenarios {
+  with_server(() => {
+    expect schedule(admin(), match_with_bulletin()).status() == 204
+    move_clock(json.decode<Moment>(json.quote(at("20:05:00"))) - Clock.now())
+    events = played("17:59:50", "18:00:00")
+      + first_half_and_bulletin()
+      + [event("started", "19:03:00", "match"), switch("16:00:00", "main")]
+    expect report(client("machine", "main"), events).status() == 204
+    expect verdicts() == ["a pending 0"] and to_book() == []
+  })
+}
