@@ -360,3 +360,37 @@ test "whatever programs are planned, only a spot that aired when it was due is o
     expect displaced.sorted().map(((_, planned)) => planned).is_sorted()
   }
 }
+
+// A program as it was planned, and how late it really ended, which is 0 if it was dropped.
+data Ending { planned: Span, late_by: Int }
+
+// The delay of a spot that's planned at `start`, by NOTES.md. The programs are in order of id.
+fn delay_by_the_notes(programs: [Ending], start: Int) -> Int {
+  if programs.any(one => one.planned.from < start < one.planned.until) {
+    begun = programs.filter(one => one.planned.from < start).sorted_by(one => one.planned.from)
+    latest = begun[begun.size - 1]
+    return if latest.planned.until <= start { latest.late_by } else { 0 }
+  }
+
+  ended = programs.filter(one => one.planned.until <= start)
+  ended.max_by(one => (one.planned.until, one.late_by))?.late_by else 0
+}
+
+test "however programs overlap, a spot is as late as the one that's planned to end last before it" (
+  seed: u64,
+) {
+  var rng = random.new(seed)
+  state = draw_an_hour(edit rng)
+  var report = lineup_at(state, 99 * hour), programs = List<Ending>()
+  for (id, program) in state.plan.all().with_prefix("p").to_list() {
+    planned = Span { from: program.start, until: program.start + program.length }
+    ended = report.airings_of(id, program).last()?.span().until else 0
+    programs.push(Ending { planned, late_by: max(ended - planned.until, 0) })
+  }
+
+  for minutes in 0..21 {
+    for start in [minutes * minute, minutes * minute + 1, (minutes + 1) * minute - 1] {
+      expect report.delay_at(start) == delay_by_the_notes(programs, start)
+    }
+  }
+}
