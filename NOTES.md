@@ -50,6 +50,7 @@ Playout
 Pairing
 - As many spots as possible get a complete airing within their hours, even one that was played for another spot of the same commercial. Spots that are due go first, and otherwise the nearest, to within a factor of two.
 - A spot is due at its planned start, plus however late the last part of the program before it ended. That program has to be planned to end within the 12 hours before it. While it's still playing, the spot isn't due. But any spot is due once its hours are over.
+- The program before a spot is the one that's planned to end last, at or before the spot's start. Of those that tie, it's the one that really ended last. For a spot that's planned inside any program, it's the one that's planned to begin last before the spot, so a spot after a match's bulletin is as late as the bulletin.
 - If a spot's planned start has passed, and only its start is then made later, it's due from then on. That lasts until an admin changes something else about it, so a scheduler's other changes, before its hours begin, don't end it. A spot whose start has never passed waits. The price counts for nothing here: changing it doesn't end that, nor keep a postponement in the same post from counting.
 - Such a spot is paired as if planned at whichever is nearest to the airing: its start, or one that it was postponed from. So it doesn't lose its clipped airing to another spot. Reports still list it, and count `late_frames`, by its new start.
 - The remaining items that are due get the remaining airings, up to 12 hours outside their start and their hours. The nearer pairs are made first, and none is broken up to serve one more item. Any other airing is unplanned, and counts for nobody, unless it's a further part of a program (README.md).

@@ -43,6 +43,7 @@ pub type Lineup {
   pub readonly state: read State,
   pub readonly now: Frame,
   pub readonly switches: List<Switch>,
+  program_spans: List<Span>,
 
   // For each content that has been paired so far, the airings of its items, by id.
   by_content: Map<Text, Map<Text, Share>> = Map(),
@@ -100,7 +101,12 @@ pub proof fn no_spot_has_two_airings(lineup: Lineup, id: Str) {
 }
 
 pub fn Lineup.new(state: State, now: Moment) -> Lineup {
-  Lineup { state, now: state.rate().frame_at(now), switches: state.log.all_switches() }
+  Lineup {
+    state,
+    now: state.rate().frame_at(now),
+    switches: state.log.all_switches(),
+    program_spans: plan.program_spans(state.plan),
+  }
 }
 
 // `item` is none if the airing wasn't planned.
@@ -159,14 +165,28 @@ fn Lineup.when_due(edit self, item: Item) -> Due {
 fn Lineup.delay_at(edit self, start: Frame) -> Int {
   claim @stands_by(old self)
 
-  earlier = @state.plan.all_by(it => it.program_start).before(start).reversed().limit(1).to_list()
-  (id, program) = earlier.first() else return 0
-  planned_end = program.start + program.length
-  if not (0 <= start - planned_end <= @state.rate().frames_in(pairing.max_drift)) { return 0 }
+  var delay = 0
+  for (id, program) in @programs_before(start) {
+    if not (0 <= start - program.end() <= @state.rate().frames_in(pairing.max_drift)) { continue }
 
-  @pair_once(program.content)
-  last_part = @by_content[program.content].get(id)?.last() else return 0
-  max(last_part.earliest_end(@now) - planned_end, 0)
+    @pair_once(program.content)
+    last_part = @by_content[program.content].get(id)?.last() else continue
+    delay = max(delay, last_part.earliest_end(@now) - program.end())
+  }
+
+  delay
+}
+
+// Returns the programs that are planned to end last by `start`. For a spot in a program's own
+// break, it's the one that's planned to begin last instead.
+fn Lineup.programs_before(self, start: Frame) -> List<(Text, Item)> {
+  begun = @program_spans.partition_point(span => span.from < start)
+  span = @program_spans.get(begun - 1) else return []
+  if span.until <= start {
+    @state.plan.all_with_key(it => it.program_end, span.until).to_list()
+  } else {
+    @state.plan.all_by(it => it.program_start).before(start).reversed().limit(1).to_list()
+  }
 }
 
 fn Lineup.pair_once(edit self, content: Str) {

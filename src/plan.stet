@@ -23,11 +23,14 @@ pub data Item {
   passed_starts: List<Frame> = [],
 }
 
+pub fn Item.end(self) -> Int { @start + @length }
+
 pub fn Item.is_overdue(self) -> Bool { not @passed_starts.is_empty() }
 
 pub data PlanIndexes {
   start: store.Index<Int>,
   program_start: store.Index<Int>,
+  program_end: store.Index<Int>,
   advertiser_and_start: store.Index<(Text, Int)>,
   replaces: store.Index<Text>,
 
@@ -42,7 +45,10 @@ pub PlanIndexes is store.Indexes<Text, Item> {
     if item.booking?.replaces is some(original) { @replaces.add(original) }
     match item.booking {
       some(booking) => @advertiser_and_start.add((booking.advertiser, item.start))
-      none => @program_start.add(item.start)
+      none => {
+        @program_start.add(item.start)
+        @program_end.add(item.end())
+      }
     }
   }
 }
@@ -54,6 +60,22 @@ fn Item.content_key(self) -> (Text, Text, Int) {
 
 // The items, by the ids that the schedulers gave them.
 pub type Plan = store.Table<Text, Item, store.InMemory, PlanIndexes>
+
+// Returns when programs are planned to run, in order of time. Those that overlap share a span.
+pub fn program_spans(plan: Plan) -> List<Span> {
+  var spans = List<Span>()
+  for row in plan.all_by(it => it.program_start) {
+    program = row.value()
+    span = Span { from: program.start, until: program.end() }
+    if spans.last() is some(latest) and span.from < latest.until {
+      spans[spans.size - 1] = latest.joined(span)
+    } else {
+      spans.push(span)
+    }
+  }
+
+  spans
+}
 
 // Both are programs, or else both are spots with the same advertiser and length.
 spec fn are_alike(one: Item, other: Item) -> Bool {
