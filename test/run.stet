@@ -18,6 +18,7 @@ data Line { purchase: Text, amount: Int }
 data Statement is Json { total: Int, lines: List<Line> = [], next: Text? }
 data Neighbor { content: Text, start: Moment, frames: Int }
 data SpotLine { start: Moment, preceded_by: Neighbor?, followed_by: Neighbor? }
+data Delivery is Json { outcome: Text, delivered_frames: Int }
 data SpotPage is Json { spots: List<SpotLine>, next: Text? }
 
 const admin_token = "a-long-token-for-tests"
@@ -152,6 +153,53 @@ fn check_touching_spots(admin: web.Client, machine: web.Client) {
   if lines != expected { panic("spots that touch don't show each other") }
 }
 
+const day_end = Moment.from_seconds(1_796_169_600)  // 2026-12-02
+const spot_time = day_end - 4h
+
+fn switch_to(name: Str, at: Moment) -> Event { Event { kind: "switched", at, to: name } }
+
+// Says that main is on the air every 10 seconds for 300 days, and airs one spot on the last.
+fn air_a_spot_among_repeats(admin: web.Client, machine: web.Client) {
+  for day in 0..300 {
+    events = List.filled_by(8640, n => switch_to("main", day_end - 24h * (300 - day) + 10s * n))
+    post(machine, "/events", json.encode(Events { events }))
+  }
+
+  booking = Booking { advertiser: "soapco", from: day_end - 6h, until: day_end - 2h, price: 50_000 }
+  spot = Spot { id: "a", content: "soap", start: spot_time, frames: 750, booking }
+  post(admin, "/plan", json.encode(Plan { items: [spot] }))
+  post(machine, "/events", json.encode(Events {
+    events: [
+      Event { kind: "started", at: spot_time, content: "soap" },
+      Event { kind: "stopped", at: spot_time + 30s, content: "soap" },
+    ],
+  }))
+}
+
+fn check_soap(admin: web.Client, outcome: Str, delivered_frames: Int) {
+  found =
+    admin.get_json<json.Tree>("/advertisers/soapco/spots").at("spots").decode<List<Delivery>>()
+  if found != [Delivery { outcome, delivered_frames }] { panic("the spot is {found}") }
+}
+
+fn check_spot_among_repeats(admin: web.Client, machine: web.Client) {
+  reports: List<Url> = ["/plan", "/aired", "/owed", "/advertisers/soapco/totals"]
+  for report in reports {
+    _ = admin.get_json<json.Tree>("{report}?from={day_end - 24h * 31}&until={day_end}")
+  }
+
+  check_soap(admin, "whole", 750)
+  request = json.encode(NewStatement { until: day_end })
+  total = admin.post_json<Statement>("/advertisers/soapco/statements", request).total
+  if total != 50_000 { panic("the statement has a total of {total}") }
+
+  // After each of these, it's a repeat that puts main back on the air.
+  for (at, outcome, frames) in [(spot_time - 8s, "whole", 750), (spot_time + 22s, "clipped", 550)] {
+    post(machine, "/events", json.encode(Events { events: [switch_to("backup", at)] }))
+    check_soap(admin, outcome, frames)
+  }
+}
+
 fn main() {
   var server = start("25") else panic("the server didn't start")
   admin = client(admin_token)
@@ -166,6 +214,9 @@ fn main() {
     post(admin, "/advertisers/big/statements", json.encode(NewStatement { until }))
   }
 
+  air_a_spot_among_repeats(admin, machine)
+  check_soap(admin, "whole", 750)
+
   _ = exec.stop(server, :kill, 0s)
   if start("30") is some(unwanted) {
     _ = exec.stop(unwanted, :kill, 0s)
@@ -179,6 +230,7 @@ fn main() {
   check_statement(admin, 1, billed_count, billed_count * top_price)
   check_statement(admin, 2, 2 * billed_count, billed_count * (1 - top_price))
   check_touching_spots(admin, machine)
+  check_spot_among_repeats(admin, machine)
 
   if exec.stop(server, :term, 10s) is not :exited(0) { panic("the server didn't stop cleanly") }
 }
