@@ -1,6 +1,7 @@
 // Checks the whole path from reports to verdicts against a viewer who watches frame by frame, and
 // then how an overrun delays a spot.
 import random
+import tasks
 import ./frames { FrameRate }
 import ./plan { Booking }
 
@@ -393,4 +394,32 @@ test "however programs overlap, a spot is as late as the one that's planned to e
       expect report.delay_at(start) == delay_by_the_notes(programs, start)
     }
   }
+}
+
+// All that aired, and the verdict on each spot.
+fn full_report(state: State) -> (List<PairedAiring>, List<Verdict>) {
+  var report = lineup_at(state, 99 * hour)
+  spots = state.plan.all().with_prefix("s").to_list()
+  (
+    report.airings_in(Span { from: 0, until: 99 * hour }),
+    spots.map(((id, spot)) => report.verdict_on(id, spot)),
+  )
+}
+
+test "repeating who's on the air changes no report, and takes none of its memory" {
+  var rng = random.new(each(u64(0), u64(1), u64(2)))
+  var plain = draw_an_hour(edit rng)
+  var repeated = copy plain, on_air = "main"
+  for at in 1..hour / 2 {
+    if rng.below(2 * minute) == 0 {
+      on_air = ["main", "main", "backup", "spare"][rng.below(4)]
+      expect plain.log.record("main", at, :switched(on_air))
+    }
+
+    expect repeated.log.record("main", at, :switched(on_air))
+  }
+
+  // That's under 3 bytes for each repeat.
+  limits = tasks.Limits { memory: 128 << 10 }
+  expect tasks.isolated(limits: limits, () => full_report(repeated)) == full_report(plain)
 }

@@ -55,6 +55,10 @@ pub fn State.key_holder(self, key_id: Str, role: Role) -> Text? {
   if key.role == role { key.name } else { none }
 }
 
+fn State.keeps_verdicts_of(self, before: State) -> Bool {
+  @plan.all_changes(before.plan, (_, _, _) => false) and @log.is_same_as(before.log)
+}
+
 // The rules below only look at the items that a change touches. This is what they add up to.
 spec fn State.has_consistent_plan(self) -> Bool {
   every name: Text { is_agreed(@plan, name) and has_fair_replacement(@plan, name) }
@@ -71,8 +75,7 @@ pub State is saved_state.Stored {
   }
 
   fn add_to_change(before: State, edit after: State, edit _tx: Tx) {
-    is_same_plan = after.plan.all_changes(before.plan, (_, _, _) => false)
-    if not (is_same_plan and after.log.is_same_as(before.log)) { after.revision += 1 }
+    if not after.keeps_verdicts_of(before) { after.revision += 1 }
   }
 
   fn rules(before: State, after: State, edit tx: Tx) {

@@ -150,3 +150,18 @@ test "only a scheduler issues a statement, and nobody removes one" {
   _ = before.ledger.issue("acme", 5, Map())
   expect not is_allowed(before, admin_rank, state => { state.ledger = Ledger() })
 }
+
+type Tick = Int where 0 <= it < 8
+
+// A statement whose verdicts are out of date is worked out again while writers wait, and may time
+// out.
+test "switches put verdicts out of date just if they change who was on the air" (
+  saved: [(Tick, Bool); 3],
+  sent: [(Tick, Bool); 2],
+) {
+  var before = State {}
+  for (at, machine) in saved { _ = before.log.record("main", at, :switched("{machine}")) }
+  var after = copy before
+  for (at, machine) in sent { _ = after.log.record("main", at, :switched("{machine}")) }
+  expect after.keeps_verdicts_of(before) == (after.log.all_switches() == before.log.all_switches())
+}
