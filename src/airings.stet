@@ -48,39 +48,6 @@ pub spec fn is_on_air(switches: [Switch], machine: Str, frame: Int) -> Bool {
   }
 }
 
-// Leaves out each switch to the machine that was already on the air.
-pub fn without_repeats(switches: [Switch]) -> List<Switch> {
-  proved require are_in_order(switches)
-  claim are_in_order(result)
-  claim every machine: Text {
-    every frame: Frame {
-      is_on_air(result, machine, frame) == is_on_air(switches, machine, frame)
-    }
-  }
-
-  var kept = List<Switch>()
-  for done, switch in switches {
-    invariant if done == 0 {
-      kept.size == 0
-    } else {
-      kept.size > 0
-        and kept[kept.size - 1].machine == switches[done - 1].machine
-        and kept[kept.size - 1].at <= switches[done - 1].at
-    }
-
-    // What's kept so far puts the same machine on the air as the switches so far do.
-    invariant every machine: Text {
-      every frame: Frame {
-        is_on_air(kept, machine, frame) == is_on_air(switches[..done], machine, frame)
-      }
-    }
-
-    if kept.last()?.machine != switch.machine { kept.push(switch) }
-  }
-
-  kept
-}
-
 // Returns each machine that was on the air during `span`, and when that turn began and ended.
 pub fn turns_during(switches: [Switch], span: Span) -> List<(Text, Span)> {
   proved require are_in_order(switches)

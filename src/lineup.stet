@@ -306,7 +306,7 @@ pub fn Lineup.airings_in(edit self, span: Span) -> List<PairedAiring> {
   claim are_in_sequence(result)
 
   var found = List<PairedAiring>()
-  contents = @state.log.contents_begun_in(span).keys()
+  contents = @state.log.contents_begun_in(span, @switches).keys()
   for done, content in contents {
     invariant @stands_by(old self)
     invariant every one in found {

@@ -1,5 +1,6 @@
 // What the playout machines reported. Each report is stored under its frame and not its arrival,
 // so sending one late, twice or out of order leaves the same log.
+import sorted { SortedMap }
 import server/store
 import ./airings {
   Airing, are_in_order, are_one_at_a_time, follow_each_other, is_on_air, is_unbroken, Play, Switch,
@@ -19,6 +20,12 @@ StartIndexes is store.Indexes<(Text, Int), Text> {
   }
 }
 
+data SwitchIndexes { machine: store.Index<Text> }
+
+SwitchIndexes is store.Indexes<Int, Text> {
+  fn add_keys(edit self, _at: Int, machine: Text) { @machine.add(machine) }
+}
+
 pub type PlayoutLog {
   // The content that each machine started at each frame.
   starts: store.Table<(Text, Int), Text, store.InMemory, StartIndexes> = store.Table(),
@@ -26,8 +33,9 @@ pub type PlayoutLog {
   // By machine, content and frame.
   stops: store.Table<(Text, Text, Int), ()> = store.Table(),
 
-  // The machine that went on the air at each frame.
-  switches: store.Table<Int, Text> = store.Table(),
+  // The machine that went on the air at each frame. Millions of these may name the one that was
+  // already on it, so a report never walks this table.
+  switches: store.Table<Int, Text, store.InMemory, SwitchIndexes> = store.Table(),
 }
 
 pub PlayoutLog is store.Tables
@@ -91,8 +99,15 @@ pub fn PlayoutLog.only_adds_to(self, before: PlayoutLog) -> Bool {
     and @switches.all_old_rows(before.switches, _ => false)
 }
 
-pub fn PlayoutLog.is_same_as(self, before: PlayoutLog) -> Bool {
-  @is_changed_only_by(before, reporter: none)
+// Whether the only news is of switches to the machine that was already on the air.
+pub fn PlayoutLog.only_repeats(self, before: PlayoutLog) -> Bool {
+  @starts.all_changes(before.starts, (_, _, _) => false)
+    and @stops.all_changes(before.stops, (_, _, _) => false)
+    and @switches.all_changes(before.switches, (at, _, machine) => machine == before.on_air_at(at))
+}
+
+fn PlayoutLog.on_air_at(self, frame: Int) -> Text? {
+  @switches.all().through(frame).reversed().limit(1).values().first()
 }
 
 // Whether `reporter`, which is none if the caller isn't a machine, may have made every change.
@@ -123,14 +138,37 @@ pub spec fn PlayoutLog.lists_switches(self, switches: [Switch]) -> Bool {
 pub fn PlayoutLog.all_switches(self) -> List<Switch> {
   claim @lists_switches(result)
 
-  rows = @switches.all().to_list()
-  reported = rows.map(((at, machine)) => Switch { at, machine })
-  prove every switch in reported { @switches.row(switch.at) == switch.machine }
-  prove every at: Int {
-    @switches.row(at) is none or any switch in reported { switch.at == at }
+  // This has the next switch to each machine that's off the air, so no repeat is ever read.
+  var upcoming = SortedMap<Int, Text>.new()
+  for machine in @machines_switched_to() {
+    if @next_switch_to(machine, after: -1) is some(at) { _ = upcoming.put(at, machine) }
   }
 
-  airings.without_repeats(reported)
+  var switches = List<Switch>()
+  while upcoming.pop_first() is some(next) {
+    if switches.last() is some(previous)
+        and @next_switch_to(previous.machine, next.key) is some(at) {
+      _ = upcoming.put(at, previous.machine)
+    }
+
+    switches.push(Switch { at: next.key, machine: next.value })
+  }
+
+  switches
+}
+
+fn PlayoutLog.machines_switched_to(self) -> List<Text> {
+  var machines = List<Text>(), next = @switches.all_by(it => it.machine).limit(1).values().first()
+  while next is some(machine) {
+    machines.push(machine)
+    next = @switches.all_by(it => it.machine).after(machine).limit(1).values().first()
+  }
+
+  machines
+}
+
+fn PlayoutLog.next_switch_to(self, machine: Str, after: Int) -> Int? {
+  @switches.all_with_key(it => it.machine, machine).after(after).limit(1).keys().first()
 }
 
 // How many frames a copy's stop may come after its machine has started something else. That's 5
@@ -533,10 +571,11 @@ pub proof fn contents_share_no_frame(
 }
 
 // Returns every content that could have come on the air during `span`, by a start or by a switch
-// to a machine that was already playing it.
-pub fn PlayoutLog.contents_begun_in(self, span: Span) -> Set<Text> {
+// to a machine that was already playing it. The caller passes `all_switches`.
+pub fn PlayoutLog.contents_begun_in(self, span: Span, switches: [Switch]) -> Set<Text> {
   var contents = Set.of(@starts.all_by(it => it.at).from(span.from).before(span.until).values())
-  for (at, machine) in @switches.all().from(span.from).before(span.until).to_list() {
+  for switch in switches.filter(one => span.has(one.at)) {
+    Switch { at, machine } = switch
     contents.extend(@starts.all().under(machine).before((machine, at)).reversed().limit(1).values())
   }
 

@@ -37,7 +37,7 @@ pub type State {
   pub log: PlayoutLog = PlayoutLog(),
   pub ledger: Ledger = Ledger(),
 
-  // Counts the changes to the plan and the log, to tell whether verdicts are out of date.
+  // Counts the changes that could alter a verdict, to tell whether some are out of date.
   pub revision: Int = 0,
 }
 
@@ -56,7 +56,7 @@ pub fn State.key_holder(self, key_id: Str, role: Role) -> Text? {
 }
 
 fn State.keeps_verdicts_of(self, before: State) -> Bool {
-  @plan.all_changes(before.plan, (_, _, _) => false) and @log.is_same_as(before.log)
+  @plan.all_changes(before.plan, (_, _, _) => false) and @log.only_repeats(before.log)
 }
 
 // The rules below only look at the items that a change touches. This is what they add up to.
