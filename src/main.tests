@@ -1760,3 +1760,69 @@ test "a spot isn't due while a match with a halftime bulletin is still playing" 
     expect verdicts() == ["a pending 0"] and to_book() == []
   })
 }
+
+// The start or stop of a copy, so many frames after 20:00.
+fn copy_event(kind: Str, frame: Int) -> Text {
+  time = json.decode<Moment>(json.quote(at("20:00:00"))) + 40ms * frame
+  event(kind, "20:00:00").replace(at("20:00:00"), "{time}")
+}
+
+// Plans a, b and c back to back from 20:00, and has main report a film at their end.
+fn air_three_spots(starts: [Int], stops: [Int], frames: Int = 750) {
+  [b, c, film] = if frames == 750 {
+    ["20:00:30", "20:01:00", "20:01:30"]
+  } else {
+    ["20:00:05", "20:00:10", "20:00:15"]
+  }
+
+  spots = [("a", "20:00:00", "50000"), ("b", b, "30000"), ("c", c, "20000")]
+  air_an_evening(
+    spots.map(((id, clock, price)) => priced(spot(id, clock).replace("750", "{frames}"), price)),
+    starts.map(frame => copy_event("started", frame))
+      + stops.map(frame => copy_event("stopped", frame))
+      + played(film, "21:00:00", "film"),
+  )
+}
+
+fn copies_aired() -> List<Text> {
+  aired = json.parse(aired_since("00:00:00").body).at("airings").decode<List<NeighborLine>>()
+  aired.filter(airing => airing.content == "acme-ad").map(airing => airing.summary())
+}
+
+test "a lost start doesn't erase the back-to-back copies after it" with scenarios {
+  with_server(() => {
+    air_three_spots(starts: [750, 1500], stops: [750, 1500, 2250])
+    expect verdicts() == ["a missed 0", "b whole 750", "c whole 750"] and total_billed() == 50_000
+
+    (b, c) = ("acme-ad 20:00:30.000 750", "acme-ad 20:01:00.000 750")
+    expect copies_aired() == [b, c]
+    expect sides_in(admin()) == ["-, a, -", "-, b, {c}", "{b}, c, film 20:01:30.000 87750"]
+  })
+}
+
+test "an extra stop doesn't erase the back-to-back copies after it" with scenarios {
+  with_server(() => {
+    air_three_spots(starts: [0, 750, 1500], stops: [749, 750, 1500, 2250])
+    expect verdicts() == ["a clipped 749", "b whole 750", "c whole 750"]
+    expect total_billed() == 50_000
+  })
+}
+
+test "a lost stop clips just its own copy, however short the copies are" with scenarios {
+  frames = each(750, 125)
+  (stopped, expected) = each(
+    ([2, 3], ["a clipped 0", "b whole {frames}", "c whole {frames}"]),
+    ([1, 2], ["a whole {frames}", "b whole {frames}", "c clipped 0"]),
+  )
+  with_server(() => {
+    air_three_spots([0, frames, 2 * frames], stopped.map(count => count * frames), frames)
+    expect verdicts() == expected
+  })
+}
+
+test "a copy whose only stop is on the frame of its start never ran" with scenarios {
+  with_server(() => {
+    air_three_spots(starts: [0], stops: [0])
+    expect verdicts() == ["a missed 0", "b missed 0", "c missed 0"]
+  })
+}
