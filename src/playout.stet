@@ -200,7 +200,8 @@ pub spec fn PlayoutLog.bears_out(self, play: Play, content: Str) -> Bool {
     }
 }
 
-// Whether the play lasts until a stop, another start or `now`, and has any stop that's its own.
+// Whether the play lasts until a stop, another start or `now`. If a later stop is its own, it has
+// a stop and some frames.
 spec fn PlayoutLog.gives_in_full(self, play: Play, content: Str, now: Int) -> Bool {
   Play { machine, span, has_stop, .. } = play
   is_stopped = span.until >= span.from and @stops.row((machine, content, span.until)) is not none
@@ -211,7 +212,7 @@ spec fn PlayoutLog.gives_in_full(self, play: Play, content: Str, now: Int) -> Bo
     is_replaced or span.until == max(span.from, now)
   })
     and every stop: Frame {
-      if stop > span.from and @has_stop_for(play, content, stop) { has_stop }
+      if stop > span.from and @has_stop_for(play, content, stop) { has_stop and span.size() > 0 }
     }
 }
 

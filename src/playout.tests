@@ -103,3 +103,52 @@ test "looking up the last of a run of copies that touch goes back to the first" 
     expect plays_after(events).last() == (30, until, true)
   }
 }
+
+type CopyLength = one_frame | two_frames | short | longest_lag | over_longest_lag | long
+
+fn CopyLength.frames(self) -> Int { [1, 2, 125, 300, 301, 750][Int(self)] }
+
+// Copies that run back to back, from frame 1000.
+fn run_of(lengths: [CopyLength]) -> List<Span> {
+  var at = 1000
+  lengths.map(length => {
+    at += length.frames()
+    Span { from: at - length.frames(), until: at }
+  })
+}
+
+// Expects both ways of reading the log to give just these frames to the copy, and a stop.
+fn expect_played(log: PlayoutLog, span: Span) {
+  play = Play { machine: "main", span, has_stop: true }
+  expect log.plays_of("ad", now: 9999).has(play)
+  var known = StoppedAtOnce()
+  expect log.plays_during("main", span, 9999, edit known) == [("ad", play)]
+}
+
+type Slip = lost_start | lost_stop | extra_stop | extra_start | extra_start_of_news
+
+test "among back-to-back copies, one lost or extra report changes no other copy" (
+  lengths: [CopyLength; 4],
+  is_followed: Bool,
+  offset: u16,
+) {
+  run = run_of(lengths)
+  for slip in Slip.all {
+    for own in run {
+      var events = run.flat_map(span => [(Int(span.from), start), (Int(span.until), stop)])
+      if is_followed { events.push((run[3].until, :started("news"))) }
+
+      at = own.from + offset % own.size()
+      match slip {
+        :lost_start => events.retain(event => event != (own.from, start))
+        :lost_stop => events.retain(event => event != (own.until, stop))
+        :extra_stop => events.push((at, stop))
+        :extra_start => events.push((at, start))
+        :extra_start_of_news => if at > own.from { events.push((at, :started("news"))) }
+      }
+
+      log = log_of(events)
+      for other in run.filter(span => span != own) { expect_played(log, other) }
+    }
+  }
+}
