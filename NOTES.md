@@ -17,6 +17,7 @@
 11. No purchase and no airing ever has two standing charges on an advertiser's account, even if statements are requested at the same moment.
 12. An advertiser's statements add up to exactly the prices of the purchases that had earned a charge when the last was issued.
 13. What's shown beside a spot is an airing that viewers saw, with no other airing between the two. It has no bearing on any outcome, total or charge.
+14. Among back-to-back copies that are otherwise reported on time, one lost or extra report changes no other copy's frames.
 
 ## Other rules
 Time
@@ -42,7 +43,7 @@ Playout
 - A machine plays one thing at a time, from its first frame, so a start ends whatever it was playing. A stop with no start is ignored.
 - A stop counts up to 300 frames after its machine has started something else. If the machine has started nothing, any later stop counts.
 - A copy of a commercial that's on the air for over 300 frames after its last booked frame delivers no frames. Each machine's copy is counted by itself, and all its stretches on the air add up, even after a switch away and back. `/aired` still says that it had a stop.
-- A stop on the frame of a start ends the copy before it, if that has no stop yet and this one isn't too late for it. Otherwise it ends the new copy, which then has no frames.
+- A stop on the frame of a start ends the copy before it, if that has no stop yet and this one isn't too late for it. Otherwise it's ignored if the new copy has a later stop. Failing that, it ends the new copy, which then has no frames.
 - Reports can't be retracted, and a contradiction refuses its whole batch.
 - A report is refused if it's over a minute in the future, or if that frame already has a different switch, or a different start by that machine, even one that was stopped on that frame.
 - A switch to a machine that's partway through the same content continues the airing. Frames that it repeats count once, and any that it skips clip the spot. But one that goes back over half of a commercial's length begins another copy.

@@ -246,9 +246,6 @@ pub fn PlayoutLog.plays_of(self, content: Str, now: Frame) -> List<Play> {
     }
 
     invariant if index > 0 { @lists_stops(stops, starts[index - 1].0, content) }
-    invariant if 0 < index < starts.size and starts[index].0 == starts[index - 1].0 {
-      unused_from <= starts[index].1 + 1
-    }
 
     if starts.get(index - 1)?.0 != machine {
       stops = @stops_of(machine, content)
@@ -270,7 +267,8 @@ pub fn PlayoutLog.plays_of(self, content: Str, now: Frame) -> List<Play> {
       or (next_copy > from and @starts.row((machine, next_copy)) == content)
     next_start = @next_start(machine, from)
     latest_stop = min(next_copy, (next_start else last_frame) + max_stop_lag)
-    stop = first_between(stops, max(from, unused_from), latest_stop)
+    stop = first_between(stops, from + 1, latest_stop)
+      else first_between(stops, max(from, unused_from), from)
     if stop is some(at) { unused_from = at + 1 }
 
     play = new_play(machine, from, stop, next_start, now)
@@ -360,19 +358,9 @@ fn PlayoutLog.latest_start(self, machine: Str, through: Int) -> Int? {
   @starts.all().under(machine).through((machine, through)).reversed().limit(1).keys().first()?.1
 }
 
-// Whether the copy that a machine started at a frame was stopped at once. A report remembers these,
-// or a long run of copies that touch would be walked again for each of them.
-pub type StoppedAtOnce = Map<(Text, Int), Bool>
-
 // Returns each play that `machine` could have been in during `span`, with its content. They're the
 // plays that `plays_of` gives, but finding them doesn't take a content's whole history.
-pub fn PlayoutLog.plays_during(
-  self,
-  machine: Str,
-  span: Span,
-  now: Frame,
-  edit known: StoppedAtOnce,
-) -> List<(Text, Play)> {
+pub fn PlayoutLog.plays_during(self, machine: Str, span: Span, now: Frame) -> List<(Text, Play)> {
   claim every (content, play) in result {
     every frame in play.span.from..play.span.until { @last_started(machine, content, frame) }
   }
@@ -396,13 +384,7 @@ pub fn PlayoutLog.plays_during(
       }
     }
 
-    var is_empty = false
-    if @stops.has((machine, content, from)) {
-      is_empty = known.get((machine, from)) else @stops_new_copy(machine, content, from, known)
-      known[(machine, from)] = is_empty
-    }
-
-    stop = if is_empty { some(from) } else { @later_stop(machine, content, from) }
+    stop = @later_stop(machine, content, from) else @stop_at_once(machine, content, from)
     plays.push((content, new_play(machine, from, stop, @next_start(machine, from), now)))
   }
 
@@ -426,8 +408,7 @@ fn PlayoutLog.starts_for(self, machine: Str, span: Span) -> List<((Text, Int), T
   @starts.all().under(machine).from((machine, from)).before((machine, span.until)).to_list()
 }
 
-// Returns the stop of the copy that was started at `from`, supposing that it wasn't stopped at
-// once.
+// Returns the stop of the copy that was started at `from`, if it has one after that frame.
 fn PlayoutLog.later_stop(self, machine: Str, content: Str, from: Int) -> Int? {
   claim if result is some(stop) {
     stop > from and @stops.row((machine, content, stop)) is not none
@@ -442,31 +423,13 @@ fn PlayoutLog.later_stop(self, machine: Str, content: Str, from: Int) -> Int? {
   if stop <= min(next_copy, next_start + max_stop_lag) { stop } else { none }
 }
 
-// Whether the stop on the frame of `start` ends the new copy. It does unless the copy before takes
-// it, which that one can't if it was stopped at once itself. So in a run of copies that touch, the
-// first settles them all.
-fn PlayoutLog.stops_new_copy(
-  self,
-  machine: Str,
-  content: Str,
-  start: Int,
-  known: StoppedAtOnce,
-) -> Bool {
-  var stops = @stops.all().under((machine, content)).before((machine, content, start)).reversed()
-  var stop = start
-  for row in @starts.all().under(machine).before((machine, start)).reversed() {
-    key = row.key()
-    if row.value() != content {
-      if stop - key.1 > max_stop_lag { return true }
-      continue
-    }
+// Returns any stop on the frame of `start`, unless it ends the copy before.
+fn PlayoutLog.stop_at_once(self, machine: Str, content: Str, start: Int) -> Int? {
+  if not @stops.has((machine, content, start)) { return none }
 
-    stop = stops.next()?.key().2 else return false
-    if stop != key.1 { return stop > key.1 }
-    if known.get(key) is some(answer) { return answer }
-  }
-
-  true
+  copies = @starts.all_with_key(it => it.content, content).under(machine)
+  previous = copies.before((machine, start)).reversed().limit(1).keys().first()?.1 else return start
+  if @later_stop(machine, content, previous) == start { none } else { start }
 }
 
 // Whether the reports say that viewers saw `content` at each of the airing's frames.

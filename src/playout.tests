@@ -34,8 +34,9 @@ test "a stop may come 300 frames after the next start, and no later" {
   expect plays_after(moved_on + [(321, start), (321, stop)]) == [(0, 20, false), (321, 321, true)]
 }
 
-test "a stray stop adds nothing, and a play that stops at once has no frames" {
-  expect plays_after([(5, stop), (10, start), (10, stop), (50, stop)]) == [(10, 10, true)]
+test "a stray stop adds nothing, and a play that only stops at once has no frames" {
+  expect plays_after([(5, stop), (10, start), (10, stop)]) == [(10, 10, true)]
+  expect plays_after([(5, stop), (10, start), (10, stop), (50, stop)]) == [(10, 50, true)]
 }
 
 type Tick = Int where 0 <= it < 12
@@ -85,22 +86,20 @@ test "looking up a span finds the same plays as reading the whole log" (
   }
 
   all.sort_by(((_, play)) => play.span.from)
-  var known = StoppedAtOnce()
   for (from, width) in spans {
     span = Span { from: from * step, until: (from + width) * step + 1 }
     first = all.last_where(((_, play)) => play.span.from <= span.from)?.1.span.from else 0
-    expect log.plays_during("main", span, now * step, edit known)
+    expect log.plays_during("main", span, now * step)
       == all.filter(((_, play)) => first <= play.span.from < span.until)
   }
 }
 
-test "looking up the last of a run of copies that touch goes back to the first" {
+test "a stop on the frame of a run's first start doesn't reach the last copy" {
   run = [10, 20, 30].flat_map(at => [(at, start), (at + 10, stop)])
-  for (events, until) in [(run, 40), (run + [(10, stop)], 30)] {
-    var known = StoppedAtOnce()
-    found = log_of(events).plays_during("main", Span { from: 35, until: 36 }, 99, edit known)
-    expect found.map(((_, play)) => play.span) == [Span { from: 30, until }]
-    expect plays_after(events).last() == (30, until, true)
+  for events in [run, run + [(10, stop)]] {
+    found = log_of(events).plays_during("main", Span { from: 35, until: 36 }, 99)
+    expect found.map(((_, play)) => play.span) == [Span { from: 30, until: 40 }]
+    expect plays_after(events).last() == (30, 40, true)
   }
 }
 
@@ -121,8 +120,7 @@ fn run_of(lengths: [CopyLength]) -> List<Span> {
 fn expect_played(log: PlayoutLog, span: Span) {
   play = Play { machine: "main", span, has_stop: true }
   expect log.plays_of("ad", now: 9999).has(play)
-  var known = StoppedAtOnce()
-  expect log.plays_during("main", span, 9999, edit known) == [("ad", play)]
+  expect log.plays_during("main", span, 9999) == [("ad", play)]
 }
 
 type Slip = lost_start | lost_stop | extra_stop | extra_start | extra_start_of_news

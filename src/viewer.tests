@@ -55,7 +55,7 @@ data Shown { number: Int, has_stop: Bool, is_frozen: Bool = false }
 fn output_of(reports: [Reported]) -> List<Shown?> {
   // A copy goes by the frame at which it was started.
   var playing: Int? = none, awaiting_stop: Int? = none, frames_since_ended = 0
-  var copies = List<Int?>(), stopped_copies = Set<Int>()
+  var copies = List<Int?>(), stopped_copies = Set<Int>(), stopped_at_once = Set<Int>()
   for at, report in reports {
     frames_since_ended = if playing is none { frames_since_ended + 1 } else { 0 }
     if frames_since_ended > 300 { awaiting_stop = none }
@@ -67,7 +67,8 @@ fn output_of(reports: [Reported]) -> List<Shown?> {
     }
 
     if report.started is some(content) {
-      playing = if content == "ad" and not has_stop { at } else { none }
+      playing = if content == "ad" { at } else { none }
+      if has_stop { stopped_at_once.add(at) }
       if content == "ad" { awaiting_stop = playing }
     }
 
@@ -76,6 +77,7 @@ fn output_of(reports: [Reported]) -> List<Shown?> {
 
   List.filled_by(reports.size, at => {
     start = try copies[at]
+    if stopped_at_once.has(start) and not stopped_copies.has(start) { return none }
     Shown { number: at - start, has_stop: stopped_copies.has(start) }
   })
 }
