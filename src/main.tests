@@ -1826,3 +1826,23 @@ test "a copy whose only stop is on the frame of its start never ran" with scenar
     expect verdicts() == ["a missed 0", "b missed 0", "c missed 0"]
   })
 }
+
+test "back-to-back copies are whole if each stop is up to 300 frames late" with scenarios {
+  lag = each(1, 300)
+  with_server(() => {
+    air_three_spots(starts: [0, 750, 1500], stops: [750 + lag, 1500 + lag, 2250 + lag])
+    expect verdicts() == ["a whole 750", "b whole 750", "c whole 750"]
+    expect total_billed() == 100_000 and owed() == []
+
+    (a, b, c) = ("acme-ad 20:00:00.000 750", "acme-ad 20:00:30.000 750", "acme-ad 20:01:00.000 750")
+    expect copies_aired() == [a, b, c]
+    expect sides_in(admin()) == ["-, a, {b}", "{a}, b, {c}", "{b}, c, film 20:01:30.000 87750"]
+  })
+}
+
+test "back-to-back copies are clipped if each stop is 301 frames late" with scenarios {
+  with_server(() => {
+    air_three_spots(starts: [0, 750, 1500], stops: [1051, 1801, 2551])
+    expect verdicts() == ["a clipped 0", "b clipped 301", "c clipped 301"]
+  })
+}
