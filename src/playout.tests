@@ -150,3 +150,26 @@ test "among back-to-back copies, one lost or extra report changes no other copy"
     }
   }
 }
+
+type Lag = none_at_all | one_frame | short_copy | almost_longest | longest
+
+// A stop may come after several short copies have begun, or after their stops.
+test "back-to-back copies keep all their frames, whichever stops are up to 300 frames late" (
+  copies: [(CopyLength, Lag); 5],
+) {
+  run = run_of(copies.map(one => one.0))
+  var events: List<(Int, Event)> = [(run[4].until, :started("news"))]
+  for index, span in run {
+    var at = span.until + [0, 1, 125, 299, 300][Int(copies[index].1)]
+
+    // Two stops on one frame would be one report.
+    while events.has((at, stop)) {
+      at += if at > span.until + 150 { -1 } else { 1 }
+    }
+
+    events += [(Int(span.from), start), (at, stop)]
+  }
+
+  log = log_of(events)
+  for span in run { expect_played(log, span) }
+}
