@@ -41,7 +41,8 @@ The plan
 Playout
 - No machine is on the air before the first switch.
 - A machine plays one thing at a time, from its first frame, so a start ends whatever it was playing. A stop with no start is ignored.
-- A stop counts up to 300 frames after its machine has started something else. If the machine has started nothing, any later stop counts.
+- A stop ends one copy at most. Each copy, in order, takes the first stop after its start that no earlier copy has, if that's at most 300 frames after its machine's next start. If the machine has started nothing, any later stop counts.
+- A stop that comes after other copies of the same content have begun counts only if each of those is left with a later stop, by these same rules. That goes for a program that's restarted too.
 - A copy of a commercial that's on the air for over 300 frames after its last booked frame delivers no frames. Each machine's copy is counted by itself, and all its stretches on the air add up, even after a switch away and back. `/aired` still says that it had a stop.
 - A stop on the frame of a start ends the copy before it, if that has no stop yet and this one isn't too late for it. Otherwise it's ignored if the new copy has a later stop. Failing that, it ends the new copy, which then has no frames.
 - Reports can't be retracted, and a contradiction refuses its whole batch.

@@ -260,7 +260,7 @@ pub fn Lineup.verdict_on(edit self, id: Str, spot: Item) -> Verdict {
           piece.span.has(frame)
             and booking.hours.has(frame)
             and @state.log.has_on_air(machine, frame)
-            and @state.log.is_playing(machine, spot.content, span.from, frame)
+            and @state.log.is_still_playing(machine, spot.content, span.from, frame)
         }
       }
   }

@@ -7,14 +7,14 @@ import ./airings { Piece }
 import ./frames { Span }
 import ./lineup { Lineup }
 import ./plan { Plan }
-import ./playout { PlayoutLog }
+import ./playout { KnownRuns, PlayoutLog }
 
 // How many frames of black may come between neighbors, at any frame rate.
 const max_gap = 125
 
 pub data Neighbor { content: Text, span: Span }
 
-pub type Neighbors {}
+pub type Neighbors { runs: KnownRuns = Map() }
 
 pub fn Neighbors.new() -> Neighbors { Neighbors {} }
 
@@ -170,7 +170,7 @@ fn Neighbors.pieces_during(edit self, lineup: Lineup, span: Span) -> List<(Text,
     }
 
     wanted = turn.shared_with(span)
-    plays = lineup.state.log.plays_during(machine, wanted, lineup.now)
+    plays = lineup.state.log.plays_during(machine, wanted, lineup.now, edit @runs)
     pieces += plays.filter_map(((content, play)) => {
       piece = Piece { play, span: play.span.shared_with(turn) }
       if piece.span.shared_with(span).size() > 0 { (content, piece) } else { none }

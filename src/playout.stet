@@ -7,6 +7,7 @@ import ./airings {
 }
 import ./frames { Frame, last_frame, Length, Span }
 import ./names { Name }
+import ./stops { are_in_turn, is_ascending, max_lag, share_out, Started }
 
 // `started` and `stopped` name a content, and `switched` the machine that went on the air.
 pub type Event = started(Name) | stopped(Name) | switched(Name)
@@ -171,32 +172,71 @@ fn PlayoutLog.next_switch_to(self, machine: Str, after: Int) -> Int? {
   @switches.all_with_key(it => it.machine, machine).after(after).limit(1).keys().first()
 }
 
-// How many frames a copy's stop may come after its machine has started something else. That's 5
-// seconds at the highest rate. A later stop belongs to some other copy.
-const max_stop_lag = 300
+// Whether `machine` started `content` at `start`, and reported a stop of it at `stop`, before it
+// had long since started anything again.
+spec fn PlayoutLog.has_stop_for(self, machine: Str, content: Str, start: Int, stop: Int) -> Bool {
+  @starts.row((machine, start)) == content
+    and @stops.row((machine, content, stop)) is not none
+    and start <= stop
+    and every at: Int {
+      if start < at and @starts.row((machine, at)) is not none { stop - at <= 300 }
+    }
+}
 
-// Whether the play's machine reported a stop of `content` at `stop`, and had started no other copy,
-// nor long since gone on to something else.
-spec fn PlayoutLog.has_stop_for(self, play: Play, content: Str, stop: Int) -> Bool {
-  @stops.row((play.machine, content, stop)) is not none and every at: Int {
-    if play.span.from < at < stop and @starts.row((play.machine, at)) is some(started) {
-      started != content and stop - at <= max_stop_lag
+// Whether the copy has a stop after `frame`.
+spec fn PlayoutLog.has_stop_after(
+  self,
+  machine: Str,
+  content: Str,
+  start: Int,
+  frame: Int,
+) -> Bool {
+  any stop: Int {
+    stop > frame and @has_stop_for(machine, content, start, stop)
+  }
+}
+
+// Whether the copy has a stop after its first frame, and before any other copy began.
+spec fn PlayoutLog.has_plain_stop(self, machine: Str, content: Str, start: Int) -> Bool {
+  any stop: Frame {
+    stop > start and @has_stop_for(machine, content, start, stop) and every at: Int {
+      if start < at < stop { @starts.row((machine, at)) != content }
     }
   }
 }
 
-// Whether the machine reported that it started `content` then, and reported no stop of it and no
-// other start before the play's end. If the play has a stop, that was reported too.
+// Whether any stop at `frame` is in time for an earlier copy, and this one has a later stop.
+spec fn PlayoutLog.runs_past(self, machine: Str, content: Str, start: Int, frame: Int) -> Bool {
+  @stops.row((machine, content, frame)) is none
+    or (@has_stop_after(machine, content, start, frame) and any earlier: Int {
+      earlier < start and @has_stop_for(machine, content, earlier, frame)
+    })
+}
+
+// Whether `stop` is in time for the copy, and each copy that began in between has a later one.
+spec fn PlayoutLog.can_end(self, machine: Str, content: Str, start: Int, stop: Int) -> Bool {
+  @has_stop_for(machine, content, start, stop) and every at: Int {
+    if start < at < stop and @starts.row((machine, at)) == content {
+      @has_stop_after(machine, content, at, stop)
+    }
+  }
+}
+
+// Whether the machine reported that it started `content` then, and before the play's end reported
+// no other start, and no stop of it but an earlier copy's. If the play has a stop, that was
+// reported too.
 pub spec fn PlayoutLog.bears_out(self, play: Play, content: Str) -> Bool {
   Play { machine, span, has_stop, .. } = play
   @starts.row((machine, span.from)) == content
     and every at: Int {
       if span.from < at < span.until {
-        @starts.row((machine, at)) is none and @stops.row((machine, content, at)) is none
+        @starts.row((machine, at)) is none and @runs_past(machine, content, span.from, at)
       }
     }
     and if has_stop {
-      any stop: Int { stop >= span.until and @has_stop_for(play, content, stop) }
+      any stop: Int {
+        stop >= span.until and @can_end(machine, content, span.from, stop)
+      }
     }
 }
 
@@ -210,10 +250,7 @@ spec fn PlayoutLog.gives_in_full(self, play: Play, content: Str, now: Int) -> Bo
     is_stopped or is_replaced
   } else {
     is_replaced or span.until == max(span.from, now)
-  })
-    and every stop: Frame {
-      if stop > span.from and @has_stop_for(play, content, stop) { has_stop and span.size() > 0 }
-    }
+  }) and if @has_plain_stop(machine, content, span.from) { has_stop and span.size() > 0 }
 }
 
 // A play ends at its stop, or when its machine starts anything else. With neither, it lasts to
@@ -234,61 +271,27 @@ pub fn PlayoutLog.plays_of(self, content: Str, now: Frame) -> List<Play> {
     }
   }
 
-  starts = @starts.all_with_key(it => it.content, content).keys()
-  var plays = List<Play>(), stops = List<Int>(), unused_from = 0
-  for index, (machine, from) in starts {
-    invariant plays.size == index
-    invariant every i in 0..index {
-      plays[i].machine == starts[i].0
-        and plays[i].span.from == starts[i].1
-        and @bears_out(plays[i], content)
-        and @gives_in_full(plays[i], content, now)
-    }
-
-    invariant if index > 0 { @lists_stops(stops, starts[index - 1].0, content) }
-
-    if starts.get(index - 1)?.0 != machine {
-      stops = @stops_of(machine, content)
-      unused_from = 0
-    }
-
-    // Each stop ends one play. So between two copies that touch, it belongs to the first.
-    next_copy = if starts.get(index + 1) is some((next, at)) and next == machine {
-      at
-    } else {
-      last_frame
-    }
-
-    prove every at: Int {
-      if from < at < next_copy { @starts.row((machine, at)) != content }
-    }
-
-    prove next_copy == last_frame
-      or (next_copy > from and @starts.row((machine, next_copy)) == content)
-    next_start = @next_start(machine, from)
-    latest_stop = min(next_copy, (next_start else last_frame) + max_stop_lag)
-    stop = first_between(stops, from + 1, latest_stop)
-      else first_between(stops, max(from, unused_from), from)
-    if stop is some(at) { unused_from = at + 1 }
-
-    play = new_play(machine, from, stop, next_start, now)
-    prove if stop is some(at) { @has_stop_for(play, content, at) }
-    prove @bears_out(play, content)
-    prove @gives_in_full(play, content, now)
-    plays.push(play)
-  }
-
+  machines = Set.of(@starts.all_with_key(it => it.content, content).keys().map(key => key.0)).keys()
+  var plays = List<Play>()
+  for machine in machines { plays += @plays_by(machine, content, now) }
   plays
 }
 
-fn new_play(machine: Str, from: Int, stop: Int?, next_start: Int?, now: Frame) -> Play {
-  until = match (stop, next_start) {
-    (some(stopped), some(started)) => min(stopped, started)
+fn PlayoutLog.plays_by(self, machine: Str, content: Str, now: Frame) -> List<Play> {
+  starts = @starts.all_with_key(it => it.content, content).under(machine).keys()
+  copies = starts.map(((_, at)) => Started { at, next_start: @next_start(machine, at) })
+  ends = share_out(copies, @stops_of(machine, content))
+  List.filled_by(copies.size, index => new_play(machine, copies[index], ends[index], now))
+}
+
+fn new_play(machine: Str, started: Started, stop: Int?, now: Frame) -> Play {
+  until = match (stop, started.next_start) {
+    (some(stopped), some(replaced)) => min(stopped, replaced)
     (some(end), none) | (none, some(end)) => end
-    (none, none) => max(from, now)
+    (none, none) => max(started.at, now)
   }
 
-  Play { machine, span: Span { from, until }, has_stop: stop is not none }
+  Play { machine, span: Span { from: started.at, until }, has_stop: stop is not none }
 }
 
 spec fn PlayoutLog.lists_stops(self, stops: [Int], machine: Str, content: Str) -> Bool {
@@ -297,27 +300,10 @@ spec fn PlayoutLog.lists_stops(self, stops: [Int], machine: Str, content: Str) -
   }
 }
 
-spec fn is_ascending(frames: [Int]) -> Bool {
-  every j in 0..frames.size {
-    every i in 0..j { frames[i] <= frames[j] }
-  }
-}
-
 fn PlayoutLog.stops_of(self, machine: Str, content: Str) -> List<Int> {
   claim @lists_stops(result, machine, content)
 
   @stops.keys_in(:under((machine, content))).map(key => key.2)
-}
-
-fn first_between(frames: [Int], from: Int, through: Int) -> Int? {
-  proved require is_ascending(frames)
-  claim if result is some(first) { frames.has(first) and from <= first <= through }
-  claim every at in frames {
-    if from <= at <= through { result is some(first) and first <= at }
-  }
-
-  first = try frames.get(frames.partition_point(at => at < from))
-  if first <= through { first } else { none }
 }
 
 fn PlayoutLog.next_start(self, machine: Str, after: Int) -> Int? {
@@ -358,9 +344,23 @@ fn PlayoutLog.latest_start(self, machine: Str, through: Int) -> Int? {
   @starts.all().under(machine).through((machine, through)).reversed().limit(1).keys().first()?.1
 }
 
+// One machine's copies of a content that are near enough to take each other's stops, and the stop
+// that each has.
+pub type Run { copies: List<Started>, ends: List<Int?> }
+
+// The last run that a report read, by machine and content. Without it, a long run would be read
+// again for each of its copies.
+pub type KnownRuns = Map<(Text, Text), Run>
+
 // Returns each play that `machine` could have been in during `span`, with its content. They're the
 // plays that `plays_of` gives, but finding them doesn't take a content's whole history.
-pub fn PlayoutLog.plays_during(self, machine: Str, span: Span, now: Frame) -> List<(Text, Play)> {
+pub fn PlayoutLog.plays_during(
+  self,
+  machine: Str,
+  span: Span,
+  now: Frame,
+  edit known: KnownRuns,
+) -> List<(Text, Play)> {
   claim every (content, play) in result {
     every frame in play.span.from..play.span.until { @last_started(machine, content, frame) }
   }
@@ -384,8 +384,10 @@ pub fn PlayoutLog.plays_during(self, machine: Str, span: Span, now: Frame) -> Li
       }
     }
 
-    stop = @later_stop(machine, content, from) else @stop_at_once(machine, content, from)
-    plays.push((content, new_play(machine, from, stop, @next_start(machine, from), now)))
+    started = Started { at: from, next_start: @next_start(machine, from) }
+    stop =
+      @clear_stop(machine, content, started) else @stop_in_run(machine, content, from, edit known)
+    plays.push((content, new_play(machine, started, stop, now)))
   }
 
   plays
@@ -408,28 +410,78 @@ fn PlayoutLog.starts_for(self, machine: Str, span: Span) -> List<((Text, Int), T
   @starts.all().under(machine).from((machine, from)).before((machine, span.until)).to_list()
 }
 
-// Returns the stop of the copy that was started at `from`, if it has one after that frame.
-fn PlayoutLog.later_stop(self, machine: Str, content: Str, from: Int) -> Int? {
+// Returns the copy's first stop, if that settles its play whatever the other copies do. An earlier
+// one can only take that stop by leaving this one a later stop, which makes no difference once the
+// machine has gone on to its next start.
+fn PlayoutLog.clear_stop(self, machine: Str, content: Str, started: Started) -> Int? {
   claim if result is some(stop) {
-    stop > from and @stops.row((machine, content, stop)) is not none
+    stop > started.at and @stops.row((machine, content, stop)) is not none
   }
 
-  stop = try @next_stop(machine, content, from)
-  next_start = @next_start(machine, from) else return stop
-  if stop <= next_start { return stop }
+  stop = try @next_stop(machine, content, started.at)
+  if started.next_start is some(next) and stop >= next {
+    return if stop == next { stop } else { none }
+  }
 
-  copies = @starts.all_with_key(it => it.content, content).under(machine)
-  next_copy = copies.after((machine, from)).limit(1).keys().first()?.1 else last_frame
-  if stop <= min(next_copy, next_start + max_stop_lag) { stop } else { none }
+  has_another = @next_stop(machine, content, stop) is some(later) and later <= started.latest_stop()
+  if has_another { none } else { stop }
 }
 
-// Returns any stop on the frame of `start`, unless it ends the copy before.
-fn PlayoutLog.stop_at_once(self, machine: Str, content: Str, start: Int) -> Int? {
-  if not @stops.has((machine, content, start)) { return none }
+fn PlayoutLog.stop_in_run(
+  self,
+  machine: Str,
+  content: Str,
+  start: Int,
+  edit known: KnownRuns,
+) -> Int? {
+  claim if result is some(stop) {
+    stop >= start and @stops.row((machine, content, stop)) is not none
+  }
 
-  copies = @starts.all_with_key(it => it.content, content).under(machine)
-  previous = copies.before((machine, start)).reversed().limit(1).keys().first()?.1 else return start
-  if @later_stop(machine, content, previous) == start { none } else { start }
+  if known.get((machine, content))?.position_of(start) is none {
+    known[(machine, content)] = @run_around(machine, content, start)
+  }
+
+  run = known[(machine, content)]
+  stop = try run.ends[run.position_of(start) else panic("a copy is in the run around it")]
+  if stop < start or not @stops.has((machine, content, stop)) {
+    panic("a run has only stops that were reported after their copies began")
+  }
+
+  stop
+}
+
+fn Run.position_of(self, start: Int) -> Size? {
+  position = @copies.partition_point(started => started.at < start)
+  if @copies.get(position)?.at == start { position } else { none }
+}
+
+// Reads the run that has the copy which began at `start`. It ends where no stop could be in time
+// for copies on both sides.
+fn PlayoutLog.run_around(self, machine: Str, content: Str, start: Int) -> Run {
+  var first = start
+  for row in @starts.all().under(machine).before((machine, start)).reversed() {
+    at = row.key().1
+    if row.value() == content { first = at } else if first - at > max_lag { break }
+  }
+
+  var copies = List<Started>()
+  for row in @starts.all().under(machine).from((machine, first)) {
+    at = row.key().1
+    if edit copies.last() is some(latest) {
+      if latest.next_start is none { latest.next_start = at }
+      if at > latest.latest_stop() { break }
+    }
+
+    if row.value() == content { copies.push(Started { at, next_start: none }) }
+  }
+
+  stops = @stops.all()
+    .from((machine, content, first))
+    .through((machine, content, copies[copies.size - 1].latest_stop()))
+    .map(row => row.key().2)
+  ends = share_out(copies, stops)
+  Run { copies, ends }
 }
 
 // Whether the reports say that viewers saw `content` at each of the airing's frames.
@@ -453,6 +505,21 @@ pub spec fn PlayoutLog.is_playing(
   @starts.row((machine, start)) == content and start <= frame and every at: Int {
     if start < at <= frame {
       @starts.row((machine, at)) is none and @stops.row((machine, content, at)) is none
+    }
+  }
+}
+
+// The same, but it may have stopped an earlier copy late.
+pub spec fn PlayoutLog.is_still_playing(
+  self,
+  machine: Str,
+  content: Str,
+  start: Int,
+  frame: Int,
+) -> Bool {
+  @starts.row((machine, start)) == content and start <= frame and every at: Int {
+    if start < at <= frame {
+      @starts.row((machine, at)) is none and @runs_past(machine, content, start, at)
     }
   }
 }
@@ -498,13 +565,15 @@ pub fn PlayoutLog.airings_of(
     }
   }
 
-  // No frame that viewers saw is left out, unless its play was stopped on the frame that it began.
+  // No frame that viewers saw is left out, unless its play was only stopped on the frame that it
+  // began.
   claim every machine: Text {
     every start: Frame {
       every frame in start..now {
         if @is_playing(machine, content, start, frame)
             and @has_on_air(machine, frame)
-            and @stops.row((machine, content, start)) is none {
+            and (@stops.row((machine, content, start)) is none
+              or @has_plain_stop(machine, content, start)) {
           any airing in result {
             any piece in airing.pieces { piece.span.has(frame) }
           }

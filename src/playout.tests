@@ -34,6 +34,24 @@ test "a stop may come 300 frames after the next start, and no later" {
   expect plays_after(moved_on + [(321, start), (321, stop)]) == [(0, 20, false), (321, 321, true)]
 }
 
+test "a stop may come 300 frames after the next copy's start, if that copy has a later one" {
+  touching: List<(Int, Event)> = [(0, start), (20, start), (500, :started("news"))]
+  expect plays_after(touching + [(320, stop), (800, stop)]) == [(0, 20, true), (20, 500, true)]
+  expect plays_after(touching + [(321, stop), (800, stop)]) == [(0, 20, false), (20, 321, true)]
+  expect plays_after(touching + [(320, stop), (801, stop)]) == [(0, 20, false), (20, 320, true)]
+}
+
+test "a lost stop among late ones clips the late copies before it, and none after" {
+  starts = [0, 750, 1500, 2250, 3000].map(at => (at, start)) + [(3750, Event.started("news"))]
+  expect plays_after(starts + [751, 1501, 3001, 3751].map(at => (at, stop))) == [
+    (0, 750, false),
+    (750, 751, true),
+    (1500, 1501, true),
+    (2250, 3000, true),
+    (3000, 3750, true),
+  ]
+}
+
 test "a stray stop adds nothing, and a play that only stops at once has no frames" {
   expect plays_after([(5, stop), (10, start), (10, stop)]) == [(10, 10, true)]
   expect plays_after([(5, stop), (10, start), (10, stop), (50, stop)]) == [(10, 50, true)]
@@ -86,10 +104,11 @@ test "looking up a span finds the same plays as reading the whole log" (
   }
 
   all.sort_by(((_, play)) => play.span.from)
+  var known = KnownRuns()
   for (from, width) in spans {
     span = Span { from: from * step, until: (from + width) * step + 1 }
     first = all.last_where(((_, play)) => play.span.from <= span.from)?.1.span.from else 0
-    expect log.plays_during("main", span, now * step)
+    expect log.plays_during("main", span, now * step, edit known)
       == all.filter(((_, play)) => first <= play.span.from < span.until)
   }
 }
@@ -97,7 +116,8 @@ test "looking up a span finds the same plays as reading the whole log" (
 test "a stop on the frame of a run's first start doesn't reach the last copy" {
   run = [10, 20, 30].flat_map(at => [(at, start), (at + 10, stop)])
   for events in [run, run + [(10, stop)]] {
-    found = log_of(events).plays_during("main", Span { from: 35, until: 36 }, 99)
+    var known = KnownRuns()
+    found = log_of(events).plays_during("main", Span { from: 35, until: 36 }, 99, edit known)
     expect found.map(((_, play)) => play.span) == [Span { from: 30, until: 40 }]
     expect plays_after(events).last() == (30, 40, true)
   }
@@ -120,7 +140,8 @@ fn run_of(lengths: [CopyLength]) -> List<Span> {
 fn expect_played(log: PlayoutLog, span: Span) {
   play = Play { machine: "main", span, has_stop: true }
   expect log.plays_of("ad", now: 9999).has(play)
-  expect log.plays_during("main", span, 9999) == [("ad", play)]
+  var known = KnownRuns()
+  expect log.plays_during("main", span, 9999, edit known) == [("ad", play)]
 }
 
 type Slip = lost_start | lost_stop | extra_stop | extra_start | extra_start_of_news

@@ -51,35 +51,47 @@ fn reports_of(cues: [Cue], hang: Hang?) -> List<Reported> {
 // One frame of the commercial, and whether the copy that it's from had a stop, or froze.
 data Shown { number: Int, has_stop: Bool, is_frozen: Bool = false }
 
-// What a machine put out at each frame, or none if it wasn't the commercial.
-fn output_of(reports: [Reported]) -> List<Shown?> {
-  // A copy goes by the frame at which it was started.
-  var playing: Int? = none, awaiting_stop: Int? = none, frames_since_ended = 0
-  var copies = List<Int?>(), stopped_copies = Set<Int>(), stopped_at_once = Set<Int>()
-  for at, report in reports {
-    frames_since_ended = if playing is none { frames_since_ended + 1 } else { 0 }
-    if frames_since_ended > 300 { awaiting_stop = none }
+// The stop of each of the commercial's copies from frame `from` on, by the frame that it began.
+fn stops_by_copy(reports: [Reported], from: Int, spare: [Int]) -> Map<Int, Int> {
+  starts = List
+    .filled_by(reports.size, at => at)
+    .filter(at => at >= from and reports[at].started is not none)
+  start = starts.first_where(at => reports[at].started == "ad") else return Map()
+  if spare.first_where(at => at > start) is some(stop) {
+    var stops = stops_by_copy(reports, start + 1, spare.filter(at => at > stop))
+    is_allowed = starts.filter(at => start < at < stop).all(at => {
+      stop - at <= 300 and (reports[at].started != "ad" or stops.has(at))
+    })
 
-    var has_stop = report.stopped.has("ad")
-    if has_stop and awaiting_stop is some(earlier) {
-      stopped_copies.add(earlier)
-      (playing, awaiting_stop, has_stop) = (none, none, false)
+    if is_allowed {
+      stops[start] = stop
+      return stops
     }
-
-    if report.started is some(content) {
-      playing = if content == "ad" { at } else { none }
-      if has_stop { stopped_at_once.add(at) }
-      if content == "ad" { awaiting_stop = playing }
-    }
-
-    copies.push(playing)
   }
 
-  List.filled_by(reports.size, at => {
-    start = try copies[at]
-    if stopped_at_once.has(start) and not stopped_copies.has(start) { return none }
-    Shown { number: at - start, has_stop: stopped_copies.has(start) }
-  })
+  var stops = stops_by_copy(reports, start + 1, spare)
+  if spare.has(start) { stops[start] = start }
+  stops
+}
+
+// What a machine put out at each frame, or none if it wasn't the commercial.
+fn output_of(reports: [Reported]) -> List<Shown?> {
+  reported_stops =
+    List.filled_by(reports.size, at => at).filter(at => reports[at].stopped.has("ad"))
+  stops = stops_by_copy(reports, 0, reported_stops)
+
+  // A copy goes by the frame at which it was started.
+  var playing: Int? = none, output = List<Shown?>()
+  for at, report in reports {
+    if report.started is some(content) {
+      playing = if content == "ad" { at } else { none }
+    }
+
+    if playing is some(start) and stops.get(start) == at { playing = none }
+    output.push(playing.map(start => Shown { number: at - start, has_stop: stops.has(start) }))
+  }
+
+  output
 }
 
 // The commercial as it was on the screen, until it went off or began again.

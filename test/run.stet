@@ -121,33 +121,38 @@ fn check_statement(admin: web.Client, number: Int, line_count: Int, total: Int) 
   }
 }
 
-// Airs one commercial over and over with no gap, so that each copy's stop is on the frame of the
-// next one's start.
-fn check_touching_spots(admin: web.Client, machine: web.Client) {
-  starts = List.filled_by(touching_count, n => first_start + 600h + 30s * n)
+// Airs one commercial over and over with no gap, and then a slate. Each copy's stop is `lag` frames
+// after the next start.
+fn check_touching_spots(admin: web.Client, machine: web.Client, lag: Int) {
+  name = "loop{lag}"
+  starts = List.filled_by(touching_count, n => first_start + 600h + 100h * lag + 30s * n)
   var items = List<Spot>(), events = List<Event>()
   for n, at in starts {
-    booking = Booking { advertiser: "loop", from: at, until: at + 1h }
-    items.push(Spot { id: "t{n}", content: "loop", start: at, frames: 750, booking })
-    events.push(Event { kind: "started", at, content: "loop" })
-    events.push(Event { kind: "stopped", at: at + 30s, content: "loop" })
+    booking = Booking { advertiser: name, from: at, until: at + 1h }
+    items.push(Spot { id: "{name}-{n}", content: name, start: at, frames: 750, booking })
+    events.push(Event { kind: "started", at, content: name })
+    events.push(Event { kind: "stopped", at: at + 30s + 40ms * lag, content: name })
   }
+
+  slate = Neighbor { content: "slate", start: starts[touching_count - 1] + 30s, frames: 25 }
+  events.push(Event { kind: "started", at: slate.start, content: "slate" })
+  events.push(Event { kind: "stopped", at: slate.start + 1s, content: "slate" })
 
   post(admin, "/plan", json.encode(Plan { items }))
   post(machine, "/events", json.encode(Events { events }))
 
   var lines = List<SpotLine>(), cursor = ""
   loop {
-    page = admin.get_json<SpotPage>("/advertisers/loop/spots?limit=1000&cursor={cursor}")
+    page = admin.get_json<SpotPage>("/advertisers/{name}/spots?limit=1000&cursor={cursor}")
     lines += page.spots
     cursor = page.next else break
   }
 
-  copies = starts.map(at => Neighbor { content: "loop", start: at, frames: 750 })
+  copies = starts.map(at => Neighbor { content: name, start: at, frames: 750 })
   expected = List.filled_by(touching_count, n => SpotLine {
     start: starts[n],
     preceded_by: copies.get(n - 1),
-    followed_by: copies.get(n + 1),
+    followed_by: copies.get(n + 1) else slate,
   })
 
   if lines != expected { panic("spots that touch don't show each other") }
@@ -229,7 +234,7 @@ fn main() {
   if totals != expected { panic("the totals are {totals}") }
   check_statement(admin, 1, billed_count, billed_count * top_price)
   check_statement(admin, 2, 2 * billed_count, billed_count * (1 - top_price))
-  check_touching_spots(admin, machine)
+  for lag in [0, 1] { check_touching_spots(admin, machine, lag) }
   check_spot_among_repeats(admin, machine)
 
   if exec.stop(server, :term, 10s) is not :exited(0) { panic("the server didn't stop cleanly") }
