@@ -45,6 +45,9 @@ pub type Lineup {
   pub readonly switches: List<Switch>,
   program_spans: List<Span>,
 
+  // How late each of those spans really ended, by its planned end, once a spot has asked.
+  overruns: Map<Frame, Int> = Map(),
+
   // For each content that has been paired so far, the airings of its items, by id.
   by_content: Map<Text, Map<Text, Share>> = Map(),
 }
@@ -160,33 +163,45 @@ fn Lineup.when_due(edit self, item: Item) -> Due {
   Due { start: item.start + @delay_at(item.start), passed_starts }
 }
 
-// A spot is expected as late as the program before it ended, unless it was planned to start during
-// that program or long after.
+// A spot is expected as late as the program before it ended. That's whichever really ended last, of
+// those that are planned to end last by `start`.
 fn Lineup.delay_at(edit self, start: Frame) -> Int {
   claim @stands_by(old self)
 
-  var delay = 0
-  for (id, program) in @programs_before(start) {
-    if not (0 <= start - program.end() <= @state.rate().frames_in(pairing.max_drift)) { continue }
+  begun = @program_spans.partition_point(span => span.from < start)
+  planned_end = @program_spans.get(begun - 1)?.until else return 0
+  if start < planned_end { return @delay_in_break(start) }
+  if not @is_soon_after(planned_end, start) { return 0 }
+  if @overruns.get(planned_end) is some(known) { return known }
 
-    @pair_once(program.content)
-    last_part = @by_content[program.content].get(id)?.last() else continue
-    delay = max(delay, last_part.earliest_end(@now) - program.end())
+  var overrun = 0
+  for (id, program) in @state.plan.all_with_key(it => it.program_end, planned_end).to_list() {
+    overrun = max(overrun, @overrun_of(id, program))
   }
 
-  delay
+  @overruns[planned_end] = overrun
+  overrun
 }
 
-// Returns the programs that are planned to end last by `start`. For a spot in a program's own
-// break, it's the one that's planned to begin last instead.
-fn Lineup.programs_before(self, start: Frame) -> List<(Text, Item)> {
-  begun = @program_spans.partition_point(span => span.from < start)
-  span = @program_spans.get(begun - 1) else return []
-  if span.until <= start {
-    @state.plan.all_with_key(it => it.program_end, span.until).to_list()
-  } else {
-    @state.plan.all_by(it => it.program_start).before(start).reversed().limit(1).to_list()
-  }
+// In a program's own break, a spot is only delayed by a later program that should have ended.
+fn Lineup.delay_in_break(edit self, start: Frame) -> Int {
+  claim @stands_by(old self)
+
+  earlier = @state.plan.all_by(it => it.program_start).before(start).reversed().limit(1).to_list()
+  (id, program) = earlier.first() else panic("a break is in a program that has begun")
+  if @is_soon_after(program.end(), start) { @overrun_of(id, program) } else { 0 }
+}
+
+fn Lineup.is_soon_after(self, planned_end: Int, start: Frame) -> Bool {
+  0 <= start - planned_end <= @state.rate().frames_in(pairing.max_drift)
+}
+
+fn Lineup.overrun_of(edit self, id: Str, program: Item) -> Int {
+  claim @stands_by(old self)
+
+  @pair_once(program.content)
+  last_part = @by_content[program.content].get(id)?.last() else return 0
+  max(last_part.earliest_end(@now) - program.end(), 0)
 }
 
 fn Lineup.pair_once(edit self, content: Str) {
