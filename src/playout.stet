@@ -139,36 +139,155 @@ pub spec fn PlayoutLog.lists_switches(self, switches: [Switch]) -> Bool {
 pub fn PlayoutLog.all_switches(self) -> List<Switch> {
   claim @lists_switches(result)
 
-  // This has the next switch to each machine that's off the air, so no repeat is ever read.
-  var upcoming = SortedMap<Int, Text>.new()
-  for machine in @machines_switched_to() {
-    if @next_switch_to(machine, after: -1) is some(at) { _ = upcoming.put(at, machine) }
-  }
-
-  var switches = List<Switch>()
-  while upcoming.pop_first() is some(next) {
-    if switches.last() is some(previous)
-        and @next_switch_to(previous.machine, next.key) is some(at) {
-      _ = upcoming.put(at, previous.machine)
+  var upcoming = @first_switches(), switches = List<Switch>()
+  loop {
+    invariant are_in_order(switches) and @awaits(upcoming, switches.last())
+    invariant every machine: Text {
+      every frame: Frame {
+        if switches.last() is some(latest) and frame < latest.at {
+          is_on_air(switches, machine, frame) == @has_on_air(machine, frame)
+        }
+      }
     }
 
-    switches.push(Switch { at: next.key, machine: next.value })
+    next = @next_change(edit upcoming, switches.last()) else return switches
+    switches.push(next)
   }
-
-  switches
 }
 
-fn PlayoutLog.machines_switched_to(self) -> List<Text> {
-  var machines = List<Text>(), next = @switches.all_by(it => it.machine).limit(1).values().first()
+// The frame of the next switch to each machine that's off the air. The earliest is the next change,
+// so no repeat is ever read. A SortedSet has no claims for a proof to use.
+type Upcoming = SortedMap<Int, ()>
+
+spec fn is_after(at: Int, latest: Switch?) -> Bool {
+  not (latest is some(switch) and at <= switch.at)
+}
+
+spec fn PlayoutLog.is_foreseen(self, upcoming: Upcoming, at: Int) -> Bool {
+  any first: Int {
+    upcoming.has(first) and first <= at and @switches.row(first) == @switches.row(at)
+  }
+}
+
+// Whether `upcoming` is right for the time after the switch `latest`.
+spec fn PlayoutLog.awaits(self, upcoming: Upcoming, latest: Switch?) -> Bool {
+  upcoming.is_valid()
+    and (if latest is some(switch) { @switches.row(switch.at) == switch.machine })
+    and every at: Int {
+      if upcoming.has(at) { is_after(at, latest) and @switches.row(at) is not none }
+    }
+    and every at: Int {
+      if is_after(at, latest)
+          and @switches.row(at) is some(machine)
+          and latest?.machine != machine {
+        @is_foreseen(upcoming, at)
+      }
+    }
+}
+
+fn PlayoutLog.first_switches(self) -> Upcoming {
+  claim @awaits(result, none)
+
+  var upcoming = Upcoming.new(), next = @next_machine(none)
   while next is some(machine) {
-    machines.push(machine)
-    next = @switches.all_by(it => it.machine).after(machine).limit(1).values().first()
+    invariant upcoming.is_valid() and every at: Int {
+      if upcoming.has(at) { @switches.row(at) is not none }
+    }
+
+    invariant every at: Int {
+      if @switches.row(at) is some(other) and not (next is some(name) and name <= other) {
+        @is_foreseen(upcoming, at)
+      }
+    }
+
+    if @next_switch_to(machine, after: none) is some(at) { _ = upcoming.put(at, ()) }
+    next = @next_machine(machine)
   }
 
-  machines
+  upcoming
 }
 
-fn PlayoutLog.next_switch_to(self, machine: Str, after: Int) -> Int? {
+// Returns the first switch after `latest` that's to another machine.
+fn PlayoutLog.next_change(self, edit upcoming: Upcoming, latest: Switch?) -> Switch? {
+  proved require @awaits(upcoming, latest)
+  claim if result is some(next) { is_after(next.at, latest) and @awaits(upcoming, next) }
+  claim every machine: Text {
+    every frame: Frame {
+      if is_after(frame + 1, latest) and not (result is some(next) and next.at <= frame) {
+        @has_on_air(machine, frame) == (latest?.machine == machine)
+      }
+    }
+  }
+
+  first = upcoming.iter().first()?.key
+  prove every at: Int {
+    if is_after(at, latest)
+        and not (first is some(next) and next <= at)
+        and @switches.row(at) is some(machine) {
+      latest?.machine == machine
+    }
+  }
+
+  prove every frame: Frame {
+    if latest is some(switch)
+        and switch.at <= frame
+        and not (first is some(next) and next <= frame) {
+      every machine: Text { @has_on_air(machine, frame) == (switch.machine == machine) }
+    }
+  } by {
+    if latest is some(switch) { repeats_change_nothing(self, switch, frame) }
+  }
+
+  at = try first
+  _ = upcoming.remove(at)
+  if latest is some(switch) and @next_switch_to(switch.machine, after: at) is some(back) {
+    _ = upcoming.put(back, ())
+  }
+
+  Switch { at, machine: @switches.get(at) else panic("the index has just found it") }
+}
+
+proof fn repeats_change_nothing(log: PlayoutLog, switch: Switch, frame: Int) {
+  decreases max(frame - switch.at, 0)
+  claim if log.switches.row(switch.at) == switch.machine and switch.at <= frame and every at: Int {
+    if switch.at < at <= frame and log.switches.row(at) is some(machine) {
+      machine == switch.machine
+    }
+  } {
+    every machine: Text {
+      log.has_on_air(machine, frame) == (switch.machine == machine)
+    }
+  }
+
+  if frame > switch.at { repeats_change_nothing(log, switch, frame - 1) }
+}
+
+// Goes through the machines that have been switched to, in order of name.
+fn PlayoutLog.next_machine(self, after: Text?) -> Text? {
+  claim every at: Int {
+    if @switches.row(at) is some(machine) and not (after is some(name) and machine <= name) {
+      result is some(next) and next <= machine
+    }
+  }
+
+  machines = @switches.all_by(it => it.machine)
+  match after {
+    some(name) => machines.after(name).limit(1).values().first()
+    none => machines.limit(1).values().first()
+  }
+}
+
+fn PlayoutLog.next_switch_to(self, machine: Str, after: Int?) -> Int? {
+  claim if result is some(next) {
+    @switches.row(next) == machine and not (after is some(frame) and next <= frame)
+  }
+
+  claim every at: Int {
+    if @switches.row(at) == machine and not (after is some(frame) and at <= frame) {
+      result is some(next) and next <= at
+    }
+  }
+
   @switches.all_with_key(it => it.machine, machine).after(after).limit(1).keys().first()
 }
 
@@ -271,23 +390,152 @@ pub fn PlayoutLog.plays_of(self, content: Str, now: Frame) -> List<Play> {
     }
   }
 
-  machines = Set.of(@starts.all_with_key(it => it.content, content).keys().map(key => key.0)).keys()
+  starts = @starts.all_with_key(it => it.content, content).keys()
+  prove @lists_starts(starts, content)
+  machines = machines_in(starts)
   var plays = List<Play>()
-  for machine in machines { plays += @plays_by(machine, content, now) }
+  for done, machine in machines {
+    invariant every play in plays {
+      any i in 0..done { machines[i] == play.machine }
+    }
+
+    invariant every i in 0..done { @has_every_play(plays, machines[i], content) }
+
+    plays += @plays_by(machine, content, starts, now)
+  }
+
   plays
 }
 
-fn PlayoutLog.plays_by(self, machine: Str, content: Str, now: Frame) -> List<Play> {
-  starts = @starts.all_with_key(it => it.content, content).under(machine).keys()
-  copies = starts.map(((_, at)) => Started { at, next_start: @next_start(machine, at) })
-  ends = share_out(copies, @stops_of(machine, content))
-  List.filled_by(copies.size, index => new_play(machine, copies[index], ends[index], now))
+// Whether these are the machine and frame of each start of `content`, with each machine's in order.
+spec fn PlayoutLog.lists_starts(self, starts: [(Text, Int)], content: Str) -> Bool {
+  every key in starts { @starts.row(key) == content }
+    and every j in 0..starts.size {
+      every i in 0..j { starts[i].0 != starts[j].0 or starts[i].1 < starts[j].1 }
+    }
+    and every machine: Text {
+      every at: Int {
+        if @starts.row((machine, at)) == content {
+          any key in starts { key.0 == machine and key.1 == at }
+        }
+      }
+    }
+}
+
+fn machines_in(starts: [(Text, Int)]) -> List<Text> {
+  claim every j in 0..result.size {
+    every i in 0..j { result[i] != result[j] }
+  }
+
+  claim every key in starts { result.has(key.0) }
+
+  var machines = Set<Text>()
+  for (machine, _) in starts { machines.add(machine) }
+  machines.keys()
+}
+
+spec fn PlayoutLog.has_every_play(self, plays: [Play], machine: Str, content: Str) -> Bool {
+  every at: Int {
+    if @starts.row((machine, at)) == content {
+      any play in plays { play.machine == machine and play.span.from == at }
+    }
+  }
+}
+
+fn PlayoutLog.plays_by(
+  self,
+  machine: Str,
+  content: Str,
+  starts: [(Text, Int)],
+  now: Frame,
+) -> List<Play> {
+  proved require @lists_starts(starts, content)
+  claim every play in result {
+    play.machine == machine
+      and @bears_out(play, content)
+      and @gives_in_full(play, content, now)
+      and not play.is_frozen
+  }
+
+  claim are_one_at_a_time(result) and @has_every_play(result, machine, content)
+
+  copies = @copies_of(machine, content, starts)
+  stops = @stops_of(machine, content)
+  ends = share_out(copies, stops)
+  var plays = List<Play>()
+  for index, started in copies {
+    invariant plays.size == index
+    invariant every i in 0..index {
+      plays[i].machine == machine
+        and plays[i].span.from == copies[i].at
+        and not plays[i].is_frozen
+        and @bears_out(plays[i], content)
+        and @gives_in_full(plays[i], content, now)
+    }
+
+    play = new_play(machine, started, ends[index], now)
+    prove every i in 0..copies.size {
+      if ends[i] is some(stop) { @has_stop_for(machine, content, copies[i].at, stop) }
+    }
+
+    prove if ends[index] is some(stop) { @can_end(machine, content, started.at, stop) }
+    prove every at in play.span.from + 1..play.span.until {
+      @runs_past(machine, content, started.at, at)
+    }
+
+    prove @bears_out(play, content)
+    prove @gives_in_full(play, content, now)
+    plays.push(play)
+  }
+
+  plays
+}
+
+// Whether the machine started `content` then, and next started anything just when it says.
+spec fn PlayoutLog.has_copy(self, started: Started, machine: Str, content: Str) -> Bool {
+  @starts.row((machine, started.at)) == content
+    and (if started.next_start is some(next) {
+      next > started.at and @starts.row((machine, next)) is not none
+    })
+    and every at: Int {
+      if at > started.at and @starts.row((machine, at)) is not none {
+        started.next_start is some(next) and next <= at
+      }
+    }
+}
+
+fn PlayoutLog.copies_of(self, machine: Str, content: Str, starts: [(Text, Int)]) -> List<Started> {
+  proved require @lists_starts(starts, content)
+  claim are_in_turn(result) and every started in result { @has_copy(started, machine, content) }
+  claim every at: Int {
+    if @starts.row((machine, at)) == content {
+      any started in result { started.at == at }
+    }
+  }
+
+  var copies = List<Started>()
+  for done, (by, at) in starts {
+    invariant every started in copies {
+      any i in 0..done { starts[i].0 == machine and starts[i].1 == started.at }
+    }
+
+    invariant every i in 0..done {
+      starts[i].0 != machine or any started in copies { started.at == starts[i].1 }
+    }
+
+    if by == machine {
+      copies.push(Started { at, next_start: @next_start(machine, at) })
+    }
+  }
+
+  copies
 }
 
 fn new_play(machine: Str, started: Started, stop: Int?, now: Frame) -> Play {
   until = match (stop, started.next_start) {
     (some(stopped), some(replaced)) => min(stopped, replaced)
-    (some(end), none) | (none, some(end)) => end
+    (some(stopped), none) => stopped
+    (none, some(replaced)) => replaced
     (none, none) => max(started.at, now)
   }
 
