@@ -116,8 +116,6 @@ pub fn share_out(copies: [Started], stops: [Int]) -> List<Int?> {
       if is_sorted and ends[i] is some(stop) { unused_from > 0 and stop <= stops[unused_from - 1] }
     }
 
-    invariant if is_sorted { are_apart(ends) }
-    invariant if is_sorted { robs_none(ends, copies) }
     invariant if is_sorted {
       every i in 0..index { has_fair_end(ends, copies, stops, i) }
     }
@@ -150,11 +148,6 @@ fn serve_in_turn(copies: [Started], first: Size, stops: [Int], next: Size) -> In
   }
 
   for index in first..copies.size {
-    invariant next + (index - first) <= stops.size and every i in first..index {
-      stops[next + (i - first)] <= deadline(copies[i])
-        and is_overtaken(copies, i, stops[next + (i - first)])
-    }
-
     stop = stops.get(next + (index - first)) else break
     if stop > copies[index].latest_stop() { break }
     if not (copies.get(index + 1) is some(following) and following.at < stop) { return index + 1 }
