@@ -1,7 +1,7 @@
 # Notes
 
 ## Open questions
-- May an advertiser's key be shown a rival's commercial as `preceded_by` or `followed_by`? The ticket that added them makes no exception, but that would show a rival's spot, with when and how long it ran, and rule 6 forbids it. So that side is left out. So is content that's nowhere in the plan, such as a slate: if it were shown, a rival's booking of it would change the advertiser's reply, which rule 6 forbids too. If what was broadcast is no secret, rule 6 needs an exception.
+- Should two spots with the same hours be swapped into planned order if each aired within 5 seconds of when it was due? After an overrun, a later spot can be due before an earlier one. The 5-second exception is read as letting each keep its airing, since a swap would take both off their times.
 
 ## Rules that must always hold
 1. One airing satisfies at most one booked spot, whichever report or period is asked for. No frame that viewers saw is given to two items, and a spot never has more than one airing.
@@ -18,6 +18,7 @@
 12. An advertiser's statements add up to exactly the prices of the purchases that had earned a charge when the last was issued.
 13. What's shown beside a spot is an airing that viewers saw, with no other airing between the two. It has no bearing on any outcome, total or charge.
 14. Among back-to-back copies that are otherwise reported on time, one lost or extra report changes no other copy's frames.
+15. Spots with the same hours get their airings in planned order, but for those within 5 seconds of when they were due.
 
 ## Other rules
 Time
@@ -40,6 +41,7 @@ The plan
 
 Playout
 - No machine is on the air before the first switch.
+- A switch to the machine that's already on the air is kept, and counts if another is later reported just before it. No report or statement takes longer for any number of them.
 - A machine plays one thing at a time, from its first frame, so a start ends whatever it was playing. A stop with no start is ignored.
 - A stop ends one copy at most. Each copy, in order, takes the first stop after its start that no earlier copy has, if that's at most 300 frames after its machine's next start. If the machine has started nothing, any later stop counts.
 - A stop that comes after other copies of the same content have begun counts only if each of those is left with a later stop, by these same rules. That goes for a program that's restarted too.
@@ -62,7 +64,7 @@ Pairing
 - `delivered_frames` counts each of a commercial's frames that viewers saw, in any order, and includes those of clipped and moved spots. So a spot that skipped frames, and went back to them, is clipped with all of them delivered.
 
 Beside a spot
-- An advertiser's key is shown an airing beside a spot only if its content is in the plan, as a program or as one of that advertiser's commercials. The airing itself may be unplanned. Otherwise that side is left out, and nothing further off takes its place.
+- An advertiser's key is shown an airing beside a spot only if its content is in the plan, as a program or as one of that advertiser's commercials. The airing itself may be unplanned. Otherwise that side is left out, and nothing further off takes its place. Rule 6 has no exception for what was broadcast, and it covers content that's nowhere in the plan too, since a rival's booking of that would change the reply.
 - Staff are shown any airing, in an advertiser's spots as well as in `/owed`.
 
 Billing

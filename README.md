@@ -99,12 +99,18 @@ Statements are numbered from 1 for each advertiser, and never change. An `until`
 
 **A late repeat from the next one.** Programs, and spots that aren't whole, are paired by nearness. So in a long run of repeats that are so late that each is nearer to a later item's start than to its own, the airings shift along. The first item can be left with no airing and the last airing unplanned, and those between look less late than they were, or even early.
 
+**A late stop from the next copy's.** Each copy takes the first stop after its start that no earlier copy has, up to 300 frames after its machine's next start. If other copies of the same content began before that stop, each has to be left with a later one. A stop on a copy's first frame ends it only if it gets no other. The rule has these limits:
+- If back-to-back copies' stops are late and one is lost, that copy is clipped, and so is each before it, back to the last whose stop was on time. The first of them has no stop, and the others end at the stop of the one before. The same goes while the last copy is still playing, until its stop arrives.
+- If a copy's stop is lost, and the next copy is stopped within 300 frames and has an extra stop too, the first is taken to have been stopped late, and may be whole. In a run of copies that short, the extra stop may be any later copy's, or one whose start was lost.
+- If a copy's start is lost, the next one that touches it isn't shown until its own stop arrives. If that's lost too, it never ran.
+- A copy that was started and stopped on one frame is taken to have played, if a later stop that no earlier copy has is in time for it.
+
 **A hang from a held last picture.** A copy of a commercial that stays on the air for over 300 frames after its last booked frame delivers no frames, like a copy with no stop. A hold off the air doesn't count towards the 300, and programs have no such limit. So a copy that played in full and was then held for longer is clipped. And one that hung still counts, if it was stopped or taken off the air within the 300.
 
 ## What's proved, and what's tested
 Here "viewers saw" means that the machines' reports say so. The proofs assume that the store's tables work as their authors say.
 
-The proofs that no frame is overlooked, in airings or beside a spot, leave out a copy if its machine also reported a stop of that content on the frame that it started. When copies run back to back, that's every one but the first. Those are only tested, and one lost or extra report can hide them all (REVIEWS.md).
+The proofs that no frame is overlooked follow a copy only up to the first stop of its content after its start, so the rest of a copy that ran past an earlier one's late stop is only tested. So is a copy with a stop on the frame that it started, as when copies run back to back: always beside a spot, and in airings unless it has a later stop that's in time and no later than the next copy's start.
 
 Proved of every request that writes, and also checked at each write:
 - No machine's report is changed or removed.
@@ -115,8 +121,10 @@ Proved of every request that writes, and also checked at each write:
 
 Proved, from the stored log up to the airings and verdicts from which a reply is written:
 - Recording a report adds just that report to the log, and a repeat adds nothing. The log refuses only a contradiction. Passing a request's reports on to the log is only tested.
-- At every frame of an airing, the machine on the air had started that content, and hadn't since stopped it or started another. So off-air play counts for nothing.
-- A stop counts for a copy only if it's in time: no later than that machine's next start of the same content, and at most 300 frames after its next start of anything else.
+- At every frame of an airing, the machine on the air had started that content, and hadn't since started another. Nor had it stopped it, unless that stop was in time for an earlier copy and this one has a later stop. So off-air play counts for nothing.
+- Skipping repeated switches never changes who is taken to be on the air.
+- A stop counts for a copy only if it's in time: at most 300 frames after that machine's next start. Each copy of the same content that began before it then has a later stop.
+- Given a machine's copies of a content and its stops, a stop ends one copy at most, and a copy runs past a stop only if that ends an earlier one. A copy has a stop and some frames if one came in time, after its first frame and no later than the next copy's start.
 - A content's airings leave out no past frame of it that viewers saw.
 - Two airings never share a frame, and within one request no frame is given to two items, whatever their contents. No spot has more than one airing.
 - A spot is whole only if its own airing showed each of its frames within its hours.
@@ -130,7 +138,7 @@ Proved of pairing a commercial's spots with its airings:
 
 Proved of finding what aired on either side of a spot:
 - What's found is within 125 frames of the spot, and at each of its frames was the last thing that the machine on the air had started. That the machine hadn't already stopped it, perhaps before coming on the air, is only tested.
-- If viewers saw anything within the 125 frames, something is found, and they saw nothing between it and the spot. That rests on a copy's next stop being after its start, which is checked on every call.
+- If viewers saw anything within the 125 frames, something is found, and they saw nothing between it and the spot. That rests on a copy's stop having been reported, and no earlier than its start, which is partly checked on every call.
 - Given that a reply is for an advertiser, it never shows a commercial that a rival has booked.
 
 Proved of billing:
@@ -142,7 +150,10 @@ Checked at every write, but not proved: who may change keys, the plan and the lo
 
 Only tested:
 - That a report uses the booked length to tell two copies apart at a switch, and to find those that froze.
+- That a stop which comes after the next copy's start does count when it may, and that one lost or extra report changes no other back-to-back copy's frames. Both are tried on drawn runs of copies.
 - Which spot gets which airing, including when an overrun makes it due, and that as many as possible are whole. That's compared with trying every pairing, and with a viewer who watches frame by frame, on logs with lost and late reports and machines that hang.
+- That spots keep their planned order, and which program delays a spot. Both are tried on drawn plans whose programs overlap.
+- That repeated switches take none of a report's memory, and don't make a statement work its charges out again.
 - Which airings are a program's parts, and when it's taken to have ended.
 - That what's found beside a spot has just the start and frames that `/aired` gives, and reaches the reply, and that an advertiser's key isn't taken for staff's there. Replies are compared with `/aired` on drawn logs.
 - That a clipped spot stays owed when it's postponed. It's proved which changes mark a spot as due and which clear the mark, but saving and using it are only tested.
@@ -157,8 +168,10 @@ Only tested:
 ## Size
 The data is held in memory, and nothing expires. A year of 576 spots a day on two machines took about 140 MB. One advertiser's totals then took 0.1 s, and a staff report 2 s. A report reads the whole history of each commercial that it touches, so it slows as that grows: with five years of the same commercials, a staff report took 12 to 15 s, even for one day. It also needed about 210 MB. A request times out at 30 s, and gets 507 if it needs over 256 MiB.
 
-What aired on either side is read from the log nearby. On that year, it added about 0.02 s to a page of 1,000 spots. A run of copies that touch is read back to its first, so with a spot after a six-hour loop of an ident every night, it added 0.1 s.
+What aired on either side is read from the log nearby. On that year, it added about 0.02 s to a page of 1,000 spots. But if a stop may be a late one, the whole run of copies around it is read. With a spot after a six-hour loop of an ident every night, and every stop late, that added 0.4 s. Beside a 10-second slate that had looped that way for a year, it added 1 s and about 100 MB.
+
+A report reads only the switches that changed who was on the air. Repeats are still stored: 300 days of one every 10 seconds took about 100 MB, and made the server take 3 s to start.
 
 Pairing is quadratic at worst, when thousands of one commercial's spots have staggered hours and all run at the end of them. That took 2 s for 5,800 spots, and 23 s for 20,000.
 
-A statement of 20,000 lines took 0.2 s, and one of 210,000 took 2.5 s. Its charges take about as long to work out as the advertiser's totals, and other writes go on meanwhile. But if one of those changes the plan or the log, the charges are worked out again while writers wait: 0.2 s in all for 20,000 spots, and 1 s for 210,000. The store lets writers wait 10 s at most. Past that, as in the quadratic case, the statement gets 503 and isn't issued, and can be requested again.
+A statement of 20,000 lines took 0.2 s, and one of 210,000 took 2.5 s. Its charges take about as long to work out as the advertiser's totals, and other writes go on meanwhile. But if one of those changes the plan or the log, other than by repeating who's on the air, the charges are worked out again while writers wait: 0.2 s in all for 20,000 spots, and 1 s for 210,000. The store lets writers wait 10 s at most. Past that, as in the quadratic case, the statement gets 503 and isn't issued, and can be requested again.

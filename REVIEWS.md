@@ -1,4 +1,5 @@
 # Reviews
+Since mended: the first review's bugs 1, 2 and 3, and the second's 1 and 4. The other findings stand.
 
 ## 2027-01-08, of d3de531
 Five bugs, each seen on the built server.
