@@ -99,7 +99,13 @@ Statements are numbered from 1 for each advertiser, and never change. An `until`
 
 **A late repeat from the next one.** Programs, and spots that aren't whole, are paired by nearness. So in a long run of repeats that are so late that each is nearer to a later item's start than to its own, the airings shift along. The first item can be left with no airing and the last airing unplanned, and those between look less late than they were, or even early.
 
-**A late stop from the next copy's.** Each copy takes the first stop after its start that no earlier copy has, up to 300 frames after its machine's next start. If other copies of the same content began before that stop, each has to be left with a later one. A stop on a copy's first frame ends it only if it gets no other. The rule has these limits:
+**A late stop from the next copy's.** This is the rule for stops:
+- A stop ends one copy at most, and a stop with no start is ignored.
+- Each of a machine's copies, in order, takes the first stop after its start that no earlier copy has, if that stop is *in time*. It's in time if it's at most 300 frames after the machine's next start, or if the machine has started nothing since.
+- If other copies of the same content began before that stop, it counts only if each of those is left with a later stop, by this same rule. A program that's restarted is another copy too.
+- So a stop on the frame of a start ends the copy before it, if that has no stop yet and this one is in time for it. Otherwise it ends the new copy, which then has no frames, but only if that copy gets no later stop.
+
+The rule has these limits:
 - If back-to-back copies' stops are late and one is lost, that copy is clipped, and so is each before it, back to the last whose stop was on time. The first of them has no stop, and the others end at the stop of the one before. The same goes while the last copy is still playing, until its stop arrives.
 - If a copy's stop is lost, and the next copy is stopped within 300 frames and has an extra stop too, the first is taken to have been stopped late, and may be whole. In a run of copies that short, the extra stop may be any later copy's, or one whose start was lost.
 - If a copy's start is lost, the next one that touches it isn't shown until its own stop arrives. If that's lost too, it never ran.
