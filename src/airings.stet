@@ -1,8 +1,6 @@
 // Works out what viewers saw of one content, from what each machine played and when it was on air.
-import ./frames { Frame, last_frame, Length, Span }
-
-// `machine` is on the air from `at` until the next switch. Before the first switch, none is.
-pub data Switch { at: Frame, machine: Text }
+import ./frames { Frame, Length, Span }
+import ./switches { are_in_order, is_on_air, Switch }
 
 // One machine's run of the content from its first frame, whether on the air or not. Unless the
 // machine reported a stop, the span's end is only the latest that it could be. Only `mark_frozen`
@@ -31,49 +29,6 @@ pub fn Airing.earliest_end(self, now: Frame) -> Int {
   last = @pieces[@pieces.size - 1]
   is_still_going = not last.play.has_stop and last.span.until == now
   if is_still_going { now + 1 } else { last.span.until }
-}
-
-pub spec fn are_in_order(switches: [Switch]) -> Bool {
-  every j in 0..switches.size {
-    every i in 0..j { switches[i].at < switches[j].at }
-  }
-}
-
-// Whether the last switch at or before `frame` was to `machine`.
-pub spec fn is_on_air(switches: [Switch], machine: Str, frame: Int) -> Bool {
-  any i in 0..switches.size {
-    switches[i].machine == machine
-      and switches[i].at <= frame
-      and every later in i + 1..switches.size { frame < switches[later].at }
-  }
-}
-
-// Returns each machine that was on the air during `span`, and when that turn began and ended.
-pub fn turns_during(switches: [Switch], span: Span) -> List<(Text, Span)> {
-  proved require are_in_order(switches)
-  claim every (machine, turn) in result {
-    every frame in turn.from..turn.until { is_on_air(switches, machine, frame) }
-  }
-
-  claim every machine: Text {
-    every frame in span.from..span.until {
-      if is_on_air(switches, machine, frame) {
-        any (on_air, turn) in result { on_air == machine and turn.has(frame) }
-      }
-    }
-  }
-
-  var turns = List<(Text, Span)>()
-  switches_so_far = switches.partition_point(switch => switch.at <= span.from)
-  for index in max(switches_so_far - 1, 0)..switches.size {
-    switch = switches[index]
-    if switch.at >= span.until { break }
-
-    until = switches.get(index + 1)?.at else last_frame
-    turns.push((switch.machine, Span { from: switch.at, until }))
-  }
-
-  turns
 }
 
 // At each of the piece's frames, its machine was both playing and on the air.

@@ -3,13 +3,14 @@
 // A content is always paired over its whole history, whatever period the report covers. Otherwise
 // two reports could give one airing to different spots. Nothing here is saved, so a late report or
 // a change of plan shows at once.
-import ./airings { Airing, Play, share_no_frame, Switch }
+import ./airings { Airing, Play, share_no_frame }
 import ./delivery
 import ./frames { Frame, Span }
 import ./pairing { Due }
 import ./plan { Item }
 import ./playout
 import ./state { State }
+import ./switches { all_switches, has_on_air, lists_switches, Switch }
 import ./totals { Verdict }
 
 // An item's airings. A report keeps those of every spot that it touches, and a list for each would
@@ -51,7 +52,7 @@ pub type Lineup {
   // For each content that has been paired so far, the airings of its items, by id.
   by_content: Map<Text, Map<Text, Share>> = Map(),
 }
-  claim @state.log.lists_switches(@switches)
+  claim lists_switches(@state.log, @switches)
   claim every content, by_item in @by_content { are_shared_out(by_item, content, @state) }
 
 // Each airing is of `content` and is borne out by the log, no two items have the same frame, and no
@@ -107,7 +108,7 @@ pub fn Lineup.new(state: State, now: Moment) -> Lineup {
   Lineup {
     state,
     now: state.rate().frame_at(now),
-    switches: state.log.all_switches(),
+    switches: all_switches(state.log),
     program_spans: plan.program_spans(state.plan),
   }
 }
@@ -274,7 +275,7 @@ pub fn Lineup.verdict_on(edit self, id: Str, spot: Item) -> Verdict {
           frame = span.from + number
           piece.span.has(frame)
             and booking.hours.has(frame)
-            and @state.log.has_on_air(machine, frame)
+            and has_on_air(@state.log, machine, frame)
             and @state.log.is_still_playing(machine, spot.content, span.from, frame)
         }
       }

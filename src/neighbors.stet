@@ -8,6 +8,7 @@ import ./frames { Span }
 import ./lineup { Lineup }
 import ./plan { Plan }
 import ./playout { KnownRuns, PlayoutLog }
+import ./switches { has_on_air, turns_during }
 
 // How many frames of black may come between neighbors, at any frame rate.
 const max_gap = 125
@@ -22,7 +23,7 @@ pub fn Neighbors.new() -> Neighbors { Neighbors {} }
 spec fn was_on_air(log: PlayoutLog, content: Str, from: Int, until: Int) -> Bool {
   from < until and every frame in from..until {
     any machine: Text {
-      log.has_on_air(machine, frame) and log.last_started(machine, content, frame)
+      has_on_air(log, machine, frame) and log.last_started(machine, content, frame)
     }
   }
 }
@@ -30,7 +31,7 @@ spec fn was_on_air(log: PlayoutLog, content: Str, from: Int, until: Int) -> Bool
 // Whether `frame` is past, and the machine on the air was playing something then.
 spec fn had_picture(lineup: Lineup, frame: Int) -> Bool {
   frame < lineup.now and any machine: Text {
-    lineup.state.log.has_on_air(machine, frame) and lineup.state.log.is_busy(machine, frame)
+    has_on_air(lineup.state.log, machine, frame) and lineup.state.log.is_busy(machine, frame)
   }
 }
 
@@ -156,7 +157,7 @@ fn Neighbors.pieces_during(edit self, lineup: Lineup, span: Span) -> List<(Text,
     }
   }
 
-  turns = airings.turns_during(lineup.switches, span)
+  turns = turns_during(lineup.switches, span)
   var pieces = List<(Text, Piece)>()
   for done, (machine, turn) in turns {
     invariant every i in 0..done {

@@ -1,12 +1,10 @@
 // What the playout machines reported. Each report is stored under its frame and not its arrival,
 // so sending one late, twice or out of order leaves the same log.
-import sorted { SortedMap }
 import server/store
-import ./airings {
-  Airing, are_in_order, are_one_at_a_time, follow_each_other, is_on_air, is_unbroken, Play, Switch,
-}
+import ./airings { Airing, are_one_at_a_time, follow_each_other, is_unbroken, Play }
 import ./frames { Frame, last_frame, Length, Span }
 import ./names { Name }
+import ./switches { has_on_air, lists_switches, Switch }
 import ./stops { are_in_turn, is_ascending, max_lag, share_out, Started }
 
 // `started` and `stopped` name a content, and `switched` the machine that went on the air.
@@ -29,14 +27,14 @@ SwitchIndexes is store.Indexes<Int, Text> {
 
 pub type PlayoutLog {
   // The content that each machine started at each frame.
-  starts: store.Table<(Text, Int), Text, store.InMemory, StartIndexes> = store.Table(),
+  pub readonly starts: store.Table<(Text, Int), Text, store.InMemory, StartIndexes> = store.Table(),
 
   // By machine, content and frame.
-  stops: store.Table<(Text, Text, Int), ()> = store.Table(),
+  pub readonly stops: store.Table<(Text, Text, Int), ()> = store.Table(),
 
   // The machine that went on the air at each frame. Millions of these may name the one that was
   // already on it, so a report never walks this table.
-  switches: store.Table<Int, Text, store.InMemory, SwitchIndexes> = store.Table(),
+  pub readonly switches: store.Table<Int, Text, store.InMemory, SwitchIndexes> = store.Table(),
 }
 
 pub PlayoutLog is store.Tables
@@ -118,152 +116,8 @@ pub fn PlayoutLog.is_changed_only_by(self, before: PlayoutLog, reporter: Text?) 
     and @switches.all_changes(before.switches, (_, _, _) => reporter is not none)
 }
 
-// Whether the last switch that was reported at or before `frame` was to `machine`.
-pub spec fn PlayoutLog.has_on_air(self, machine: Str, frame: Int) -> Bool {
-  any at: Int {
-    @switches.row(at) == machine and at <= frame and every later: Int {
-      if at < later <= frame { @switches.row(later) is none }
-    }
-  }
-}
-
-pub spec fn PlayoutLog.lists_switches(self, switches: [Switch]) -> Bool {
-  are_in_order(switches) and every machine: Text {
-    every frame: Frame {
-      is_on_air(switches, machine, frame) == @has_on_air(machine, frame)
-    }
-  }
-}
-
-// Returns the switches in order of time, without those to a machine that was already on the air.
-pub fn PlayoutLog.all_switches(self) -> List<Switch> {
-  claim @lists_switches(result)
-
-  var upcoming = @first_switches(), switches = List<Switch>()
-  loop {
-    invariant are_in_order(switches) and @awaits(upcoming, switches.last())
-    invariant every machine: Text {
-      every frame: Frame {
-        if switches.last() is some(latest) and frame < latest.at {
-          is_on_air(switches, machine, frame) == @has_on_air(machine, frame)
-        }
-      }
-    }
-
-    next = @next_change(edit upcoming, switches.last()) else return switches
-    switches.push(next)
-  }
-}
-
-// The frame of the next switch to each machine that's off the air. The earliest is the next change,
-// so no repeat is ever read. A SortedSet has no claims for a proof to use.
-type Upcoming = SortedMap<Int, ()>
-
-spec fn is_after(at: Int, latest: Switch?) -> Bool {
-  not (latest is some(switch) and at <= switch.at)
-}
-
-spec fn PlayoutLog.is_foreseen(self, upcoming: Upcoming, at: Int) -> Bool {
-  any first: Int {
-    upcoming.has(first) and first <= at and @switches.row(first) == @switches.row(at)
-  }
-}
-
-// Whether `upcoming` is right for the time after the switch `latest`.
-spec fn PlayoutLog.awaits(self, upcoming: Upcoming, latest: Switch?) -> Bool {
-  upcoming.is_valid()
-    and (if latest is some(switch) { @switches.row(switch.at) == switch.machine })
-    and every at: Int {
-      if upcoming.has(at) { is_after(at, latest) and @switches.row(at) is not none }
-    }
-    and every at: Int {
-      if is_after(at, latest)
-          and @switches.row(at) is some(machine)
-          and latest?.machine != machine {
-        @is_foreseen(upcoming, at)
-      }
-    }
-}
-
-fn PlayoutLog.first_switches(self) -> Upcoming {
-  claim @awaits(result, none)
-
-  var upcoming = Upcoming.new(), next = @next_machine(none)
-  while next is some(machine) {
-    invariant upcoming.is_valid() and every at: Int {
-      if upcoming.has(at) { @switches.row(at) is not none }
-    }
-
-    invariant every at: Int {
-      if @switches.row(at) is some(other) and not (next is some(name) and name <= other) {
-        @is_foreseen(upcoming, at)
-      }
-    }
-
-    if @next_switch_to(machine, after: none) is some(at) { _ = upcoming.put(at, ()) }
-    next = @next_machine(machine)
-  }
-
-  upcoming
-}
-
-// Returns the first switch after `latest` that's to another machine.
-fn PlayoutLog.next_change(self, edit upcoming: Upcoming, latest: Switch?) -> Switch? {
-  proved require @awaits(upcoming, latest)
-  claim if result is some(next) { is_after(next.at, latest) and @awaits(upcoming, next) }
-  claim every machine: Text {
-    every frame: Frame {
-      if is_after(frame + 1, latest) and not (result is some(next) and next.at <= frame) {
-        @has_on_air(machine, frame) == (latest?.machine == machine)
-      }
-    }
-  }
-
-  first = upcoming.iter().first()?.key
-  prove every at: Int {
-    if is_after(at, latest)
-        and not (first is some(next) and next <= at)
-        and @switches.row(at) is some(machine) {
-      latest?.machine == machine
-    }
-  }
-
-  prove every frame: Frame {
-    if latest is some(switch)
-        and switch.at <= frame
-        and not (first is some(next) and next <= frame) {
-      every machine: Text { @has_on_air(machine, frame) == (switch.machine == machine) }
-    }
-  } by {
-    if latest is some(switch) { repeats_change_nothing(self, switch, frame) }
-  }
-
-  at = try first
-  _ = upcoming.remove(at)
-  if latest is some(switch) and @next_switch_to(switch.machine, after: at) is some(back) {
-    _ = upcoming.put(back, ())
-  }
-
-  Switch { at, machine: @switches.get(at) else panic("the index has just found it") }
-}
-
-proof fn repeats_change_nothing(log: PlayoutLog, switch: Switch, frame: Int) {
-  decreases max(frame - switch.at, 0)
-  claim if log.switches.row(switch.at) == switch.machine and switch.at <= frame and every at: Int {
-    if switch.at < at <= frame and log.switches.row(at) is some(machine) {
-      machine == switch.machine
-    }
-  } {
-    every machine: Text {
-      log.has_on_air(machine, frame) == (switch.machine == machine)
-    }
-  }
-
-  if frame > switch.at { repeats_change_nothing(log, switch, frame - 1) }
-}
-
 // Goes through the machines that have been switched to, in order of name.
-fn PlayoutLog.next_machine(self, after: Text?) -> Text? {
+pub fn PlayoutLog.next_machine(self, after: Text?) -> Text? {
   claim every at: Int {
     if @switches.row(at) is some(machine) and not (after is some(name) and machine <= name) {
       result is some(next) and next <= machine
@@ -277,7 +131,7 @@ fn PlayoutLog.next_machine(self, after: Text?) -> Text? {
   }
 }
 
-fn PlayoutLog.next_switch_to(self, machine: Str, after: Int?) -> Int? {
+pub fn PlayoutLog.next_switch_to(self, machine: Str, after: Int?) -> Int? {
   claim if result is some(next) {
     @switches.row(next) == machine and not (after is some(frame) and next <= frame)
   }
@@ -736,7 +590,7 @@ fn PlayoutLog.run_around(self, machine: Str, content: Str, start: Int) -> Run {
 pub spec fn PlayoutLog.shows(self, airing: Airing, content: Str) -> Bool {
   is_unbroken(airing) and every piece in airing.pieces {
     @bears_out(piece.play, content) and every frame in piece.span.from..piece.span.until {
-      @has_on_air(piece.play.machine, frame)
+      has_on_air(self, piece.play.machine, frame)
     }
   }
 }
@@ -799,7 +653,7 @@ pub fn PlayoutLog.airings_of(
   switches: [Switch],
   now: Frame,
 ) -> List<Airing> {
-  proved require @lists_switches(switches)
+  proved require lists_switches(self, switches)
   claim every airing in result { @shows(airing, content) }
   claim follow_each_other(result)
 
@@ -819,7 +673,7 @@ pub fn PlayoutLog.airings_of(
     every start: Frame {
       every frame in start..now {
         if @is_playing(machine, content, start, frame)
-            and @has_on_air(machine, frame)
+            and has_on_air(self, machine, frame)
             and (@stops.row((machine, content, start)) is none
               or @has_plain_stop(machine, content, start)) {
           any airing in result {

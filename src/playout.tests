@@ -1,3 +1,5 @@
+import ./switches { all_switches }
+
 fn log_of(events: [(Int, Event)]) -> PlayoutLog {
   var log = PlayoutLog()
   for (at, event) in events { expect log.record("main", at, event) }
@@ -70,7 +72,7 @@ test "the order and the repeats of reports make no difference" (
   (in_order, jumbled) =
     (log_of(events.sorted_by(event => event.0)), log_of(events.reversed() + events))
   expect jumbled.plays_of("ad", 99) == in_order.plays_of("ad", 99)
-  expect jumbled.all_switches() == in_order.all_switches()
+  expect all_switches(jumbled) == all_switches(in_order)
 }
 
 type Content = ad | news

@@ -1,5 +1,6 @@
 // These tests break each rule in `State.rules` on purpose. The routes never do, so nothing else
 // would notice if a rule were weakened or removed.
+import ./switches { all_switches }
 
 fn is_allowed(before: State, rank: Int, make_edit: fn(edit State)) -> Bool {
   var after = copy before, tx = saved_state.fake_tx("caller", Moment.epoch() + 1h, rank)
@@ -163,5 +164,5 @@ test "switches put verdicts out of date just if they change who was on the air" 
   for (at, machine) in saved { _ = before.log.record("main", at, :switched("{machine}")) }
   var after = copy before
   for (at, machine) in sent { _ = after.log.record("main", at, :switched("{machine}")) }
-  expect after.keeps_verdicts_of(before) == (after.log.all_switches() == before.log.all_switches())
+  expect after.keeps_verdicts_of(before) == (all_switches(after.log) == all_switches(before.log))
 }
