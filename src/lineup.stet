@@ -4,11 +4,11 @@
 // two reports could give one airing to different spots. Nothing here is saved, so a late report or
 // a change of plan shows at once.
 import ./airings { Airing, Play, share_no_frame }
+import ./broadcast { shows }
 import ./delivery
 import ./frames { Frame, Span }
 import ./pairing { Due }
 import ./plan { Item }
-import ./playout
 import ./state { State }
 import ./switches { all_switches, has_on_air, lists_switches, Switch }
 import ./totals { Verdict }
@@ -60,7 +60,7 @@ pub type Lineup {
 spec fn are_shared_out(by_item: Map<Text, Share>, content: Str, state: State) -> Bool {
   every id, own in by_item {
     (own.all().size <= 1 or is_program(state, id)) and every airing in own.all() {
-      state.log.shows(airing, content) and every other_id, others in by_item {
+      shows(state.log, airing, content) and every other_id, others in by_item {
         id == other_id or every other in others.all() { share_no_frame(airing, other) }
       }
     }
@@ -94,7 +94,7 @@ pub proof fn no_frame_is_given_twice(lineup: Lineup, one: (Text, Text), other: (
   claim every first in lineup.given(one.0, one.1) {
     every second in lineup.given(other.0, other.1) { share_no_frame(first, second) }
   } by {
-    playout.contents_share_no_frame(lineup.state.log, first, one.0, second, other.0)
+    broadcast.contents_share_no_frame(lineup.state.log, first, one.0, second, other.0)
   }
 }
 
@@ -135,7 +135,7 @@ spec fn only_programs_recur(paired: [PairedAiring], state: State) -> Bool {
 fn Lineup.pair_content(edit self, content: Str) -> List<PairedAiring> {
   claim @stands_by(old self)
   claim every one in result {
-    one.content == content and @state.log.shows(one.airing, content)
+    one.content == content and shows(@state.log, one.airing, content)
   }
 
   claim are_in_sequence(result) and only_programs_recur(result, @state)
@@ -145,7 +145,8 @@ fn Lineup.pair_content(edit self, content: Str) -> List<PairedAiring> {
 
   // allow(may-not-terminate): only spots look back, and only at programs, so it goes one level deep.
   due = items.map(item => @when_due(item))
-  aired = @state.log.airings_of(content, pairing.commercial_length(items), @switches, @now)
+  aired =
+    broadcast.airings_of(@state.log, content, pairing.commercial_length(items), @switches, @now)
   airing_of = pairing.pair(items, due, aired, @state.rate(), @now)
   owner_of = pairing.owners(items, aired, airing_of, @state.rate())
   List.filled_by(aired.size, index => PairedAiring {
@@ -218,7 +219,7 @@ fn Lineup.pair_once(edit self, content: Str) {
 pub fn Lineup.airings_of(edit self, id: Str, item: Item) -> List<Airing> {
   claim @stands_by(old self)
   claim result == @given(item.content, id)
-  claim every airing in result { @state.log.shows(airing, item.content) }
+  claim every airing in result { shows(@state.log, airing, item.content) }
 
   @pair_once(item.content)
   own = @by_content[item.content].get(id) else return []
@@ -318,15 +319,15 @@ spec fn are_all_apart(paired: [PairedAiring]) -> Bool {
 
 // Returns the airings that began during `span`, in order of time.
 pub fn Lineup.airings_in(edit self, span: Span) -> List<PairedAiring> {
-  claim every one in result { @state.log.shows(one.airing, one.content) }
+  claim every one in result { shows(@state.log, one.airing, one.content) }
   claim are_in_sequence(result)
 
   var found = List<PairedAiring>()
-  contents = @state.log.contents_begun_in(span, @switches).keys()
+  contents = broadcast.contents_begun_in(@state.log, span, @switches).keys()
   for done, content in contents {
     invariant @stands_by(old self)
     invariant every one in found {
-      @state.log.shows(one.airing, one.content) and any i in 0..done { contents[i] == one.content }
+      shows(@state.log, one.airing, one.content) and any i in 0..done { contents[i] == one.content }
     }
 
     invariant are_all_apart(found)
@@ -335,7 +336,7 @@ pub fn Lineup.airings_in(edit self, span: Span) -> List<PairedAiring> {
     prove every one in found {
       every other in paired { share_no_frame(one.airing, other.airing) }
     } by {
-      playout.contents_share_no_frame(@state.log, one.airing, one.content, other.airing, content)
+      broadcast.contents_share_no_frame(@state.log, one.airing, one.content, other.airing, content)
     }
 
     found += paired.filter(one => span.has(one.airing.span().from))

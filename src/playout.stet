@@ -170,7 +170,7 @@ spec fn PlayoutLog.has_stop_after(
 }
 
 // Whether the copy has a stop after its first frame, and before any other copy began.
-spec fn PlayoutLog.has_plain_stop(self, machine: Str, content: Str, start: Int) -> Bool {
+pub spec fn PlayoutLog.has_plain_stop(self, machine: Str, content: Str, start: Int) -> Bool {
   any stop: Frame {
     stop > start and @has_stop_for(machine, content, start, stop) and every at: Int {
       if start < at < stop { @starts.row((machine, at)) != content }
@@ -432,6 +432,11 @@ fn PlayoutLog.next_stop(self, machine: Str, content: Str, after: Int) -> Int? {
   next
 }
 
+// Returns the content of each start during `span`, on any machine.
+pub fn PlayoutLog.contents_started_in(self, span: Span) -> List<Text> {
+  @starts.all_by(it => it.at).from(span.from).before(span.until).values()
+}
+
 fn PlayoutLog.latest_start(self, machine: Str, through: Int) -> Int? {
   claim if result is some(latest) {
     latest <= through and @starts.row((machine, latest)) is not none
@@ -586,15 +591,6 @@ fn PlayoutLog.run_around(self, machine: Str, content: Str, start: Int) -> Run {
   Run { copies, ends }
 }
 
-// Whether the reports say that viewers saw `content` at each of the airing's frames.
-pub spec fn PlayoutLog.shows(self, airing: Airing, content: Str) -> Bool {
-  is_unbroken(airing) and every piece in airing.pieces {
-    @bears_out(piece.play, content) and every frame in piece.span.from..piece.span.until {
-      has_on_air(self, piece.play.machine, frame)
-    }
-  }
-}
-
 // Whether `machine` started `content` at `start`, and had neither stopped it nor started anything
 // else by `frame`.
 pub spec fn PlayoutLog.is_playing(
@@ -642,77 +638,4 @@ pub spec fn PlayoutLog.is_busy(self, machine: Str, frame: Int) -> Bool {
       @is_playing(machine, content, start, frame) and @stops.row((machine, content, start)) is none
     }
   }
-}
-
-// Returns what viewers saw of `content`, which has a `length` if it's a commercial. The caller
-// passes `all_switches`, to read them only once.
-pub fn PlayoutLog.airings_of(
-  self,
-  content: Str,
-  length: Length?,
-  switches: [Switch],
-  now: Frame,
-) -> List<Airing> {
-  proved require lists_switches(self, switches)
-  claim every airing in result { @shows(airing, content) }
-  claim follow_each_other(result)
-
-  // A copy froze just if it was on the air for over 300 frames after a commercial's last one.
-  claim every airing in result {
-    every piece in airing.pieces {
-      Play { machine, span, is_frozen, .. } = piece.play
-      is_frozen
-        == (length is some(frames)
-          and airings.frames_on_air(switches, machine, span.from + frames, span.until) > 300)
-    }
-  }
-
-  // No frame that viewers saw is left out, unless its play was only stopped on the frame that it
-  // began.
-  claim every machine: Text {
-    every start: Frame {
-      every frame in start..now {
-        if @is_playing(machine, content, start, frame)
-            and has_on_air(self, machine, frame)
-            and (@stops.row((machine, content, start)) is none
-              or @has_plain_stop(machine, content, start)) {
-          any airing in result {
-            any piece in airing.pieces { piece.span.has(frame) }
-          }
-        }
-      }
-    }
-  }
-
-  var plays = @plays_of(content, now)
-  if length is some(frames) { airings.mark_frozen(edit plays, switches, frames) }
-  airings.reconstruct(plays, switches, length)
-}
-
-// Viewers see one thing at a time.
-pub proof fn contents_share_no_frame(
-  log: PlayoutLog,
-  one: Airing,
-  one_content: Str,
-  other: Airing,
-  other_content: Str,
-) {
-  require log.shows(one, one_content), log.shows(other, other_content)
-  claim one_content == other_content or airings.share_no_frame(one, other)
-
-  frame = max(one.span().from, other.span().from)
-  airings.pieces_fill_span(one, frame)
-  airings.pieces_fill_span(other, frame)
-}
-
-// Returns every content that could have come on the air during `span`, by a start or by a switch
-// to a machine that was already playing it. The caller passes `all_switches`.
-pub fn PlayoutLog.contents_begun_in(self, span: Span, switches: [Switch]) -> Set<Text> {
-  var contents = Set.of(@starts.all_by(it => it.at).from(span.from).before(span.until).values())
-  for switch in switches.filter(one => span.has(one.at)) {
-    Switch { at, machine } = switch
-    contents.extend(@starts.all().under(machine).before((machine, at)).reversed().limit(1).values())
-  }
-
-  contents
 }
