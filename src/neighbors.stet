@@ -6,8 +6,9 @@ import ./access { Audience }
 import ./airings { Piece }
 import ./frames { Span }
 import ./lineup { Lineup }
+import ./nearby { is_busy, KnownRuns, last_started, plays_during }
 import ./plan { Plan }
-import ./playout { KnownRuns, PlayoutLog }
+import ./playout { PlayoutLog }
 import ./switches { has_on_air, turns_during }
 
 // How many frames of black may come between neighbors, at any frame rate.
@@ -23,7 +24,7 @@ pub fn Neighbors.new() -> Neighbors { Neighbors {} }
 spec fn was_on_air(log: PlayoutLog, content: Str, from: Int, until: Int) -> Bool {
   from < until and every frame in from..until {
     any machine: Text {
-      has_on_air(log, machine, frame) and log.last_started(machine, content, frame)
+      has_on_air(log, machine, frame) and last_started(log, machine, content, frame)
     }
   }
 }
@@ -31,7 +32,7 @@ spec fn was_on_air(log: PlayoutLog, content: Str, from: Int, until: Int) -> Bool
 // Whether `frame` is past, and the machine on the air was playing something then.
 spec fn had_picture(lineup: Lineup, frame: Int) -> Bool {
   frame < lineup.now and any machine: Text {
-    has_on_air(lineup.state.log, machine, frame) and lineup.state.log.is_busy(machine, frame)
+    has_on_air(lineup.state.log, machine, frame) and is_busy(lineup.state.log, machine, frame)
   }
 }
 
@@ -89,8 +90,8 @@ fn Neighbors.preceding(edit self, lineup: Lineup, own: Span) -> Neighbor? {
   }
 
   reach = Span { from: max(own.from - max_gap - 1, 0), until: own.from }
-  nearby = @pieces_during(lineup, reach)
-  (content, last) = try nearby.max_by(((_, piece)) => piece.span.until)
+  pieces = @pieces_during(lineup, reach)
+  (content, last) = try pieces.max_by(((_, piece)) => piece.span.until)
   length = plan.commercial_length(lineup.state.plan, content)
 
   var first = last
@@ -119,8 +120,8 @@ fn Neighbors.following(edit self, lineup: Lineup, own: Span) -> Neighbor? {
   }
 
   reach = Span { from: own.until, until: own.until + max_gap + 1 }
-  nearby = @pieces_during(lineup, reach)
-  (content, first) = try nearby.min_by(((_, piece)) => piece.span.from)
+  pieces = @pieces_during(lineup, reach)
+  (content, first) = try pieces.min_by(((_, piece)) => piece.span.from)
   length = plan.commercial_length(lineup.state.plan, content)
 
   var last = first
@@ -164,14 +165,14 @@ fn Neighbors.pieces_during(edit self, lineup: Lineup, span: Span) -> List<(Text,
       every frame in span.from..span.until {
         if turns[i].1.has(frame)
             and frame < lineup.now
-            and lineup.state.log.is_busy(turns[i].0, frame) {
+            and is_busy(lineup.state.log, turns[i].0, frame) {
           any (_, piece) in pieces { piece.span.has(frame) }
         }
       }
     }
 
     wanted = turn.shared_with(span)
-    plays = lineup.state.log.plays_during(machine, wanted, lineup.now, edit @runs)
+    plays = plays_during(lineup.state.log, machine, wanted, lineup.now, edit @runs)
     pieces += plays.filter_map(((content, play)) => {
       piece = Piece { play, span: play.span.shared_with(turn) }
       if piece.span.shared_with(span).size() > 0 { (content, piece) } else { none }

@@ -1,11 +1,10 @@
 // What the playout machines reported. Each report is stored under its frame and not its arrival,
 // so sending one late, twice or out of order leaves the same log.
 import server/store
-import ./airings { Airing, are_one_at_a_time, follow_each_other, is_unbroken, Play }
-import ./frames { Frame, last_frame, Length, Span }
+import ./airings { are_one_at_a_time, Play }
+import ./frames { Frame, Span }
 import ./names { Name }
-import ./switches { has_on_air, lists_switches, Switch }
-import ./stops { are_in_turn, is_ascending, max_lag, share_out, Started }
+import ./stops { are_in_turn, is_ascending, share_out, Started }
 
 // `started` and `stopped` name a content, and `switched` the machine that went on the air.
 pub type Event = started(Name) | stopped(Name) | switched(Name)
@@ -385,7 +384,7 @@ fn PlayoutLog.copies_of(self, machine: Str, content: Str, starts: [(Text, Int)])
   copies
 }
 
-fn new_play(machine: Str, started: Started, stop: Int?, now: Frame) -> Play {
+pub fn new_play(machine: Str, started: Started, stop: Int?, now: Frame) -> Play {
   until = match (stop, started.next_start) {
     (some(stopped), some(replaced)) => min(stopped, replaced)
     (some(stopped), none) => stopped
@@ -408,7 +407,7 @@ fn PlayoutLog.stops_of(self, machine: Str, content: Str) -> List<Int> {
   @stops.keys_in(:under((machine, content))).map(key => key.2)
 }
 
-fn PlayoutLog.next_start(self, machine: Str, after: Int) -> Int? {
+pub fn PlayoutLog.next_start(self, machine: Str, after: Int) -> Int? {
   claim if result is some(next) { next > after and @starts.row((machine, next)) is not none }
   claim every at: Int {
     if at > after and @starts.row((machine, at)) is not none { result is some(next) and next <= at }
@@ -417,7 +416,7 @@ fn PlayoutLog.next_start(self, machine: Str, after: Int) -> Int? {
   @starts.all().under(machine).after((machine, after)).limit(1).keys().first()?.1
 }
 
-fn PlayoutLog.next_stop(self, machine: Str, content: Str, after: Int) -> Int? {
+pub fn PlayoutLog.next_stop(self, machine: Str, content: Str, after: Int) -> Int? {
   claim if result is some(next) {
     next > after and @stops.row((machine, content, next)) is not none
   }
@@ -437,7 +436,7 @@ pub fn PlayoutLog.contents_started_in(self, span: Span) -> List<Text> {
   @starts.all_by(it => it.at).from(span.from).before(span.until).values()
 }
 
-fn PlayoutLog.latest_start(self, machine: Str, through: Int) -> Int? {
+pub fn PlayoutLog.latest_start(self, machine: Str, through: Int) -> Int? {
   claim if result is some(latest) {
     latest <= through and @starts.row((machine, latest)) is not none
   }
@@ -449,146 +448,6 @@ fn PlayoutLog.latest_start(self, machine: Str, through: Int) -> Int? {
   }
 
   @starts.all().under(machine).through((machine, through)).reversed().limit(1).keys().first()?.1
-}
-
-// One machine's copies of a content that are near enough to take each other's stops, and the stop
-// that each has.
-pub type Run { copies: List<Started>, ends: List<Int?> }
-
-// The last run that a report read, by machine and content. Without it, a long run would be read
-// again for each of its copies.
-pub type KnownRuns = Map<(Text, Text), Run>
-
-// Returns each play that `machine` could have been in during `span`, with its content. They're the
-// plays that `plays_of` gives, but finding them doesn't take a content's whole history.
-pub fn PlayoutLog.plays_during(
-  self,
-  machine: Str,
-  span: Span,
-  now: Frame,
-  edit known: KnownRuns,
-) -> List<(Text, Play)> {
-  claim every (content, play) in result {
-    every frame in play.span.from..play.span.until { @last_started(machine, content, frame) }
-  }
-
-  claim every frame in span.from..span.until {
-    if frame < now and @is_busy(machine, frame) {
-      any (_, play) in result { play.span.has(frame) }
-    }
-  }
-
-  starts = @starts_for(machine, span)
-  var plays = List<(Text, Play)>()
-  for done, ((_, from), content) in starts {
-    invariant plays.size == done
-    invariant every i in 0..done {
-      every frame in 0..now {
-        if @is_playing(machine, starts[i].1, starts[i].0.1, frame)
-            and @stops.row((machine, starts[i].1, starts[i].0.1)) is none {
-          plays[i].1.span.has(frame)
-        }
-      }
-    }
-
-    started = Started { at: from, next_start: @next_start(machine, from) }
-    stop =
-      @clear_stop(machine, content, started) else @stop_in_run(machine, content, from, edit known)
-    plays.push((content, new_play(machine, started, stop, now)))
-  }
-
-  plays
-}
-
-// Returns the machine's starts up to the end of `span`, from the last one at or before it begins.
-fn PlayoutLog.starts_for(self, machine: Str, span: Span) -> List<((Text, Int), Text)> {
-  claim every (key, content) in result { key.0 == machine and @starts.row(key) == content }
-  claim every start: Int {
-    is_replaced = any at: Int {
-      start < at <= span.from and @starts.row((machine, at)) is not none
-    }
-
-    if start < span.until and @starts.row((machine, start)) is not none and not is_replaced {
-      any (key, _) in result { key.1 == start }
-    }
-  }
-
-  from = @latest_start(machine, span.from) else span.from
-  @starts.all().under(machine).from((machine, from)).before((machine, span.until)).to_list()
-}
-
-// Returns the copy's first stop, if that settles its play whatever the other copies do. An earlier
-// one can only take that stop by leaving this one a later stop, which makes no difference once the
-// machine has gone on to its next start.
-fn PlayoutLog.clear_stop(self, machine: Str, content: Str, started: Started) -> Int? {
-  claim if result is some(stop) {
-    stop > started.at and @stops.row((machine, content, stop)) is not none
-  }
-
-  stop = try @next_stop(machine, content, started.at)
-  if started.next_start is some(next) and stop >= next {
-    return if stop == next { stop } else { none }
-  }
-
-  has_another = @next_stop(machine, content, stop) is some(later) and later <= started.latest_stop()
-  if has_another { none } else { stop }
-}
-
-fn PlayoutLog.stop_in_run(
-  self,
-  machine: Str,
-  content: Str,
-  start: Int,
-  edit known: KnownRuns,
-) -> Int? {
-  claim if result is some(stop) {
-    stop >= start and @stops.row((machine, content, stop)) is not none
-  }
-
-  if known.get((machine, content))?.position_of(start) is none {
-    known[(machine, content)] = @run_around(machine, content, start)
-  }
-
-  run = known[(machine, content)]
-  stop = try run.ends[run.position_of(start) else panic("a copy is in the run around it")]
-  if stop < start or not @stops.has((machine, content, stop)) {
-    panic("a run has only stops that were reported after their copies began")
-  }
-
-  stop
-}
-
-fn Run.position_of(self, start: Int) -> Size? {
-  position = @copies.partition_point(started => started.at < start)
-  if @copies.get(position)?.at == start { position } else { none }
-}
-
-// Reads the run that has the copy which began at `start`. It ends where no stop could be in time
-// for copies on both sides.
-fn PlayoutLog.run_around(self, machine: Str, content: Str, start: Int) -> Run {
-  var first = start
-  for row in @starts.all().under(machine).before((machine, start)).reversed() {
-    at = row.key().1
-    if row.value() == content { first = at } else if first - at > max_lag { break }
-  }
-
-  var copies = List<Started>()
-  for row in @starts.all().under(machine).from((machine, first)) {
-    at = row.key().1
-    if edit copies.last() is some(latest) {
-      if latest.next_start is none { latest.next_start = at }
-      if at > latest.latest_stop() { break }
-    }
-
-    if row.value() == content { copies.push(Started { at, next_start: none }) }
-  }
-
-  stops = @stops.all()
-    .from((machine, content, first))
-    .through((machine, content, copies[copies.size - 1].latest_stop()))
-    .map(row => row.key().2)
-  ends = share_out(copies, stops)
-  Run { copies, ends }
 }
 
 // Whether `machine` started `content` at `start`, and had neither stopped it nor started anything
@@ -618,24 +477,6 @@ pub spec fn PlayoutLog.is_still_playing(
   @starts.row((machine, start)) == content and start <= frame and every at: Int {
     if start < at <= frame {
       @starts.row((machine, at)) is none and @runs_past(machine, content, start, at)
-    }
-  }
-}
-
-// Whether `content` is the last thing that `machine` had started by `frame`.
-pub spec fn PlayoutLog.last_started(self, machine: Str, content: Str, frame: Int) -> Bool {
-  any start: Int {
-    @starts.row((machine, start)) == content and start <= frame and every at: Int {
-      if start < at <= frame { @starts.row((machine, at)) is none }
-    }
-  }
-}
-
-// Whether `machine` was playing something at `frame`, with no stop on the frame that it began.
-pub spec fn PlayoutLog.is_busy(self, machine: Str, frame: Int) -> Bool {
-  any content: Text {
-    any start: Int {
-      @is_playing(machine, content, start, frame) and @stops.row((machine, content, start)) is none
     }
   }
 }

@@ -1,3 +1,4 @@
+import ./nearby { KnownRuns, plays_during }
 import ./switches { all_switches }
 
 fn log_of(events: [(Int, Event)]) -> PlayoutLog {
@@ -110,7 +111,7 @@ test "looking up a span finds the same plays as reading the whole log" (
   for (from, width) in spans {
     span = Span { from: from * step, until: (from + width) * step + 1 }
     first = all.last_where(((_, play)) => play.span.from <= span.from)?.1.span.from else 0
-    expect log.plays_during("main", span, now * step, edit known)
+    expect plays_during(log, "main", span, now * step, edit known)
       == all.filter(((_, play)) => first <= play.span.from < span.until)
   }
 }
@@ -119,7 +120,7 @@ test "a stop on the frame of a run's first start doesn't reach the last copy" {
   run = [10, 20, 30].flat_map(at => [(at, start), (at + 10, stop)])
   for events in [run, run + [(10, stop)]] {
     var known = KnownRuns()
-    found = log_of(events).plays_during("main", Span { from: 35, until: 36 }, 99, edit known)
+    found = plays_during(log_of(events), "main", Span { from: 35, until: 36 }, 99, edit known)
     expect found.map(((_, play)) => play.span) == [Span { from: 30, until: 40 }]
     expect plays_after(events).last() == (30, 40, true)
   }
@@ -143,7 +144,7 @@ fn expect_played(log: PlayoutLog, span: Span) {
   play = Play { machine: "main", span, has_stop: true }
   expect log.plays_of("ad", now: 9999).has(play)
   var known = KnownRuns()
-  expect log.plays_during("main", span, 9999, edit known) == [("ad", play)]
+  expect plays_during(log, "main", span, 9999, edit known) == [("ad", play)]
 }
 
 type Slip = lost_start | lost_stop | extra_stop | extra_start | extra_start_of_news
