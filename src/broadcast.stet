@@ -2,12 +2,13 @@
 import ./airings { Airing, follow_each_other, is_unbroken, Play }
 import ./frames { Frame, Length, Span }
 import ./playout { PlayoutLog }
+import ./plays { bears_out, has_plain_stop, is_playing, plays_of }
 import ./switches { has_on_air, lists_switches, Switch }
 
 // Whether the reports say that viewers saw `content` at each of the airing's frames.
 pub spec fn shows(log: PlayoutLog, airing: Airing, content: Str) -> Bool {
   is_unbroken(airing) and every piece in airing.pieces {
-    log.bears_out(piece.play, content) and every frame in piece.span.from..piece.span.until {
+    bears_out(log, piece.play, content) and every frame in piece.span.from..piece.span.until {
       has_on_air(log, piece.play.machine, frame)
     }
   }
@@ -41,10 +42,10 @@ pub fn airings_of(
   claim every machine: Text {
     every start: Frame {
       every frame in start..now {
-        if log.is_playing(machine, content, start, frame)
+        if is_playing(log, machine, content, start, frame)
             and has_on_air(log, machine, frame)
             and (log.stops.row((machine, content, start)) is none
-              or log.has_plain_stop(machine, content, start)) {
+              or has_plain_stop(log, machine, content, start)) {
           any airing in result {
             any piece in airing.pieces { piece.span.has(frame) }
           }
@@ -53,7 +54,7 @@ pub fn airings_of(
     }
   }
 
-  var plays = log.plays_of(content, now)
+  var plays = plays_of(log, content, now)
   if length is some(frames) { airings.mark_frozen(edit plays, switches, frames) }
   airings.reconstruct(plays, switches, length)
 }

@@ -1,8 +1,10 @@
 // Reads the plays around one moment from the log, without going through any content's whole
-// history. That's how a report finds what aired beside a spot.
+// history. That's how a report finds what aired beside a spot. It has to agree with
+// src/plays.stet.
 import ./airings { Play }
 import ./frames { Frame, Span }
-import ./playout { new_play, PlayoutLog }
+import ./playout { PlayoutLog }
+import ./plays { is_playing, new_play }
 import ./stops { max_lag, share_out, Started }
 
 // One machine's copies of a content that are near enough to take each other's stops, and the stop
@@ -26,7 +28,7 @@ pub spec fn last_started(log: PlayoutLog, machine: Str, content: Str, frame: Int
 pub spec fn is_busy(log: PlayoutLog, machine: Str, frame: Int) -> Bool {
   any content: Text {
     any start: Int {
-      log.is_playing(machine, content, start, frame)
+      is_playing(log, machine, content, start, frame)
         and log.stops.row((machine, content, start)) is none
     }
   }
@@ -57,7 +59,7 @@ pub fn plays_during(
     invariant plays.size == done
     invariant every i in 0..done {
       every frame in 0..now {
-        if log.is_playing(machine, starts[i].1, starts[i].0.1, frame)
+        if is_playing(log, machine, starts[i].1, starts[i].0.1, frame)
             and log.stops.row((machine, starts[i].1, starts[i].0.1)) is none {
           plays[i].1.span.has(frame)
         }
