@@ -88,8 +88,22 @@ fn starts_for(log: PlayoutLog, machine: Str, span: Span) -> List<((Text, Int), T
     }
   }
 
-  from = log.latest_start(machine, span.from) else span.from
+  from = latest_start(log, machine, span.from) else span.from
   log.starts.all().under(machine).from((machine, from)).before((machine, span.until)).to_list()
+}
+
+fn latest_start(log: PlayoutLog, machine: Str, through: Int) -> Int? {
+  claim if result is some(latest) {
+    latest <= through and log.starts.row((machine, latest)) is not none
+  }
+
+  claim every at: Int {
+    if at <= through and log.starts.row((machine, at)) is not none {
+      result is some(latest) and at <= latest
+    }
+  }
+
+  log.starts.all().under(machine).through((machine, through)).reversed().limit(1).keys().first()?.1
 }
 
 // Returns the copy's first stop, if that settles its play whatever the other copies do. An earlier
@@ -100,14 +114,29 @@ fn clear_stop(log: PlayoutLog, machine: Str, content: Str, started: Started) -> 
     stop > started.at and log.stops.row((machine, content, stop)) is not none
   }
 
-  stop = try log.next_stop(machine, content, started.at)
+  stop = try next_stop(log, machine, content, started.at)
   if started.next_start is some(next) and stop >= next {
     return if stop == next { stop } else { none }
   }
 
   has_another =
-    log.next_stop(machine, content, stop) is some(later) and later <= started.latest_stop()
+    next_stop(log, machine, content, stop) is some(later) and later <= started.latest_stop()
   if has_another { none } else { stop }
+}
+
+fn next_stop(log: PlayoutLog, machine: Str, content: Str, after: Int) -> Int? {
+  claim if result is some(next) {
+    next > after and log.stops.row((machine, content, next)) is not none
+  }
+
+  // The prover can't follow a bound on a key of three parts, so this is tested, and the bound is
+  // checked below.
+  tested claim result == log.stops_of(machine, content).first_where(at => at > after)
+
+  stops = log.stops.all().under((machine, content)).after((machine, content, after))
+  next = try stops.limit(1).keys().first()?.2
+  if next <= after { panic("the walk began after that frame") }
+  next
 }
 
 fn stop_in_run(

@@ -185,36 +185,7 @@ pub fn PlayoutLog.next_start(self, machine: Str, after: Int) -> Int? {
   @starts.all().under(machine).after((machine, after)).limit(1).keys().first()?.1
 }
 
-pub fn PlayoutLog.next_stop(self, machine: Str, content: Str, after: Int) -> Int? {
-  claim if result is some(next) {
-    next > after and @stops.row((machine, content, next)) is not none
-  }
-
-  // The prover can't follow a bound on a key of three parts, so this is tested, and the bound is
-  // checked below.
-  tested claim result == @stops_of(machine, content).first_where(at => at > after)
-
-  stops = @stops.all().under((machine, content)).after((machine, content, after))
-  next = try stops.limit(1).keys().first()?.2
-  if next <= after { panic("the walk began after that frame") }
-  next
-}
-
 // Returns the content of each start during `span`, on any machine.
 pub fn PlayoutLog.contents_started_in(self, span: Span) -> List<Text> {
   @starts.all_by(it => it.at).from(span.from).before(span.until).values()
-}
-
-pub fn PlayoutLog.latest_start(self, machine: Str, through: Int) -> Int? {
-  claim if result is some(latest) {
-    latest <= through and @starts.row((machine, latest)) is not none
-  }
-
-  claim every at: Int {
-    if at <= through and @starts.row((machine, at)) is not none {
-      result is some(latest) and at <= latest
-    }
-  }
-
-  @starts.all().under(machine).through((machine, through)).reversed().limit(1).keys().first()?.1
 }
