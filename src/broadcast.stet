@@ -2,7 +2,7 @@
 import ./airings { Airing, follow_each_other, is_unbroken, Play }
 import ./frames { Frame, Length, Span }
 import ./playout { PlayoutLog }
-import ./plays { bears_out, has_plain_stop, is_playing, plays_of }
+import ./plays { bears_out, plays_before_any_stop, plays_of, stops_ahead_of_next_copy }
 import ./switches { has_on_air, lists_switches, Switch }
 
 // Whether the reports say that viewers saw `content` at each of the airing's frames.
@@ -42,10 +42,10 @@ pub fn airings_of(
   claim every machine: Text {
     every start: Frame {
       every frame in start..now {
-        if is_playing(log, machine, content, start, frame)
+        if plays_before_any_stop(log, machine, content, start, frame)
             and has_on_air(log, machine, frame)
             and (log.stops.row((machine, content, start)) is none
-              or has_plain_stop(log, machine, content, start)) {
+              or stops_ahead_of_next_copy(log, machine, content, start)) {
           any airing in result {
             any piece in airing.pieces { piece.span.has(frame) }
           }

@@ -9,7 +9,7 @@ import ./delivery
 import ./frames { Frame, Span }
 import ./pairing { Due }
 import ./plan { Item }
-import ./plays { is_still_playing }
+import ./plays { plays_before_own_stop }
 import ./state { State }
 import ./switches { all_switches, has_on_air, lists_switches, Switch }
 import ./totals { Verdict }
@@ -278,7 +278,7 @@ pub fn Lineup.verdict_on(edit self, id: Str, spot: Item) -> Verdict {
           piece.span.has(frame)
             and booking.hours.has(frame)
             and has_on_air(@state.log, machine, frame)
-            and is_still_playing(@state.log, machine, spot.content, span.from, frame)
+            and plays_before_own_stop(@state.log, machine, spot.content, span.from, frame)
         }
       }
   }

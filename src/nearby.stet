@@ -4,7 +4,7 @@
 import ./airings { Play }
 import ./frames { Frame, Span }
 import ./playout { PlayoutLog }
-import ./plays { is_playing, new_play }
+import ./plays { new_play, plays_before_any_stop }
 import ./stops { max_lag, share_out, Started }
 
 // One machine's copies of a content that are near enough to take each other's stops, and the stop
@@ -24,11 +24,12 @@ pub spec fn last_started(log: PlayoutLog, machine: Str, content: Str, frame: Int
   }
 }
 
-// Whether `machine` was playing something at `frame`, with no stop on the frame that it began.
-pub spec fn is_busy(log: PlayoutLog, machine: Str, frame: Int) -> Bool {
+// Whether `machine` was in a copy at `frame` that no stop could have ended, even one on the frame
+// that it began.
+pub spec fn is_surely_playing_something(log: PlayoutLog, machine: Str, frame: Int) -> Bool {
   any content: Text {
     any start: Int {
-      is_playing(log, machine, content, start, frame)
+      plays_before_any_stop(log, machine, content, start, frame)
         and log.stops.row((machine, content, start)) is none
     }
   }
@@ -48,7 +49,7 @@ pub fn plays_during(
   }
 
   claim every frame in span.from..span.until {
-    if frame < now and is_busy(log, machine, frame) {
+    if frame < now and is_surely_playing_something(log, machine, frame) {
       any (_, play) in result { play.span.has(frame) }
     }
   }
@@ -59,7 +60,7 @@ pub fn plays_during(
     invariant plays.size == done
     invariant every i in 0..done {
       every frame in 0..now {
-        if is_playing(log, machine, starts[i].1, starts[i].0.1, frame)
+        if plays_before_any_stop(log, machine, starts[i].1, starts[i].0.1, frame)
             and log.stops.row((machine, starts[i].1, starts[i].0.1)) is none {
           plays[i].1.span.has(frame)
         }
@@ -67,7 +68,7 @@ pub fn plays_during(
     }
 
     started = Started { at: from, next_start: log.next_start(machine, from) }
-    stop = clear_stop(log, machine, content, started)
+    stop = stop_without_run(log, machine, content, started)
       else stop_in_run(log, machine, content, from, edit known)
     plays.push((content, new_play(machine, started, stop, now)))
   }
@@ -106,22 +107,15 @@ fn latest_start(log: PlayoutLog, machine: Str, through: Int) -> Int? {
   log.starts.all().under(machine).through((machine, through)).reversed().limit(1).keys().first()?.1
 }
 
-// Returns the copy's first stop, if that settles its play whatever the other copies do. An earlier
-// one can only take that stop by leaving this one a later stop, which makes no difference once the
-// machine has gone on to its next start.
-fn clear_stop(log: PlayoutLog, machine: Str, content: Str, started: Started) -> Int? {
+// Returns the copy's stop, or none if it takes the run around the copy to tell.
+fn stop_without_run(log: PlayoutLog, machine: Str, content: Str, started: Started) -> Int? {
   claim if result is some(stop) {
     stop > started.at and log.stops.row((machine, content, stop)) is not none
   }
 
-  stop = try next_stop(log, machine, content, started.at)
-  if started.next_start is some(next) and stop >= next {
-    return if stop == next { stop } else { none }
-  }
-
-  has_another =
-    next_stop(log, machine, content, stop) is some(later) and later <= started.latest_stop()
-  if has_another { none } else { stop }
+  first = try next_stop(log, machine, content, started.at)
+  is_settled = started.is_settled_by(first, () => next_stop(log, machine, content, first))
+  if is_settled { first } else { none }
 }
 
 fn next_stop(log: PlayoutLog, machine: Str, content: Str, after: Int) -> Int? {

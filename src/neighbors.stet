@@ -6,7 +6,7 @@ import ./access { Audience }
 import ./airings { Piece }
 import ./frames { Span }
 import ./lineup { Lineup }
-import ./nearby { is_busy, KnownRuns, last_started, plays_during }
+import ./nearby { is_surely_playing_something, KnownRuns, last_started, plays_during }
 import ./plan { Plan }
 import ./playout { PlayoutLog }
 import ./switches { has_on_air, turns_during }
@@ -32,7 +32,8 @@ spec fn was_on_air(log: PlayoutLog, content: Str, from: Int, until: Int) -> Bool
 // Whether `frame` is past, and the machine on the air was playing something then.
 spec fn had_picture(lineup: Lineup, frame: Int) -> Bool {
   frame < lineup.now and any machine: Text {
-    has_on_air(lineup.state.log, machine, frame) and is_busy(lineup.state.log, machine, frame)
+    has_on_air(lineup.state.log, machine, frame)
+      and is_surely_playing_something(lineup.state.log, machine, frame)
   }
 }
 
@@ -165,7 +166,7 @@ fn Neighbors.pieces_during(edit self, lineup: Lineup, span: Span) -> List<(Text,
       every frame in span.from..span.until {
         if turns[i].1.has(frame)
             and frame < lineup.now
-            and is_busy(lineup.state.log, turns[i].0, frame) {
+            and is_surely_playing_something(lineup.state.log, turns[i].0, frame) {
           any (_, piece) in pieces { piece.span.has(frame) }
         }
       }

@@ -5,9 +5,17 @@ import ./frames { Frame, Span }
 import ./playout { PlayoutLog }
 import ./stops { are_in_turn, share_out, Started }
 
-// Whether `machine` started `content` at `start`, and reported a stop of it at `stop`, before it
-// had long since started anything again.
-spec fn has_stop_for(log: PlayoutLog, machine: Str, content: Str, start: Int, stop: Int) -> Bool {
+// In the claims' terms below, "the copy" is the one of `content` that `machine` started at `start`.
+
+// Whether the copy's start and a stop at `stop` were both reported, and the machine hadn't started
+// anything again over 300 frames before that stop.
+spec fn is_stop_in_time(
+  log: PlayoutLog,
+  machine: Str,
+  content: Str,
+  start: Int,
+  stop: Int,
+) -> Bool {
   log.starts.row((machine, start)) == content
     and log.stops.row((machine, content, stop)) is not none
     and start <= stop
@@ -16,8 +24,8 @@ spec fn has_stop_for(log: PlayoutLog, machine: Str, content: Str, start: Int, st
     }
 }
 
-// Whether the copy has a stop after `frame`.
-spec fn has_stop_after(
+// Whether some stop after `frame` is in time for the copy.
+spec fn has_stop_in_time_after(
   log: PlayoutLog,
   machine: Str,
   content: Str,
@@ -25,39 +33,50 @@ spec fn has_stop_after(
   frame: Int,
 ) -> Bool {
   any stop: Int {
-    stop > frame and has_stop_for(log, machine, content, start, stop)
+    stop > frame and is_stop_in_time(log, machine, content, start, stop)
   }
 }
 
-// Whether the copy has a stop after its first frame, and before any other copy began.
-pub spec fn has_plain_stop(log: PlayoutLog, machine: Str, content: Str, start: Int) -> Bool {
+// Whether a stop is in time for the copy, after its first frame and no later than the next copy's.
+pub spec fn stops_ahead_of_next_copy(
+  log: PlayoutLog,
+  machine: Str,
+  content: Str,
+  start: Int,
+) -> Bool {
   any stop: Frame {
-    stop > start and has_stop_for(log, machine, content, start, stop) and every at: Int {
+    stop > start and is_stop_in_time(log, machine, content, start, stop) and every at: Int {
       if start < at < stop { log.starts.row((machine, at)) != content }
     }
   }
 }
 
 // Whether any stop at `frame` is in time for an earlier copy, and this one has a later stop.
-spec fn runs_past(log: PlayoutLog, machine: Str, content: Str, start: Int, frame: Int) -> Bool {
+spec fn may_run_past(log: PlayoutLog, machine: Str, content: Str, start: Int, frame: Int) -> Bool {
   log.stops.row((machine, content, frame)) is none
-    or (has_stop_after(log, machine, content, start, frame) and any earlier: Int {
-      earlier < start and has_stop_for(log, machine, content, earlier, frame)
+    or (has_stop_in_time_after(log, machine, content, start, frame) and any earlier: Int {
+      earlier < start and is_stop_in_time(log, machine, content, earlier, frame)
     })
 }
 
 // Whether `stop` is in time for the copy, and each copy that began in between has a later one.
-spec fn can_end(log: PlayoutLog, machine: Str, content: Str, start: Int, stop: Int) -> Bool {
-  has_stop_for(log, machine, content, start, stop) and every at: Int {
+spec fn stop_robs_no_later_copy(
+  log: PlayoutLog,
+  machine: Str,
+  content: Str,
+  start: Int,
+  stop: Int,
+) -> Bool {
+  is_stop_in_time(log, machine, content, start, stop) and every at: Int {
     if start < at < stop and log.starts.row((machine, at)) == content {
-      has_stop_after(log, machine, content, at, stop)
+      has_stop_in_time_after(log, machine, content, at, stop)
     }
   }
 }
 
-// Whether `machine` started `content` at `start`, and had neither stopped it nor started anything
-// else by `frame`.
-pub spec fn is_playing(
+// Whether the copy had begun by `frame`, and its machine had since reported no other start, and no
+// stop of that content.
+pub spec fn plays_before_any_stop(
   log: PlayoutLog,
   machine: Str,
   content: Str,
@@ -71,8 +90,8 @@ pub spec fn is_playing(
   }
 }
 
-// The same, but it may have stopped an earlier copy late.
-pub spec fn is_still_playing(
+// The same, but its machine may have reported an earlier copy's stop late.
+pub spec fn plays_before_own_stop(
   log: PlayoutLog,
   machine: Str,
   content: Str,
@@ -81,7 +100,7 @@ pub spec fn is_still_playing(
 ) -> Bool {
   log.starts.row((machine, start)) == content and start <= frame and every at: Int {
     if start < at <= frame {
-      log.starts.row((machine, at)) is none and runs_past(log, machine, content, start, at)
+      log.starts.row((machine, at)) is none and may_run_past(log, machine, content, start, at)
     }
   }
 }
@@ -94,12 +113,12 @@ pub spec fn bears_out(log: PlayoutLog, play: Play, content: Str) -> Bool {
   log.starts.row((machine, span.from)) == content
     and every at: Int {
       if span.from < at < span.until {
-        log.starts.row((machine, at)) is none and runs_past(log, machine, content, span.from, at)
+        log.starts.row((machine, at)) is none and may_run_past(log, machine, content, span.from, at)
       }
     }
     and if has_stop {
       any stop: Int {
-        stop >= span.until and can_end(log, machine, content, span.from, stop)
+        stop >= span.until and stop_robs_no_later_copy(log, machine, content, span.from, stop)
       }
     }
 }
@@ -114,7 +133,10 @@ spec fn gives_in_full(log: PlayoutLog, play: Play, content: Str, now: Int) -> Bo
     is_stopped or is_replaced
   } else {
     is_replaced or span.until == max(span.from, now)
-  }) and if has_plain_stop(log, machine, content, span.from) { has_stop and span.size() > 0 }
+  })
+    and if stops_ahead_of_next_copy(log, machine, content, span.from) {
+      has_stop and span.size() > 0
+    }
 }
 
 // A play ends at its stop, or when its machine starts anything else. With neither, it lasts to
@@ -204,12 +226,15 @@ fn plays_by(
 
     play = new_play(machine, started, ends[index], now)
     prove every i in 0..copies.size {
-      if ends[i] is some(stop) { has_stop_for(log, machine, content, copies[i].at, stop) }
+      if ends[i] is some(stop) { is_stop_in_time(log, machine, content, copies[i].at, stop) }
     }
 
-    prove if ends[index] is some(stop) { can_end(log, machine, content, started.at, stop) }
+    prove if ends[index] is some(stop) {
+      stop_robs_no_later_copy(log, machine, content, started.at, stop)
+    }
+
     prove every at in play.span.from + 1..play.span.until {
-      runs_past(log, machine, content, started.at, at)
+      may_run_past(log, machine, content, started.at, at)
     }
 
     prove bears_out(log, play, content)

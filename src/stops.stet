@@ -10,6 +10,14 @@ pub data Started { at: Frame, next_start: Frame? }
 
 pub fn Started.latest_stop(self) -> Int { (@next_start else last_frame) + max_lag }
 
+// A shortcut for `share_out`. Returns whether `first`, the first stop after the copy's start, gives
+// it the right play whatever the other copies do. An earlier one can only take that stop by leaving
+// this one a later stop, which makes no difference once the machine has gone on to its next start.
+pub fn Started.is_settled_by(self, first: Int, find_second: fn() -> Int?) -> Bool {
+  if @next_start is some(next) and first >= next { return first == next }
+  not (find_second() is some(second) and second <= @latest_stop())
+}
+
 pub spec fn is_ascending(frames: [Int]) -> Bool {
   every j in 0..frames.size {
     every i in 0..j { frames[i] < frames[j] }
@@ -92,7 +100,15 @@ pub fn share_out(copies: [Started], stops: [Int]) -> List<Int?> {
   // A stop ends one copy at most.
   claim if is_sorted { are_apart(result) }
 
-  var ends = List<Int?>(), unused_from = 0, served_until = 0
+  var ends = List<Int?>()
+
+  // The position of the first stop that's still free. Each before it has ended a copy, or came too
+  // early for all those that are left.
+  var unused_from = 0
+
+  // The position of the first copy that hasn't been promised a stop. A copy only takes a late stop
+  // if the copies that it overlaps are left with one each, so those are promised theirs with it.
+  var served_until = 0
   for index, started in copies {
     invariant ends.size == index and 0 <= unused_from <= stops.size
     invariant if is_sorted and index < served_until {
