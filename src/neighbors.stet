@@ -161,21 +161,21 @@ fn Neighbors.pieces_during(edit self, lineup: Lineup, span: Span) -> List<(Text,
 
   turns = turns_during(lineup.switches, span)
   var pieces = List<(Text, Piece)>()
-  for done, (machine, turn) in turns {
+  for done, turn in turns {
     invariant every i in 0..done {
       every frame in span.from..span.until {
-        if turns[i].1.has(frame)
+        if turns[i].span.has(frame)
             and frame < lineup.now
-            and is_surely_playing_something(lineup.state.log, turns[i].0, frame) {
+            and is_surely_playing_something(lineup.state.log, turns[i].machine, frame) {
           any (_, piece) in pieces { piece.span.has(frame) }
         }
       }
     }
 
-    wanted = turn.shared_with(span)
-    plays = plays_during(lineup.state.log, machine, wanted, lineup.now, edit @runs)
+    wanted = turn.span.shared_with(span)
+    plays = plays_during(lineup.state.log, turn.machine, wanted, lineup.now, edit @runs)
     pieces += plays.filter_map(((content, play)) => {
-      piece = Piece { play, span: play.span.shared_with(turn) }
+      piece = Piece { play, span: play.span.shared_with(turn.span) }
       if piece.span.shared_with(span).size() > 0 { (content, piece) } else { none }
     })
   }

@@ -21,29 +21,45 @@ pub spec fn is_on_air(switches: [Switch], machine: Str, frame: Int) -> Bool {
   }
 }
 
-// Returns each machine that was on the air during `span`, and when that turn began and ended.
-pub fn turns_during(switches: [Switch], span: Span) -> List<(Text, Span)> {
-  proved require are_in_order(switches)
-  claim every (machine, turn) in result {
-    every frame in turn.from..turn.until { is_on_air(switches, machine, frame) }
+// The frames from a switch to `machine` until the next switch.
+pub data Turn { machine: Str, span: Span }
+
+// Returns the whole of each turn that has some of `span`, in order of time.
+pub fn turns_during(switches: [Switch], span: Span) -> List<Turn> {
+  claim if are_in_order(switches) {
+    every turn in result {
+      every frame in turn.span.from..turn.span.until { is_on_air(switches, turn.machine, frame) }
+    }
   }
 
-  claim every machine: Text {
-    every frame in span.from..span.until {
-      if is_on_air(switches, machine, frame) {
-        any (on_air, turn) in result { on_air == machine and turn.has(frame) }
+  claim if are_in_order(switches) {
+    every machine: Text {
+      every frame in span.from..span.until {
+        if is_on_air(switches, machine, frame) {
+          any turn in result { turn.machine == machine and turn.span.has(frame) }
+        }
       }
     }
   }
 
-  var turns = List<(Text, Span)>()
+  claim if are_in_order(switches) {
+    every j in 0..result.size {
+      every i in 0..j { result[i].span.until <= result[j].span.from }
+    }
+  }
+
+  var turns = List<Turn>()
   switches_so_far = switches.partition_point(switch => switch.at <= span.from)
   for index in max(switches_so_far - 1, 0)..switches.size {
+    invariant if are_in_order(switches) and index < switches.size {
+      every turn in turns { turn.span.until <= switches[index].at }
+    }
+
     switch = switches[index]
     if switch.at >= span.until { break }
 
     until = switches.get(index + 1)?.at else last_frame
-    turns.push((switch.machine, Span { from: switch.at, until }))
+    turns.push(Turn { machine: switch.machine, span: Span { from: switch.at, until } })
   }
 
   turns
