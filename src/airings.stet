@@ -19,14 +19,20 @@ pub fn Piece.offset(self) -> Int { @span.from - @play.span.from }
 // The content as viewers saw it without a break. It has a piece for each machine that carried it.
 pub data Airing { pieces: List<Piece> } where pieces.size > 0
 
+pub fn Airing.last_piece(self) -> read Piece {
+  claim result == @pieces.last()
+
+  @pieces[@pieces.size - 1]
+}
+
 pub fn Airing.span(self) -> Span {
-  Span { from: @pieces[0].span.from, until: @pieces[@pieces.size - 1].span.until }
+  Span { from: @pieces[0].span.from, until: @last_piece().span.until }
 }
 
 // An airing that's still going has only been followed up to `now`, so it ends a frame later at
 // least.
 pub fn Airing.earliest_end(self, now: Frame) -> Int {
-  last = @pieces[@pieces.size - 1]
+  last = @last_piece()
   is_still_going = not last.play.has_stop and last.span.until == now
   if is_still_going { now + 1 } else { last.span.until }
 }
@@ -208,7 +214,7 @@ spec fn is_one_copy(airing: Airing, length: Length?) -> Bool {
 spec fn are_separate(airing: Airing, next: Airing, length: Length?) -> Bool {
   next.span().from != airing.span().until
     or next.pieces[0].offset() == 0
-    or goes_far_back(airing.pieces[airing.pieces.size - 1], next.pieces[0], length)
+    or goes_far_back(airing.last_piece(), next.pieces[0], length)
 }
 
 proof fn one_machine_is_on_air(switches: [Switch], one: Piece, other: Piece) {
@@ -325,8 +331,7 @@ fn join(take pieces: List<Piece>, length: Length?) -> List<Airing> {
       any k in 0..done { airing.span().until == (old pieces)[k].span.until }
     }
 
-    if airings.last() is some(latest)
-        and latest.pieces[latest.pieces.size - 1].is_continued_by(piece, length) {
+    if airings.last() is some(latest) and latest.last_piece().is_continued_by(piece, length) {
       airings[airings.size - 1].pieces.push(piece)
     } else {
       airings.push(Airing { pieces: [piece] })

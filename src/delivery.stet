@@ -135,7 +135,7 @@ spec fn is_shown_during(airing: Airing, length: Int, hours: Span) -> Bool {
 // and none of which was ahead of the one that it took over from.
 spec fn is_handed_over_in_time(airing: Airing, length: Int) -> Bool {
   pieces = airing.pieces
-  last = pieces[pieces.size - 1]
+  last = airing.last_piece()
   pieces[0].offset() == 0
     and last.offset() + last.span.size() >= length
     and every piece in pieces { is_vouched_for(piece) }

@@ -146,9 +146,9 @@ fn Lineup.pair_content(edit self, content: Str) -> List<PairedAiring> {
 
   // allow(may-not-terminate): only spots look back, and only at programs, so it goes one level deep.
   due = items.map(item => @when_due(item))
-  aired =
-    broadcast.airings_of(@state.log, content, pairing.commercial_length(items), @switches, @now)
-  airing_of = pairing.pair(items, due, aired, @state.rate(), @now)
+  length = plan.commercial_length(@state.plan, content)
+  aired = broadcast.airings_of(@state.log, content, length, @switches, @now)
+  airing_of = pairing.pair(items, due, aired, length, @state.rate(), @now)
   owner_of = pairing.owners(items, aired, airing_of, @state.rate())
   List.filled_by(aired.size, index => PairedAiring {
     content,

@@ -52,11 +52,12 @@ spec fn wastes_none(holders: [Size?], items: [Item], airings: [Airing], length: 
 }
 
 // Returns the position of each item's airing. `due` has an entry for each item, and the airings
-// have to be in order of time.
+// have to be in order of time. `length` is none unless the content is a commercial.
 pub fn pair(
   items: [Item],
   due: [Due],
   airings: [Airing],
+  length: Length?,
   rate: FrameRate,
   now: Frame,
 ) -> List<Size?> {
@@ -68,10 +69,10 @@ pub fn pair(
   }
 
   // No spot is left missed or pending while a complete airing within its hours goes to nobody.
-  claim if are_reconstructed(airings) and commercial_length(items) is some(length) {
+  claim if are_reconstructed(airings) and length is some(frames) {
     every item, spot in items {
       every airing in 0..airings.size {
-        if result[item] is none and would_be_whole(spot, length, airings[airing]) {
+        if result[item] is none and would_be_whole(spot, frames, airings[airing]) {
           result.has(some(airing))
         }
       }
@@ -80,21 +81,15 @@ pub fn pair(
 
   var pairing = Pairing { items, due, airings, rate, now, holders: List.filled(airings.size, none) }
   var candidates = positions(airings.size)
-  if commercial_length(items) is some(length) {
-    candidates.retain(airing => has_any_frame(airings[airing], length))
-    candidates.retain(airing => not is_under_way(airings[airing], length, now))
-    pairing.pair_whole_airings(length)
+  if length is some(frames) {
+    candidates.retain(airing => has_any_frame(airings[airing], frames))
+    candidates.retain(airing => not is_under_way(airings[airing], frames, now))
+    pairing.pair_whole_airings(frames)
   }
 
   pairing.pair_leftovers(candidates)
   pairing.restore_planned_order()
   by_item(pairing.holders, items.size)
-}
-
-// The plan refuses items that disagree about a commercial, so the first speaks for all.
-pub fn commercial_length(items: [Item]) -> Length? {
-  first = try items.first()
-  if first.booking is none { none } else { first.length }
 }
 
 // A machine may come on the air after its copy has reached the end, but before it has stopped.
@@ -104,7 +99,7 @@ fn has_any_frame(airing: Airing, length: Length) -> Bool {
 
 // A commercial that's still playing isn't clipped.
 fn is_under_way(airing: Airing, length: Length, now: Frame) -> Bool {
-  last = airing.pieces[airing.pieces.size - 1]
+  last = airing.last_piece()
   not last.play.has_stop and now <= last.span.until and now <= last.play.span.from + length
 }
 

@@ -19,7 +19,8 @@ fn ran(start: Int, frames: Int = minute, has_stop: Bool = true) -> Airing {
 }
 
 fn pair_with_no_overrun(items: [Item], aired: [Airing], now: Int = 9999) -> List<Size?> {
-  pair(items, items.map(item => Due.as_planned(item)), aired, :fps_25, now * minute)
+  length: Length? = if items.any(item => item.booking is not none) { minute } else { none }
+  pair(items, items.map(item => Due.as_planned(item)), aired, length, :fps_25, now * minute)
 }
 
 // Each spot's outcome, and when it aired.
@@ -92,7 +93,8 @@ test "a spot that's due after a later one still airs first, unless they air when
     ([70, 86], [1, 0]),
     ([70, 85], [1, 0]),
   ] {
-    paired = pair([first, spot(70)], due, starts.map(start => ran(start)), :fps_25, 9999 * minute)
+    paired =
+      pair([first, spot(70)], due, starts.map(start => ran(start)), minute, :fps_25, 9999 * minute)
     expect paired == order.map(airing => Size.of(airing))
   }
 }

@@ -107,6 +107,12 @@ pub fn items_agree_on(plan: Plan, content: Str) -> Bool {
 
 // Returns the length that the spots for `content` agree on, or none if it has no spots.
 pub fn commercial_length(plan: Plan, content: Str) -> Length? {
+  claim every id: Text {
+    if is_agreed(plan, content) and plan.row(id) is some(item) and item.content == content {
+      if item.booking is none { result is none } else { result == item.length }
+    }
+  }
+
   item = try least_with(plan, content)
   if item.booking is none { none } else { item.length }
 }
