@@ -12,6 +12,14 @@ pub table Outcome | is_owed: Bool {
 
 claim every outcome: Outcome { outcome.is_owed == (outcome is :clipped | :moved | :missed) }
 
+// `aired_at` is when the spot's airing began.
+pub data Verdict {
+  outcome: Outcome,
+  booked_frames: Length,
+  delivered_frames: Int,
+  aired_at: Frame?,
+}
+
 // A play that has no stop, or that froze, shows nothing. Its machine may have died or hung at any
 // point.
 fn can_deliver(piece: Piece) -> Bool { piece.play.has_stop and not piece.play.is_frozen }

@@ -5,14 +5,13 @@
 // a change of plan shows at once.
 import ./airings { Airing, Play, share_no_frame }
 import ./broadcast { shows }
-import ./delivery
+import ./delivery { Verdict }
 import ./frames { Frame, Span }
 import ./pairing { Due }
 import ./plan { Item }
 import ./plays { plays_before_own_stop }
 import ./state { State }
 import ./switches { all_switches, has_on_air, lists_switches, Switch }
-import ./totals { Verdict }
 
 // An item's airings. A report keeps those of every spot that it touches, and a list for each would
 // take it over its memory limit.

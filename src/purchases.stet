@@ -1,10 +1,10 @@
 // A purchase is a spot that replaces none, with its replacement, that one's replacement and so on.
+import ./delivery { Verdict }
 import ./frames { Frame }
 import ./ledger { Charge, Charges }
 import ./lineup { Lineup }
-import ./plan { Item, Plan, Price }
+import ./plan { Item, Price }
 import ./state { State }
-import ./totals { Verdict }
 
 pub type PurchaseState = delivered | waiting | owed
 
@@ -15,23 +15,24 @@ pub data Attempt { spot: Text, verdict: Verdict }
 pub data Purchase { id: Text, price: Price, attempts: List<Attempt> }
 
 // Returns the purchase that begins with this spot, or none if the spot is a replacement.
-pub fn Purchase.begun_by(edit lineup: Lineup, items: Plan, id: Str, first: Item) -> Purchase? {
+pub fn Purchase.begun_by(edit lineup: Lineup, id: Str, first: Item) -> Purchase? {
   if first.booking?.replaces is not none { return none }
 
   var attempts: List<Attempt> = [Attempt { spot: id, verdict: lineup.verdict_on(id, first) }]
-  while plan.replacement_for(items, attempts[attempts.size - 1].spot) is some(next) {
-    spot = items.get(next) else panic("the index has just found it")
+  while plan.replacement_for(lineup.state.plan, attempts[attempts.size - 1].spot) is some(next) {
+    spot = lineup.state.plan.get(next) else panic("the index has just found it")
     attempts.push(Attempt { spot: next, verdict: lineup.verdict_on(next, spot) })
   }
 
   Purchase { id, price: first.booking?.price else 0, attempts }
 }
 
-fn Purchase.containing(edit lineup: Lineup, items: Plan, spot_id: Str) -> Purchase {
+fn Purchase.containing(edit lineup: Lineup, spot_id: Str) -> Purchase {
   var id: Text = spot_id
   loop {
-    spot = items.get(id) else panic("a spot can't be removed while it has a replacement")
-    if Purchase.begun_by(edit lineup, items, id, spot) is some(purchase) { return purchase }
+    spot =
+      lineup.state.plan.get(id) else panic("a spot can't be removed while it has a replacement")
+    if Purchase.begun_by(edit lineup, id, spot) is some(purchase) { return purchase }
     id = spot.booking?.replaces else panic("a spot that begins no purchase is a replacement")
   }
 }
@@ -81,7 +82,7 @@ fn Purchase.charge(self, until: Frame) -> Charge? {
 pub fn charges_earned(state: State, advertiser: Str, until: Frame, now: Moment) -> Charges {
   var lineup = Lineup(state, now), earned = Charges()
   for row in state.plan.all_by(it => it.advertiser_and_start).under(advertiser) {
-    purchase = Purchase.begun_by(edit lineup, state.plan, row.key(), row.value()) else continue
+    purchase = Purchase.begun_by(edit lineup, row.key(), row.value()) else continue
     if purchase.charge(until) is some(charge) { earned[purchase.id] = charge }
   }
 
@@ -96,10 +97,10 @@ pub type Memberships { by_spot: Map<Text, Membership> = Map() }
 
 pub fn Memberships.new() -> Memberships { Memberships {} }
 
-pub fn Memberships.of(edit self, edit lineup: Lineup, items: Plan, spot_id: Str) -> Membership {
+pub fn Memberships.of(edit self, edit lineup: Lineup, spot_id: Str) -> Membership {
   if @by_spot.get(spot_id) is some(known) { return known }
 
-  purchase = Purchase.containing(edit lineup, items, spot_id)
+  purchase = Purchase.containing(edit lineup, spot_id)
   membership = Membership { purchase: purchase.id, purchase_state: purchase.state() }
   for attempt in purchase.attempts { @by_spot[attempt.spot] = membership }
   membership

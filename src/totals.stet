@@ -1,16 +1,7 @@
 // Adds up spots' verdicts, and the purchases that they begin.
 import json { Json }
-import ./delivery { Outcome }
-import ./frames { Frame, Length }
+import ./delivery { Verdict }
 import ./purchases { PurchaseState }
-
-// `aired_at` is when the spot's airing began.
-pub data Verdict {
-  outcome: Outcome,
-  booked_frames: Length,
-  delivered_frames: Int,
-  aired_at: Frame?,
-}
 
 pub data Totals is Json {
   booked: Int,

@@ -4,14 +4,14 @@ import json { Json }
 import server/http { Request, Staff }
 import server/verbs { Verbs }
 import /src/access { AccountReader, Audience }
-import /src/delivery { Outcome }
+import /src/delivery { Outcome, Verdict }
 import /src/frames { FrameRate }
 import /src/lineup { Lineup }
 import /src/neighbors { Neighbor, Neighbors }
 import /src/plan { Item }
 import /src/purchases { Membership, Memberships, Purchase, PurchaseState }
 import /src/state { database, State }
-import /src/totals { Totals, Verdict }
+import /src/totals { Totals }
 import ./queries { Paging, Period }
 import ./views { AiredJson, ItemJson }
 
@@ -30,7 +30,7 @@ fn show_totals(reader: AccountReader, request: Request, period: Period) -> Accou
     var verdicts = List<Verdict>(), bought = List<PurchaseState>()
     for row in reader.spots(state, period.span(state.rate())) {
       (id, spot) = (row.key(), row.value())
-      if Purchase.begun_by(edit lineup, state.plan, id, spot) is some(purchase) {
+      if Purchase.begun_by(edit lineup, id, spot) is some(purchase) {
         bought.push(purchase.state())
         verdicts.push(purchase.attempts[0].verdict)
       } else {
@@ -62,20 +62,24 @@ data SpotLine {
 
 data SpotPage is Json { spots: List<SpotLine>, next: Text? }
 
-fn SpotLine.of(
-  edit lineup: Lineup,
-  edit memberships: Memberships,
-  edit neighbors: Neighbors,
+// One reply's list of spots, with all that it has worked out so far.
+type SpotReport {
   audience: Audience,
-  id: Str,
-  spot: Item,
-  state: State,
-) -> SpotLine {
-  rate = state.rate()
-  verdict = lineup.verdict_on(id, spot)
-  own = lineup.airings_of(id, spot)
+  lineup: Lineup,
+  memberships: Memberships = Memberships(),
+  neighbors: Neighbors = Neighbors(),
+}
+
+fn SpotReport.new(state: State, now: Moment, audience: Audience) -> SpotReport {
+  SpotReport { audience, lineup: Lineup(state, now) }
+}
+
+fn SpotReport.line_for(edit self, id: Str, spot: Item) -> SpotLine {
+  rate = @lineup.state.rate()
+  verdict = @lineup.verdict_on(id, spot)
+  own = @lineup.airings_of(id, spot)
   (before, after) = match own.first() {
-    some(airing) => neighbors.shown_to(audience, lineup, airing.span())
+    some(airing) => @neighbors.shown_to(@audience, @lineup, airing.span())
     none => (none, none)
   }
 
@@ -86,20 +90,17 @@ fn SpotLine.of(
     aired: AiredJson.of(spot, own, rate),
     preceded_by: before.map(neighbor => NeighborJson.of(neighbor, rate)),
     followed_by: after.map(neighbor => NeighborJson.of(neighbor, rate)),
-    replaced_by: plan.replacement_for(state.plan, id),
-    membership: Flat(memberships.of(edit lineup, state.plan, id)),
+    replaced_by: plan.replacement_for(@lineup.state.plan, id),
+    membership: Flat(@memberships.of(edit @lineup, id)),
   }
 }
 
 fn list_spots(reader: AccountReader, request: Request, period: Period, paging: Paging) -> SpotPage {
   now = Clock.now()
   database.read(request, state => {
-    var lineup = Lineup(state, now), memberships = Memberships(), neighbors = Neighbors()
-    page = reader.spots(state, period.span(state.rate()))
-      .page(paging.cursor, paging.limit, (id, spot) => {
-        SpotLine.of(edit lineup, edit memberships, edit neighbors, reader.audience, id, spot, state)
-      })
-
+    var report = SpotReport(state, now, reader.audience)
+    rows = reader.spots(state, period.span(state.rate()))
+    page = rows.page(paging.cursor, paging.limit, (id, spot) => report.line_for(id, spot))
     SpotPage { spots: page.items, next: page.next }
   })
 }
@@ -121,12 +122,12 @@ fn list_owed(
   now = Clock.now()
   database.read(request, state => {
     span = period.span(state.rate())
-    var lineup = Lineup(state, now), memberships = Memberships(), neighbors = Neighbors()
+    var report = SpotReport(state, now, :staff)
     rows = state.plan.all_by(it => it.start).from(span.from).before(span.until)
     page = rows.page(paging.cursor, paging.limit, (id, item) => {
-      is_owed = item.booking is not none and lineup.verdict_on(id, item).outcome.is_owed
+      is_owed = item.booking is not none and report.lineup.verdict_on(id, item).outcome.is_owed
       if not is_owed { return none }
-      line = SpotLine.of(edit lineup, edit memberships, edit neighbors, :staff, id, item, state)
+      line = report.line_for(id, item)
       if filter.to_book and not line.is_to_book() { none } else { line }
     })
 
