@@ -6,8 +6,9 @@
 import ./airings { Airing, Play, share_no_frame }
 import ./broadcast { shows }
 import ./delivery { Verdict }
+import ./due { Due, Programs }
 import ./frames { Frame, Span }
-import ./pairing { Due }
+import ./pairing
 import ./plan { Item }
 import ./plays { plays_before_own_stop }
 import ./state { State }
@@ -44,9 +45,9 @@ pub type Lineup {
   pub readonly state: read State,
   pub readonly now: Frame,
   pub readonly switches: List<Switch>,
-  program_spans: List<Span>,
+  programs: Programs,
 
-  // How late each of those spans really ended, by its planned end, once a spot has asked.
+  // The longest overrun of the programs with each planned end, once a spot has asked.
   overruns: Map<Frame, Int> = Map(),
 
   // For each content that has been paired so far, the airings of its items, by id.
@@ -109,7 +110,7 @@ pub fn Lineup.new(state: State, now: Moment) -> Lineup {
     state,
     now: state.rate().frame_at(now),
     switches: all_switches(state.log),
-    program_spans: plan.program_spans(state.plan),
+    programs: Programs(state.plan, state.rate()),
   }
 }
 
@@ -159,21 +160,23 @@ fn Lineup.pair_content(edit self, content: Str) -> List<PairedAiring> {
 fn Lineup.when_due(edit self, item: Item) -> Due {
   claim @stands_by(old self)
 
-  if item.booking is none { return Due.as_planned(item) }
-
-  passed_starts = item.passed_starts.map(start => Frame(start + @delay_at(start)))
-  Due { start: item.start + @delay_at(item.start), passed_starts }
+  Due.of(item, start => @delay_at(start))
 }
 
-// A spot is expected as late as the program before it ended. That's whichever really ended last, of
-// those that are planned to end last by `start`.
+// How late the program before a spot that's planned at `start` ended.
 fn Lineup.delay_at(edit self, start: Frame) -> Int {
   claim @stands_by(old self)
 
-  begun = @program_spans.partition_point(span => span.from < start)
-  planned_end = @program_spans.get(begun - 1)?.until else return 0
-  if start < planned_end { return @delay_in_break(start) }
-  if not @is_soon_after(planned_end, start) { return 0 }
+  match take @programs.before(start) {
+    some(:any_ending_at(planned_end)) => @longest_overrun(planned_end)
+    some(:only(id, program)) => @overrun_of(id, program)
+    none => 0
+  }
+}
+
+fn Lineup.longest_overrun(edit self, planned_end: Frame) -> Int {
+  claim @stands_by(old self)
+
   if @overruns.get(planned_end) is some(known) { return known }
 
   var overrun = 0
@@ -183,19 +186,6 @@ fn Lineup.delay_at(edit self, start: Frame) -> Int {
 
   @overruns[planned_end] = overrun
   overrun
-}
-
-// In a program's own break, a spot is only delayed by a later program that should have ended.
-fn Lineup.delay_in_break(edit self, start: Frame) -> Int {
-  claim @stands_by(old self)
-
-  earlier = @state.plan.all_by(it => it.program_start).before(start).reversed().limit(1).to_list()
-  (id, program) = earlier.first() else panic("a break is in a program that has begun")
-  if @is_soon_after(program.end(), start) { @overrun_of(id, program) } else { 0 }
-}
-
-fn Lineup.is_soon_after(self, planned_end: Int, start: Frame) -> Bool {
-  0 <= start - planned_end <= @state.rate().frames_in(pairing.max_drift)
 }
 
 fn Lineup.overrun_of(edit self, id: Str, program: Item) -> Int {

@@ -2,6 +2,7 @@
 // then how an overrun delays a spot.
 import random
 import tasks
+import ./due { Start }
 import ./frames { FrameRate }
 import ./plan { Booking }
 
@@ -110,7 +111,7 @@ fn spot_at(start: Int) -> Item {
 fn lineup_at(state: State, now: Frame) -> Lineup { Lineup(state, state.rate().time_of(now)) }
 
 fn delay_at(state: State, start: Int) -> Int {
-  lineup_at(state, 99 * hour).when_due(spot_at(start)).start - start
+  lineup_at(state, 99 * hour).when_due(spot_at(start)).start.due - start
 }
 
 test "an overrun delays the spots from the program's planned end until 12 hours later" {
@@ -147,7 +148,8 @@ test "an overrun doesn't delay when a program is due" {
   var state = with_match()
   air(edit state, "match", hour, 3 * hour)
   news = Item { content: "news", start: 2 * hour, length: 1 }
-  expect lineup_at(state, 99 * hour).when_due(news) == Due { start: 2 * hour, passed_starts: [] }
+  expect lineup_at(state, 99 * hour).when_due(news)
+    == Due { start: Start { planned: 2 * hour, due: 2 * hour }, postponed_from: [] }
 }
 
 test "an overrun that was off the air delays nothing" {

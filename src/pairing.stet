@@ -1,12 +1,10 @@
 // Pairs all the planned items of one content with all of its airings.
 import ./airings { Airing, follow_each_other, is_unbroken }
 import ./delivery
-import ./frames { Frame, FrameRate, Length, nearest_to, Span }
+import ./due { Due, Start }
+import ./frames { Frame, FrameRate, Length, Span }
 import ./matching { loses_nothing, positions, Want }
 import ./plan { Item }
-
-// How far from its planned start, or outside its hours, an airing can still be taken for an item.
-pub const max_drift = 12h
 
 // An airing this near to an item's planned start wasn't displaced by an overrun. With a wide
 // margin, a delayed copy would often fall on a later item's time by chance.
@@ -14,14 +12,6 @@ const on_time_margin = 5s
 
 // A program that comes back after longer than this is taken for a rerun.
 const max_break = 20m
-
-// When an item's start, and each that it was postponed from, falls due after any overrun that's
-// known. An overrun delays some spots and not others, so these needn't be in planned order.
-pub data Due { start: Frame, passed_starts: List<Frame> }
-
-pub fn Due.as_planned(item: Item) -> Due {
-  Due { start: item.start, passed_starts: item.passed_starts }
-}
 
 type Pairing {
   items: [Item],
@@ -103,12 +93,17 @@ fn is_under_way(airing: Airing, length: Length, now: Frame) -> Bool {
   not last.play.has_stop and now <= last.span.until and now <= last.play.span.from + length
 }
 
-// A spot whose hours are over can't wait for a later start, or it would be judged never to have
-// run.
-fn Pairing.is_due(self, item: Size) -> Bool {
-  @due[item].start <= @now
-    or @items[item].is_overdue()
-    or (@items[item].booking is some(booking) and booking.hours.until <= @now)
+fn Pairing.is_due(self, item: Size) -> Bool { @due[item].has_come(@items[item], @now) }
+
+// What the item wants of a row of airings, if it can use those at `first..end`.
+fn Pairing.want_of(self, item: Size, first: Size, end: Size) -> Want {
+  Want {
+    ideal: @due[item].start.due,
+    other_ideals: @due[item].postponed_times(),
+    first,
+    end,
+    is_urgent: @is_due(item),
+  }
 }
 
 // Gives as many spots as possible a complete airing within their hours. Those that are due go
@@ -120,13 +115,11 @@ fn Pairing.pair_whole_airings(edit self, length: Length) {
   complete = complete_airings(@airings, length)
   wants = positions(@items.size).map(item => {
     hours = @items[item].booking?.hours else panic("every item of a commercial is a spot")
-    Want {
-      ideal: @due[item].start,
-      other_ideals: @due[item].passed_starts,
+    @want_of(
+      item,
       first: complete.partition_point(((_, span)) => span.from < hours.from),
       end: complete.partition_point(((_, span)) => span.until <= hours.until),
-      is_urgent: @is_due(item),
-    }
+    )
   })
 
   prove if are_reconstructed(@airings) {
@@ -186,15 +179,13 @@ fn Pairing.pair_leftovers(edit self, candidates: [Size]) {
   spare = candidates.filter(airing => @holders[airing] is none)
   starts = spare.map(airing => @airings[airing].span().from)
 
-  drift = @rate.frames_in(max_drift)
   wants = waiting.map(item => {
-    expected = expected_span(@items[item], @due[item])
-    Want {
-      ideal: @due[item].start,
-      other_ideals: @due[item].passed_starts,
-      first: starts.partition_point(start => start < expected.from - drift),
-      end: starts.partition_point(start => start <= expected.until + drift),
-    }
+    (earliest, latest) = @due[item].reach(@items[item], @rate)
+    @want_of(
+      item,
+      first: starts.partition_point(start => start < earliest),
+      end: starts.partition_point(start => start <= latest),
+    )
   })
 
   // Pairing as many as possible would shift items along, from one that was dropped to an unplanned
@@ -206,12 +197,6 @@ fn Pairing.pair_leftovers(edit self, candidates: [Size]) {
   }
 }
 
-fn expected_span(item: Item, due: Due) -> Span {
-  var starts = Span { from: due.start, until: due.start }
-  for start in due.passed_starts { starts = starts.joined(Span { from: start, until: start }) }
-  starts.joined(item.booking?.hours else starts)
-}
-
 // A long overrun leaves each copy nearest to a later item than its own. Items with the same hours
 // can trade airings without changing any total, so they're dealt again in their planned order.
 // Those that aired on time only trade with each other, in the order that keeps them on time.
@@ -220,7 +205,7 @@ fn Pairing.restore_planned_order(edit self) {
 
   for (_, is_on_time), group in @trading_groups() {
     reordered = group.sorted_by(airing => {
-      (planned, due) = @start_for(airing)
+      Start { planned, due } = @start_for(airing)
       (if is_on_time { due } else { planned }, planned)
     })
 
@@ -243,8 +228,7 @@ fn Pairing.trading_groups(self) -> Map<(Span?, Bool), List<Size>> {
     }
 
     item = holder else continue
-    (_, due) = @start_for(airing)
-    is_on_time = (@airings[airing].span().from - due).abs() <= margin
+    is_on_time = (@airings[airing].span().from - @start_for(airing).due).abs() <= margin
     groups.get_or_insert((@items[item].booking?.hours, is_on_time), []).push(airing)
   }
 
@@ -273,14 +257,9 @@ fn deal_again(edit holders: List<Size?>, group: [Size], reordered: [Size]) {
   }
 }
 
-// Returns when the airing's item was planned, and when it was due. A postponed spot may have aired
-// for an earlier start.
-fn Pairing.start_for(self, airing: Size) -> (Frame, Frame) {
+fn Pairing.start_for(self, airing: Size) -> Start {
   item = @holders[airing] else panic("only airings that are held are dealt again")
-  Due { start, passed_starts } = @due[item]
-  due = nearest_to(@airings[airing].span().from, start, passed_starts)
-  passed = passed_starts.find(due) else return (@items[item].start, due)
-  (@items[item].passed_starts[passed], due)
+  @due[item].start_nearest(@airings[airing].span().from)
 }
 
 fn by_item(holders: [Size?], item_count: Size) -> List<Size?> {

@@ -20,7 +20,7 @@ fn ran(start: Int, frames: Int = minute, has_stop: Bool = true) -> Airing {
 
 fn pair_with_no_overrun(items: [Item], aired: [Airing], now: Int = 9999) -> List<Size?> {
   length: Length? = if items.any(item => item.booking is not none) { minute } else { none }
-  pair(items, items.map(item => Due.as_planned(item)), aired, length, :fps_25, now * minute)
+  pair(items, items.map(item => Due.of(item, _ => 0)), aired, length, :fps_25, now * minute)
 }
 
 // Each spot's outcome, and when it aired.
@@ -80,13 +80,7 @@ test "a spot keeps its airing if that's within five seconds of when it was due" 
 
 test "a spot that's due after a later one still airs first, unless they air when they're due" {
   first = each(spot(60), Item { ..spot(200), passed_starts: [60 * minute] })
-  due = [
-    Due {
-      start: first.start + 25 * minute,
-      passed_starts: first.passed_starts.map(at => Frame(at + 25 * minute)),
-    },
-    Due.as_planned(spot(70)),
-  ]
+  due = [Due.of(first, _ => 25 * minute), Due.of(spot(70), _ => 0)]
   for (starts, order) in [
     ([86, 95], [0, 1]),
     ([71, 86], [0, 1]),

@@ -19,13 +19,14 @@ pub data Item {
   length: Length,
   booking: Booking? = none,
 
-  // The starts that had already passed when this spot was postponed. With any, it counts as due.
+  // The planned starts that had already passed when this spot was postponed. src/due.stet says what
+  // follows from them.
   passed_starts: List<Frame> = [],
 }
 
 pub fn Item.end(self) -> Int { @start + @length }
 
-pub fn Item.is_overdue(self) -> Bool { not @passed_starts.is_empty() }
+pub fn Item.was_postponed_after_start(self) -> Bool { not @passed_starts.is_empty() }
 
 pub data PlanIndexes {
   start: store.Index<Int>,
@@ -60,22 +61,6 @@ fn Item.content_key(self) -> (Text, Text, Int) {
 
 // The items, by the ids that the schedulers gave them.
 pub type Plan = store.Table<Text, Item, store.InMemory, PlanIndexes>
-
-// Returns when programs are planned to run, in order of time. Those that overlap share a span.
-pub fn program_spans(plan: Plan) -> List<Span> {
-  var spans = List<Span>()
-  for row in plan.all_by(it => it.program_start) {
-    program = row.value()
-    span = Span { from: program.start, until: program.end() }
-    if spans.last() is some(latest) and span.from < latest.until {
-      spans[spans.size - 1] = latest.joined(span)
-    } else {
-      spans.push(span)
-    }
-  }
-
-  spans
-}
 
 // Both are programs, or else both are spots with the same advertiser and length.
 spec fn are_alike(one: Item, other: Item) -> Bool {
@@ -160,7 +145,7 @@ fn Item.without_price(self) -> Item {
 }
 
 // Returns what to save when `sent` is posted in place of this item. Its price has no bearing on
-// whether it's due, so that changing one alters no outcome.
+// whether it counts as postponed, so that changing one alters no outcome.
 pub fn Item.changed_to(self, sent: Item, now: Frame, is_by_admin: Bool) -> Item {
   spec is_same = sent.content == @content
     and sent.length == @length
@@ -169,8 +154,9 @@ pub fn Item.changed_to(self, sent: Item, now: Frame, is_by_admin: Bool) -> Item 
     and sent.booking?.replaces == @booking?.replaces
   spec is_postponed = is_same and @start <= now and @start < sent.start
   spec is_corrected = is_by_admin and not is_same
-  claim result.is_overdue()
-    == (sent.booking is not none and (is_postponed or (@is_overdue() and not is_corrected)))
+  claim result.was_postponed_after_start()
+    == (sent.booking is not none
+      and (is_postponed or (@was_postponed_after_start() and not is_corrected)))
   claim Item { ..result, passed_starts: sent.passed_starts } == sent
 
   // Changing only a spot's price keeps all that it's paired by.

@@ -101,10 +101,12 @@ pub State is saved_state.Stored {
 
     still_due = is_admin or plan.all_changes(before.plan, (_, old_item, new_item) => {
       (some(was), some(item)) = (old_item, new_item) else return true
-      item.booking is none or item.is_overdue() or not was.is_overdue()
+      item.booking is none
+        or item.was_postponed_after_start()
+        or not was.was_postponed_after_start()
     })
 
-    tx.guard_rule("only an admin lets an overdue spot wait again", still_due)
+    tx.guard_rule("only an admin lets a postponed spot wait again", still_due)
 
     items_agree = plan.all_changes(before.plan, (_, _, new_item) => {
       item = new_item else return true

@@ -53,7 +53,7 @@ test "only an admin changes a price once its hours have begun" {
   expect is_allowed(before, admin_rank, state => state.plan.put("a", priced))
 }
 
-test "only an admin lets an overdue spot wait again" {
+test "only an admin lets a postponed spot wait again" {
   waiting = spot(hours_from: each(90_000, 90_001))
   var before = State { frame_rate: :fps_25 }
   before.plan.put("a", plan.Item { ..waiting, passed_starts: [0] })
