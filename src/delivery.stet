@@ -247,6 +247,14 @@ pub spec fn deserves(
 }
 
 pub fn judge(hours: Span, length: Length, airing: Airing?, now: Frame) -> Outcome {
+  claim if airing is some(aired) {
+    not is_unbroken(aired) or deserves(result, hours, length, airing, now)
+  } else {
+    deserves(result, hours, length, airing, now)
+  }
+
+  // `deserves` is only claimed of an unbroken airing, and the next three hold for any.
+
   // A spot that's no longer pending is owed, unless viewers saw each of its frames within its
   // hours.
   claim if not result.is_owed and result is not :pending {
@@ -263,20 +271,6 @@ pub fn judge(hours: Span, length: Length, airing: Airing?, now: Frame) -> Outcom
       and starts_in_full(aired, length)
       and hours.from <= aired.pieces[0].span.from <= hours.until - length {
     result is :whole and not result.is_owed
-  }
-
-  // So is one that was carried across switches, if no machine was ahead of the one before it.
-  claim if airing is some(aired)
-      and is_unbroken(aired)
-      and is_handed_over_in_time(aired, length)
-      and hours.covers(aired.span()) {
-    result is :whole
-  }
-
-  claim if airing is some(aired) {
-    not is_unbroken(aired) or deserves(result, hours, length, airing, now)
-  } else {
-    deserves(result, hours, length, airing, now)
   }
 
   aired = airing else return if now < hours.until { :pending } else { :missed }
