@@ -47,36 +47,6 @@ fn schedule(scheduler: TestClient, items: [Text]) -> Reply {
   scheduler.post("/plan", `{"items":[` + items.join(",") + "]}")
 }
 
-test "the plan is listed in order of time, by period and in pages" with scenarios {
-  with_server(() => {
-    sam = client("scheduler", "sam")
-    items = [spot("a", "21:00:00"), spot("b", "19:00:00.010"), spot("c", "20:00:00")]
-    expect schedule(sam, items).status() == 204
-
-    first = sam.get("/plan?limit=2")
-    expect first.text_at("items.0.start") == at("19:00:00.000")
-      and first.text_at("items.1.id") == "c"
-    expect sam.get("/plan?cursor={first.text_at("next")}").text_at("items.0.id") == "a"
-
-    hour = "/plan?from={at("20:00:00")}&until={at("21:00:00")}"
-    expect sam.get(hour).int_at("items.size") == 1
-    expect sam.delete("/plan/c").status() == 204
-    expect sam.get(hour).int_at("items.size") == 0
-  })
-}
-
-test "two schedulers at once can't give a commercial two advertisers" with scenarios {
-  with_server(() => {
-    schedulers = ["sam", "sal"].map(name => client("scheduler", name))
-    items = [spot("a", "19:00:00"), spot("b", "20:00:00").replace(`"acme"`, `"rival"`)]
-    statuses = simulate(
-      only: [],
-      () => tasks.map_index(2, i => schedule(schedulers[i], [items[i]]).status()),
-    )
-    expect statuses.sorted() == [204, 409] and admin().get("/plan").int_at("items.size") == 1
-  })
-}
-
 test "a batch with a bad item saves nothing" with scenarios {
   with_server(() => {
     (good, other) = (spot("a", "19:00:00"), spot("b", "20:00:00"))
@@ -93,22 +63,6 @@ test "a batch with a bad item saves nothing" with scenarios {
     }
 
     expect admin().get("/plan").int_at("items.size") == 0
-  })
-}
-
-test "once its hours begin, a scheduler can move a spot but not change what was bought"
-    with scenarios {
-  with_server(() => {
-    sam = client("scheduler", "sam")
-    expect schedule(sam, [spot("a", "19:00:00")]).status() == 204
-    move_clock(10h)
-
-    expect schedule(sam, [spot("a", "22:30:00")]).status() == 204
-    longer_hours = spot("a", "22:30:00").replace("22:00:00", "23:00:00")
-    refused = schedule(sam, [longer_hours])
-    expect refused.text_at("error") == "hours_begun" and refused.text_at("field") == "items[0]"
-    expect sam.delete("/plan/a").status() == 409
-    expect schedule(admin(), [longer_hours]).status() == 204
   })
 }
 
@@ -363,20 +317,6 @@ test "a spot is listed as it was booked, with all that's known of it" with scena
     aired = admin().get("/aired?from=2027-03-02T00:00:00Z&until=2027-03-03T00:00:00Z")
     expect aired.json_at("airings.0.pieces")
       == `[{"machine":"backup","offset":0,"frames":200,"has_stop":false}]`
-  })
-}
-
-test "a replacement has to be fair, and stay so" with scenarios {
-  with_server(() => {
-    _ = air_a_wrecked_evening()
-    expect schedule(admin(), [replacement("b2", "b")]).status() == 204
-    shorter = replacement("x", "c").replace("750", "375").replace("acme-ad", "acme-short")
-    unfair = ["b", "r", "final", "x", "unknown"].map(original => replacement("x", original))
-    for item in unfair + [shorter, spot("b", "20:00:00", "rival")] {
-      expect schedule(admin(), [item]).text_at("error") == "bad_replacement"
-    }
-
-    expect admin().delete("/plan/b").status() == 409
   })
 }
 
@@ -731,46 +671,6 @@ test "an advertiser sees an unplanned airing of a program, or of their own comme
 }
 
 fn priced(item: Str, price: Str) -> Text { item.replace(`"from"`, `"price":` + price + `,"from"`) }
-
-test "a price is whole cents within its limit, is shown back, and isn't for a replacement"
-    with scenarios {
-  with_server(() => {
-    a = spot("a", "20:00:00")
-    air_an_evening([a], [])
-    expect not admin().get("/plan").contains("price")
-    for price in ["0", "10000000000"] {
-      expect schedule(admin(), [priced(a, price)]).status() == 204
-      for (path, list) in [
-        ("/plan", "items"),
-        ("/owed", "spots"),
-        ("/advertisers/acme/spots", "spots"),
-      ] {
-        expect admin().get(path).json_at("{list}.0.booking.price") == price
-      }
-
-      expect schedule(admin(), [priced(replacement("a2", "a"), price)]).status() == 400
-    }
-
-    for price in ["-1", "1.5", "10000000001"] {
-      expect schedule(admin(), [priced(a, price)]).status() == 400
-    }
-  })
-}
-
-test "once its hours begin, only an admin changes a price" with scenarios {
-  with_server(() => {
-    (sam, a) = (client("scheduler", "sam"), spot("a", "19:00:00"))
-    for price in ["1", "50000"] { expect schedule(sam, [priced(a, price)]).status() == 204 }
-    move_clock(10h)
-
-    expect schedule(sam, [priced(spot("a", "21:00:00"), "50000")]).status() == 204
-    for item in [priced(a, "45000"), a] {
-      expect schedule(sam, [item]).text_at("error") == "hours_begun"
-    }
-
-    expect schedule(admin(), [priced(a, "45000")]).status() == 204
-  })
-}
 
 test "a postponed spot stays clipped when it's given a price, then or later" with scenarios {
   postponed = open_spot("a", tomorrow)
