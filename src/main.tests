@@ -47,25 +47,6 @@ fn schedule(scheduler: TestClient, items: [Text]) -> Reply {
   scheduler.post("/plan", `{"items":[` + items.join(",") + "]}")
 }
 
-test "a batch with a bad item saves nothing" with scenarios {
-  with_server(() => {
-    (good, other) = (spot("a", "19:00:00"), spot("b", "20:00:00"))
-    for (status, was, now) in [
-      (400, `"b"`, `"a"`),
-      (400, "750", "0"),
-      (400, "750", "750.5"),
-      (400, "2027", "1969"),
-      (400, "22:00:00", "18:00:29"),
-      (409, "750", "375"),
-      (409, `"acme"`, `"rival"`),
-    ] {
-      expect schedule(admin(), [good, other.replace(was, now)]).status() == status
-    }
-
-    expect admin().get("/plan").int_at("items.size") == 0
-  })
-}
-
 fn event(kind: Str, clock: Str, content: Str = "acme-ad") -> Text {
   json.object().put("type", kind).put("at", at(clock)).put("content", content).finish()
 }
@@ -157,75 +138,10 @@ fn air_an_evening(items: [Text], take events: List<Text>) {
   expect report(client("machine", "main"), events + [switch("16:00:00", "main")]).status() == 204
 }
 
-fn match_parts(parts: [(Str, Str)]) -> List<Text> {
-  parts.flat_map(((from, until)) => played(from, until, "match"))
-}
-
 fn items_aired() -> List<Text> {
   aired = json.parse(aired_since("00:00:00").body)
   aired.at("airings").items().map(airing => airing.at("item").opt_text() else "unplanned")
 }
-
-// How long the plan's item at `index` ran, how late it began and how far over it went.
-fn timing_of(index: Int) -> List<Int> {
-  planned = admin().get("/plan")
-  ["frames", "late_frames", "overrun_frames"].map(
-    field => planned.int_at("items.{index}.aired.{field}")
-  )
-}
-
-test "a match that resumes after a break overruns, and delays the spots after it" with scenarios {
-  with_server(() => {
-    air_an_evening(
-      [match_at("final", "18:00:00"), spot("a", "20:00:00"), spot("b", "20:30:00")],
-      match_parts([("18:00:00", "19:00:00"), ("19:03:00", "20:25:00")])
-        + played("20:25:00", "20:25:30"),
-    )
-
-    expect timing_of(0) == [217_500, 0, 37_500]
-    expect admin().get("/plan").text_at("items.0.aired.start") == at("18:00:00.000")
-    expect items_aired() == ["final", "final", "a"]
-    expect aired_since("19:01:00").text_at("airings.0.item") == "final"
-    expect column(admin().get("/advertisers/acme/spots"), "outcome") == ["whole", "missed"]
-    expect owed() == ["b"]
-  })
-}
-
-test "dead air at a failover doesn't end a match" with scenarios {
-  with_server(() => {
-    air_an_evening([match_at("final", "18:00:00")], played("18:00:00", "19:00:00", "match"))
-    rest = played("18:00:00", "20:13:20", "match") + [switch("19:00:02", "backup")]
-    expect report(client("machine", "backup"), rest).status() == 204
-    expect timing_of(0) == [200_000, 0, 20_000]
-  })
-}
-
-test "a break may last 20 minutes, and no longer" with scenarios {
-  (resumed, frames, third) =
-    each(("19:20:00", 195_000, "final"), ("19:20:00.040", 90_000, "unplanned"))
-  with_server(() => {
-    air_an_evening([match_at("final", "18:00:00")], match_parts([
-      ("18:00:00", "18:30:00"),
-      ("18:33:00", "19:00:00"),
-      (resumed, "20:10:00"),
-    ]))
-
-    expect timing_of(0)[0] == frames and items_aired() == ["final", "final", third]
-  })
-}
-
-test "halves that are planned as two items each keep their own parts" with scenarios {
-  with_server(() => {
-    air_an_evening(
-      [match_at("h1", "18:00:00", 90_000), match_at("h2", "19:03:00", 90_000)],
-      match_parts([("18:00:00", "19:00:00"), ("19:05:00", "19:30:00"), ("19:33:00", "20:10:00")]),
-    )
-
-    expect timing_of(0) == [90_000, 0, 0] and timing_of(1) == [97_500, 3000, 7500]
-  })
-}
-
-const tomorrow = "2027-03-02T09:00:00Z"
 
 // A spot whose hours began an hour before the tests do, and last a week.
 fn open_spot(id: Str, planned: Str) -> Text {
@@ -242,69 +158,6 @@ fn verdicts() -> List<Text> {
 }
 
 fn owed() -> List<Text> { column(admin().get("/owed"), "id") }
-
-test "a clipped spot that's postponed stays owed until a complete copy runs" with scenarios {
-  with_server(() => {
-    (sam, primary) = (client("scheduler", "sam"), client("machine", "main"))
-    expect report(primary, played("08:30:00", "08:30:12") + [switch("07:00:00", "main")]).status()
-      == 204
-    for planned in [at("08:30:00"), tomorrow, tomorrow] {
-      expect schedule(sam, [open_spot("a", planned)]).status() == 204
-      expect verdicts() == ["a clipped 300"] and owed() == ["a"]
-    }
-
-    kill()
-    start([])
-    expect verdicts() == ["a clipped 300"] and owed() == ["a"]
-
-    expect report(primary, played("08:55:00", "08:55:30")).status() == 204
-    expect verdicts() == ["a whole 750"] and owed() == []
-  })
-}
-
-test "a postponed spot stays due until an admin changes something else about it" with scenarios {
-  with_server(() => {
-    sam = client("scheduler", "sam")
-    events = played("08:30:00", "08:30:12") + [switch("07:00:00", "main")]
-    expect report(client("machine", "main"), events).status() == 204
-
-    // Its hours are over 12 hours after it ran, and haven't begun, so a scheduler may change them.
-    for (caller, planned, hours_begin, verdict) in [
-      (sam, at("08:30:00"), "03-02T08", "a clipped 300"),
-      (sam, tomorrow, "03-02T08", "a clipped 300"),
-      (admin(), at("23:00:00"), "03-02T08", "a clipped 300"),
-      (sam, tomorrow, "03-02T07", "a clipped 300"),
-      (admin(), tomorrow, "03-02T08", "a pending 0"),
-      (sam, "2027-03-03T09:00:00Z", "03-02T08", "a pending 0"),
-    ] {
-      item = open_spot("a", planned).replace("03-01T08:00", "{hours_begin}:00")
-      expect schedule(caller, [item]).status() == 204 and verdicts() == [verdict]
-    }
-  })
-}
-
-test "a spot that's postponed before its start waits" with scenarios {
-  with_server(() => {
-    events = played("08:30:00", "08:30:02") + [switch("07:00:00", "main")]
-    expect report(client("machine", "main"), events).status() == 204
-    for planned in [at("10:00:00"), tomorrow] {
-      expect schedule(admin(), [open_spot("a", planned)]).status() == 204
-    }
-
-    move_clock(2h)
-    expect verdicts() == ["a pending 0"]
-  })
-}
-
-test "a false start doesn't make tomorrow's spot owed" with scenarios {
-  with_server(() => {
-    items = [open_spot("a", at("08:30:00")), open_spot("b", tomorrow)]
-    expect schedule(client("scheduler", "sam"), items).status() == 204
-    copies = played("08:30:00", "08:30:02") + played("08:31:00", "08:31:30")
-    expect report(client("machine", "main"), copies + [switch("07:00:00", "main")]).status() == 204
-    expect verdicts() == ["a whole 750", "b pending 0"] and owed() == []
-  })
-}
 
 test "a commercial may stay on the air for 300 frames past its end, and no longer" with scenarios {
   (stop, frames, verdict, debts) = each(
@@ -493,23 +346,6 @@ test "an advertiser sees an unplanned airing of a program, or of their own comme
 
 fn priced(item: Str, price: Str) -> Text { item.replace(`"from"`, `"price":` + price + `,"from"`) }
 
-test "a postponed spot stays clipped when it's given a price, then or later" with scenarios {
-  postponed = open_spot("a", tomorrow)
-  first_change = each(postponed, priced(postponed, "100"))
-  with_server(() => {
-    events = played("08:30:00", "08:30:12") + [switch("07:00:00", "main")]
-    expect report(client("machine", "main"), events).status() == 204
-    for item in [
-      open_spot("a", at("08:30:00")),
-      first_change,
-      priced(postponed, "50000"),
-      postponed,
-    ] {
-      expect schedule(admin(), [item]).status() == 204 and verdicts() == ["a clipped 300"]
-    }
-  })
-}
-
 // Moves an item or an event from the first day to another in March.
 fn on_day(day: Int, text: Str) -> Text { text.replace("03-01", "03-{day.zero_pad(2)}") }
 
@@ -585,21 +421,6 @@ test "a missed replacement isn't left to book if its original was whole" with sc
     )
     move_clock(24h)
     expect purchases_in("/owed?limit=1") == ["a2 a delivered"] and to_book() == []
-  })
-}
-
-test "a postponed spot that was clipped is left to book until it's replaced" with scenarios {
-  with_server(() => {
-    events = played("08:30:00", "08:30:12") + [switch("07:00:00", "main")]
-    expect report(client("machine", "main"), events).status() == 204
-    postponed = open_spot("a", tomorrow)
-    for item in [open_spot("a", at("08:30:00")), postponed, priced(postponed, "50000")] {
-      expect schedule(admin(), [item]).status() == 204
-    }
-
-    expect verdicts() == ["a clipped 300"] and to_book() == ["a"]
-    expect schedule(admin(), [on_day(4, in_place_of("a", spot("a2", "20:00:00")))]).status() == 204
-    expect purchases_in("/owed?limit=1") == ["a a waiting"] and to_book() == []
   })
 }
 
@@ -979,26 +800,6 @@ test "a spot's neighbors are next to it in /aired, less those that its reader ma
 type SpotNumber = Int where 0 <= it < 7
 type LaterDay = Int where 2 <= it <= 9
 
-test "postponing spots to another day, once their starts have passed, changes no verdict" (
-  spots: [DrawnSpot; 7],
-  plays: [DrawnPlay; 8],
-  failover: Step,
-  moves: [(SpotNumber, LaterDay, Bool); 6],
-) with scenarios {
-  set_time_limit(2m)
-  with_server(() => {
-    air_a_drawn_morning(spots, plays, failover)
-    sam = client("scheduler", "sam")
-    before = (verdicts(), owed().sorted())
-    for (number, day, is_by_admin) in moves {
-      postponed = spots[number].json("s{number}")
-        .replace(`"start":"2027-03-01`, `"start":"2027-03-0` + "{day}")
-      expect schedule(if is_by_admin { admin() } else { sam }, [postponed]).status() == 204
-      expect (verdicts(), owed().sorted()) == before
-    }
-  })
-}
-
 type Correction =
   | reprice(SpotNumber, u8)
   | remove(SpotNumber)
@@ -1248,73 +1049,8 @@ test "no sequence of requests breaks a rule" (seed: request_search.Seed) with sc
   request_search.run(with_server, seed, set_up_customer)
 }
 
-fn program(name: Str, clock: Str, frames: Int) -> Text {
-  match_at(name, clock, frames).replace(`"match"`, json.quote(name))
-}
-
 // Issues acme's first statement, for all that has aired, and returns its total.
 fn total_billed() -> Int { bill(admin(), "{Clock.now()}").int_at("total") }
-
-test "spots keep their order after an overrun, though the second is planned in the next program"
-    with scenarios {
-  quiz_parts = played("20:25:20", "20:35:10", "quiz") + played("20:35:40", "20:55:50", "quiz")
-  (quiz_frames, quiz_events) = each((45_000, quiz_parts), (14_250, List<Text>()))
-  with_server(() => {
-    air_an_evening(
-      [
-        program("match", "18:00:00", 180_000),
-        priced(spot("a", "20:00:00"), "50000"),
-        program("quiz", "20:00:30", quiz_frames),
-        priced(spot("b", "20:10:00"), "30000"),
-      ],
-      played("18:00:00", "20:25:00", "match")
-        + played("20:25:10", "20:25:20")
-        + played("20:35:10", "20:35:40")
-        + quiz_events,
-    )
-
-    expect verdicts() == ["a clipped 250", "b whole 750"] and to_book() == ["a"]
-    expect total_billed() == 30_000
-  })
-}
-
-fn match_with_bulletin() -> List<Text> {
-  [
-    program("match", "18:00:00", 180_000),
-    program("news", "19:00:00", 4500),
-    priced(spot("a", "20:00:00"), "50000"),
-  ]
-}
-
-fn first_half_and_bulletin() -> List<Text> {
-  played("18:00:00", "19:00:00", "match") + played("19:00:00", "19:03:00", "news")
-}
-
-test "a match's overrun delays the spot after it, though a bulletin is planned at halftime"
-    with scenarios {
-  with_server(() => {
-    air_an_evening(
-      match_with_bulletin() + [priced(spot("b", "20:30:00"), "30000")],
-      first_half_and_bulletin()
-        + played("19:03:00", "20:25:00", "match")
-        + played("20:25:00", "20:25:30"),
-    )
-
-    expect verdicts() == ["a whole 750", "b missed 0"] and total_billed() == 50_000
-  })
-}
-
-test "a spot isn't due while a match with a halftime bulletin is still playing" with scenarios {
-  with_server(() => {
-    expect schedule(admin(), match_with_bulletin()).status() == 204
-    move_clock(json.decode<Moment>(json.quote(at("20:05:00"))) - Clock.now())
-    events = played("17:59:50", "18:00:00")
-      + first_half_and_bulletin()
-      + [event("started", "19:03:00", "match"), switch("16:00:00", "main")]
-    expect report(client("machine", "main"), events).status() == 204
-    expect verdicts() == ["a pending 0"] and to_book() == []
-  })
-}
 
 // The start or stop of a copy, so many frames after 20:00.
 fn copy_event(kind: Str, frame: Int) -> Text {

@@ -24,6 +24,12 @@ pub fn spot(id: Str, clock: Str, advertiser: Str = "acme", day: Int = 1) -> Item
   Item { id, content: "{advertiser}-ad", start: at(clock, day), frames: 750, booking }
 }
 
+// A spot whose hours began an hour before the scenes do, and last a week.
+pub fn open_spot(id: Str, start: Moment, advertiser: Str = "acme") -> Item {
+  booked = spot(id, "00:00:00", advertiser).with_hours(at("08:00:00"), at("22:00:00", day: 8))
+  Item { ..booked, start }
+}
+
 // Unless it's given a content, that's the same as its id.
 pub fn program(id: Str, clock: Str, frames: Int, content: Str? = none) -> Item {
   Item { id, content: content else id, start: at(clock), frames, booking: none }
