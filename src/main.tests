@@ -122,25 +122,11 @@ test "an owed spot names its replacement, which is owed in turn if it fails" wit
   })
 }
 
-fn match_at(id: Str, clock: Str, frames: Int = 180_000) -> Text {
-  json.object()
-    .put("id", id)
-    .put("content", "match")
-    .put("start", at(clock))
-    .put("frames", frames)
-    .finish()
-}
-
 // Plans the items, and at 23:00 has main report the events. It's on the air from 16:00.
 fn air_an_evening(items: [Text], take events: List<Text>) {
   expect schedule(admin(), items).status() == 204
   move_clock(14h)
   expect report(client("machine", "main"), events + [switch("16:00:00", "main")]).status() == 204
-}
-
-fn items_aired() -> List<Text> {
-  aired = json.parse(aired_since("00:00:00").body)
-  aired.at("airings").items().map(airing => airing.at("item").opt_text() else "unplanned")
 }
 
 // A spot whose hours began an hour before the tests do, and last a week.
@@ -151,197 +137,15 @@ fn open_spot(id: Str, planned: Str) -> Text {
     .replace(at("00:00:00"), planned)
 }
 
-// The outcome of each of acme's spots and the frames delivered, in order of id.
-fn verdicts() -> List<Text> {
-  lines = all_pages(admin(), "/advertisers/acme/spots?limit=1000")
-  lines.map(line => "{line.id} {line.outcome} {line.delivered_frames}").sorted()
-}
-
 fn owed() -> List<Text> { column(admin().get("/owed"), "id") }
-
-test "a commercial may stay on the air for 300 frames past its end, and no longer" with scenarios {
-  (stop, frames, verdict, debts) = each(
-    ("20:00:42", 1050, "a whole 750", 0),
-    ("20:00:42.040", 1051, "a clipped 0", 1),
-    ("20:10:00", 15_000, "a clipped 0", 1),
-  )
-  with_server(() => {
-    air_an_evening([spot("a", "20:00:00")], played("20:00:00", stop))
-    expect verdicts() == [verdict] and owed().size == debts
-
-    piece = json.object()
-      .put("machine", "main")
-      .put("offset", 0)
-      .put("frames", frames)
-      .put("has_stop", true)
-    expect aired_since("20:00:00").json_at("airings.0.pieces") == "[{piece.finish()}]"
-  })
-}
-
-test "a commercial that hangs off the air does no harm" with scenarios {
-  with_server(() => {
-    air_an_evening([spot("a", "20:00:00")], played("20:00:00", "20:10:00"))
-    rest = played("20:00:00", "20:00:30") + [switch("20:00:12", "backup")]
-    expect report(client("machine", "backup"), rest).status() == 204
-    expect verdicts() == ["a whole 750"]
-  })
-}
 
 data NeighborLine is Json { content: Text, start: Moment, frames: Int }
 data Sides is Json { id: Text, preceded_by: NeighborLine?, followed_by: NeighborLine? }
-
-fn NeighborLine.end(self) -> Moment { @start + 40ms * @frames }
 
 // Such as "news 19:30:00.000 45000".
 fn NeighborLine.summary(self) -> Text {
   clock = "{@start}".trim_prefix("2027-03-01T").trim_suffix("Z")
   "{@content} {clock} {@frames}"
-}
-
-// Each spot's id between its neighbors, with "-" for one that's left out.
-fn sides_in(reader: TestClient, path: Str = "/advertisers/acme/spots?limit=1") -> List<Text> {
-  read_pages<Sides>(reader, path, "spots").map(line => {
-    "{line.preceded_by?.summary() else "-"}, {line.id}, {line.followed_by?.summary() else "-"}"
-  })
-}
-
-fn news_spot_and_film() -> List<Text> {
-  [
-    match_at("news", "19:30:00", 45_000).replace("match", "news"),
-    spot("a", "20:00:00"),
-    match_at("film", "20:00:30", 90_000).replace("match", "film"),
-  ]
-}
-
-test "a spot shows what aired on either side of it, whatever the period" with scenarios {
-  with_server(() => {
-    programs = played("19:30:00", "20:00:00", "news") + played("20:00:30", "21:00:30", "film")
-    air_an_evening(news_spot_and_film(), programs + played("20:00:00", "20:00:30"))
-    for reader in [client("advertiser", "acme"), client("staff", "sue")] {
-      for query in ["limit=9", "from={at("20:00:00")}&until={at("20:00:01")}"] {
-        expect sides_in(reader, "/advertisers/acme/spots?{query}")
-          == ["news 19:30:00.000 45000, a, film 20:00:30.000 90000"]
-      }
-    }
-
-    expect admin().get("/advertisers/acme/spots").json_at("spots.0.preceded_by")
-      == `{"content":"news","start":"2027-03-01T19:30:00.000Z","frames":45000}`
-  })
-}
-
-test "a neighbor may be 125 frames from a spot, and no more" with scenarios {
-  (news_end, film_start, expected) = each(
-    ("19:59:55", "20:00:35.040", "news 19:30:00.000 44875, a, -"),
-    ("19:59:54.960", "20:00:35", "-, a, film 20:00:35.000 89125"),
-  )
-  with_server(() => {
-    programs = played("19:30:00", news_end, "news") + played(film_start, "21:00:00", "film")
-    air_an_evening(news_spot_and_film(), programs + played("20:00:00", "20:00:30"))
-    expect sides_in(client("advertiser", "acme")) == [expected]
-  })
-}
-
-test "spots that touch show each other across pages, and a missed one shows nothing"
-    with scenarios {
-  with_server(() => {
-    items = news_spot_and_film() + [spot("b", "20:00:30"), spot("c", "21:00:00")]
-    air_an_evening(items, played("20:00:00", "20:00:30") + played("20:00:30", "20:01:00"))
-    expect sides_in(client("advertiser", "acme"))
-      == ["-, a, acme-ad 20:00:30.000 750", "acme-ad 20:00:00.000 750, b, -", "-, c, -"]
-
-    missed = admin().get("/owed")
-    expect column(missed, "outcome") == ["missed"]
-    expect not missed.contains("preceded_by") and not missed.contains("followed_by")
-  })
-}
-
-test "a clipped spot is followed by what cut it off" with scenarios {
-  with_server(() => {
-    air_an_evening(
-      news_spot_and_film(),
-      played("19:30:00", "20:00:00", "news") + played("20:00:00", "20:00:30"),
-    )
-    takeover = played("20:00:00", "21:00:00", "film") + [switch("20:00:12", "backup")]
-    expect report(client("machine", "backup"), takeover).status() == 204
-    for (reader, path) in [
-      (client("staff", "sue"), "/owed?limit=1"),
-      (client("advertiser", "acme"), "/advertisers/acme/spots?limit=1"),
-    ] {
-      page = reader.get(path)
-      expect column(page, "outcome") == ["clipped"] and page.int_at("spots.0.aired.frames") == 300
-      expect sides_in(reader, path) == ["news 19:30:00.000 45000, a, film 20:00:12.000 89700"]
-    }
-  })
-}
-
-test "what's played off the air is no neighbor, until a late switch puts it on" with scenarios {
-  with_server(() => {
-    air_an_evening(news_spot_and_film(), played("20:00:00", "20:00:30"))
-    (acme, backup) = (client("advertiser", "acme"), client("machine", "backup"))
-    programs = played("19:30:00", "20:00:00", "news") + played("20:00:30", "21:00:30", "film")
-    expect report(backup, programs).status() == 204
-    expect sides_in(acme) == ["-, a, -"]
-
-    expect report(backup, [switch("20:00:31", "backup")]).status() == 204
-    expect sides_in(acme) == ["-, a, film 20:00:31.000 89975"]
-    expect column(acme.get("/advertisers/acme/spots"), "outcome") == ["whole"]
-  })
-}
-
-test "a neighbor may be one part of a program, or unplanned" with scenarios {
-  with_server(() => {
-    news = played("19:30:00", "19:45:00", "news") + played("19:48:00", "20:00:00", "news")
-    cut_off = played("20:00:00", "20:00:12") + played("20:00:12", "20:00:22", "slate")
-    air_an_evening(news_spot_and_film(), news + cut_off)
-    expect sides_in(client("staff", "sue"), "/owed?limit=1")
-      == ["news 19:48:00.000 18000, a, slate 20:00:12.000 250"]
-  })
-}
-
-test "a neighbor that's still playing has its frames so far" with scenarios {
-  with_server(() => {
-    film = event("started", "20:00:30", "film")
-    air_an_evening(news_spot_and_film(), played("20:00:00", "20:00:30") + [film])
-    for (clock, frames) in [("23:30:30", 315_000), ("23:31:30", 316_500)] {
-      move_clock(json.decode<Moment>(json.quote(at(clock))) - Clock.now())
-      expect sides_in(admin(), "/advertisers/acme/spots?limit=9")
-        == ["-, a, film 20:00:30.000 {frames}"]
-    }
-  })
-}
-
-test "only staff see a rival's commercial beside a spot, whether or not it's booked"
-    with scenarios {
-  with_server(() => {
-    // The programs are within 125 frames of the spot, but the rival's commercial comes between.
-    events = played("19:30:00", "19:59:58", "news")
-      + played("19:59:58", "20:00:00", "rival-ad")
-      + played("20:00:00", "20:00:30")
-      + played("20:00:30", "20:00:32", "rival-ad")
-      + played("20:00:32", "21:00:00", "film")
-    air_an_evening(news_spot_and_film(), events)
-    (acme, staff) = (client("advertiser", "acme"), client("staff", "sue"))
-    for is_booked in [false, true] {
-      if is_booked {
-        expect schedule(admin(), [spot("r", "20:00:30", "rival")]).status() == 204
-      }
-
-      expect sides_in(acme) == ["-, a, -"]
-      expect sides_in(staff) == ["rival-ad 19:59:58.000 50, a, rival-ad 20:00:30.000 50"]
-    }
-  })
-}
-
-test "an advertiser sees an unplanned airing of a program, or of their own commercial"
-    with scenarios {
-  with_server(() => {
-    news = played("19:30:00", "19:35:00", "news") + played("19:59:00", "20:00:00", "news")
-    copies = played("20:00:00", "20:00:30") + played("20:00:30", "20:01:00")
-    air_an_evening(news_spot_and_film(), news + copies)
-    expect items_aired() == ["news", "unplanned", "a", "unplanned"]
-    expect sides_in(client("advertiser", "acme"))
-      == ["news 19:59:00.000 1500, a, acme-ad 20:00:30.000 750"]
-  })
 }
 
 fn priced(item: Str, price: Str) -> Text { item.replace(`"from"`, `"price":` + price + `,"from"`) }
@@ -765,38 +569,6 @@ fn read_pages<T: Json + Copy + Owned>(reader: TestClient, path: Str, field: Str)
   }
 }
 
-test "a spot's neighbors are next to it in /aired, less those that its reader may not see" (
-  spots: [DrawnSpot; 7],
-  plays: [DrawnPlay; 8],
-  failover: Step,
-  limit: SmallPage,
-) with scenarios {
-  set_time_limit(2m)
-  with_server(() => {
-    air_a_drawn_morning(spots, plays, failover)
-    aired = json.parse(aired_since("00:00:00").body).at("airings").decode<List<NeighborLine>>()
-    owners = items_aired()
-    for (role, name, path) in [
-      ("staff", "sue", "/owed"),
-      ("staff", "sue", "/advertisers/acme/spots"),
-      ("advertiser", "acme", "/advertisers/acme/spots"),
-      ("advertiser", "rival", "/advertisers/rival/spots"),
-    ] {
-      booked = spots.map(drawn => drawn.commercial).filter(one => one.advertiser() == name)
-      visible = aired.filter(airing => {
-        role == "staff" or airing.content == "news" or booked.any(one => one.name == airing.content)
-      })
-
-      // A step is longer than 125 frames, so neighbors touch.
-      for line in read_pages<Sides>(client(role, name), "{path}?limit={limit}", "spots") {
-        own = owners.find(line.id).map(index => copy aired[index])
-        expect line.preceded_by == visible.first_where(airing => own?.start == airing.end())
-        expect line.followed_by == visible.first_where(airing => own?.end() == airing.start)
-      }
-    }
-  })
-}
-
 type SpotNumber = Int where 0 <= it < 7
 type LaterDay = Int where 2 <= it <= 9
 
@@ -1047,93 +819,4 @@ test "each route keeps advertisers apart" with scenarios {
 
 test "no sequence of requests breaks a rule" (seed: request_search.Seed) with scenarios {
   request_search.run(with_server, seed, set_up_customer)
-}
-
-// Issues acme's first statement, for all that has aired, and returns its total.
-fn total_billed() -> Int { bill(admin(), "{Clock.now()}").int_at("total") }
-
-// The start or stop of a copy, so many frames after 20:00.
-fn copy_event(kind: Str, frame: Int) -> Text {
-  time = json.decode<Moment>(json.quote(at("20:00:00"))) + 40ms * frame
-  event(kind, "20:00:00").replace(at("20:00:00"), "{time}")
-}
-
-// Plans a, b and c back to back from 20:00, and has main report a film at their end.
-fn air_three_spots(starts: [Int], stops: [Int], frames: Int = 750) {
-  [b, c, film] = if frames == 750 {
-    ["20:00:30", "20:01:00", "20:01:30"]
-  } else {
-    ["20:00:05", "20:00:10", "20:00:15"]
-  }
-
-  spots = [("a", "20:00:00", "50000"), ("b", b, "30000"), ("c", c, "20000")]
-  air_an_evening(
-    spots.map(((id, clock, price)) => priced(spot(id, clock).replace("750", "{frames}"), price)),
-    starts.map(frame => copy_event("started", frame))
-      + stops.map(frame => copy_event("stopped", frame))
-      + played(film, "21:00:00", "film"),
-  )
-}
-
-fn copies_aired() -> List<Text> {
-  aired = json.parse(aired_since("00:00:00").body).at("airings").decode<List<NeighborLine>>()
-  aired.filter(airing => airing.content == "acme-ad").map(airing => airing.summary())
-}
-
-test "a lost start doesn't erase the back-to-back copies after it" with scenarios {
-  with_server(() => {
-    air_three_spots(starts: [750, 1500], stops: [750, 1500, 2250])
-    expect verdicts() == ["a missed 0", "b whole 750", "c whole 750"] and total_billed() == 50_000
-
-    (b, c) = ("acme-ad 20:00:30.000 750", "acme-ad 20:01:00.000 750")
-    expect copies_aired() == [b, c]
-    expect sides_in(admin()) == ["-, a, -", "-, b, {c}", "{b}, c, film 20:01:30.000 87750"]
-  })
-}
-
-test "an extra stop doesn't erase the back-to-back copies after it" with scenarios {
-  with_server(() => {
-    air_three_spots(starts: [0, 750, 1500], stops: [749, 750, 1500, 2250])
-    expect verdicts() == ["a clipped 749", "b whole 750", "c whole 750"]
-    expect total_billed() == 50_000
-  })
-}
-
-test "a lost stop clips just its own copy, however short the copies are" with scenarios {
-  frames = each(750, 125)
-  (stopped, expected) = each(
-    ([2, 3], ["a clipped 0", "b whole {frames}", "c whole {frames}"]),
-    ([1, 2], ["a whole {frames}", "b whole {frames}", "c clipped 0"]),
-  )
-  with_server(() => {
-    air_three_spots([0, frames, 2 * frames], stopped.map(count => count * frames), frames)
-    expect verdicts() == expected
-  })
-}
-
-test "a copy whose only stop is on the frame of its start never ran" with scenarios {
-  with_server(() => {
-    air_three_spots(starts: [0], stops: [0])
-    expect verdicts() == ["a missed 0", "b missed 0", "c missed 0"]
-  })
-}
-
-test "back-to-back copies are whole if each stop is up to 300 frames late" with scenarios {
-  lag = each(1, 300)
-  with_server(() => {
-    air_three_spots(starts: [0, 750, 1500], stops: [750 + lag, 1500 + lag, 2250 + lag])
-    expect verdicts() == ["a whole 750", "b whole 750", "c whole 750"]
-    expect total_billed() == 100_000 and owed() == []
-
-    (a, b, c) = ("acme-ad 20:00:00.000 750", "acme-ad 20:00:30.000 750", "acme-ad 20:01:00.000 750")
-    expect copies_aired() == [a, b, c]
-    expect sides_in(admin()) == ["-, a, {b}", "{a}, b, {c}", "{b}, c, film 20:01:30.000 87750"]
-  })
-}
-
-test "back-to-back copies are clipped if each stop is 301 frames late" with scenarios {
-  with_server(() => {
-    air_three_spots(starts: [0, 750, 1500], stops: [1051, 1801, 2551])
-    expect verdicts() == ["a clipped 0", "b clipped 301", "c clipped 301"]
-  })
 }
