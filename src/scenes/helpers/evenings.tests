@@ -42,3 +42,24 @@ pub fn air_a_wrecked_evening() -> TestClient {
   expect report(backup, late + [switch("20:20:12", "backup")]).status() == 204
   backup
 }
+
+// Three spots run on time, but b for only 300 frames. It ends at 23:00 on the next day.
+pub fn air_a_priced_evening() {
+  air_an_evening(
+    [
+      spot("a", "19:00:00").priced(50_000),
+      spot("b", "20:00:00").priced(30_000),
+      spot("c", "21:00:00"),
+    ],
+    played("19:00:00", "19:00:30")
+      + played("20:00:00", "20:00:12")
+      + played("21:00:00", "21:00:30"),
+  )
+  move_clock(24h)
+}
+
+// Has main report a complete copy of acme's commercial, which began on a minute such as "20:00".
+pub fn run_copy(day: Int, minute: Str) {
+  events = played("{minute}:00", "{minute}:30", day: day)
+  expect report(client("machine", "main"), events).status() == 204
+}
