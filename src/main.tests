@@ -6,8 +6,14 @@ import server/scenarios { as_user, TestClient }
 
 const admin_token = "a-long-token-for-tests"
 
-pub fn with_server(scene: fn()) {
-  scenarios.run(main, settings: ["ADMIN_TOKENS=root:{admin_token}", "FRAME_RATE=25"], scene)
+pub fn with_server(scene: fn()) { with_server_at("25", scene) }
+
+pub fn with_server_at(frame_rate: Str, scene: fn()) {
+  scenarios.run(
+    main,
+    settings: ["ADMIN_TOKENS=root:{admin_token}", "FRAME_RATE={frame_rate}"],
+    scene,
+  )
 }
 
 pub fn admin() -> TestClient {

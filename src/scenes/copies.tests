@@ -1,11 +1,13 @@
-// When a copy of a commercial is taken to have ended: holds, and stops that are lost, extra or
-// late.
+// When a copy of a commercial is taken to have ended: after a hold or a switch, at a frame rate
+// that isn't whole, and by a stop that's lost, extra or late.
 import json
-import server/scenarios
-import /src/main { admin, client, with_server }
+import server/scenarios { move_clock }
+import /src/main { admin, client, with_server, with_server_at }
 import ./helpers/evenings { air_an_evening }
-import ./helpers/replies { aired_since, all_airings, owed, sides_in, total_billed, verdicts }
-import ./helpers/requests { at, Event, Item, played, report, spot, stopped, switch }
+import ./helpers/replies {
+  aired_since, all_airings, items_aired, owed, sides_in, total_billed, verdicts,
+}
+import ./helpers/requests { at, bill, Event, Item, played, report, spot, started, stopped, switch }
 
 with scenarios
 
@@ -34,6 +36,23 @@ test "a commercial that hangs off the air does no harm" {
     rest = played("20:00:00", "20:00:30") + [switch("20:00:12", "backup")]
     expect report(client("machine", "backup"), rest).status() == 204
     expect verdicts() == ["a whole 750"]
+  })
+}
+
+test "a switch away and back splits a copy, and its spot has only the first part" {
+  with_server(() => {
+    away_and_back = [switch("20:00:01", "backup"), switch("20:00:02", "main")]
+    air_an_evening([spot("a", "20:00:00")], played("20:00:00", "20:00:30") + away_and_back)
+    expect verdicts() == ["a clipped 25"] and items_aired() == ["a", "unplanned"]
+    expect copies_aired() == ["acme-ad 20:00:00.000 25", "acme-ad 20:00:02.000 700"]
+  })
+}
+
+test "at 29.97 frames a second, 900 frames take 30.03 seconds" {
+  (stop, verdict) = each(("20:00:30.030", "a whole 900"), ("20:00:30.000", "a clipped 899"))
+  with_server_at("29.97", () => {
+    air_an_evening([Item { ..spot("a", "20:00:00"), frames: 900 }], played("20:00:00", stop))
+    expect verdicts() == [verdict]
   })
 }
 
@@ -115,5 +134,23 @@ test "back-to-back copies are clipped if each stop is 301 frames late" {
   with_server(() => {
     air_three_spots(starts: [0, 750, 1500], stops: [1051, 1801, 2551])
     expect verdicts() == ["a clipped 0", "b clipped 301", "c clipped 301"]
+  })
+}
+
+test "copies with late stops are clipped until the last stop arrives" {
+  with_server(() => {
+    air_an_evening(
+      [spot("a", "20:00:00").priced(50_000), spot("b", "20:00:30").priced(30_000)],
+      played("20:00:00", "20:00:30.040")
+        + [started("20:00:30")]
+        + played("20:01:00", "21:00:00", "film"),
+    )
+    move_clock(48h)
+    expect verdicts() == ["a clipped 0", "b clipped 1"]
+    expect bill(admin(), at("00:00:00", day: 2)).int_at("total") == 0
+
+    expect report(client("machine", "main"), [stopped("20:01:00.040")]).status() == 204
+    expect verdicts() == ["a whole 750", "b whole 750"]
+    expect bill(admin(), at("00:00:00", day: 3)).int_at("total") == 80_000
   })
 }

@@ -2,7 +2,9 @@
 import server/scenarios { move_clock }
 import /src/main { admin, client, with_server }
 import ./helpers/evenings { air_an_evening }
-import ./helpers/replies { aired_since, column, items_aired, owed, to_book, total_billed, verdicts }
+import ./helpers/replies {
+  aired_since, all_airings, column, items_aired, owed, to_book, total_billed, verdicts,
+}
 import ./helpers/requests {
   at, Event, Item, played, program, report, schedule, spot, started, switch,
 }
@@ -79,6 +81,19 @@ test "halves that are planned as two items each keep their own parts" {
   })
 }
 
+test "a program that's restarted, and whose first stop is late, keeps both parts" {
+  with_server(() => {
+    air_an_evening(
+      [program("film", "20:00:00", 90_000)],
+      played("20:00:00", "20:10:00.040", "film") + played("20:10:00", "21:10:00", "film"),
+    )
+
+    expect all_airings().map(airing => airing.summary())
+      == ["film 20:00:00.000 15000", "film 20:10:00.000 90000"]
+    expect timing_of(0) == [105_000, 0, 15_000]
+  })
+}
+
 test "spots keep their order after an overrun, though the second is planned in the next program" {
   quiz_parts = played("20:25:20", "20:35:10", "quiz") + played("20:35:40", "20:55:50", "quiz")
   (quiz_frames, quiz_events) = each((45_000, quiz_parts), (14_250, List<Event>()))
@@ -98,6 +113,27 @@ test "spots keep their order after an overrun, though the second is planned in t
 
     expect verdicts() == ["a clipped 250", "b whole 750"] and to_book() == ["a"]
     expect total_billed() == 30_000
+  })
+}
+
+test "two spots that each aired when they were due keep their airings, though out of order" {
+  with_server(() => {
+    air_an_evening(
+      [
+        program("match", "18:00:00", 180_000),
+        spot("a", "20:00:00").priced(50_000),
+        program("quiz", "20:00:30", 45_000),
+        spot("b", "20:10:00").priced(30_000),
+      ],
+      played("18:00:00", "20:25:00", "match") + played("20:25:00", "20:25:30"),
+    )
+    cut_in = [switch("20:10:00", "backup"), switch("20:10:10", "main")]
+    expect report(client("machine", "backup"), cut_in + played("20:10:00", "20:10:10")).status()
+      == 204
+
+    expect verdicts() == ["a whole 750", "b clipped 250"] and to_book() == ["b"]
+    expect items_aired() == ["match", "b", "match", "a"]
+    expect total_billed() == 50_000
   })
 }
 

@@ -4,7 +4,8 @@ import tasks
 import server/scenarios { move_clock, Reply }
 import /src/main { admin, client, with_server }
 import ./helpers/evenings { air_a_wrecked_evening, air_an_evening }
-import ./helpers/requests { at, Item, schedule, spot }
+import ./helpers/replies { verdicts }
+import ./helpers/requests { at, Item, played, schedule, spot }
 
 with scenarios
 
@@ -133,6 +134,30 @@ test "once its hours begin, only an admin changes a price" {
     }
 
     expect schedule(admin(), [a.priced(45_000)]).status() == 204
+  })
+}
+
+test "a scheduler who moves a spot has to send its price, even if that's 0" {
+  with_server(() => {
+    air_an_evening([spot("a", "20:00:00").priced(0)], [])
+    (sam, moved) = (client("scheduler", "sam"), spot("a", "21:00:00"))
+    refused = schedule(sam, [moved])
+    expect refused.status() == 409 and refused.text_at("error") == "hours_begun"
+    expect schedule(sam, [moved.priced(0)]).status() == 204
+  })
+}
+
+test "a commercial's length is corrected for all its spots in one batch" {
+  with_server(() => {
+    spots = [spot("a", "20:00:00").priced(50_000), spot("b", "20:00:30").priced(30_000)]
+    air_an_evening(spots, played("20:00:00", "20:00:15"))
+    expect verdicts() == ["a clipped 375", "b missed 0"]
+
+    corrected = spots.map(item => Item { ..item, frames: 375 })
+    refused = schedule(admin(), corrected[..1])
+    expect refused.status() == 409 and refused.text_at("error") == "content_differs"
+    expect schedule(admin(), corrected).status() == 204
+    expect verdicts() == ["a whole 375", "b missed 0"]
   })
 }
 

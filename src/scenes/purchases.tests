@@ -59,3 +59,15 @@ test "a missed replacement isn't left to book if its original was whole" {
     expect purchases_in("/owed?limit=1") == ["a2 a delivered"] and to_book() == []
   })
 }
+
+test "a purchase is left to book in the period of its last spot" {
+  with_server(() => {
+    air_an_evening([spot("a", "20:00:00"), spot("r", "20:00:00", day: 2).in_place_of("a")], [])
+    move_clock(24h)
+    for (day, listed, left_to_book) in [(1, "a", ""), (2, "r", "r")] {
+      path = "/owed?from={at("00:00:00", day)}&until={at("00:00:00", day + 1)}"
+      expect column(admin().get(path), "id") == [listed]
+      expect column(admin().get("{path}&to_book=true"), "id").join(" ") == left_to_book
+    }
+  })
+}
