@@ -1,114 +1,16 @@
-// Checks the whole path from reports to verdicts against a viewer who watches frame by frame, and
-// then how an overrun delays a spot.
+// Checks how a program's overrun delays the spots after it, and which airings they then get.
 import random
-import tasks
+import ./channel { air, draw_an_hour, hour, lineup_at, main_on_air, minute, outcome_at, spot_at }
 import ./due { Start }
 import ./frames { FrameRate }
 import ./plan { Booking }
 
-const ad_length = 3
-const horizon = 64
-
-type Pause = Int where 0 <= it <= 2
-type RunLength = Int where 1 <= it <= 5
-type Tick = Int where 0 <= it <= 30
-data Cue { pause: Pause, frames: RunLength, is_ad: Bool }
-
-// Reports the cues, and returns which frame of the commercial the machine was playing at each tick.
-fn play_cues(edit state: State, machine: Str, cues: [Cue]) -> List<Int?> {
-  var output: List<Int?> = []
-  for cue in cues {
-    content = if cue.is_ad { "ad" } else { "news" }
-    output.grow_by(cue.pause, none)
-    expect state.log.record(machine, output.size, :started(content))
-    for number in 0..cue.frames {
-      output.push(if cue.is_ad { number } else { none })
-    }
-
-    expect state.log.record(machine, output.size, :stopped(content))
-  }
-
-  output.grow_to(horizon, none)
-  output
-}
-
-// How often the commercial ran from its first frame to its last, with no break, none skipped and
-// no step back of over half of it.
-fn complete_viewings(screen: [Int?]) -> Int {
-  var count = 0, awaited: Int? = none
-  for at, shown in screen {
-    awaited = match (shown, awaited) {
-      (some(0), _) => 1
-      (some(number), some(_))
-        if screen[at - 1] is some(before) and before + 1 - number > ad_length / 2 => none
-      (some(number), some(next)) if number == next => next + 1
-      (some(number), some(next)) if number < next or number >= ad_length => next
-      else => none
-    }
-
-    if awaited == ad_length {
-      count += 1
-      awaited = none
-    }
-  }
-
-  count
-}
-
-test "as many spots are whole as a viewer saw in full during their hours" (
-  first: [Cue; 7],
-  second: [Cue; 7],
-  cuts: List<Tick>,
-  from: Tick,
-  width: Tick,
-  starts: List<Tick>,
-) {
-  var state = State { frame_rate: :fps_25 }
-  outputs = [play_cues(edit state, "m0", first), play_cues(edit state, "m1", second)]
-  for at in cuts { expect state.log.record("m0", at, :switched("m{at % 2}")) }
-  screen = List.filled_by(horizon, tick => {
-    latest = try cuts.filter(at => at <= tick).max()
-    outputs[latest % 2][tick]
-  })
-
-  hours = Span { from, until: from + width + ad_length }
-  booking = Booking { advertiser: "acme", hours }
-  for id, start in starts {
-    state.plan.put("{id}", Item { content: "ad", start, length: ad_length, booking })
-  }
-
-  // Each spot gets a report of its own.
-  whole = state.plan.all().to_list().count(((id, spot)) => {
-    var lineup = Lineup(state, Moment.epoch() + 1h)
-    lineup.verdict_on(id, spot).outcome is :whole
-  })
-
-  expect whole == min(starts.size, complete_viewings(screen[hours.from..hours.until]))
-}
-
-// In the tests of overruns, a match is planned for the second hour, and a commercial lasts a
-// minute.
-const minute = 1500
-const hour = 60 * minute
-
+// A match is planned for the second hour.
 fn with_match(rate: FrameRate = :fps_25) -> State {
-  var state = State { frame_rate: rate }
+  var state = main_on_air(rate)
   state.plan.put("match", Item { content: "match", start: hour, length: hour })
-  expect state.log.record("main", 0, :switched("main"))
   state
 }
-
-fn air(edit state: State, content: Str, from: Int, until: Int?) {
-  expect state.log.record("main", from, :started(content))
-  if until is some(end) { expect state.log.record("main", end, :stopped(content)) }
-}
-
-fn spot_at(start: Int) -> Item {
-  booking = Booking { advertiser: "acme", hours: Span { from: 0, until: 24 * hour } }
-  Item { content: "ad", start, length: minute, booking }
-}
-
-fn lineup_at(state: State, now: Frame) -> Lineup { Lineup(state, state.rate().time_of(now)) }
 
 fn delay_at(state: State, start: Int) -> Int {
   lineup_at(state, 99 * hour).when_due(spot_at(start)).start.due - start
@@ -200,10 +102,6 @@ test "however a program is broken up, each part is its own, and it ends when the
   expect report.delay_at(2 * hour) == end - 2 * hour
 }
 
-fn outcome_at(state: State, id: Str, now: Frame) -> delivery.Outcome {
-  lineup_at(state, now).verdict_on(id, state.plan.get(id) else panic("not planned")).outcome
-}
-
 test "an airing goes to the spot that an overrun delayed, and not the one planned for then" {
   var state = with_match()
   state.plan.put("first", spot_at(2 * hour))
@@ -237,82 +135,6 @@ test "a spot isn't charged with an earlier clipped airing until it's due" {
   expect outcome_at(state, "spot", 4 * hour + gap) == :clipped
 }
 
-test "a commercial that played to its end off the air didn't run, though its machine then came on" {
-  var state = with_match()
-  state.plan.put("spot", spot_at(2 * hour))
-
-  // The backup holds the last picture for a second, and is put on the air during it.
-  expect state.log.record("backup", 2 * hour, :started("ad"))
-  expect state.log.record("backup", 2 * hour + minute, :switched("backup"))
-  expect state.log.record("backup", 2 * hour + minute + 25, :stopped("ad"))
-  expect [3 * hour, 99 * hour].map(now => outcome_at(state, "spot", now)) == [:pending, :missed]
-}
-
-test "a commercial whose machine died isn't made whole by another copy's stop" {
-  var state = with_match()
-  state.plan.put("spot", spot_at(2 * hour))
-  air(edit state, "ad", 2 * hour, none)
-  air(edit state, "news", 3 * hour, 4 * hour)
-
-  // Two days later, a copy's start is lost, or else it's cued and dropped at once.
-  expect state.log.record("main", 50 * hour, :stopped("ad"))
-  if each(false, true) { expect state.log.record("main", 50 * hour, :started("ad")) }
-  expect outcome_at(state, "spot", 99 * hour) == :clipped
-}
-
-test "only the part of a hold that's on the air counts, however it's split" {
-  (first, away, total) = (each(0, 1, 150, 300), each(1, 300, hour), each(300, 301))
-  end = 2 * hour + minute
-  var state = with_match()
-  state.plan.put("spot", spot_at(2 * hour))
-  air(edit state, "ad", 2 * hour, end + away + total)
-  expect state.log.record("main", end + first, :switched("backup"))
-  expect state.log.record("main", end + first + away, :switched("main"))
-  expect outcome_at(state, "spot", 99 * hour) == if total == 300 { :whole } else { :clipped }
-}
-
-test "a switch between two copies doesn't make one airing of them" {
-  var state = with_match()
-  for id, start in [2 * hour, 2 * hour + minute] {
-    state.plan.put("{id}", spot_at(start))
-    air(edit state, "ad", start, start + minute)
-
-    // The backup is three frames ahead.
-    expect state.log.record("backup", start - 3, :started("ad"))
-    expect state.log.record("backup", start - 3 + minute, :stopped("ad"))
-  }
-
-  (early, first) = each((0, delivery.Outcome.whole), (1, delivery.Outcome.clipped))
-  expect state.log.record("main", 2 * hour + minute - early, :switched("backup"))
-  expect ["0", "1"].map(id => outcome_at(state, id, 99 * hour)) == [first, :clipped]
-}
-
-test "each copy in a break has its own airing, wherever a switch falls" {
-  set_time_limit(2m)
-  skew = each(-4..5)
-  holds = [each(0..3), each(0..3), each(0..3)]
-  var state = with_match(), start = hour
-  for id, hold in holds {
-    state.plan.put("{id}", Item { ..spot_at(start), length: 10 })
-    for (machine, from) in [("main", start), ("backup", start + skew)] {
-      expect state.log.record(machine, from, :started("ad"))
-      expect state.log.record(machine, from + 10 + hold, :stopped("ad"))
-    }
-
-    start += 10 + hold
-  }
-
-  expect state.log.record("main", hour + each(0..36), :switched("backup"))
-  var report = lineup_at(state, 99 * hour)
-  verdicts = ["0", "1", "2"].map(id => {
-    report.verdict_on(id, state.plan.get(id) else panic("not planned"))
-  })
-
-  // The switch costs no more frames than the backup was ahead by.
-  expect verdicts.all(verdict => verdict.outcome is :whole | :clipped)
-  expect verdicts.sum(verdict => verdict.delivered_frames) >= 30 + min(skew, 0)
-}
-
 test "a spot that ran isn't called missed because an overrun made it due after its hours" {
   var state = with_match()
   booking = Booking { advertiser: "acme", hours: Span { from: 0, until: 4 * hour } }
@@ -322,29 +144,6 @@ test "a spot that ran isn't called missed because an overrun made it due after i
   air(edit state, "match", hour, 3 * hour)
   air(edit state, "ad", 4 * hour - 10 * minute, 4 * hour - 10 * minute + 9)
   expect outcome_at(state, "spot", 4 * hour) == :clipped
-}
-
-// Plans programs that may overlap, and spots with the same hours, all on whole minutes. What airs
-// takes no notice of the plan.
-fn draw_an_hour(edit rng: random.Rng) -> State {
-  var state = State { frame_rate: :fps_25 }
-  expect state.log.record("main", 0, :switched("main"))
-  for n in 0..4 {
-    (start, length) = (rng.below(12) * minute, (1 + rng.below(8)) * minute)
-    state.plan.put("p{n}", Item { content: "p{n}", start, length })
-    state.plan.put("s{n}", spot_at(rng.below(20) * minute))
-  }
-
-  var at = 0
-  for _ in 0..10 {
-    content = if rng.below(2) == 0 { "ad" } else { "p{rng.below(4)}" }
-    (start, minutes) = (at + [0, 125, 126][rng.below(3)], 2 + rng.below(4))
-    frames = if content == "ad" { minute - rng.below(2) } else { at + minutes * minute - start }
-    air(edit state, content, start, start + frames)
-    at += minutes * minute
-  }
-
-  state
 }
 
 test "whatever programs are planned, only a spot that aired when it was due is out of order" (
@@ -396,32 +195,4 @@ test "however programs overlap, a spot is as late as the one that's planned to e
       expect report.delay_at(start) == delay_by_the_notes(programs, start)
     }
   }
-}
-
-// All that aired, and the verdict on each spot.
-fn full_report(state: State) -> (List<PairedAiring>, List<Verdict>) {
-  var report = lineup_at(state, 99 * hour)
-  spots = state.plan.all().with_prefix("s").to_list()
-  (
-    report.airings_in(Span { from: 0, until: 99 * hour }),
-    spots.map(((id, spot)) => report.verdict_on(id, spot)),
-  )
-}
-
-test "repeating who's on the air changes no report, and takes none of its memory" {
-  var rng = random.new(each(u64(0), u64(1), u64(2)))
-  var plain = draw_an_hour(edit rng)
-  var repeated = copy plain, on_air = "main"
-  for at in 1..hour / 2 {
-    if rng.below(2 * minute) == 0 {
-      on_air = ["main", "main", "backup", "spare"][rng.below(4)]
-      expect plain.log.record("main", at, :switched(on_air))
-    }
-
-    expect repeated.log.record("main", at, :switched(on_air))
-  }
-
-  // That's under 3 bytes for each repeat.
-  limits = tasks.Limits { memory: 128 << 10 }
-  expect tasks.isolated(limits: limits, () => full_report(repeated)) == full_report(plain)
 }
