@@ -1,6 +1,6 @@
 // Works out what viewers saw of one content, from what each machine played and when it was on air.
 import ./frames { Frame, Length, Span }
-import ./switches { are_in_order, is_on_air, Switch, turns_during }
+import ./switches { are_in_order, is_on_air, Switch, turn_at, turns_during }
 
 // One machine's run of the content from its first frame, whether on the air or not. Unless the
 // machine reported a stop, the span's end is only the latest that it could be. Only `mark_frozen`
@@ -117,10 +117,28 @@ fn on_air_pieces(play: Play, switches: [Switch]) -> List<Piece> {
     }
   }
 
-  turns_during(switches, play.span).filter_map(turn => {
+  var pieces = List<Piece>()
+  (first, end) = turns_during(switches, play.span)
+  for index in first..end {
+    invariant if are_in_order(switches) and index < switches.size {
+      every piece in pieces { piece.span.until <= switches[index].at }
+    }
+
+    invariant if are_in_order(switches) {
+      every frame in play.span.from..play.span.until {
+        if is_on_air(switches, play.machine, frame)
+            and (index >= switches.size or frame < switches[index].at) {
+          any piece in pieces { piece.span.has(frame) }
+        }
+      }
+    }
+
+    turn = turn_at(switches, index)
     span = play.span.shared_with(turn.span)
-    if turn.machine == play.machine and span.size() > 0 { Piece { play, span } } else { none }
-  })
+    if turn.machine == play.machine and span.size() > 0 { pieces.push(Piece { play, span }) }
+  }
+
+  pieces
 }
 
 // How many of the frames in `from..until` the machine was on the air for.

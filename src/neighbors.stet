@@ -9,7 +9,7 @@ import ./lineup { Lineup }
 import ./nearby { is_surely_playing_something, KnownRuns, last_started, plays_during }
 import ./plan { Plan }
 import ./playout { PlayoutLog }
-import ./switches { has_on_air, turns_during }
+import ./switches { has_on_air, turn_at, turns_during }
 
 // How many frames of black may come between neighbors, at any frame rate.
 const max_gap = 125
@@ -159,19 +159,24 @@ fn Neighbors.pieces_during(edit self, lineup: Lineup, span: Span) -> List<(Text,
     }
   }
 
-  turns = turns_during(lineup.switches, span)
+  (first, end) = turns_during(lineup.switches, span)
   var pieces = List<(Text, Piece)>()
-  for done, turn in turns {
-    invariant every i in 0..done {
+  for index in first..end {
+    invariant every i in first..index {
       every frame in span.from..span.until {
-        if turns[i].span.has(frame)
+        if turn_at(lineup.switches, i).span.has(frame)
             and frame < lineup.now
-            and is_surely_playing_something(lineup.state.log, turns[i].machine, frame) {
+            and is_surely_playing_something(
+              lineup.state.log,
+              turn_at(lineup.switches, i).machine,
+              frame,
+            ) {
           any (_, piece) in pieces { piece.span.has(frame) }
         }
       }
     }
 
+    turn = turn_at(lineup.switches, index)
     wanted = turn.span.shared_with(span)
     plays = plays_during(lineup.state.log, turn.machine, wanted, lineup.now, edit @runs)
     pieces += plays.filter_map(((content, play)) => {

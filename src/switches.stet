@@ -24,45 +24,38 @@ pub spec fn is_on_air(switches: [Switch], machine: Str, frame: Int) -> Bool {
 // The frames from a switch to `machine` until the next switch.
 pub data Turn { machine: Str, span: Span }
 
-// Returns the whole of each turn that has some of `span`, in order of time.
-pub fn turns_during(switches: [Switch], span: Span) -> List<Turn> {
+// The turn that begins with the switch at `index`.
+pub fn turn_at(switches: [Switch], index: Size) -> Turn {
+  proved require index < switches.size
   claim if are_in_order(switches) {
-    every turn in result {
-      every frame in turn.span.from..turn.span.until { is_on_air(switches, turn.machine, frame) }
+    every frame in result.span.from..result.span.until {
+      is_on_air(switches, result.machine, frame)
     }
   }
 
+  until = switches.get(index + 1)?.at else last_frame
+  Turn { machine: switches[index].machine, span: Span { from: switches[index].at, until } }
+}
+
+// Returns the positions `first..end` of the turns that have some of `span`. A report asks this of
+// every play, so it makes no list.
+pub fn turns_during(switches: [Switch], span: Span) -> (Size, Size) {
+  claim result.0 <= result.1 <= switches.size
   claim if are_in_order(switches) {
     every machine: Text {
       every frame in span.from..span.until {
         if is_on_air(switches, machine, frame) {
-          any turn in result { turn.machine == machine and turn.span.has(frame) }
+          any index in result.0..result.1 {
+            turn_at(switches, index).machine == machine and turn_at(switches, index).span.has(frame)
+          }
         }
       }
     }
   }
 
-  claim if are_in_order(switches) {
-    every j in 0..result.size {
-      every i in 0..j { result[i].span.until <= result[j].span.from }
-    }
-  }
-
-  var turns = List<Turn>()
-  switches_so_far = switches.partition_point(switch => switch.at <= span.from)
-  for index in max(switches_so_far - 1, 0)..switches.size {
-    invariant if are_in_order(switches) and index < switches.size {
-      every turn in turns { turn.span.until <= switches[index].at }
-    }
-
-    switch = switches[index]
-    if switch.at >= span.until { break }
-
-    until = switches.get(index + 1)?.at else last_frame
-    turns.push(Turn { machine: switch.machine, span: Span { from: switch.at, until } })
-  }
-
-  turns
+  first = max(switches.partition_point(switch => switch.at <= span.from) - 1, 0)
+  count = switches[first..].find_where(switch => switch.at >= span.until) else switches.size - first
+  (first, first + count)
 }
 
 // Whether the last switch that was reported at or before `frame` was to `machine`.
