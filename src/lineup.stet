@@ -150,11 +150,24 @@ fn Lineup.pair_content(edit self, content: Str) -> List<PairedAiring> {
   aired = broadcast.airings_of(@state.log, content, length, @switches, @now)
   airing_of = pairing.pair(items, due, aired, length, @state.rate(), @now)
   owner_of = pairing.owners(items, aired, airing_of, @state.rate())
-  List.filled_by(aired.size, index => PairedAiring {
-    content,
-    airing: aired[index],
-    item: owner_of[index].map(owner => copy ids[owner]),
-  })
+  var paired = List<PairedAiring>()
+  paired.reserve(aired.size)
+  spec all_aired = aired
+  for index, airing in take aired {
+    invariant paired.size == index and every i in 0..index {
+      paired[i].content == content
+        and paired[i].airing == all_aired[i]
+        and paired[i].item == owner_of[i].map(owner => copy ids[owner])
+    }
+
+    paired.push(PairedAiring {
+      content,
+      airing,
+      item: owner_of[index].map(owner => copy ids[owner]),
+    })
+  }
+
+  paired
 }
 
 fn Lineup.when_due(edit self, item: Item) -> Due {
