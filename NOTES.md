@@ -19,7 +19,6 @@
 
 ## Other rules
 Time
-- One server is one channel.
 - A time is rounded to the nearest frame, counted from 1970 in UTC. So at 29.97, a spot of 900 frames has to play for 30.03 seconds.
 - The last time accepted is 9999-12-31T23:49:11Z.
 - A period or purchased hours include `from` and not `until`. `/aired` selects by when an airing began, and the other reports by planned start.
@@ -50,7 +49,7 @@ Pairing
 - The program before a spot is the one that's planned to end last, at or before the spot's start. Of those that tie, it's the one that really ended last. For a spot that's planned inside any program, it's the one that's planned to begin last before the spot, so a spot after a match's bulletin is as late as the bulletin.
 - If a spot's planned start has passed, and its start is then made later with nothing else changed but its price, it's due from then on. That lasts until an admin changes something other than its start or its price. A spot whose start has never passed waits.
 - Such a spot is paired as if planned at whichever is nearest to the airing: its start, or one that it was postponed from. So it doesn't lose its clipped airing to another spot. Reports list it, and count `late_frames`, by its new start.
-- The remaining items that are due get the remaining airings, up to 12 hours outside their start and their hours. The nearer pairs are made first, and none is broken up to serve one more item. Any other airing is unplanned, and counts for nobody, unless it's a further part of a program (README.md).
+- The remaining items that are due get the remaining airings, up to 12 hours outside the span from the earliest to the latest of their starts and their hours. The nearer pairs are made first, and none is broken up to serve one more item. Any other airing is unplanned, and counts for nobody, unless it's a further part of a program (README.md).
 - A commercial that's still playing isn't paired yet. An airing that only begins after the commercial's last frame is never paired.
 
 Beside a spot
