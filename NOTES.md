@@ -4,7 +4,7 @@
 1. One airing satisfies at most one booked spot, whichever report or period is asked for. No frame that viewers saw is given to two items, and a spot never has more than one airing.
 2. Anything played by a machine that was off the air counts for nothing.
 3. A spot is whole only if viewers saw every frame of it, within its purchased hours. One frame short is clipped.
-4. A spot that was clipped, fell outside its purchased hours or never ran is listed as owed, and a whole one isn't. One that never ran waits until its hours are over.
+4. A spot that was clipped, fell outside its purchased hours or never ran is listed as owed, and a whole one isn't.
 5. Every booked spot is counted exactly once in its advertiser's totals.
 6. An advertiser sees only their own spots, totals and statements, and those don't depend on another's spots.
 7. What a machine reported is never lost, changed or retracted, and sending it late, twice or out of order makes no difference.

@@ -199,11 +199,13 @@ pub fn complete_span(airing: Airing, length: Length) -> Span? {
       every i in 0..done { not skips(airing.pieces[..i], airing.pieces[i], length) }
     }
 
+    // The span stays within the pieces so far.
     invariant if is_unbroken(airing) {
       span.from == start
         and span.until <= if done == 0 { start } else { airing.pieces[done - 1].span.until }
     }
 
+    // Once the last frame has been shown, no piece that repeats it lengthens the span.
     invariant if is_unbroken(airing) {
       every seen in airing.pieces {
         if reached == length and has_frame(seen, length - 1) {

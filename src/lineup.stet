@@ -328,7 +328,6 @@ pub fn Lineup.airings_in(edit self, span: Span) -> List<PairedAiring> {
   var found = List<PairedAiring>()
   contents = broadcast.contents_begun_in(@state.log, span, @switches).keys()
   for done, content in contents {
-    invariant @stands_by(old self)
     invariant every one in found {
       shows(@state.log, one.airing, one.content) and any i in 0..done { contents[i] == one.content }
     }

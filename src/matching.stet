@@ -228,6 +228,7 @@ fn Matching.shift_along(edit self, steps: [Step], spare: Size) {
   @give(spare, steps[0].want)
   var step = steps[steps.size - 1], held = spare
   while step.gives is some(handover) {
+    // `held` is the time that the first step's want has for now.
     invariant steps.has(step) and held < @holders.size and @holders[held] is not none
 
     @trade(held, handover.time)
