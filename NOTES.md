@@ -26,6 +26,7 @@ Time
 Outcomes
 - A copy with no reported stop is clipped, even if a backup finished it.
 - In telling whether a copy froze, each machine's copy is counted by itself, and all its stretches on the air add up, even after a switch away and back.
+- `/aired` still says that a copy which froze had a stop, if one was reported: its `has_stop` is true.
 - `delivered_frames` counts each of a commercial's frames that viewers saw in the spot's airing, in any order, and includes those of clipped and moved spots. So a spot that skipped frames, and went back to them, is clipped with all of them delivered.
 - An outcome is never final: a rerun, a late report or a change of plan can alter it.
 

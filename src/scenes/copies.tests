@@ -15,11 +15,13 @@ test "a commercial may stay on the air for 300 frames past its end, and no longe
   (stop, frames, verdict, debts) = each(
     ("20:00:42", 1050, "a whole 750", 0),
     ("20:00:42.040", 1051, "a clipped 0", 1),
+    ("20:01:00", 1500, "a clipped 0", 1),
     ("20:10:00", 15_000, "a clipped 0", 1),
   )
   with_server(() => {
     air_an_evening([spot("a", "20:00:00")], played("20:00:00", stop))
     expect verdicts() == [verdict] and owed().size == debts
+    expect copies_aired() == ["acme-ad 20:00:00.000 {frames}"]
 
     piece = json.object()
       .put("machine", "main")
