@@ -1,6 +1,6 @@
 // Bills many spots at the highest price, reverses it all, and reads both statements after a kill.
 import json { Json }
-import ./server { Booking, Event, played, Server, Spot, switch_to }
+import ./server { Booking, Event, Item, played, Server, switch_to }
 
 const spot_count = 20_000
 const top_price = 10_000_000_000
@@ -26,11 +26,11 @@ pub fn run(edit server: Server, from: Moment) {
 // Books and airs a spot every minute at this price, with the longest ids.
 fn air_spots(server: Server, from: Moment, price: Int) {
   for batch in List.filled_by(spot_count, n => n).chunks(2500) {
-    var items = List<Spot>(), events = List<Event>()
+    var items = List<Item>(), events = List<Event>()
     for n in batch {
       at = from + 1m * n
       booking = Booking { advertiser: "big", from: at, until: at + 1h, price }
-      items.push(Spot { id: n.zero_pad(64), content: "long-run", start: at, frames: 750, booking })
+      items.push(Item { id: n.zero_pad(64), content: "long-run", start: at, frames: 750, booking })
       events += played("long-run", at, 30s)
     }
 

@@ -2,7 +2,7 @@
 // wrong frame rate.
 import json { Json }
 import ./server {
-  Booking, check_other_frame_rate_is_refused, Event, played, Server, Spot, switch_to,
+  Booking, check_other_frame_rate_is_refused, Event, Item, played, Server, switch_to,
 }
 
 const spot_count = 5800  // Their plan is just under 1 MiB.
@@ -22,9 +22,9 @@ pub fn run(edit server: Server, from: Moment) {
 }
 
 // One commercial every minute, all bought for the same hours.
-fn plan(from: Moment) -> List<Spot> {
+fn plan(from: Moment) -> List<Item> {
   booking = Booking { advertiser: "acme", from, until: from + 1m * spot_count }
-  List.filled_by(spot_count, n => Spot {
+  List.filled_by(spot_count, n => Item {
     id: "s{n}",
     content: "ad",
     start: from + 1m * n,

@@ -1,6 +1,6 @@
 // Says that main is on the air every 10 seconds for 300 days, and reports on one spot on the last.
 import json { Json }
-import ./server { Booking, played, Server, Spot, switch_to }
+import ./server { Booking, Item, played, Server, switch_to }
 
 const day_count = 300
 
@@ -14,7 +14,7 @@ pub fn run(edit server: Server, from: Moment) {
   end = from + 24h * day_count
   start = end - 4h
   booking = Booking { advertiser: "soapco", from: start - 2h, until: start + 2h, price: 50_000 }
-  server.schedule([Spot { id: "a", content: "soap", start, frames: 750, booking }])
+  server.schedule([Item { id: "a", content: "soap", start, frames: 750, booking }])
   server.report(played("soap", start, 30s))
   check_spot(server, "whole", 750)
   server.kill()

@@ -1,12 +1,12 @@
-// Starts the built server, and calls it as an admin and as the machine main. The program's path is
-// in PROGRAM, a free port in PORT, and that port's address in URL.
+// Starts the built server, and calls it as an admin and as the machines main and backup. The
+// program's path is in PROGRAM, a free port in PORT, and that port's address in URL.
 import exec
 import json { Json }
 import settings
 import web
 
 pub data Booking { advertiser: Text, from: Moment, until: Moment, price: Int? = none }
-pub data Spot is Json { id: Text, content: Text, start: Moment, frames: Int, booking: Booking }
+pub data Item is Json { id: Text, content: Text, start: Moment, frames: Int, booking: Booking? }
 pub data Event { kind: Text, at: Moment, content: Text? = none, to: Text? = none }
 pub Event is Json { kind as "type" }
 
@@ -18,7 +18,12 @@ pub fn switch_to(name: Str, at: Moment) -> Event { Event { kind: "switched", at,
 
 const admin_token = "a-long-token-for-tests"
 
-pub type Server { process: exec.Child, pub readonly admin: web.Client, machine: web.Client }
+pub type Server {
+  process: exec.Child,
+  pub readonly admin: web.Client,
+  machine: web.Client,
+  backup: web.Client,
+}
 
 data Issued is Json { token: Text }
 
@@ -26,7 +31,8 @@ pub fn Server.new() -> Server {
   process = start("25") else panic("the server didn't start")
   admin = client(admin_token)
   machine = client(admin.post_json<Issued>("/keys", `{"role":"machine","name":"main"}`).token)
-  Server { process, admin, machine }
+  backup = client(admin.post_json<Issued>("/keys", `{"role":"machine","name":"backup"}`).token)
+  Server { process, admin, machine, backup }
 }
 
 // Starts the server and waits until it's ready, or returns none if it exits instead.
@@ -70,12 +76,16 @@ pub fn Server.stop(self) {
   if exec.stop(@process, :term, 10s) is not :exited(0) { panic("the server didn't stop cleanly") }
 }
 
-pub fn Server.schedule(self, items: [Spot]) {
+pub fn Server.schedule(self, items: [Item]) {
   post(@admin, "/plan", json.object().put("items", items).finish())
 }
 
 pub fn Server.report(self, events: [Event]) {
   post(@machine, "/events", json.object().put("events", events).finish())
+}
+
+pub fn Server.report_as_backup(self, events: [Event]) {
+  post(@backup, "/events", json.object().put("events", events).finish())
 }
 
 data Billed is Json { total: Int }

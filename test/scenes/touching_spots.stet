@@ -1,6 +1,6 @@
 // Airs one commercial over and over with no gap, and then a slate, and reads each spot's neighbors.
 import json { Json }
-import ./server { Booking, Event, played, Server, Spot, switch_to }
+import ./server { Booking, Event, Item, played, Server, switch_to }
 
 const spot_count = 5000
 
@@ -12,10 +12,10 @@ data SpotPage is Json { spots: List<SpotLine>, next: Text? }
 pub fn run(server: Server, from: Moment, lag: Int) {
   name = "loop{lag}"
   starts = List.filled_by(spot_count, n => from + 30s * n)
-  var items = List<Spot>(), events: List<Event> = [switch_to("main", from)]
+  var items = List<Item>(), events: List<Event> = [switch_to("main", from)]
   for n, at in starts {
     booking = Booking { advertiser: name, from: at, until: at + 1h }
-    items.push(Spot { id: "{name}-{n}", content: name, start: at, frames: 750, booking })
+    items.push(Item { id: "{name}-{n}", content: name, start: at, frames: 750, booking })
     events += played(name, at, 30s + 40ms * lag)
   }
 
