@@ -143,10 +143,17 @@ fn Lineup.pair_content(edit self, content: Str) -> List<PairedAiring> {
 
   planned = @state.plan.all_by(it => it.content).under(content).to_map()
   (ids, items) = (planned.keys(), planned.values())
+  length = items.first()?.commercial_length()
+
+  // No other proof needs this. It checks that the first item's length does for them all.
+  prove plan.is_length_of(@state.plan, content, length) by {
+    prove if items.size > 0 {
+      @state.plan.row(ids[0]) == items[0] and items[0].content == content
+    }
+  }
 
   // allow(may-not-terminate): only spots look back, and only at programs, so it goes one level deep.
   due = items.map(item => @when_due(item))
-  length = plan.commercial_length(@state.plan, content)
   aired = broadcast.airings_of(@state.log, content, length, @switches, @now)
   airing_of = pairing.pair(items, due, aired, length, @state.rate(), @now)
   owner_of = pairing.owners(items, aired, airing_of, @state.rate())

@@ -26,6 +26,11 @@ pub data Item {
 
 pub fn Item.end(self) -> Int { @start + @length }
 
+// None for a program. Any item speaks for all that have its content, by `items_agree_on`.
+pub fn Item.commercial_length(self) -> Length? {
+  if @booking is none { none } else { @length }
+}
+
 pub fn Item.was_postponed_after_start(self) -> Bool { not @passed_starts.is_empty() }
 
 pub data PlanIndexes {
@@ -90,16 +95,21 @@ pub fn items_agree_on(plan: Plan, content: Str) -> Bool {
     == greatest_with(plan, content).map(item => item.content_key())
 }
 
-// Returns the length that the spots for `content` agree on, or none if it has no spots.
-pub fn commercial_length(plan: Plan, content: Str) -> Length? {
-  claim every id: Text {
+// Whether `length` is that of each spot for `content`, and none if it's a program's.
+pub spec fn is_length_of(plan: Plan, content: Str, length: Length?) -> Bool {
+  every id: Text {
     if is_agreed(plan, content) and plan.row(id) is some(item) and item.content == content {
-      if item.booking is none { result is none } else { result == item.length }
+      if item.booking is none { length is none } else { length == item.length }
     }
   }
+}
 
-  item = try least_with(plan, content)
-  if item.booking is none { none } else { item.length }
+// Returns the length that the spots for `content` agree on, or none if it has no spots. It searches
+// an index, so a caller that has one of the content's items should ask that instead.
+pub fn commercial_length(plan: Plan, content: Str) -> Length? {
+  claim is_length_of(plan, content, result)
+
+  least_with(plan, content)?.commercial_length()
 }
 
 spec fn sorts_no_later(one: Item, other: Item) -> Bool {
